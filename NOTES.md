@@ -1,0 +1,24 @@
+# Notes
+
+## Open questions about the spec
+1. **What can make undoing a step unsafe?** An undo returns to a mixture that already worked, so
+   mixtures alone would make every step reversible. But the records outlive the programs. We take a
+   field that a release both reads and writes, such as a running total, to be *carried over*: the
+   release reads it before it has written it, so it needs an agreeing writer just before the release
+   starts. A step is one-way if an old release would come back to find such a field gone.
+2. **Does a field lose its writer while that program is being replaced?** We say no. The record
+   keeps the last value, in the agreed form, and its readers go on. The same holds for readers
+   outside a group that stops together. A reader that can't bear a pause in its readings isn't
+   catered for.
+3. **May a route go back to an older release?** We say no. A program's releases are listed oldest
+   first, and a route may skip any but never turns back. "Must stop together" is among such routes.
+
+## Rules that must always hold
+1. Before and after every step, each field that is read has a writer that agrees on its position,
+   type and meaning.
+2. No two running programs ever write the same byte.
+3. No program ever reads bytes that were written as something else, even as it starts.
+4. A step is marked reversible if undoing it is equally safe, and only then.
+5. A route leads from what I have installed to what I want, with no gaps.
+6. I'm never told to stop programs, or to install a bridging release, when a route could do without.
+   Nor am I told that there's no route when there is one.
