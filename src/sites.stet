@@ -1,0 +1,57 @@
+// The programs of a substation, and what each of their releases reads and writes.
+import ./fields { Field, Slot, share_a_byte }
+
+pub type Release {
+  pub readonly program: Text,
+  pub readonly version: Text,
+  pub readonly reads: List<Field> = [],
+  pub readonly writes: List<Field> = [],
+}
+  // A release never writes one of its own fields over another.
+  claim every a in @writes {
+    every b in @writes { a.slot == b.slot or not share_a_byte(a.slot, b.slot) }
+  }
+
+// The releases are in order of age. The first is installed, the last is wanted, and any between
+// them are bridging releases.
+pub data Program { name: Text, releases: List<Frozen<Release>> } where releases.size > 0
+
+pub data Site { programs: List<Program> }
+
+// One release of each program, in the order of the site's programs.
+pub type Mixture = List<Frozen<Release>>
+
+pub data Overwrites { earlier: Field }
+
+pub fn Release.new(program: Str, version: Str) -> Release { Release { program, version } }
+
+// A field that's in two of a release's layouts is only kept once, here and in add_write.
+pub fn Release.add_read(edit self, field: Field) {
+  if not @is_reader_of(field.slot) { @reads.push(field) }
+}
+
+pub fn Release.add_write(edit self, field: Field) {
+  if @is_writer_of(field.slot) { return }
+  if @writes.first_where(own => own.slot.overlaps(field.slot)) is some(earlier) {
+    fail Overwrites { earlier }
+  }
+
+  @writes.push(field)
+}
+
+pub fn Release.is_reader_of(self, slot: Slot) -> Bool { @reads.any(field => field.slot == slot) }
+
+pub fn Release.is_writer_of(self, slot: Slot) -> Bool { @writes.any(field => field.slot == slot) }
+
+// Returns the fields whose values the release takes over from whoever wrote them before it started.
+pub fn Release.carried_over(self) -> List<Field> {
+  @reads.filter(field => @is_writer_of(field.slot))
+}
+
+pub fn Release.title(self) -> Text { "{@program} {@version}" }
+
+pub fn Site.installed(self) -> Mixture { @programs.map(program => program.releases[0]) }
+
+pub fn Site.wanted(self) -> Mixture {
+  @programs.map(program => program.releases[program.releases.size - 1])
+}
