@@ -1,0 +1,160 @@
+// Reads a site file, whose format README.md describes. Each line starts with a keyword, and belongs
+// to the layout, program or release that was begun last. Indentation is only for people.
+import ./fields { Count, Field, Scalar, Slot }
+import ./sites { Overwrites, Program, Release, Site }
+
+pub data Mistake { line_number: Int, message: Text }
+
+table Keyword | operands: Str {
+  layout      | "RECORD VERSION"
+  field       | "NAME OFFSET TYPE MEANING..."
+  program     | "NAME"
+  release     | "VERSION"
+  reads       | "RECORD VERSION FIELD..."
+  writes      | "RECORD VERSION FIELD..."
+}
+
+data LayoutName { record: Text, version: Text }
+data ProgramDraft { line_number: Int, releases: List<Release> = [] }
+type Section = top | layout(LayoutName) | program(Text)
+
+type Parser {
+  line_number: Int = 0,
+  section: Section = :top,
+  layouts: Map<LayoutName, Map<Text, Slot>> = Map(),
+  programs: Map<Text, ProgramDraft> = Map(),
+}
+
+pub fn parse(input: [u8]) -> Site {
+  var parser = Parser {}
+  for line in (input.strip_prefix("\u{feff}") else input).split('\n') {
+    parser.line_number += 1
+    parser.read_line(line.trim())
+  }
+
+  parser.finish()
+}
+
+fn Parser.read_line(edit self, bytes: [u8]) {
+  // A comment has to fill its line. Otherwise "feeder #1" and "feeder #2" would mean the same.
+  if bytes.is_empty() or bytes.starts_with("#") { return }
+
+  line = bytes.utf8() else fail @mistake("the line isn't UTF-8")
+  if line.char_list().any(char => char != '\t' and char.is_unsafe_to_print()) {
+    fail @mistake("the line has a control character")
+  }
+
+  words = line.words().list()
+  keyword = Keyword.from_name(words[0]) else fail @mistake(
+    "expected layout, field, program, release, reads or writes, but found {words[0]}"
+  )
+
+  match (keyword, words[1..]) {
+    (:layout, [record, version]) => @begin_layout(LayoutName { record, version })
+    (:field, [name, offset, type_name, _, ..]) =>
+      @add_field(name, offset, type_name, words[4..].join(" "))
+    (:program, [name]) => @begin_program(name)
+    (:release, [version]) => @begin_release(version)
+    (:reads | :writes, [record, version, _, ..]) =>
+      @add_accesses(keyword, @look_up(LayoutName { record, version }, words[3..]))
+    else => fail @mistake("expected `{keyword.name} {keyword.operands}`")
+  }
+}
+
+fn Parser.begin_layout(edit self, name: LayoutName) {
+  if @layouts.has(name) {
+    fail @mistake("layout {name.record} {name.version} is listed twice")
+  }
+
+  @layouts[name] = Map()
+  @section = :layout(name)
+}
+
+fn Parser.add_field(edit self, name: Str, offset: Str, type_name: Str, meaning: Str) {
+  :layout(layout) = @section else fail @mistake("a field has to be in a layout")
+  if @layouts[layout].has(name) { fail @mistake("field {name} is listed twice") }
+
+  start = parse_size(offset) else fail @mistake("{offset} isn't an offset, such as 16 or 0x10")
+  (scalar, count) = parse_type(type_name)
+    else fail @mistake("{type_name} isn't a type, such as u8, i16be, f32le or u32le[4]")
+
+  @layouts[layout][name] = Slot { offset: start, count, scalar, record: layout.record, meaning }
+}
+
+fn Parser.begin_program(edit self, name: Str) {
+  if @programs.has(name) { fail @mistake("program {name} is listed twice") }
+  @programs[name] = ProgramDraft { line_number: @line_number }
+  @section = :program(name)
+}
+
+fn Parser.begin_release(edit self, version: Str) {
+  :program(program) = @section else fail @mistake("a release has to be in a program")
+  if @programs[program].releases.any(release => release.version == version) {
+    fail @mistake("release {program} {version} is listed twice")
+  }
+
+  @programs[program].releases.push(Release.new(program, version))
+}
+
+fn Parser.look_up(self, layout: LayoutName, names: [Str]) -> List<Field> {
+  slots = @layouts.get(layout)
+    else fail @mistake("there's no layout {layout.record} {layout.version} above this line")
+
+  names.map(name => {
+    slot = slots.get(name)
+      else fail @mistake("layout {layout.record} {layout.version} has no field {name}")
+
+    Field { name, slot }
+  })
+}
+
+fn Parser.add_accesses(edit self, keyword: Keyword, accessed: [Field]) {
+  misplaced = @mistake("`{keyword.name}` has to be in a release")
+  :program(program) = @section else fail misplaced
+  edit release = @programs[program].releases.last() else fail misplaced
+  for field in accessed {
+    if keyword is :reads {
+      release.add_read(field)
+      continue
+    }
+
+    release.add_write(field) catch Overwrites { earlier } {
+      fail @mistake("{release.title()} writes {field.description()} over {earlier.description()}")
+    }
+  }
+}
+
+fn Parser.finish(self) -> Site {
+  if @programs.is_empty() { fail @mistake("the file ends without listing a program") }
+
+  Site {
+    programs: @programs.map((name, draft) => {
+      if draft.releases.is_empty() {
+        fail Mistake { line_number: draft.line_number, message: "program {name} has no release" }
+      }
+
+      Program { name, releases: draft.releases.map(release => Frozen.of(release)) }
+    }),
+  }
+}
+
+fn Parser.mistake(self, message: Str) -> Mistake { Mistake { line_number: @line_number, message } }
+
+// Reads a type such as `u16le`, or an array such as `u16le[3]`.
+fn parse_type(word: Str) -> (Scalar, Count)? {
+  (name, rest) = word.cut('[')
+  scalar = try Scalar.from_name(name)
+  bracketed = rest else return (scalar, 1)
+  count = try parse_size(try bracketed.strip_suffix("]"))
+  (scalar, try Count.of(count))
+}
+
+fn parse_size(word: Str) -> Size? {
+  number = if word.strip_prefix("0x") is some(hex) {
+    hex.parse_digits(16)
+  } else {
+    word.parse_digits(10)
+  }
+
+  Size.of(try number)
+}
