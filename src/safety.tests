@@ -1,3 +1,6 @@
+import ./model
+import ./samples
+
 const volts = Slot { offset: 0, count: 1, scalar: :u16le, record: "feeder", meaning: "volts" }
 
 fn release(program: Str, reads: [Slot] = [], writes: [Slot] = []) -> Frozen<Release> {
@@ -38,4 +41,14 @@ test "a field that's carried over needs an earlier writer" {
   keeper = release("meter", reads: [volts], writes: [volts])
   expect is_prepared([release("meter", writes: [volts])], [keeper])
   expect not is_prepared([release("meter")], [keeper])
+}
+
+test "it agrees with the model on every mixture of a site" (seed: Int) {
+  site = samples.random_site(seed)
+  expect model.is_safe(site.installed()) and model.is_safe(site.wanted())
+  for combination in model.combinations(site) {
+    mixture = model.mixture_of(site, combination)
+    expect hazards(mixture).is_empty() == model.is_safe(mixture)
+    expect (new_hazard(site.installed(), mixture) is none) == model.is_safe(mixture)
+  }
 }

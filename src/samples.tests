@@ -1,0 +1,92 @@
+// Makes small random sites, crowded enough that their programs get in each other's way.
+import random { Rng }
+import ./fields { Field, Slot }
+import ./sites { Mixture, Program, Release, Site }
+
+// What's installed is safe. So is what's wanted, but the bridging releases may be anything.
+pub fn random_site(seed: Int) -> Site {
+  var rng = random.new(seed)
+  program_count = rng.between(2, 6)
+  place_count = rng.between(2, 8)
+  carry_chance = [0.0, 0.1, 0.4][rng.below(3)]
+  installed = safe_mixture(edit rng, "old", program_count, place_count, carry_chance)
+  wanted = safe_mixture(edit rng, "new", program_count, place_count, carry_chance / 2.0)
+
+  var programs = List<Program>()
+  for id, first in installed {
+    var releases: Mixture = [first]
+    for number in 0..rng.below(3) {
+      releases.push(bridge(edit rng, "bridge{number}", first, wanted[id], place_count))
+    }
+
+    releases.push(wanted[id])
+    programs.push(Program { name: first.program, releases })
+  }
+
+  Site { programs }
+}
+
+// Each place is four bytes, of one of two records. Its fields are mostly the same from one mixture
+// to the next, but may differ in position, type or meaning.
+fn random_field(edit rng: Rng, place: Int) -> Field {
+  record = if place % 2 == 0 { "feeder" } else { "breaker" }
+  usual = Slot { offset: place / 2 * 4, count: 1, scalar: :u16le, record, meaning: "usual" }
+  slot = match rng.below(12) {
+    0 => Slot { ..usual, offset: usual.offset + 1 }
+    1 => Slot { ..usual, offset: usual.offset + 2 }
+    2 => Slot { ..usual, scalar: :u32le }
+    3 => Slot { ..usual, meaning: "other" }
+    else => usual
+  }
+
+  Field { name: "field{place}", slot }
+}
+
+fn safe_mixture(
+  edit rng: Rng,
+  version: Str,
+  program_count: Int,
+  place_count: Int,
+  carry_chance: F64,
+) -> Mixture {
+  var releases = List.filled_by(program_count, id => Release.new("program{id}", version))
+  for place in 0..place_count {
+    if rng.chance(0.4) { continue }
+    field = random_field(edit rng, place)
+    owner = if rng.chance(0.85) { place % program_count } else { rng.below(program_count) }
+    releases[owner].add_write(field) catch _ { panic("places don't overlap") }
+    for id, edit release in releases {
+      if rng.chance(if id == owner { carry_chance } else { 0.4 }) { release.add_read(field) }
+    }
+  }
+
+  releases.map(release => Frozen.of(release))
+}
+
+// A bridge has some of what its neighbors read and write, and now and then a field of its own.
+fn bridge(
+  edit rng: Rng,
+  version: Str,
+  first: Release,
+  last: Release,
+  place_count: Int,
+) -> Frozen<Release> {
+  var release = Release.new(first.program, version)
+  stray = random_field(edit rng, rng.below(place_count))
+  for field in first.reads + last.reads {
+    if rng.chance(0.3) { release.add_read(field) }
+  }
+
+  for field in first.writes + last.writes {
+    if rng.chance(0.8) { write_if_free(edit release, field) }
+  }
+
+  if rng.chance(0.2) { write_if_free(edit release, stray) }
+  Frozen.of(release)
+}
+
+fn write_if_free(edit release: Release, field: Field) {
+  if not release.writes.any(own => own.slot.overlaps(field.slot)) {
+    release.add_write(field) catch _ { panic("the bytes are free") }
+  }
+}
