@@ -55,3 +55,17 @@ pub fn Site.installed(self) -> Mixture { @programs.map(program => program.releas
 pub fn Site.wanted(self) -> Mixture {
   @programs.map(program => program.releases[program.releases.size - 1])
 }
+
+// Whether the mixture has one of each program's own releases.
+pub fn Site.offers(self, mixture: Mixture) -> Bool {
+  claim result
+    == (mixture.size == @programs.size
+      and every id, program in @programs { program.releases.has(mixture[id]) })
+
+  if mixture.size != @programs.size { return false }
+  for id, program in @programs {
+    if not program.releases.has(mixture[id]) { return false }
+  }
+
+  true
+}

@@ -1,0 +1,56 @@
+// The steps of a route. Only `check` can make one, so a step that gets printed has been checked.
+import ./safety { can_follow, is_safe }
+import ./sites { Mixture, Site }
+
+// The programs that differ between the two mixtures are all stopped, replaced and started again.
+pub type Step {
+  pub readonly before: Mixture,
+  pub readonly after: Mixture,
+  pub readonly is_reversible: Bool,
+}
+  claim @before.size == @after.size
+  claim is_safe_change(@before, @after)
+  claim @is_reversible == is_safe_change(@after, @before)
+
+spec fn is_safe_change(before: Mixture, after: Mixture) -> Bool {
+  is_safe(before) and is_safe(after) and can_follow(before, after)
+}
+
+// Whether the steps go from `start` to `end`, each beginning where the last one ended.
+pub spec fn leads(start: Mixture, steps: [Step], end: Mixture) -> Bool {
+  if steps.is_empty() { return start == end }
+  steps[0].before == start
+    and steps[steps.size - 1].after == end
+    and every i in 1..steps.size { steps[i].before == steps[i - 1].after }
+}
+
+// Turns the mixture after each step into a step. Returns none unless they're a safe route.
+pub fn check(site: Site, mixtures: [Mixture]) -> List<Step>? {
+  claim if result is some(steps) {
+    is_safe(site.wanted()) and leads(site.installed(), steps, site.wanted())
+  }
+
+  claim if result is some(steps) {
+    every step in steps { site.offers(step.after) }
+  }
+
+  var steps = List<Step>(), before = site.installed()
+  if not safety.hazards(before).is_empty() { return none }
+  for after in mixtures {
+    invariant is_safe(before) and leads(site.installed(), steps, before)
+
+    if not site.offers(after) or safety.new_hazard(before, after) is not none { return none }
+    if not safety.is_prepared(before, after) { return none }
+    steps.push(Step { before, after, is_reversible: safety.is_prepared(after, before) })
+    before = after
+  }
+
+  if before == site.wanted() { steps } else { none }
+}
+
+// Returns the positions of the programs that the step replaces.
+pub fn Step.replaced(self) -> List<Int> {
+  List
+    .filled_by(@before.size, program => program)
+    .filter(program => @before[program] != @after[program])
+}
