@@ -1,7 +1,7 @@
 // A slow and obvious model of the spec. It goes byte by byte, tries every combination, and calls
 // none of the program's rules.
 import ./fields { Slot }
-import ./sites { Mixture, Site }
+import ./sites { Mixture, Release, Site }
 
 pub fn is_safe(mixture: Mixture) -> Bool {
   var taken = Set<(Text, Int)>()
@@ -14,6 +14,12 @@ pub fn is_safe(mixture: Mixture) -> Bool {
 
   slots = written(mixture)
   mixture.all(release => release.reads.all(field => slots.has(field.slot)))
+}
+
+pub fn can_start(release: Release, before: Mixture) -> Bool {
+  release.reads.all(field => {
+    written(before).has(field.slot) or not release.writes.any(own => own.slot == field.slot)
+  })
 }
 
 // A combination has each program's position in its own list of releases.

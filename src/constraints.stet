@@ -1,0 +1,92 @@
+// Boils a site's fields down to a few short lists of releases, so that the search never has to look
+// at a field.
+import ./catalog { Catalog, ProgramId, ReleaseId, Usage }
+
+// At least one of these releases has to be running. They're in ascending order.
+pub type Clause = List<ReleaseId>
+
+pub type ClauseId = Int
+
+pub type Constraints {
+  // A mixture is safe exactly if it meets all of these.
+  pub readonly clauses: List<Clause>,
+  // For each release, the clauses that it's in.
+  pub readonly clauses_with: List<List<ClauseId>>,
+  // For each release, the clauses that have to be met just before it starts. Each lists the writers
+  // of a field that it carries over.
+  pub readonly prerequisites: List<List<Clause>>,
+}
+
+pub fn Constraints.new(catalog: Catalog) -> Constraints {
+  clauses = safety_clauses(catalog)
+  var clauses_with = catalog.releases.map(_ => List<ClauseId>())
+  for id, clause in clauses {
+    for release in clause { clauses_with[release].push(id) }
+  }
+
+  var prerequisites = catalog.releases.map(_ => List<Clause>())
+  for usage in catalog.usages {
+    for keeper in keepers(usage) { prerequisites[keeper].push_unique(usage.writers) }
+  }
+
+  Constraints { clauses, clauses_with, prerequisites }
+}
+
+// Fields mostly change together, so many of them give the same clause, which is only kept once.
+fn safety_clauses(catalog: Catalog) -> List<Clause> {
+  var clauses = Set<Clause>(), collisions = Set<(ReleaseId, ReleaseId)>()
+  for usage in catalog.usages {
+    // Either the program is at a release that doesn't read the field, or the field has a writer.
+    for readers in usage.readers.chunks_by(reader => catalog.program_of[reader]) {
+      clauses.add(clause_of(alternatives(catalog, readers) + usage.writers))
+    }
+  }
+
+  catalog.each_overlap((first, second) => {
+    catalog.each_pair(first.writers, second.writers, (a, b) => { collisions.add((a, b)) })
+  })
+
+  for (a, b) in collisions {
+    clauses.add(clause_of(alternatives(catalog, [a]) + alternatives(catalog, [b])))
+  }
+
+  clauses.keys().filter(clause => not is_always_met(catalog, clause))
+}
+
+// Given some releases of one program, returns the rest of them.
+fn alternatives(catalog: Catalog, releases: [ReleaseId]) -> List<ReleaseId> {
+  program = catalog.program_of[releases[0]]
+  var others = List<ReleaseId>()
+  for release in catalog.installed[program]..=catalog.wanted[program] {
+    if not releases.has(release) { others.push(release) }
+  }
+
+  others
+}
+
+fn clause_of(take releases: List<ReleaseId>) -> Clause {
+  releases.sort()
+  releases.dedup()
+  releases
+}
+
+fn is_always_met(catalog: Catalog, clause: Clause) -> Bool {
+  for position, release in clause {
+    is_first = release == catalog.installed[catalog.program_of[release]]
+    if is_first and has_all_later(catalog, clause, position) { return true }
+  }
+
+  false
+}
+
+// Whether the release at this position is followed by all of its program's later releases. Once it
+// is running, the clause is then met for good.
+pub fn has_all_later(catalog: Catalog, clause: [ReleaseId], position: Int) -> Bool {
+  last = catalog.wanted[catalog.program_of[clause[position]]]
+  clause.get(position + last - clause[position]) == last
+}
+
+// Returns the releases that carry the field over.
+fn keepers(usage: Usage) -> List<ReleaseId> {
+  usage.writers.filter(writer => usage.readers.has(writer))
+}
