@@ -40,3 +40,36 @@ pub fn mixture_of(site: Site, combination: [Int]) -> Mixture {
 fn written(mixture: Mixture) -> List<Slot> {
   mixture.flat_map(release => release.writes.map(field => field.slot))
 }
+
+// An earlier field outweighs all the later ones.
+pub data Price { steps: Int = 0, one_way_steps: Int = 0 }
+
+pub Price is Ordered
+
+pub fn Price.with_step(self, before: Mixture, after: Mixture) -> Price {
+  is_reversible = before.all(release => can_start(release, after))
+  Price { steps: @steps + 1, one_way_steps: @one_way_steps + Int(not is_reversible) }
+}
+
+// Tries every step between every two safe combinations. They're listed in an order that puts each
+// after all those that can lead to it.
+pub fn lowest_price(site: Site) -> Price? {
+  safe = combinations(site).filter(combination => is_safe(mixture_of(site, combination)))
+  mixtures = safe.map(combination => mixture_of(site, combination))
+  var best: List<Price?> = [Price {}]
+  for to in 1..safe.size {
+    var prices = List<Price>()
+    for from in 0..to {
+      price = best[from] else continue
+      gains = List.filled_by(site.programs.size, program => safe[to][program] - safe[from][program])
+      if gains.any(gain => gain < 0) or gains.count(gain => gain > 0) > 1 { continue }
+      if mixtures[to].all(release => can_start(release, mixtures[from])) {
+        prices.push(price.with_step(mixtures[from], mixtures[to]))
+      }
+    }
+
+    best.push(prices.min())
+  }
+
+  best[safe.size - 1]
+}

@@ -1,0 +1,40 @@
+// A combination of releases that the search can change a program at a time. It keeps count of the
+// running releases in each clause, so a change only costs as much as the clauses that it touches.
+import ./catalog { Catalog, ReleaseId }
+import ./constraints { Clause, ClauseId, Constraints }
+
+pub type Board {
+  pub readonly catalog: read Catalog,
+  pub readonly constraints: read Constraints,
+  pub readonly running: List<ReleaseId>,  // For each program
+  support: List<Int>,                     // For each clause
+}
+
+// Starts with what's installed.
+pub fn Board.new(catalog: Catalog, constraints: Constraints) -> Board {
+  var support = List.filled(constraints.clauses.size, 0)
+  for release in catalog.installed {
+    for clause in constraints.clauses_with[release] { support[clause] += 1 }
+  }
+
+  Board { catalog, constraints, running: catalog.installed, support }
+}
+
+// Runs a release in place of whichever one its program was running.
+pub fn Board.install(edit self, release: ReleaseId) {
+  program = @catalog.program_of[release]
+  outgoing = @running[program]
+  if outgoing == release { return }
+  for clause in @constraints.clauses_with[outgoing] { @support[clause] -= 1 }
+  for clause in @constraints.clauses_with[release] { @support[clause] += 1 }
+  @running[program] = release
+}
+
+pub fn Board.is_met(self, clause: ClauseId) -> Bool { @support[clause] > 0 }
+
+// Returns what would keep a release from starting, if `running` had each program's release.
+pub fn Board.unmet_prerequisite(self, release: ReleaseId, running: [ReleaseId]) -> read Clause? {
+  @constraints.prerequisites[release].first_where(writers => {
+    not writers.any(writer => running[@catalog.program_of[writer]] == writer)
+  })
+}

@@ -1,0 +1,30 @@
+// Has the search propose a route, and then checks it against the fields themselves.
+import ./catalog { Catalog }
+import ./safety { Hazard }
+import ./search
+import ./sites { Mixture, Site }
+import ./steps { Step, leads }
+
+pub type NoRoute = unsafe_start(List<Hazard>) | unsafe_end(List<Hazard>) | stuck
+
+pub fn plan(site: Site) -> List<Step> {
+  claim if succeeds { leads(site.installed(), result, site.wanted()) }
+
+  at_start = safety.hazards(site.installed())
+  if not at_start.is_empty() { fail NoRoute.unsafe_start(at_start) }
+  at_end = safety.hazards(site.wanted())
+  if not at_end.is_empty() { fail NoRoute.unsafe_end(at_end) }
+
+  catalog = Catalog(site)
+  route = search.find_route(catalog) else fail NoRoute.stuck
+  var mixtures = List<Mixture>(), mixture = site.installed()
+  for installed in route {
+    for release in installed {
+      mixture[catalog.program_of[release]] = catalog.releases[release]
+    }
+
+    mixtures.push(mixture)
+  }
+
+  steps.check(site, mixtures) else panic("the search proposed an unsafe route")
+}
