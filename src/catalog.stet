@@ -42,6 +42,10 @@ fn usage_of(edit usages: Map<Slot, Usage>, slot: Slot) -> edit Usage {
   usages.get_or_insert_by(slot, () => Usage { slot })
 }
 
+pub fn Catalog.is_wanted(self, release: ReleaseId) -> Bool {
+  release == @wanted[@program_of[release]]
+}
+
 // Visits each two slots that share a byte, once, and also each slot with itself.
 pub fn Catalog.each_overlap(self, visit: fn(Usage, Usage)) {
   for position, first in @usages {

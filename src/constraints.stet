@@ -15,6 +15,8 @@ pub type Constraints {
   // For each release, the clauses that have to be met just before it starts. Each lists the writers
   // of a field that it carries over.
   pub readonly prerequisites: List<List<Clause>>,
+  // For each release, the releases of other programs that carry over a field that it writes.
+  pub readonly heirs: List<List<ReleaseId>>,
 }
 
 pub fn Constraints.new(catalog: Catalog) -> Constraints {
@@ -25,11 +27,14 @@ pub fn Constraints.new(catalog: Catalog) -> Constraints {
   }
 
   var prerequisites = catalog.releases.map(_ => List<Clause>())
+  var heirs = catalog.releases.map(_ => List<ReleaseId>())
   for usage in catalog.usages {
-    for keeper in keepers(usage) { prerequisites[keeper].push_unique(usage.writers) }
+    carriers = keepers(usage)
+    for keeper in carriers { prerequisites[keeper].push_unique(usage.writers) }
+    catalog.each_pair(usage.writers, carriers, (writer, heir) => heirs[writer].push_unique(heir))
   }
 
-  Constraints { clauses, clauses_with, prerequisites }
+  Constraints { clauses, clauses_with, prerequisites, heirs }
 }
 
 // Fields mostly change together, so many of them give the same clause, which is only kept once.

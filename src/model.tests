@@ -41,14 +41,16 @@ fn written(mixture: Mixture) -> List<Slot> {
   mixture.flat_map(release => release.writes.map(field => field.slot))
 }
 
-// An earlier field outweighs all the later ones.
-pub data Price { steps: Int = 0, one_way_steps: Int = 0 }
+// An earlier field outweighs all the later ones. `stops` has the size of each group, largest first.
+pub data Price { stops: List<Int> = [], steps: Int = 0, one_way_steps: Int = 0 }
 
 pub Price is Ordered
 
 pub fn Price.with_step(self, before: Mixture, after: Mixture) -> Price {
   is_reversible = before.all(release => can_start(release, after))
-  Price { steps: @steps + 1, one_way_steps: @one_way_steps + Int(not is_reversible) }
+  replaced = after.count(release => not before.has(release))
+  stops = if replaced > 1 { (@stops + [replaced]).sorted().reversed() } else { @stops }
+  Price { stops, steps: @steps + 1, one_way_steps: @one_way_steps + Int(not is_reversible) }
 }
 
 // Tries every step between every two safe combinations. They're listed in an order that puts each
@@ -62,7 +64,7 @@ pub fn lowest_price(site: Site) -> Price? {
     for from in 0..to {
       price = best[from] else continue
       gains = List.filled_by(site.programs.size, program => safe[to][program] - safe[from][program])
-      if gains.any(gain => gain < 0) or gains.count(gain => gain > 0) > 1 { continue }
+      if gains.any(gain => gain < 0) { continue }
       if mixtures[to].all(release => can_start(release, mixtures[from])) {
         prices.push(price.with_step(mixtures[from], mixtures[to]))
       }

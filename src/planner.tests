@@ -1,5 +1,6 @@
 import ./model { Price }
 import ./samples
+import ./site_file
 
 fn planned_price(site: Site) -> Price? {
   route = plan(site) catch :stuck { return none }
@@ -17,4 +18,58 @@ fn planned_price(site: Site) -> Price? {
 test "a route is safe, and as cheap as the model's" (seed: Int) {
   site = samples.random_site(seed)
   expect planned_price(site) == model.lowest_price(site)
+}
+
+// The fixed seeds make sure that every kind of answer is compared, on every run.
+test "it matches the model on a thousand sites, of every kind" {
+  set_time_limit(120s)
+  var kinds = Set<Text>()
+  for seed in 1000..2000 {
+    site = samples.random_site(seed)
+    expected = model.lowest_price(site)
+    expect (seed, planned_price(site)) == (seed, expected)
+
+    price = expected else {
+      kinds.add("no route")
+      continue
+    }
+
+    kinds.add(if price.stops.size > 1 { "several stops" } else { "{price.stops.size} stops" })
+    if price.steps > site.programs.size { kinds.add("bridge") }
+    if price.one_way_steps > 0 { kinds.add("one-way") }
+  }
+
+  expect kinds == Set.of(["no route", "0 stops", "1 stops", "several stops", "bridge", "one-way"])
+}
+
+// North takes over east's total, and south takes over west's. North can only start once west has
+// left its bytes, and south once east has. North, east and west would be safe without south, but
+// west's total would then go unwritten before south had taken it over.
+test "a release that takes over a field joins the group that gives it up" {
+  site = site_file.parse("""
+    layout site v1
+      field import 0 u32le kWh in
+      field export 4 u32le kWh out
+      field left   8 u8    state
+      field right  9 u8    state
+    program east
+      release 1
+        writes site v1 import left
+      release 2
+    program west
+      release 1
+        writes site v1 export right
+      release 2
+    program north
+      release 1
+      release 2
+        reads  site v1 import
+        writes site v1 import right
+    program south
+      release 1
+      release 2
+        reads  site v1 export
+        writes site v1 export left
+    """)
+  expect planned_price(site) == Price { stops: [4], steps: 1 }
 }

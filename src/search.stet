@@ -4,9 +4,13 @@ import ./constraints { Constraints }
 import ./moves { Move, MoveFinder }
 import ./packing { Packed, Packing }
 
-// An earlier field outweighs all the later ones. Installing a wanted release is free, since every
-// route has to.
-data Cost { bridges: Int = 0, one_way_steps: Int = 0 }
+// The releases that each step installs.
+pub type Route = List<List<ReleaseId>>
+
+// An earlier field outweighs all the later ones. `stops` has the size of each group that stops
+// together, largest first, so any number of small stops beats a larger one. Installing a wanted
+// release is free, since every route has to.
+data Cost { stops: List<Int> = [], bridges: Int = 0, one_way_steps: Int = 0 }
 
 Cost is Ordered
 
@@ -18,36 +22,47 @@ data Candidate { cost: Cost, unfinished: Int, position: Int }
 
 Candidate is Ordered
 
-// Returns the releases that each step installs. What's installed has to be safe.
-pub fn find_route(catalog: Catalog) -> List<List<ReleaseId>>? {
+type Outcome = found(Route) | needs_larger_groups | impossible
+
+// What's installed has to be safe.
+pub fn find_route(catalog: Catalog) -> Route? {
   constraints = Constraints(catalog)
-  var finder = MoveFinder(catalog, constraints)
-  search(catalog, edit finder, List.filled_by(catalog.installed.size, program => program))
+  var finder = MoveFinder(catalog, constraints), max_group = 1
+  programs = List.filled_by(catalog.installed.size, program => program)
+  loop {
+    match search(catalog, edit finder, programs, max_group) {
+      :found(route) => return route
+      :needs_larger_groups => max_group += 1
+      :impossible => return none
+    }
+  }
 }
 
 fn search(
   catalog: Catalog,
   edit finder: MoveFinder,
   programs: [ProgramId],
-) -> List<List<ReleaseId>>? {
+  max_group: Int,
+) -> Outcome {
   packing = Packing(catalog, programs)
-  var visits = Map<Packed, Visit>(), queue = Heap<Candidate>()
+  var visits = Map<Packed, Visit>(), queue = Heap<Candidate>(), was_cut_short = false
   visits[packing.installed()] = Visit { cost: Cost {}, parent: none }
   unfinished = programs.count(program => catalog.installed[program] != catalog.wanted[program])
   queue.push(Candidate { cost: Cost {}, unfinished, position: 0 }, comes_first)
 
   while queue.pop(comes_first) is some(current) {
     if current.cost != visits.value_at(current.position).cost { continue }  // It was beaten since.
-    if current.unfinished == 0 { return route_to(current.position, visits, packing) }
+    if current.unfinished == 0 { return :found(route_to(current.position, visits, packing)) }
 
-    for move in finder.find(programs, packing.unpack(visits.key_at(current.position))) {
+    choices = finder.find(packing.unpack(visits.key_at(current.position)), max_group)
+    if choices.was_cut_short { was_cut_short = true }
+    for move in choices.moves {
       var packed = copy visits.key_at(current.position)
       for release in move.releases {
         packing.set(edit packed, catalog.program_of[release], release)
       }
 
-      finished =
-        move.releases.count(release => release == catalog.wanted[catalog.program_of[release]])
+      finished = move.releases.count(release => catalog.is_wanted(release))
       cost = current.cost.after(move, finished)
 
       known = visits.position(packed)
@@ -61,20 +76,27 @@ fn search(
     }
   }
 
-  none
+  if was_cut_short { :needs_larger_groups } else { :impossible }
 }
 
 fn comes_first(a: Candidate, b: Candidate) -> Bool { a < b }
 
 fn Cost.after(self, move: Move, finished: Int) -> Cost {
+  size = move.releases.size
+  var stops = copy @stops
+  if size > 1 {
+    stops.insert(stops.partition_point(other => other >= size), size)
+  }
+
   Cost {
-    bridges: @bridges + move.releases.size - finished,
+    stops,
+    bridges: @bridges + size - finished,
     one_way_steps: @one_way_steps + Int(not move.is_reversible),
   }
 }
 
-fn route_to(end: Int, visits: Map<Packed, Visit>, packing: Packing) -> List<List<ReleaseId>> {
-  var route = List<List<ReleaseId>>(), position = end
+fn route_to(end: Int, visits: Map<Packed, Visit>, packing: Packing) -> Route {
+  var route: Route = [], position = end
   while visits.value_at(position).parent is some(parent) {
     before = packing.unpack(visits.key_at(parent))
     var installed = List<ReleaseId>()
