@@ -1,0 +1,31 @@
+// Explains a step that stops several programs, and says how to start them again.
+import graph
+import ./safety { Hazard }
+import ./sites { Mixture }
+import ./steps { Step }
+
+// Returns what would go wrong if just one of the step's programs were replaced. It's none for a
+// program that's only in the group to hand a field over.
+pub fn hazard_alone(step: Step, program: Int) -> Hazard? {
+  var alone = step.before
+  alone[program] = step.after[program]
+  safety.new_hazard(step.before, alone)
+}
+
+// Orders the programs so that a new field is written before it's read. Programs that each need
+// another's new field can't be ordered, and share a stage.
+pub fn start_order(programs: [Int], before: Mixture, after: Mixture) -> List<List<Int>> {
+  var waits_for = List<(Int, Int)>()
+  for reader in programs {
+    for field in after[reader].reads {
+      if safety.has_writer(before, field.slot) { continue }
+      writer = programs.first_where(program => after[program].is_writer_of(field.slot)) else {
+        panic("in a safe step, a new field's writer is one of the programs that start")
+      }
+
+      waits_for.push((reader, writer))
+    }
+  }
+
+  graph.strongly_connected_components(programs, waits_for).map(stage => stage.sorted())
+}
