@@ -30,7 +30,7 @@ pub fn Constraints.new(catalog: Catalog) -> Constraints {
   var heirs = catalog.releases.map(_ => List<ReleaseId>())
   for usage in catalog.usages {
     carriers = keepers(usage)
-    for keeper in carriers { prerequisites[keeper].push_unique(usage.writers) }
+    for keeper in carriers { prerequisites[keeper].push_unique(copy usage.writers) }
     catalog.each_pair(usage.writers, carriers, (writer, heir) => heirs[writer].push_unique(heir))
   }
 

@@ -4,8 +4,10 @@ import io
 import system
 import ./catalog { Catalog }
 import ./pairs
+import ./planner
 import ./report
 import ./site_file
+import ./sites { Site }
 
 // Finds a safe order for upgrading programs that share memory records.
 data Options {
@@ -17,8 +19,20 @@ Options is cli.Cli { file as "FILE" }
 
 table Exit    | code: u8 {
   done        | 0
+  must_stop   | 1
   bad_input   | 2
+  no_route    | 3
   output_lost | 4
+}
+
+fn answer(site: Site, options: Options) -> (Exit, Text) {
+  if options.pairs {
+    return (:done, report.describe_conflicts(pairs.incompatible(Catalog(site))))
+  }
+
+  route = planner.plan(site) catch refusal { return (:no_route, report.describe_refusal(refusal)) }
+  exit: Exit = if route.any(step => step.is_stop()) { :must_stop } else { :done }
+  (exit, report.describe_route(site, route))
 }
 
 fn complain(exit: Exit, message: Str) -> u8 {
@@ -35,15 +49,10 @@ fn main() -> u8 {
     return complain(:bad_input, "line {mistake.line_number}: {mistake.message}")
   }
 
-  text = if options.pairs {
-    report.describe_conflicts(pairs.incompatible(Catalog(site)))
-  } else {
-    ""
-  }
-
+  (exit, text) = answer(site, options)
   io.write_stdout(text) catch e {
     return complain(:output_lost, "the output is incomplete: {e}")
   }
 
-  Exit.done.code
+  exit.code
 }

@@ -76,3 +76,117 @@ test "lost output exits with 4" with scenarios {
     expect process.wait_for_exit(1m) == 4
   })
 }
+
+const substation: [u8] = embed "../examples/substation.site"
+const substation_route: [u8] = embed "../examples/substation.route"
+
+test "the example needs a bridge, a one-way step and a stop" with scenarios {
+  with_site("", () => {
+    expect run_command("", input: substation.utf8_lossy())
+      == CommandResult { exit_code: 1, stdout: substation_route.utf8_lossy() }
+  })
+}
+
+test "a bridge is skipped if it isn't needed, and an empty release adds a program" with scenarios {
+  programs = """
+    program display
+      release absent
+      release 1
+        reads feeder v2 voltage
+    program meter
+      release 1
+        writes feeder v1 voltage
+      release 2
+        writes feeder v1 voltage
+        writes feeder v2 voltage
+      release 3
+        writes feeder v2 voltage
+    """
+  expected = """
+    The upgrade takes 2 steps, one program at a time.
+
+    1. [reversible] Replace meter 1 with 3.
+    2. [reversible] Replace display absent with 1.
+
+    """
+  with_site(programs, () => {
+    expect run_command("site") == CommandResult { stdout: expected }
+  })
+}
+
+test "programs that need each other's new fields start at once" with scenarios {
+  programs = """
+    program meter
+      release 1
+        reads  feeder v1 total
+        writes feeder v1 voltage
+      release 2
+        reads  feeder v2 total
+        writes feeder v2 voltage
+    program counter
+      release 1
+        reads  feeder v1 total
+        writes feeder v1 total
+      release 2
+        reads  feeder v2 voltage
+        writes feeder v2 total
+    """
+  expected = """
+    The upgrade takes 1 step, and some programs must stop together.
+
+    1. [one-way] Stop together: meter, counter.
+         Replace meter 1 with 2.
+         Replace counter 1 with 2.
+         Start meter, counter at once (none may read until all have written).
+         Why not meter alone: meter 2 reads feeder.total (bytes 16-23, u64le, "Wh"), with no writer that agrees.
+         Why not counter alone: counter 2 reads feeder.voltage (bytes 8-11, f32le, "volts"), with no writer that agrees.
+         No way back: counter 1 carries over feeder.total (bytes 4-7, u32le, "kWh"), which is no longer written.
+
+    """
+  with_site(programs, () => {
+    expect run_command("site") == CommandResult { exit_code: 1, stdout: expected }
+  })
+}
+
+test "there may be nothing to do" with scenarios {
+  with_site("program meter\nrelease 1", () => {
+    expect run_command("site")
+      == CommandResult { stdout: "Nothing to do: what's wanted is installed, and it's safe.\n" }
+  })
+}
+
+fn expect_no_route(programs: Str, heading: Str, reasons: [Str]) {
+  listed = reasons.map(reason => "- {reason}.\n").join("")
+  with_site(programs, () => {
+    expect run_command("site")
+      == CommandResult { exit_code: 3, stdout: "There's no safe route: {heading}.\n\n{listed}" }
+  })
+}
+
+test "there's no route from a mixture that's already unsafe" with scenarios {
+  expect_no_route(
+    "program display\nrelease 1\nreads feeder v1 voltage\nrelease 2",
+    "what's installed is already unsafe",
+    [`display 1 reads feeder.voltage (bytes 0-1, u16le, "volts"), with no writer that agrees`],
+  )
+}
+
+test "there's no route to an unsafe mixture" with scenarios {
+  a = `a 1 writes feeder.voltage (bytes 0-1, u16le, "volts")`
+  b = `b 2 writes feeder.voltage (bytes 0-1, u16le, "kilovolts")`
+  expect_no_route(
+    "program a\nrelease 1\nwrites feeder v1 voltage\nprogram b\nrelease 1\nrelease 2\nwrites feeder v3 voltage",
+    "the wanted releases can't run together",
+    ["{a}, and {b}", "{b}, and {a}"],
+  )
+}
+
+test "there's no route if nothing prepares a field that's carried over" with scenarios {
+  expect_no_route(
+    "program meter\nrelease 1\nrelease 2\nreads feeder v2 total\nwrites feeder v2 total",
+    "no order, even with stops, prepares all that the wanted releases carry over",
+    [
+      `meter 2 carries over feeder.total (bytes 16-23, u64le, "Wh"), which nothing installed writes`,
+    ],
+  )
+}

@@ -1,11 +1,14 @@
 // Has the search propose a route, and then checks it against the fields themselves.
 import ./catalog { Catalog }
-import ./safety { Hazard }
+import ./safety { Access, Hazard }
 import ./search
 import ./sites { Mixture, Site }
 import ./steps { Step, leads }
 
-pub type NoRoute = unsafe_start(List<Hazard>) | unsafe_end(List<Hazard>) | stuck
+pub type NoRoute =
+  | unsafe_start(List<Hazard>)
+  | unsafe_end(List<Hazard>)
+  | stuck(List<Access>)  // No route prepares all of these fields, which wanted releases carry over.
 
 pub fn plan(site: Site) -> List<Step> {
   claim if succeeds { leads(site.installed(), result, site.wanted()) }
@@ -16,7 +19,10 @@ pub fn plan(site: Site) -> List<Step> {
   if not at_end.is_empty() { fail NoRoute.unsafe_end(at_end) }
 
   catalog = Catalog(site)
-  route = search.find_route(catalog) else fail NoRoute.stuck
+  route = search.find_route(catalog) catch stuck {
+    fail NoRoute.stuck(unprepared(site, stuck.programs))
+  }
+
   var mixtures = List<Mixture>(), mixture = site.installed()
   for installed in route {
     for release in installed {
@@ -27,4 +33,14 @@ pub fn plan(site: Site) -> List<Step> {
   }
 
   steps.check(site, mixtures) else panic("the search proposed an unsafe route")
+}
+
+// Stopping the programs all at once would be a route, if it weren't for these fields.
+fn unprepared(site: Site, programs: [Int]) -> List<Access> {
+  installed = site.installed()
+  wanted = site.wanted()
+  programs.flat_map(program => {
+    release = wanted[program]
+    safety.unprepared(installed, release).map(field => Access { release, field })
+  })
 }

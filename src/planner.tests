@@ -3,7 +3,11 @@ import ./samples
 import ./site_file
 
 fn planned_price(site: Site) -> Price? {
-  route = plan(site) catch :stuck { return none }
+  route = plan(site) catch :stuck(causes) {
+    expect not causes.is_empty()
+    return none
+  }
+
   var price = Price {}
   for step in route {
     expect model.is_safe(step.after)

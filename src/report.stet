@@ -1,6 +1,107 @@
 // Puts the program's findings into words.
 import ./pairs { Conflict }
-import ./safety { Access }
+import ./planner { NoRoute }
+import ./safety { Access, Hazard }
+import ./sites { Mixture, Site }
+import ./steps { Step }
+import ./stops
+
+const indent = "     "
+
+pub fn describe_route(site: Site, route: [Step]) -> Text {
+  if route.is_empty() {
+    return "Nothing to do: what's wanted is installed, and it's safe.\n"
+  }
+
+  manner = if route.any(step => step.is_stop()) {
+    "and some programs must stop together"
+  } else {
+    "one program at a time"
+  }
+
+  var text = "The upgrade takes {route.size.with_noun("step", "steps")}, {manner}.\n\n"
+  wanted = site.wanted()
+  for index, step in route {
+    mark = if step.is_reversible { "reversible" } else { "one-way" }
+    (heading, details) = describe_step(step, wanted)
+    text.add("{index + 1}. [{mark}] {heading}\n")
+    for line in details + undo_lines(step) { text.add("{indent}{line}\n") }
+  }
+
+  text
+}
+
+// Returns the step's heading, and the lines that go below it.
+fn describe_step(step: Step, wanted: Mixture) -> (Text, List<Text>) {
+  programs = step.replaced()
+  if programs is [program] { return (replacement(step, program, wanted), []) }
+
+  var lines = programs.map(program => replacement(step, program, wanted))
+  lines.push("Start {start_order(programs, step.before, step.after)}.")
+  for program in programs {
+    hazard = stops.hazard_alone(step, program) else continue
+    lines.push("Why not {step.before[program].program} alone: {describe_hazard(hazard)}.")
+  }
+
+  ("Stop together: {names(programs, step.before)}.", lines)
+}
+
+fn replacement(step: Step, program: Int, wanted: Mixture) -> Text {
+  incoming = step.after[program]
+  role = if incoming == wanted[program] { "" } else { ", a bridging release" }
+  "Replace {step.before[program].title()} with {incoming.version}{role}."
+}
+
+fn undo_lines(step: Step) -> List<Text> {
+  programs = step.replaced()
+  if step.is_reversible {
+    if not step.is_stop() { return [] }
+    order = start_order(programs, step.after, step.before)
+    return ["To undo: stop them all, put the old releases back, and start {order}."]
+  }
+
+  programs.flat_map(program => {
+    release = step.before[program]
+    safety.unprepared(step.after, release).map(field => {
+      "No way back: {carries_over(Access { release, field })}, which is no longer written."
+    })
+  })
+}
+
+fn start_order(programs: [Int], before: Mixture, after: Mixture) -> Text {
+  stages = stops.start_order(programs, before, after).map(stage => {
+    listed = names(stage, after)
+    if stage.size == 1 { listed } else { "{listed} at once (none may read until all have written)" }
+  })
+
+  stages.join(", then ")
+}
+
+fn names(programs: [Int], mixture: Mixture) -> Text {
+  programs.map(program => mixture[program].program).join(", ")
+}
+
+pub fn describe_refusal(refusal: NoRoute) -> Text {
+  (heading, reasons) = match refusal {
+    :unsafe_start(hazards) => ("what's installed is already unsafe", hazards.map(describe_hazard))
+    :unsafe_end(hazards) => ("the wanted releases can't run together", hazards.map(describe_hazard))
+    :stuck(accesses) => (
+      "no order, even with stops, prepares all that the wanted releases carry over",
+      accesses.map(access => "{carries_over(access)}, which nothing installed writes"),
+    )
+  }
+
+  var text = "There's no safe route: {heading}.\n\n"
+  for reason in reasons { text.add("- {reason}.\n") }
+  text
+}
+
+fn describe_hazard(hazard: Hazard) -> Text {
+  match hazard {
+    :unwritten(reader) => "{reads(reader)}, with no writer that agrees"
+    :collision(one, other) => "{writes(one)}, and {writes(other)}"
+  }
+}
 
 pub fn describe_conflicts(conflicts: [Conflict]) -> Text {
   var text = "{conflicts.size.with_noun("pair", "pairs")} of releases can't run together.\n"
@@ -23,4 +124,8 @@ fn reads(access: Access) -> Text {
 
 fn writes(access: Access) -> Text {
   "{access.release.title()} writes {access.field.description()}"
+}
+
+fn carries_over(access: Access) -> Text {
+  "{access.release.title()} carries over {access.field.description()}"
 }

@@ -22,10 +22,13 @@ data Candidate { cost: Cost, unfinished: Int, position: Int }
 
 Candidate is Ordered
 
+// These programs can't all reach their wanted releases.
+pub data Stuck { programs: List<ProgramId> }
+
 type Outcome = found(Route) | needs_larger_groups | impossible
 
 // What's installed has to be safe.
-pub fn find_route(catalog: Catalog) -> Route? {
+pub fn find_route(catalog: Catalog) -> Route {
   constraints = Constraints(catalog)
   var finder = MoveFinder(catalog, constraints), max_group = 1
   programs = List.filled_by(catalog.installed.size, program => program)
@@ -33,7 +36,7 @@ pub fn find_route(catalog: Catalog) -> Route? {
     match search(catalog, edit finder, programs, max_group) {
       :found(route) => return route
       :needs_larger_groups => max_group += 1
-      :impossible => return none
+      :impossible => fail Stuck { programs }
     }
   }
 }

@@ -54,3 +54,5 @@ pub fn Step.replaced(self) -> List<Int> {
     .filled_by(@before.size, program => program)
     .filter(program => @before[program] != @after[program])
 }
+
+pub fn Step.is_stop(self) -> Bool { @replaced().size > 1 }

@@ -20,7 +20,7 @@ fn expect_writers_first(programs: [Int], before: Mixture, after: Mixture) {
 }
 
 test "no program starts before the writers of what it reads, either way" (seed: Int) {
-  route = planner.plan(samples.random_site(seed)) catch :stuck { return }
+  route = planner.plan(samples.random_site(seed)) catch :stuck(_) { return }
   for step in route {
     expect_writers_first(step.replaced(), step.before, step.after)
     if step.is_reversible {
