@@ -30,7 +30,7 @@ pub fn Constraints.new(catalog: Catalog) -> Constraints {
   var heirs = catalog.releases.map(_ => List<ReleaseId>())
   for usage in catalog.usages {
     carriers = keepers(usage)
-    for keeper in carriers { prerequisites[keeper].push_unique(copy usage.writers) }
+    for keeper in carriers { prerequisites[keeper].push_unique(usage.writers) }
     catalog.each_pair(usage.writers, carriers, (writer, heir) => heirs[writer].push_unique(heir))
   }
 
@@ -43,7 +43,7 @@ fn safety_clauses(catalog: Catalog) -> List<Clause> {
   for usage in catalog.usages {
     // Either the program is at a release that doesn't read the field, or the field has a writer.
     for readers in usage.readers.chunks_by(reader => catalog.program_of[reader]) {
-      clauses.add(clause_of(alternatives(catalog, readers) + usage.writers))
+      clauses.add(clause_of(alternatives(catalog, readers) + copy usage.writers))
     }
   }
 

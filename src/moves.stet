@@ -1,11 +1,17 @@
-// Finds the safe moves from a combination.
+// Finds the moves that are worth trying from a combination.
 //
 // A move starts as one new release. While that leaves a clause unmet, one of the clause's releases
 // has to join it. So programs are only grouped when something ties them together, and any other
 // safe move can be split into ones that are found here.
+//
+// Trying every move would try every order of steps that have nothing to do with each other. So we
+// start from one unfinished program, and *involve* each program that could change which moves the
+// involved ones have. Some route has to move an involved program, and nothing that the others do
+// first can help or hinder that move, so it may as well come now. The moves of the involved
+// programs therefore include the start of a cheapest route. (They form a stubborn set.)
 import ./board { Board }
 import ./catalog { Catalog, ProgramId, ReleaseId }
-import ./constraints { ClauseId, Constraints }
+import ./constraints { ClauseId, Constraints, has_all_later }
 
 // Installs these releases, of different programs, in one step.
 pub data Move { releases: List<ReleaseId>, is_reversible: Bool }
@@ -21,6 +27,8 @@ pub type MoveFinder {
   // Once every group with a release has been tried, it's left out so that none is found twice.
   is_tried: List<Bool>,
   tried: List<ReleaseId> = [],
+  is_involved: List<Bool>,
+  involved: List<ProgramId> = [],
   choices: Choices = Choices {},
 }
 
@@ -29,10 +37,12 @@ pub fn MoveFinder.new(catalog: Catalog, constraints: Constraints) -> MoveFinder 
     board: Board(catalog, constraints),
     before: catalog.installed,
     is_tried: List.filled(catalog.releases.size, false),
+    is_involved: List.filled(catalog.installed.size, false),
   }
 }
 
-// `combination` has the running releases of the programs that may move, and has to be safe.
+// `combination` has the running releases of the programs that may move, and has to be safe and
+// unfinished.
 pub fn MoveFinder.find(edit self, combination: [ReleaseId], max_group: Int) -> Choices {
   @max_group = max_group
   for release in combination {
@@ -40,17 +50,42 @@ pub fn MoveFinder.find(edit self, combination: [ReleaseId], max_group: Int) -> C
     @before[@program_of(release)] = release
   }
 
-  for running in combination {
-    for release in running + 1..=@board.catalog.wanted[@program_of(running)] { @try_with(release) }
+  var fewest: Choices? = none
+  for release in combination {
+    if @board.catalog.is_wanted(release) { continue }
+    choices = @find_around(@program_of(release))
+    if choices.moves.size <= 1 { return choices }
+    if fewest is some(earlier) and earlier.moves.size <= choices.moves.size { continue }
+    fewest = choices
   }
 
+  fewest else panic("the search doesn't go on from the wanted combination")
+}
+
+fn MoveFinder.find_around(edit self, seed: ProgramId) -> Choices {
+  @involve(seed)
+  var done = 0
+  while done < @involved.size {  // The list grows as we go.
+    program = @involved[done]
+    for release in @before[program] + 1..=@board.catalog.wanted[program] { @try_with(release) }
+    done += 1
+  }
+
+  for program in @involved { @is_involved[program] = false }
+  @involved.clear()
   @forget_tried(0)
   replace(edit @choices, Choices {})
 }
 
 // Finds the moves that have the group so far, and this release.
 fn MoveFinder.try_with(edit self, release: ReleaseId) {
-  if not @can_join(release) or @board.unmet_prerequisite(release, @before) is not none { return }
+  @involve_if_ahead(release)
+  if not @can_join(release) { return }
+  if @board.unmet_prerequisite(release, @before) is some(writers) {
+    for writer in copy writers { @involve_if_ahead(writer) }
+    return
+  }
+
   if @group.size == @max_group {
     @choices.was_cut_short = true
     return
@@ -81,11 +116,38 @@ fn MoveFinder.complete_group(edit self) {
 
   @choices.moves.push(Move { releases: @group, is_reversible })
 
-  // The group is safe as it is. But a release that takes over one of its fields can't come later,
-  // as the field would have gone unwritten by then.
   for member in 0..@group.size {
-    for heir in constraints.heirs[@outgoing(@group[member])] { @try_with(heir) }
+    outgoing = @outgoing(@group[member])
+    for clause in constraints.clauses_with[outgoing] { @keep_met(constraints.clauses[clause]) }
+
+    // The group is safe as it is. But a release that takes over one of its fields can't come later,
+    // as the field would have gone unwritten by then.
+    for heir in constraints.heirs[outgoing] { @try_with(heir) }
   }
+}
+
+// Makes sure that a clause which is met now can't be broken by programs that aren't involved.
+fn MoveFinder.keep_met(edit self, clause: [ReleaseId]) {
+  var supporter: ProgramId? = none
+  for position, release in clause {
+    program = @program_of(release)
+    if @board.running[program] != release { continue }
+    if @is_involved[program] or has_all_later(@board.catalog, clause, position) { return }
+    supporter = program
+  }
+
+  @involve(supporter else panic("the group leaves every clause met"))
+}
+
+// Involves a release's program, unless that has already reached or passed it.
+fn MoveFinder.involve_if_ahead(edit self, release: ReleaseId) {
+  if release > @outgoing(release) { @involve(@program_of(release)) }
+}
+
+fn MoveFinder.involve(edit self, program: ProgramId) {
+  if @is_involved[program] { return }
+  @is_involved[program] = true
+  @involved.push(program)
 }
 
 // Of the clauses that the group leaves unmet, returns one with the fewest ways to meet it.

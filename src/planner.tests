@@ -1,5 +1,5 @@
 import ./model { Price }
-import ./samples
+import ./samples { migrating }
 import ./site_file
 
 fn planned_price(site: Site) -> Price? {
@@ -76,4 +76,19 @@ test "a release that takes over a field joins the group that gives it up" {
         writes site v1 export left
     """)
   expect planned_price(site) == Price { stops: [4], steps: 1 }
+}
+
+// These sites have far too many combinations to try them all.
+const plain: List<Text> = ["1/1", "2/2"]
+const bridged: List<Text> = ["1/1", "12/1", "2/2"]
+
+test "forty meters feed one display, and only those with no bridge stop with it" {
+  meters = List.filled_by(40, id => migrating(id, if id % 2 == 0 { bridged } else { plain }))
+  display = migrating(40, plain, sources: List.filled_by(40, id => id))
+  expect planned_price(Site { programs: meters + [display] }) == Price { stops: [21], steps: 41 }
+}
+
+test "forty programs in a chain each need their bridge, except the last" {
+  programs = List.filled_by(40, id => migrating(id, bridged, if id == 0 { [] } else { [id - 1] }))
+  expect planned_price(Site { programs }) == Price { steps: 79 }
 }

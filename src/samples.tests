@@ -1,4 +1,5 @@
-// Makes small random sites, crowded enough that their programs get in each other's way.
+// Makes sites for the tests: small random ones, crowded enough that their programs get in each
+// other's way, and large ones of a regular shape.
 import random { Rng }
 import ./fields { Field, Slot }
 import ./sites { Mixture, Program, Release, Site }
@@ -89,4 +90,24 @@ fn write_if_free(edit release: Release, field: Field) {
   if not release.writes.any(own => own.slot.overlaps(field.slot)) {
     release.add_write(field) catch _ { panic("the bytes are free") }
   }
+}
+
+// A program that moves a record of its own, and those that it reads, from one layout to the next.
+// Each release is named by the layouts that it uses: "12/1" writes both, and reads the first.
+pub fn migrating(id: Int, versions: [Str], sources: [Int] = []) -> Program {
+  name = "program{id}"
+  releases = versions.map(version => {
+    var release = Release.new(name, version)
+    (written, some(wanted)) = version.cut('/') else panic("a version has a slash")
+    for layout in written.bytes { write_if_free(edit release, reading_of(id, layout)) }
+    for source in sources { release.add_read(reading_of(source, wanted[0])) }
+    Frozen.of(release)
+  })
+
+  Program { name, releases }
+}
+
+fn reading_of(program: Int, layout: u8) -> Field {
+  slot = Slot { offset: layout, count: 1, scalar: :u8, record: "record{program}", meaning: "volts" }
+  Field { name: "reading", slot }
 }
