@@ -1,7 +1,7 @@
 // A combination of releases that the search can change a program at a time. It keeps count of the
 // running releases in each clause, so a change only costs as much as the clauses that it touches.
 import ./catalog { Catalog, ReleaseId }
-import ./constraints { Clause, ClauseId, Constraints }
+import ./constraints { Clause, ClauseId, Constraints, has_all_later }
 
 pub type Board {
   pub readonly catalog: read Catalog,
@@ -37,4 +37,29 @@ pub fn Board.unmet_prerequisite(self, release: ReleaseId, running: [ReleaseId]) 
   @constraints.prerequisites[release].first_where(writers => {
     not writers.any(writer => running[@catalog.program_of[writer]] == writer)
   })
+}
+
+// Whether a running release can give way to the next without closing off any route: the next one
+// can start now, and does all that the other programs could still want of this one.
+pub fn Board.is_harmless_to_leave(self, release: ReleaseId) -> Bool {
+  if @catalog.is_wanted(release) or @constraints.ends_a_carry[release] { return false }
+
+  @unmet_prerequisite(release + 1, @running) is none
+    and @constraints.clauses_with[release].all(id => {
+      clause = @constraints.clauses[id]
+      clause.has(release + 1) or @is_met_for_good(clause)
+    })
+}
+
+// Whether some program will meet the clause from now on, whichever releases it goes through.
+pub fn Board.is_met_for_good(self, clause: [ReleaseId]) -> Bool {
+  for position, release in clause {
+    if @is_running(release) and has_all_later(@catalog, clause, position) { return true }
+  }
+
+  false
+}
+
+pub fn Board.is_running(self, release: ReleaseId) -> Bool {
+  @running[@catalog.program_of[release]] == release
 }

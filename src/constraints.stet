@@ -17,6 +17,8 @@ pub type Constraints {
   pub readonly prerequisites: List<List<Clause>>,
   // For each release, the releases of other programs that carry over a field that it writes.
   pub readonly heirs: List<List<ReleaseId>>,
+  // For each release, whether it writes a field that's carried over, and the next one doesn't.
+  pub readonly ends_a_carry: List<Bool>,
 }
 
 pub fn Constraints.new(catalog: Catalog) -> Constraints {
@@ -28,13 +30,18 @@ pub fn Constraints.new(catalog: Catalog) -> Constraints {
 
   var prerequisites = catalog.releases.map(_ => List<Clause>())
   var heirs = catalog.releases.map(_ => List<ReleaseId>())
+  var ends_a_carry = List.filled(catalog.releases.size, false)
   for usage in catalog.usages {
     carriers = keepers(usage)
+    if carriers.is_empty() { continue }
     for keeper in carriers { prerequisites[keeper].push_unique(usage.writers) }
     catalog.each_pair(usage.writers, carriers, (writer, heir) => heirs[writer].push_unique(heir))
+    for writer in usage.writers {
+      if not usage.writers.has(writer + 1) { ends_a_carry[writer] = true }
+    }
   }
 
-  Constraints { clauses, clauses_with, prerequisites, heirs }
+  Constraints { clauses, clauses_with, prerequisites, heirs, ends_a_carry }
 }
 
 // Fields mostly change together, so many of them give the same clause, which is only kept once.

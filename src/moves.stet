@@ -11,7 +11,7 @@
 // programs therefore include the start of a cheapest route. (They form a stubborn set.)
 import ./board { Board }
 import ./catalog { Catalog, ProgramId, ReleaseId }
-import ./constraints { ClauseId, Constraints, has_all_later }
+import ./constraints { ClauseId, Constraints }
 
 // Installs these releases, of different programs, in one step.
 pub data Move { releases: List<ReleaseId>, is_reversible: Bool }
@@ -20,8 +20,9 @@ pub data Move { releases: List<ReleaseId>, is_reversible: Bool }
 pub data Choices { moves: List<Move> = [], was_cut_short: Bool = false }
 
 pub type MoveFinder {
-  board: Board,             // With the group installed
-  before: List<ReleaseId>,  // For each program, its release without the group
+  board: Board,                       // With the group installed
+  before: List<ReleaseId>,            // For each program, its release without the group
+  combination: List<ReleaseId> = [],  // The part of `before` that may move
   group: List<ReleaseId> = [],
   max_group: Int = 1,
   // Once every group with a release has been tried, it's left out so that none is found twice.
@@ -41,17 +42,28 @@ pub fn MoveFinder.new(catalog: Catalog, constraints: Constraints) -> MoveFinder 
   }
 }
 
-// `combination` has the running releases of the programs that may move, and has to be safe and
-// unfinished.
-pub fn MoveFinder.find(edit self, combination: [ReleaseId], max_group: Int) -> Choices {
-  @max_group = max_group
+// Sets the running releases of the programs that may move. They have to be safe, and unfinished.
+pub fn MoveFinder.stand_at(edit self, take combination: List<ReleaseId>) {
   for release in combination {
     @board.install(release)
     @before[@program_of(release)] = release
   }
 
+  @combination = combination
+}
+
+// Returns a move that can't add to the stops that are needed, though it may be a needless step.
+pub fn MoveFinder.harmless_move(self) -> Move? {
+  outgoing = try @combination.first_where(release => @board.is_harmless_to_leave(release))
+
+  // The next release writes all that this one carries over, or leaving it wouldn't be harmless.
+  Move { releases: [outgoing + 1], is_reversible: true }
+}
+
+pub fn MoveFinder.find(edit self, max_group: Int) -> Choices {
+  @max_group = max_group
   var fewest: Choices? = none
-  for release in combination {
+  for release in copy @combination {
     if @board.catalog.is_wanted(release) { continue }
     choices = @find_around(@program_of(release))
     if choices.moves.size <= 1 { return choices }
@@ -128,15 +140,16 @@ fn MoveFinder.complete_group(edit self) {
 
 // Makes sure that a clause which is met now can't be broken by programs that aren't involved.
 fn MoveFinder.keep_met(edit self, clause: [ReleaseId]) {
-  var supporter: ProgramId? = none
-  for position, release in clause {
-    program = @program_of(release)
-    if @board.running[program] != release { continue }
-    if @is_involved[program] or has_all_later(@board.catalog, clause, position) { return }
-    supporter = program
+  if @board.is_met_for_good(clause) { return }
+  if clause.any(release => @board.is_running(release) and @is_involved[@program_of(release)]) {
+    return
   }
 
-  @involve(supporter else panic("the group leaves every clause met"))
+  supporter = clause.first_where(release => @board.is_running(release)) else {
+    panic("the group leaves every clause met")
+  }
+
+  @involve(@program_of(supporter))
 }
 
 // Involves a release's program, unless that has already reached or passed it.

@@ -92,3 +92,9 @@ test "forty programs in a chain each need their bridge, except the last" {
   programs = List.filled_by(40, id => migrating(id, bridged, if id == 0 { [] } else { [id - 1] }))
   expect planned_price(Site { programs }) == Price { steps: 79 }
 }
+
+// Nobody can drop its old layout until its readers have, so the bridges are no help.
+test "twenty programs in a ring must all stop, and skip their bridges" {
+  programs = List.filled_by(20, id => migrating(id, bridged, sources: [(id + 1) % 20]))
+  expect planned_price(Site { programs }) == Price { stops: [20], steps: 1 }
+}

@@ -1,85 +1,137 @@
 // Finds the cheapest route through the safe combinations, by Dijkstra's algorithm.
+//
+// It takes two passes. The first only finds out which sizes of stop are needed, so it can install
+// any harmless bridge without trying to do without. The second finds the best route that has just
+// those stops, so it needn't exhaust the routes that have fewer.
 import ./catalog { Catalog, ProgramId, ReleaseId }
 import ./constraints { Constraints }
-import ./moves { Move, MoveFinder }
+import ./moves { Choices, Move, MoveFinder }
 import ./packing { Packed, Packing }
 
 // The releases that each step installs.
 pub type Route = List<List<ReleaseId>>
 
-// An earlier field outweighs all the later ones. `stops` has the size of each group that stops
-// together, largest first, so any number of small stops beats a larger one. Installing a wanted
-// release is free, since every route has to.
-data Cost { stops: List<Int> = [], bridges: Int = 0, one_way_steps: Int = 0 }
-
-Cost is Ordered
-
-// The best way that's known to a combination. `parent` is a position in the map of visits.
-data Visit { cost: Cost, parent: Int? }
-
-// Of combinations that cost the same, the one with the least left to do comes first.
-data Candidate { cost: Cost, unfinished: Int, position: Int }
-
-Candidate is Ordered
-
 // These programs can't all reach their wanted releases.
 pub data Stuck { programs: List<ProgramId> }
 
-type Outcome = found(Route) | needs_larger_groups | impossible
+// The size of each group that stops together, largest first. As lists are compared from the front,
+// any number of small stops beats a larger one.
+type Stops = List<Int>
+
+// An earlier field outweighs all the later ones. Installing a wanted release is free, since every
+// route has to.
+data Cost { stops: Stops = [], bridges: Int = 0, one_way_steps: Int = 0 }
+
+Cost is Ordered
+
+type Pass = least_stops(max_group: Int) | best_with(Stops)
+
+// The best way that's known to a combination. `parent` is a position in the map of visits.
+data Visit { cost: Cost, parent: Int?, is_expanded: Bool = false }
+
+// Of combinations with the same priority, the one with the least left to do comes first.
+data Candidate { priority: Cost, unfinished: Int, position: Int }
+
+Candidate is Ordered
+
+type Outcome = found(Route, Stops) | needs_larger_groups | impossible
 
 // What's installed has to be safe.
 pub fn find_route(catalog: Catalog) -> Route {
   constraints = Constraints(catalog)
-  var finder = MoveFinder(catalog, constraints), max_group = 1
+  var finder = MoveFinder(catalog, constraints)
   programs = List.filled_by(catalog.installed.size, program => program)
+  stops = least_stops(catalog, edit finder, programs)
+  :found(route, _) = search(catalog, edit finder, programs, :best_with(stops)) else {
+    panic("the first pass found a route with these stops")
+  }
+
+  route
+}
+
+fn least_stops(catalog: Catalog, edit finder: MoveFinder, programs: [ProgramId]) -> Stops {
+  var max_group = 1
   loop {
-    match search(catalog, edit finder, programs, max_group) {
-      :found(route) => return route
+    match search(catalog, edit finder, programs, :least_stops(max_group)) {
+      :found(_, stops) => return stops
       :needs_larger_groups => max_group += 1
       :impossible => fail Stuck { programs }
     }
   }
 }
 
-fn search(
-  catalog: Catalog,
-  edit finder: MoveFinder,
-  programs: [ProgramId],
-  max_group: Int,
-) -> Outcome {
+fn search(catalog: Catalog, edit finder: MoveFinder, programs: [ProgramId], pass: Pass) -> Outcome {
   packing = Packing(catalog, programs)
   var visits = Map<Packed, Visit>(), queue = Heap<Candidate>(), was_cut_short = false
   visits[packing.installed()] = Visit { cost: Cost {}, parent: none }
-  unfinished = programs.count(program => catalog.installed[program] != catalog.wanted[program])
-  queue.push(Candidate { cost: Cost {}, unfinished, position: 0 }, comes_first)
+  unfinished = programs.count(program => not catalog.is_wanted(catalog.installed[program]))
+  queue.push(Candidate { priority: Cost {}, unfinished, position: 0 }, comes_first)
 
   while queue.pop(comes_first) is some(current) {
-    if current.cost != visits.value_at(current.position).cost { continue }  // It was beaten since.
-    if current.unfinished == 0 { return :found(route_to(current.position, visits, packing)) }
+    if replace(edit visits.value_at(current.position).is_expanded, true) { continue }
+    so_far = visits.value_at(current.position).cost
+    if current.unfinished == 0 {
+      return :found(route_to(current.position, visits, packing), so_far.stops)
+    }
 
-    choices = finder.find(packing.unpack(visits.key_at(current.position)), max_group)
+    finder.stand_at(packing.unpack(visits.key_at(current.position)))
+    choices = pass.choices(edit finder)
     if choices.was_cut_short { was_cut_short = true }
     for move in choices.moves {
+      finished = move.releases.count(release => catalog.is_wanted(release))
+      cost = so_far.after(move, finished)
+      priority = pass.priority(cost) else continue
+
       var packed = copy visits.key_at(current.position)
       for release in move.releases {
         packing.set(edit packed, catalog.program_of[release], release)
       }
 
-      finished = move.releases.count(release => catalog.is_wanted(release))
-      cost = current.cost.after(move, finished)
-
       known = visits.position(packed)
       if known is some(position) and visits.value_at(position).cost <= cost { continue }
+
       position = known else visits.size
       visits.put(packed, Visit { cost, parent: current.position })
       queue.push(
-        Candidate { cost, unfinished: current.unfinished - finished, position },
+        Candidate { priority, unfinished: current.unfinished - finished, position },
         comes_first,
       )
     }
   }
 
   if was_cut_short { :needs_larger_groups } else { :impossible }
+}
+
+fn Pass.choices(self, edit finder: MoveFinder) -> Choices {
+  match self {
+    :least_stops(max_group) => {
+      move = finder.harmless_move() else return finder.find(max_group)
+      Choices { moves: [move] }
+    }
+    :best_with(stops) => finder.find(stops.first() else 1)
+  }
+}
+
+// Returns the part of a cost that the pass is after, or none if the pass has no use for the route.
+fn Pass.priority(self, cost: Cost) -> Cost? {
+  match self {
+    :least_stops(_) => Cost { stops: cost.stops }
+    :best_with(stops) => if is_part_of(cost.stops, stops) {
+      Cost { ..cost, stops: [] }
+    } else {
+      none
+    }
+  }
+}
+
+// Whether `part` can be made by leaving out some of `whole`.
+fn is_part_of(part: Stops, whole: Stops) -> Bool {
+  var matched = 0
+  for size in whole {
+    if part.get(matched) == size { matched += 1 }
+  }
+
+  matched == part.size
 }
 
 fn comes_first(a: Candidate, b: Candidate) -> Bool { a < b }
