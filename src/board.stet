@@ -39,6 +39,15 @@ pub fn Board.unmet_prerequisite(self, release: ReleaseId, running: [ReleaseId]) 
   })
 }
 
+// Whether it would be safe to install just this release.
+pub fn Board.can_install(self, release: ReleaseId) -> Bool {
+  outgoing = @running[@catalog.program_of[release]]
+  @unmet_prerequisite(release, @running) is none
+    and @constraints.clauses_with[outgoing].all(
+      id => @support[id] > 1 or @constraints.clauses[id].has(release)
+    )
+}
+
 // Whether a running release can give way to the next without closing off any route: the next one
 // can start now, and does all that the other programs could still want of this one.
 pub fn Board.is_harmless_to_leave(self, release: ReleaseId) -> Bool {

@@ -28,6 +28,9 @@ pub type MoveFinder {
   // Once every group with a release has been tried, it's left out so that none is found twice.
   is_tried: List<Bool>,
   tried: List<ReleaseId> = [],
+  // A release that can be installed by itself, and takes nobody's field away, is kept out of
+  // groups.
+  goes_alone: List<Bool>,
   is_involved: List<Bool>,
   involved: List<ProgramId> = [],
   choices: Choices = Choices {},
@@ -38,6 +41,7 @@ pub fn MoveFinder.new(catalog: Catalog, constraints: Constraints) -> MoveFinder 
     board: Board(catalog, constraints),
     before: catalog.installed,
     is_tried: List.filled(catalog.releases.size, false),
+    goes_alone: List.filled(catalog.releases.size, false),
     is_involved: List.filled(catalog.installed.size, false),
   }
 }
@@ -62,20 +66,18 @@ pub fn MoveFinder.harmless_move(self) -> Move? {
 
 pub fn MoveFinder.find(edit self, max_group: Int) -> Choices {
   @max_group = max_group
-  var fewest: Choices? = none
-  for release in copy @combination {
-    if @board.catalog.is_wanted(release) { continue }
-    choices = @find_around(@program_of(release))
-    if choices.moves.size <= 1 { return choices }
-    if fewest is some(earlier) and earlier.moves.size <= choices.moves.size { continue }
-    fewest = choices
+  for outgoing in @combination {
+    has_heirs = not @board.constraints.heirs[outgoing].is_empty()
+    for release in outgoing + 1..=@board.catalog.wanted[@program_of(outgoing)] {
+      @goes_alone[release] = not has_heirs and @board.can_install(release)
+    }
   }
 
-  fewest else panic("the search doesn't go on from the wanted combination")
-}
+  unfinished = @combination.first_where(release => not @board.catalog.is_wanted(release)) else {
+    panic("the search doesn't go on from the wanted combination")
+  }
 
-fn MoveFinder.find_around(edit self, seed: ProgramId) -> Choices {
-  @involve(seed)
+  @involve(@program_of(unfinished))
   var done = 0
   while done < @involved.size {  // The list grows as we go.
     program = @involved[done]
@@ -92,7 +94,7 @@ fn MoveFinder.find_around(edit self, seed: ProgramId) -> Choices {
 // Finds the moves that have the group so far, and this release.
 fn MoveFinder.try_with(edit self, release: ReleaseId) {
   @involve_if_ahead(release)
-  if not @can_join(release) { return }
+  if not @can_join(release) or (@goes_alone[release] and not @group.is_empty()) { return }
   if @board.unmet_prerequisite(release, @before) is some(writers) {
     for writer in copy writers { @involve_if_ahead(writer) }
     return
