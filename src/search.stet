@@ -7,6 +7,7 @@ import ./catalog { Catalog, ProgramId, ReleaseId }
 import ./constraints { Constraints }
 import ./moves { Choices, Move, MoveFinder }
 import ./packing { Packed, Packing }
+import ./presolve
 
 // The releases that each step installs.
 pub type Route = List<List<ReleaseId>>
@@ -39,11 +40,17 @@ type Outcome = found(Route, Stops) | needs_larger_groups | impossible
 // What's installed has to be safe.
 pub fn find_route(catalog: Catalog) -> Route {
   constraints = Constraints(catalog)
-  var finder = MoveFinder(catalog, constraints)
-  programs = List.filled_by(catalog.installed.size, program => program)
-  stops = least_stops(catalog, edit finder, programs)
-  :found(route, _) = search(catalog, edit finder, programs, :best_with(stops)) else {
-    panic("the first pass found a route with these stops")
+  stranded = presolve.stranded_programs(catalog, constraints)
+  if not stranded.is_empty() { fail Stuck { programs: stranded } }
+
+  var finder = MoveFinder(catalog, constraints), route: Route = []
+  for programs in presolve.clusters(catalog, constraints) {
+    stops = least_stops(catalog, edit finder, programs)
+    :found(part, _) = search(catalog, edit finder, programs, :best_with(stops)) else {
+      panic("the first pass found a route with these stops")
+    }
+
+    route += part
   }
 
   route

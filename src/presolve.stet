@@ -1,0 +1,42 @@
+// What can be settled before the search, to make it smaller.
+import graph { UnionFind }
+import ./catalog { Catalog, ProgramId, ReleaseId }
+import ./constraints { Constraints }
+
+// Splits the programs into clusters that share no clause, so that each can be planned by itself.
+// Prerequisites needn't be looked at: two writers of a field collide, so a clause links them too.
+pub fn clusters(catalog: Catalog, constraints: Constraints) -> List<List<ProgramId>> {
+  var linked = UnionFind.new()
+  for clause in constraints.clauses {
+    for release in clause {
+      _ = linked.union(catalog.program_of[clause[0]], catalog.program_of[release])
+    }
+  }
+
+  var members = Map<ProgramId, List<ProgramId>>()
+  for program, root in linked.labels(catalog.installed.size) {
+    members.get_or_insert(root, []).push(program)
+  }
+
+  members.values()
+}
+
+// Returns the programs that can't reach their wanted release, whatever the others do, because
+// nothing would prepare a field that it carries over.
+pub fn stranded_programs(catalog: Catalog, constraints: Constraints) -> List<ProgramId> {
+  var stranded = List<ProgramId>()
+  for program, installed in catalog.installed {
+    var reachable: List<ReleaseId> = [installed]
+    for release in installed + 1..=catalog.wanted[program] {
+      could_start = constraints.prerequisites[release].all(writers => {
+        writers.any(writer => catalog.program_of[writer] != program or reachable.has(writer))
+      })
+
+      if could_start { reachable.push(release) }
+    }
+
+    if not reachable.has(catalog.wanted[program]) { stranded.push(program) }
+  }
+
+  stranded
+}
