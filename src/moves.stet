@@ -12,6 +12,7 @@
 import ./board { Board }
 import ./catalog { Catalog, ProgramId, ReleaseId }
 import ./constraints { ClauseId, Constraints }
+import ./presolve
 
 // Installs these releases, of different programs, in one step.
 pub data Move { releases: List<ReleaseId>, is_reversible: Bool }
@@ -31,6 +32,7 @@ pub type MoveFinder {
   // A release that can be installed by itself, and takes nobody's field away, is kept out of
   // groups.
   goes_alone: List<Bool>,
+  is_superseded: List<Bool>,
   is_involved: List<Bool>,
   involved: List<ProgramId> = [],
   choices: Choices = Choices {},
@@ -42,6 +44,10 @@ pub fn MoveFinder.new(catalog: Catalog, constraints: Constraints) -> MoveFinder 
     before: catalog.installed,
     is_tried: List.filled(catalog.releases.size, false),
     goes_alone: List.filled(catalog.releases.size, false),
+    is_superseded: List.filled_by(
+      catalog.releases.size,
+      release => presolve.is_superseded(catalog, constraints, release),
+    ),
     is_involved: List.filled(catalog.installed.size, false),
   }
 }
@@ -183,7 +189,10 @@ fn MoveFinder.tightest_unmet_clause(self) -> ClauseId? {
 fn MoveFinder.can_join(self, release: ReleaseId) -> Bool {
   program = @program_of(release)
   is_in_group = @board.running[program] != @before[program]
-  release > @before[program] and not is_in_group and not @is_tried[release]
+  release > @before[program]
+    and not is_in_group
+    and not @is_tried[release]
+    and not @is_superseded[release]
 }
 
 fn MoveFinder.forget_tried(edit self, keep: Int) {

@@ -98,3 +98,10 @@ test "twenty programs in a ring must all stop, and skip their bridges" {
   programs = List.filled_by(20, id => migrating(id, bridged, sources: [(id + 1) % 20]))
   expect planned_price(Site { programs }) == Price { stops: [20], steps: 1 }
 }
+
+test "forty readers skip the releases that change nothing" {
+  history = ["1/1", "1/1.1", "2/2", "2/2.1", "2/2.2"]
+  readers = List.filled_by(40, id => migrating(id + 1, history, sources: [0]))
+  expect planned_price(Site { programs: readers + [migrating(0, plain)] })
+    == Price { stops: [41], steps: 1 }
+}

@@ -40,3 +40,15 @@ pub fn stranded_programs(catalog: Catalog, constraints: Constraints) -> List<Pro
 
   stranded
 }
+
+// Whether a route could always use the program's next release in place of this bridge, at no cost.
+// That's so for most releases of a long history, which change nothing that's shared.
+pub fn is_superseded(catalog: Catalog, constraints: Constraints, release: ReleaseId) -> Bool {
+  if catalog.is_wanted(release) or constraints.ends_a_carry[release] { return false }
+
+  next = release + 1
+  constraints.clauses_with[release].all(clause => constraints.clauses[clause].has(next))
+    and constraints.prerequisites[next].all(
+      writers => constraints.prerequisites[release].has(writers)
+    )
+}
