@@ -140,7 +140,7 @@ fn hazard_of(mixture: Mixture, program: Size) -> Hazard? {
   for other, rival in mixture {
     if other == program { continue }
     for field in release.writes {
-      theirs = rival.writes.first_where(each => each.slot.overlaps(field.slot)) else continue
+      theirs = rival.write_over(field.slot) else continue
       return :collision(Access { release, field }, Access { release: rival, field: theirs })
     }
   }
@@ -159,7 +159,7 @@ fn stranded_reader(outgoing: Release, after: Mixture) -> Access? {
   for dropped in outgoing.writes {
     if has_writer(after, dropped.slot) { continue }
     for release in after {
-      field = release.reads.first_where(each => each.slot == dropped.slot) else continue
+      field = release.read_of(dropped.slot) else continue
       return Access { release, field }
     }
   }

@@ -87,7 +87,7 @@ fn bridge(
 }
 
 fn write_if_free(edit release: Release, field: Field) {
-  if not release.writes.any(own => own.slot.overlaps(field.slot)) {
+  if release.write_over(field.slot) is none {
     release.add_write(field) catch _ { panic("the bytes are free") }
   }
 }

@@ -6,7 +6,12 @@ pub type Release {
   pub readonly version: Text,
   pub readonly reads: List<Field> = [],
   pub readonly writes: List<Field> = [],
+  // Most releases have nothing to do with most records, so this saves looking through their fields.
+  records: Set<Text> = Set(),
 }
+  claim every field in @reads { @records.has(field.slot.record) }
+  claim every field in @writes { @records.has(field.slot.record) }
+
   // A release never writes one of its own fields over another.
   claim every a in @writes {
     every b in @writes { a.slot == b.slot or not share_a_byte(a.slot, b.slot) }
@@ -27,21 +32,40 @@ pub fn Release.new(program: Str, version: Str) -> Release { Release { program, v
 
 // A field that's in two of a release's layouts is only kept once, here and in add_write.
 pub fn Release.add_read(edit self, field: Field) {
-  if not @is_reader_of(field.slot) { @reads.push(field) }
+  if @read_of(field.slot) is not none { return }
+
+  @records.add(field.slot.record)
+  @reads.push(field)
 }
 
 pub fn Release.add_write(edit self, field: Field) {
   if @is_writer_of(field.slot) { return }
-  if @writes.first_where(own => own.slot.overlaps(field.slot)) is some(earlier) {
-    fail Overwrites { earlier }
-  }
+  if @write_over(field.slot) is some(earlier) { fail Overwrites { earlier } }
 
+  @records.add(field.slot.record)
   @writes.push(field)
 }
 
-pub fn Release.is_reader_of(self, slot: Slot) -> Bool { @reads.any(field => field.slot == slot) }
+pub fn Release.read_of(self, slot: Slot) -> read Field? {
+  claim (result is none) == every field in @reads { field.slot != slot }
 
-pub fn Release.is_writer_of(self, slot: Slot) -> Bool { @writes.any(field => field.slot == slot) }
+  if not @records.has(slot.record) { return none }
+  @reads.first_where(field => field.slot == slot)
+}
+
+// Finds a field that the release writes to any of the slot's bytes.
+pub fn Release.write_over(self, slot: Slot) -> read Field? {
+  claim (result is none) == every field in @writes { not share_a_byte(field.slot, slot) }
+
+  if not @records.has(slot.record) { return none }
+  @writes.first_where(field => field.slot.overlaps(slot))
+}
+
+pub fn Release.is_writer_of(self, slot: Slot) -> Bool {
+  claim result == any field in @writes { field.slot == slot }
+
+  @records.has(slot.record) and @writes.any(field => field.slot == slot)
+}
 
 // Returns the fields whose values the release takes over from whoever wrote them before it started.
 pub fn Release.carried_over(self) -> List<Field> {
