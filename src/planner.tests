@@ -25,10 +25,10 @@ test "a route is safe, and as cheap as the model's" (seed: Int) {
 }
 
 // The fixed seeds make sure that every kind of answer is compared, on every run.
-test "it matches the model on a thousand sites, of every kind" {
+test "it matches the model on three thousand sites, of every kind" {
   set_time_limit(120s)
   var kinds = Set<Text>()
-  for seed in 1000..2000 {
+  for seed in 1000..4000 {
     site = samples.random_site(seed)
     expected = model.lowest_price(site)
     expect (seed, planned_price(site)) == (seed, expected)

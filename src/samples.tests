@@ -7,6 +7,11 @@ import ./sites { Mixture, Program, Release, Site }
 // What's installed is safe. So is what's wanted, but the bridging releases may be anything.
 pub fn random_site(seed: Int) -> Site {
   var rng = random.new(seed)
+  if rng.chance(0.5) { rewritten_site(edit rng) } else { evolved_site(edit rng) }
+}
+
+// The wanted releases are drawn afresh, and bridges are mixed from the two ends.
+fn rewritten_site(edit rng: Rng) -> Site {
   program_count = rng.between(2, 6)
   place_count = rng.between(2, 8)
   carry_chance = [0.0, 0.1, 0.4][rng.below(3)]
@@ -25,6 +30,57 @@ pub fn random_site(seed: Int) -> Site {
   }
 
   Site { programs }
+}
+
+data Assignment { field: Field, writer: Int, readers: List<Int> }
+
+// A safe mixture changes a field at a time, and each program that's affected makes a release. So
+// fields are often handed from one program to another, and some programs never change.
+fn evolved_site(edit rng: Rng) -> Site {
+  program_count = rng.between(2, 5)
+  var places =
+    List.filled_by(rng.between(1, 4), place => random_assignment(edit rng, place, program_count))
+  var histories =
+    List.filled_by(program_count, id => [release_for(id, 0, places)] + List<Release>())
+  for version in 1..=rng.between(1, 7) {
+    place = rng.below(places.size)
+    places[place] = random_assignment(edit rng, place, program_count)
+    for id, edit history in histories {
+      release = release_for(id, version, places)
+      latest = history[history.size - 1]
+      if release.reads == latest.reads and release.writes == latest.writes { continue }
+      if history.size == 4 or (history.size > 1 and rng.chance(0.3)) { history.pop() }
+      history.push(release)
+    }
+  }
+
+  Site {
+    programs: histories.map(history => Program {
+      name: history[0].program,
+      releases: history.map(release => Frozen.of(release)),
+    }),
+  }
+}
+
+fn random_assignment(edit rng: Rng, place: Int, program_count: Int) -> Assignment? {
+  if rng.chance(0.25) { return none }
+
+  Assignment {
+    field: random_field(edit rng, place),
+    writer: rng.below(program_count),
+    readers: List.filled_by(rng.below(3), _ => rng.below(program_count)),
+  }
+}
+
+fn release_for(id: Int, version: Int, places: [Assignment?]) -> Release {
+  var release = Release.new("program{id}", "{version}")
+  for place in places {
+    assignment = place else continue
+    if assignment.writer == id { write_if_free(edit release, assignment.field) }
+    if assignment.readers.has(id) { release.add_read(assignment.field) }
+  }
+
+  release
 }
 
 // Each place is four bytes, of one of two records. Its fields are mostly the same from one mixture
