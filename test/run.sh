@@ -1,0 +1,60 @@
+#!/bin/sh
+# Tries the built program, $PROGRAM, on each exit code and on large sites.
+set -eu
+
+# Runs the program, saves what it prints in the files out and err, and checks its exit code.
+expect_exit() {
+  expected=$1
+  shift
+  code=0
+  "$PROGRAM" "$@" > out 2> err || code=$?
+  [ "$code" = "$expected" ] || { echo "$*: expected exit $expected, got $code: $(cat err)"; exit 1; }
+}
+
+expect_lines() {
+  found=$(grep -cF -- "$2" out || true)
+  [ "$found" = "$1" ] || { echo "expected $1 lines with '$2', but found $found"; exit 1; }
+}
+
+# Prints a site in which each of $1 meters moves $2 fields to a new layout, and one display reads
+# them all. The first $3 meters have a bridging release.
+meters() {
+  awk -v meters="$1" -v fields="$2" -v bridged="$3" 'BEGIN {
+    for (f = 0; f < fields; f++) names = names " f" f
+    for (m = 0; m < meters; m++) {
+      for (v = 1; v <= 2; v++) {
+        print "layout r" m, v
+        for (f = 0; f < fields; f++) print "field f" f, 4 * (v * fields + f), "u32le reading", f
+      }
+      print "program meter" m "\nrelease 1\nwrites r" m, 1, names
+      if (m < bridged) print "release 1.5\nwrites r" m, 1, names "\nwrites r" m, 2, names
+      print "release 2\nwrites r" m, 2, names
+    }
+    print "program display"
+    for (v = 1; v <= 2; v++) {
+      print "release", v
+      for (m = 0; m < meters; m++) print "reads r" m, v, names
+    }
+  }'
+}
+
+meters 100 100 100 > bridged.site
+expect_exit 0 bridged.site
+expect_lines 201 '[reversible] Replace'
+expect_lines 1 '101. [reversible] Replace display 1 with 2.'
+
+expect_exit 0 --pairs bridged.site
+expect_lines 1 "200 pairs of releases can't run together."
+
+meters 300 10 150 > mixed.site
+expect_exit 1 < mixed.site
+expect_lines 1 'Stop together: meter150, meter151,'
+expect_lines 151 'Why not'
+expect_lines 150 'a bridging release'
+
+printf 'program late\nrelease 1\nreads r0 2 f0\n' | cat mixed.site - > unsafe.site
+expect_exit 3 unsafe.site
+expect_lines 1 'late 1 reads r0.f0'
+
+expect_exit 2 missing.site
+grep -qF 'no such file or folder' err
