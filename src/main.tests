@@ -148,6 +148,32 @@ test "programs that need each other's new fields start at once" with scenarios {
   })
 }
 
+test "a stop names the programs whose readings it pauses" with scenarios {
+  programs = """
+    program meter
+      release 1
+        writes feeder v1 voltage total
+      release 2
+        writes feeder v3 voltage
+        writes feeder v1 total
+    program display
+      release 1
+        reads feeder v1 voltage
+      release 2
+        reads feeder v3 voltage
+    program billing
+      release 1
+        reads feeder v1 total
+    program clock
+      release 1
+    """
+  with_site(programs, () => {
+    printed = run_command("site").stdout
+    expect printed.contains("1. [reversible] Stop together: meter, display.\n")
+    expect printed.contains("Left running on the last values written: billing.\n")
+  })
+}
+
 test "there may be nothing to do" with scenarios {
   with_site("program meter\nrelease 1", () => {
     expect run_command("site")

@@ -38,6 +38,11 @@ fn describe_step(step: Step, wanted: Mixture) -> (Text, List<Text>) {
 
   var lines = programs.map(program => replacement(step, program, wanted))
   lines.push("Start {start_order(programs, step.before, step.after)}.")
+  bystanders = stops.bystanders(step)
+  if not bystanders.is_empty() {
+    lines.push("Left running on the last values written: {names(bystanders, step.before)}.")
+  }
+
   for program in programs {
     hazard = stops.hazard_alone(step, program) else continue
     lines.push("Why not {step.before[program].program} alone: {describe_hazard(hazard)}.")

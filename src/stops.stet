@@ -1,5 +1,6 @@
 // Explains a step that stops several programs, and says how to start them again.
 import graph
+import ./fields { Slot }
 import ./safety { Hazard }
 import ./sites { Mixture }
 import ./steps { Step }
@@ -28,4 +29,22 @@ pub fn start_order(programs: [Int], before: Mixture, after: Mixture) -> List<Lis
   }
 
   graph.strongly_connected_components(programs, waits_for).map(stage => stage.sorted())
+}
+
+// Returns the programs that keep running through the step, but read a field of one that stops.
+pub fn bystanders(step: Step) -> List<Int> {
+  stopped = step.replaced()
+  var paused = Set<Slot>()
+  for program in stopped {
+    for field in step.before[program].writes { paused.add(field.slot) }
+  }
+
+  var found = List<Int>()
+  for program, release in step.before {
+    if release.reads.any(field => paused.has(field.slot)) and not stopped.has(program) {
+      found.push(program)
+    }
+  }
+
+  found
 }
