@@ -40,8 +40,7 @@ fn evolved_site(edit rng: Rng) -> Site {
   program_count = rng.between(2, 5)
   var places =
     List.filled_by(rng.between(1, 4), place => random_assignment(edit rng, place, program_count))
-  var histories =
-    List.filled_by(program_count, id => [release_for(id, 0, places)] + List<Release>())
+  var histories = List.filled_by(program_count, id => List.filled(1, release_for(id, 0, places)))
   for version in 1..=rng.between(1, 7) {
     place = rng.below(places.size)
     places[place] = random_assignment(edit rng, place, program_count)
