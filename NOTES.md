@@ -20,5 +20,16 @@
 3. No program ever reads bytes that were written as something else, even as it starts.
 4. A step is marked reversible if undoing it is equally safe, and only then.
 5. A route leads from what I have installed to what I want, with no gaps.
-6. I'm never told to stop programs, or to install a bridging release, when a route could do without.
-   Nor am I told that there's no route when there is one.
+6. I'm never told to stop programs together if a route could do without, or to install a bridging
+   release for nothing. Nor am I told that there's no route when there is one.
+
+## Other rules
+- A release that writes one of its own fields over another is refused as bad input. Fields of a
+  layout may overlap, as in a union, so long as no release writes both.
+- An array agrees only with an array of the same length, and not with one of its items. `u8[1]` is
+  `u8`.
+- Meanings are compared word for word. Case matters, and the spacing between words doesn't.
+- `--pairs` gives one reason for each pair. It leaves out a reader whose field could be written by
+  two other programs, since no single release is to blame. The route still allows for it.
+- An unsafe installed or wanted mixture is reported with one reason for each program at fault.
+- Of equally good routes, the same file always gives the same one.
