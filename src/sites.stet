@@ -74,9 +74,17 @@ pub fn Release.carried_over(self) -> List<Field> {
 
 pub fn Release.title(self) -> Text { "{@program} {@version}" }
 
-pub fn Site.installed(self) -> Mixture { @programs.map(program => program.releases[0]) }
+pub fn Site.installed(self) -> Mixture {
+  claim result.size == @programs.size
+  claim every id, program in @programs { program.releases.first() == result[id] }
+
+  @programs.map(program => program.releases[0])
+}
 
 pub fn Site.wanted(self) -> Mixture {
+  claim result.size == @programs.size
+  claim every id, program in @programs { program.releases.last() == result[id] }
+
   @programs.map(program => program.releases[program.releases.size - 1])
 }
 
