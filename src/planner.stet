@@ -3,7 +3,7 @@ import ./catalog { Catalog }
 import ./safety { Access, Hazard }
 import ./search
 import ./sites { Mixture, Site }
-import ./steps { Step, leads }
+import ./steps { Step, is_route }
 
 pub type NoRoute =
   | unsafe_start(List<Hazard>)
@@ -11,7 +11,7 @@ pub type NoRoute =
   | stuck(List<Access>)  // No route prepares all of these fields, which wanted releases carry over.
 
 pub fn plan(site: Site) -> List<Step> {
-  claim if succeeds { leads(site.installed(), result, site.wanted()) }
+  claim if succeeds { is_route(site, result) }
 
   at_start = safety.hazards(site.installed())
   if not at_start.is_empty() { fail NoRoute.unsafe_start(at_start) }

@@ -101,3 +101,26 @@ pub fn Site.offers(self, mixture: Mixture) -> Bool {
 
   true
 }
+
+// Whether a program stays as it is, or moves to a release that's listed later.
+pub spec fn never_goes_back(program: Program, from: Frozen<Release>, to: Frozen<Release>) -> Bool {
+  from == to
+    or (program.releases.find(from) is some(older)
+      and program.releases.find(to) is some(newer)
+      and older < newer)
+}
+
+// Whether each program that changes is given a newer release.
+pub fn Site.is_upgrade(self, before: Mixture, after: Mixture) -> Bool {
+  require before.size == @programs.size, after.size == @programs.size
+  claim result == every id, program in @programs { never_goes_back(program, before[id], after[id]) }
+
+  for id, program in @programs {
+    if before[id] == after[id] { continue }
+    older = program.releases.find(before[id]) else return false
+    newer = program.releases.find(after[id]) else return false
+    if newer <= older { return false }
+  }
+
+  true
+}

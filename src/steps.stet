@@ -1,6 +1,6 @@
 // The steps of a route. Only `check` can make one, so a step that gets printed has been checked.
 import ./safety { can_follow, is_safe }
-import ./sites { Mixture, Site }
+import ./sites { Mixture, Site, never_goes_back }
 
 // The programs that differ between the two mixtures are all stopped, replaced and started again.
 pub type Step {
@@ -9,6 +9,7 @@ pub type Step {
   pub readonly is_reversible: Bool,
 }
   claim @before.size == @after.size
+  claim @before != @after
   claim is_safe_change(@before, @after)
   claim @is_reversible == is_safe_change(@after, @before)
 
@@ -16,8 +17,24 @@ spec fn is_safe_change(before: Mixture, after: Mixture) -> Bool {
   is_safe(before) and is_safe(after) and can_follow(before, after)
 }
 
+// Whether the steps take the site from what's installed to what's wanted, only ever forward.
+pub spec fn is_route(site: Site, steps: [Step]) -> Bool {
+  is_safe(site.wanted())
+    and leads(site.installed(), steps, site.wanted())
+    and every step in steps { goes_forward(site, step.before, step.after) }
+}
+
+// Whether `after` has one of each program's own releases, and none that's older than in `before`.
+spec fn goes_forward(site: Site, before: Mixture, after: Mixture) -> Bool {
+  before.size == site.programs.size
+    and after.size == site.programs.size
+    and every id, program in site.programs {
+      program.releases.has(after[id]) and never_goes_back(program, before[id], after[id])
+    }
+}
+
 // Whether the steps go from `start` to `end`, each beginning where the last one ended.
-pub spec fn leads(start: Mixture, steps: [Step], end: Mixture) -> Bool {
+spec fn leads(start: Mixture, steps: [Step], end: Mixture) -> Bool {
   if steps.is_empty() { return start == end }
   steps[0].before == start
     and steps[steps.size - 1].after == end
@@ -26,20 +43,18 @@ pub spec fn leads(start: Mixture, steps: [Step], end: Mixture) -> Bool {
 
 // Turns the mixture after each step into a step. Returns none unless they're a safe route.
 pub fn check(site: Site, mixtures: [Mixture]) -> List<Step>? {
-  claim if result is some(steps) {
-    is_safe(site.wanted()) and leads(site.installed(), steps, site.wanted())
-  }
-
-  claim if result is some(steps) {
-    every step in steps { site.offers(step.after) }
-  }
+  claim if result is some(steps) { is_route(site, steps) }
 
   var steps = List<Step>(), before = site.installed()
   if not safety.hazards(before).is_empty() { return none }
   for after in mixtures {
     invariant is_safe(before) and leads(site.installed(), steps, before)
+    invariant before.size == site.programs.size
+    invariant every step in steps { goes_forward(site, step.before, step.after) }
 
-    if not site.offers(after) or safety.new_hazard(before, after) is not none { return none }
+    if not site.offers(after) { return none }
+    if before == after or not site.is_upgrade(before, after) { return none }
+    if safety.new_hazard(before, after) is not none { return none }
     if not safety.is_prepared(before, after) { return none }
     steps.push(Step { before, after, is_reversible: safety.is_prepared(after, before) })
     before = after

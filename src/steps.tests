@@ -53,3 +53,14 @@ test "a route is refused if it mixes up its programs" {
   site = site_file.parse(widening)
   expect check(site, [site.installed().reversed(), site.wanted()]) is none
 }
+
+// Every mixture here is safe, and every release finds what it carries over.
+test "a route is refused if it goes back to an older release" {
+  expect check_route([[1, 0], [0, 0], [1, 0], [1, 1], [2, 1]]) is none
+  expect check_route([[1, 0], [1, 1], [1, 0], [1, 1], [2, 1]]) is none
+}
+
+test "a route is refused if a step replaces nothing" {
+  expect check_route([[0, 0], [1, 0], [1, 1], [2, 1]]) is none
+  expect check_route([[1, 0], [1, 1], [2, 1], [2, 1]]) is none
+}
