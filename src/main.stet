@@ -8,6 +8,7 @@ import ./planner
 import ./report
 import ./site_file
 import ./sites { Site }
+import ./steps { replaces_several }
 
 // Finds a safe order for upgrading programs that share memory records.
 data Options {
@@ -26,6 +27,15 @@ table Exit    | code: u8 {
 }
 
 fn answer(site: Site, options: Options) -> (Exit, Text) {
+  // The route that's described is the one that was checked, and the exit code goes with it.
+  claim if not options.pairs and planner.plan(site) returns route {
+    result.1 == report.describe_route(site, route)
+      and result.0.code == if any step in route { replaces_several(step) } { 1 } else { 0 }
+  }
+
+  claim if not options.pairs and planner.plan(site) fails _ { result.0.code == 3 }
+  claim if options.pairs { result.0.code == 0 }
+
   if options.pairs {
     return (:done, report.describe_conflicts(pairs.incompatible(Catalog(site))))
   }
@@ -40,6 +50,19 @@ fn complain(exit: Exit, message: Str) -> u8 {
 }
 
 fn main() -> u8 {
+  // It only ever prints the answer for the site that it read, and then exits with that answer's
+  // code.
+  claim before io.write_stdout(text) {
+    any site_file.parse(_) returned site {
+      any answer(asked, _) returned reply { identical(asked, site) and text == reply.1.bytes }
+    }
+  }
+
+  claim not (io.write_stdout returned _) or any answer returned reply { result == reply.0.code }
+  claim if io.write_stdout failed _ { result == 4 }
+  claim if site_file.parse failed _ { result == 2 }
+  claim if succeeds { not (answer returned _) or io.write_stdout called }
+
   options = cli.read<Options>("upgrade-order") catch e { return cli.report(e) }
   input = io.reader_or_stdin(options.file?.path()).read_all() catch e {
     return complain(:bad_input, "{e}")

@@ -65,9 +65,27 @@ pub fn check(site: Site, mixtures: [Mixture]) -> List<Step>? {
 
 // Returns the positions of the programs that the step replaces.
 pub fn Step.replaced(self) -> List<Int> {
+  claim every program: Int { result.has(program) == replaces(self, program) }
+  claim every i in 1..result.size { result[i - 1] < result[i] }
+  claim not result.is_empty()
+
   List
     .filled_by(@before.size, program => program)
     .filter(program => @before[program] != @after[program])
 }
 
-pub fn Step.is_stop(self) -> Bool { @replaced().size > 1 }
+pub fn Step.is_stop(self) -> Bool {
+  claim result == replaces_several(self)
+
+  @replaced().size > 1
+}
+
+pub spec fn replaces(step: Step, program: Int) -> Bool {
+  0 <= program < step.before.size and step.before[program] != step.after[program]
+}
+
+pub spec fn replaces_several(step: Step) -> Bool {
+  any one in 0..step.before.size {
+    any other in 0..one { replaces(step, one) and replaces(step, other) }
+  }
+}
