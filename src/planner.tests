@@ -33,6 +33,7 @@ test "it matches the model on three thousand sites, of every kind" {
     expected = model.lowest_price(site)
     expect (seed, planned_price(site)) == (seed, expected)
 
+    if has_array_over_a_later_field(site) { kinds.add("array") }
     price = expected else {
       kinds.add("no route")
       continue
@@ -43,7 +44,16 @@ test "it matches the model on three thousand sites, of every kind" {
     if price.one_way_steps > 0 { kinds.add("one-way") }
   }
 
-  expect kinds == Set.of(["no route", "0 stops", "1 stops", "several stops", "bridge", "one-way"])
+  expect kinds
+    == Set.of(["no route", "0 stops", "1 stops", "several stops", "bridge", "one-way", "array"])
+}
+
+// Whether a field starts within an array, past its first item.
+fn has_array_over_a_later_field(site: Site) -> Bool {
+  slots = Catalog(site).usages.map(usage => usage.slot)
+  slots.any(array => {
+    slots.any(other => array.overlaps(other) and other.offset >= array.offset + array.scalar.size)
+  })
 }
 
 // North takes over east's total, and south takes over west's. North can only start once west has

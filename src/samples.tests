@@ -38,12 +38,12 @@ data Assignment { field: Field, writer: Int, readers: List<Int> }
 // fields are often handed from one program to another, and some programs never change.
 fn evolved_site(edit rng: Rng) -> Site {
   program_count = rng.between(2, 5)
-  var places =
-    List.filled_by(rng.between(1, 4), place => random_assignment(edit rng, place, program_count))
+  var places: List<Assignment?> = List.filled(rng.between(1, 4), none)
+  for place in 0..places.size { reassign(edit rng, edit places, place, program_count) }
   var histories = List.filled_by(program_count, id => List.filled(1, release_for(id, 0, places)))
   for version in 1..=rng.between(1, 7) {
     place = rng.below(places.size)
-    places[place] = random_assignment(edit rng, place, program_count)
+    reassign(edit rng, edit places, place, program_count)
     for id, edit history in histories {
       release = release_for(id, version, places)
       latest = history[history.size - 1]
@@ -61,11 +61,18 @@ fn evolved_site(edit rng: Rng) -> Site {
   }
 }
 
-fn random_assignment(edit rng: Rng, place: Int, program_count: Int) -> Assignment? {
-  if rng.chance(0.25) { return none }
+// The place's new field, if it gets one, ousts any that it overlaps.
+fn reassign(edit rng: Rng, edit places: List<Assignment?>, place: Int, program_count: Int) {
+  places[place] = none
+  if rng.chance(0.25) { return }
 
-  Assignment {
-    field: random_field(edit rng, place),
+  field = random_field(edit rng, place)
+  for edit other in places {
+    if other is some(taken) and taken.field.slot.overlaps(field.slot) { other = none }
+  }
+
+  places[place] = Assignment {
+    field,
     writer: rng.below(program_count),
     readers: List.filled_by(rng.below(3), _ => rng.below(program_count)),
   }
@@ -83,15 +90,20 @@ fn release_for(id: Int, version: Int, places: [Assignment?]) -> Release {
 }
 
 // Each place is four bytes, of one of two records. Its fields are mostly the same from one mixture
-// to the next, but may differ in position, type or meaning.
+// to the next, but may differ in position, type, length or meaning. A long array runs on over the
+// places after it.
 fn random_field(edit rng: Rng, place: Int) -> Field {
   record = if place % 2 == 0 { "feeder" } else { "breaker" }
   usual = Slot { offset: place / 2 * 4, count: 1, scalar: :u16le, record, meaning: "usual" }
-  slot = match rng.below(12) {
+  slot = match rng.below(20) {
     0 => Slot { ..usual, offset: usual.offset + 1 }
     1 => Slot { ..usual, offset: usual.offset + 2 }
     2 => Slot { ..usual, scalar: :u32le }
     3 => Slot { ..usual, meaning: "other" }
+    4 => Slot { ..usual, count: 2 }
+    5 => Slot { ..usual, count: 2, scalar: :u8 }
+    6 => Slot { ..usual, count: 3 }
+    7 => Slot { ..usual, count: 9, scalar: :u8 }
     else => usual
   }
 
@@ -109,8 +121,9 @@ fn safe_mixture(
   for place in 0..place_count {
     if rng.chance(0.4) { continue }
     field = random_field(edit rng, place)
+    if releases.any(release => release.write_over(field.slot) is not none) { continue }
     owner = if rng.chance(0.85) { place % program_count } else { rng.below(program_count) }
-    releases[owner].add_write(field) catch _ { panic("places don't overlap") }
+    write_if_free(edit releases[owner], field)
     for id, edit release in releases {
       if rng.chance(if id == owner { carry_chance } else { 0.4 }) { release.add_read(field) }
     }
