@@ -75,3 +75,30 @@ pub fn lowest_price(site: Site) -> Price? {
 
   best[safe.size - 1]
 }
+
+// Whether these programs would find all that they read, once they had all written.
+fn are_fed(programs: [Int], have_written: Mixture, after: Mixture) -> Bool {
+  slots = written(have_written + programs.map(program => after[program]))
+  programs.all(program => after[program].reads.all(field => slots.has(field.slot)))
+}
+
+// Whether each stage is fed by the time that it starts, and no part of one could have gone first.
+pub fn is_finest_start_order(stages: [List<Int>], before: Mixture, after: Mixture) -> Bool {
+  var have_written = copy before
+  for stage in stages {
+    if stage.is_empty() or not are_fed(stage, have_written, after) { return false }
+    for part in subsets(stage) {
+      if 0 < part.size < stage.size and are_fed(part, have_written, after) { return false }
+    }
+
+    have_written += stage.map(program => after[program])
+  }
+
+  true
+}
+
+fn subsets(items: [Int]) -> List<List<Int>> {
+  var found: List<List<Int>> = [[]]
+  for item in items { found += found.map(subset => subset + [item]) }
+  found
+}

@@ -37,7 +37,7 @@ fn describe_step(step: Step, wanted: Mixture) -> (Text, List<Text>) {
   if programs is [program] { return (replacement(step, program, wanted), []) }
 
   var lines = programs.map(program => replacement(step, program, wanted))
-  lines.push("Start {start_order(programs, step.before, step.after)}.")
+  lines.push("Start {start_order(step)}.")
   bystanders = stops.bystanders(step)
   if not bystanders.is_empty() {
     lines.push("Left running on the last values written: {names(bystanders, step.before)}.")
@@ -58,14 +58,12 @@ fn replacement(step: Step, program: Int, wanted: Mixture) -> Text {
 }
 
 fn undo_lines(step: Step) -> List<Text> {
-  programs = step.replaced()
-  if step.is_reversible {
-    if not step.is_stop() { return [] }
-    order = start_order(programs, step.after, step.before)
-    return ["To undo: stop them all, put the old releases back, and start {order}."]
+  if step.is_reversible and not step.is_stop() { return [] }
+  if step.undoing() is some(undo) {
+    return ["To undo: stop them all, put the old releases back, and start {start_order(undo)}."]
   }
 
-  programs.flat_map(program => {
+  step.replaced().flat_map(program => {
     release = step.before[program]
     safety.unprepared(step.after, release).map(field => {
       "No way back: {carries_over(Access { release, field })}, which is no longer written."
@@ -73,9 +71,9 @@ fn undo_lines(step: Step) -> List<Text> {
   })
 }
 
-fn start_order(programs: [Int], before: Mixture, after: Mixture) -> Text {
-  stages = stops.start_order(programs, before, after).map(stage => {
-    listed = names(stage, after)
+fn start_order(step: Step) -> Text {
+  stages = stops.start_order(step).map(stage => {
+    listed = names(stage, step.after)
     if stage.size == 1 { listed } else { "{listed} at once (none may read until all have written)" }
   })
 

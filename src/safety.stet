@@ -32,12 +32,26 @@ spec fn writes_are_apart(mixture: Mixture, program: Int) -> Bool {
   }
 }
 
-spec fn is_written(mixture: Mixture, slot: Slot) -> Bool {
+pub spec fn is_written(mixture: Mixture, slot: Slot) -> Bool {
   any release in mixture { writes_slot(release, slot) }
 }
 
-spec fn writes_slot(release: Release, slot: Slot) -> Bool {
+pub spec fn writes_slot(release: Release, slot: Slot) -> Bool {
   any field in release.writes { field.slot == slot }
+}
+
+// Whether the mixture leaves this field in the slot's bytes, and nothing else in any of them.
+pub spec fn holds_only(mixture: Mixture, slot: Slot) -> Bool {
+  is_written(mixture, slot) and every writer in mixture {
+    every written in writer.writes {
+      if share_a_byte(slot, written.slot) { slot == written.slot }
+    }
+  }
+}
+
+pub proof fn a_writer_is_alone(mixture: Mixture, slot: Slot) {
+  require is_safe(mixture)
+  claim if is_written(mixture, slot) { holds_only(mixture, slot) }
 }
 
 // The harm that the rules are meant to prevent: in a safe mixture, no byte that anyone reads is

@@ -80,6 +80,15 @@ pub fn Step.is_stop(self) -> Bool {
   @replaced().size > 1
 }
 
+// Returns the step that puts the old releases back, if that's safe.
+pub fn Step.undoing(self) -> Step? {
+  claim (result is not none) == @is_reversible
+  claim if result is some(undo) { undo.before == @after and undo.after == @before }
+
+  if not @is_reversible { return none }
+  Step { before: @after, after: @before, is_reversible: true }
+}
+
 pub spec fn replaces(step: Step, program: Int) -> Bool {
   0 <= program < step.before.size and step.before[program] != step.after[program]
 }

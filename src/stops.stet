@@ -1,9 +1,9 @@
 // Explains a step that stops several programs, and says how to start them again.
 import graph
 import ./fields { Slot }
-import ./safety { Hazard }
-import ./sites { Mixture }
-import ./steps { Step }
+import ./safety { Hazard, holds_only, is_written, writes_slot }
+import ./sites { Release }
+import ./steps { Step, replaces }
 
 // Returns what would go wrong if just one of the step's programs were replaced. It's none for a
 // program that's only in the group to hand a field over.
@@ -13,22 +13,115 @@ pub fn hazard_alone(step: Step, program: Int) -> Hazard? {
   safety.new_hazard(step.before, alone)
 }
 
+// The programs of one stage start at once, and each stage starts after the one before has written.
+pub type Stages = List<List<Int>>
+
 // Orders the programs so that a new field is written before it's read. Programs that each need
 // another's new field can't be ordered, and share a stage.
-pub fn start_order(programs: [Int], before: Mixture, after: Mixture) -> List<List<Int>> {
-  var waits_for = List<(Int, Int)>()
-  for reader in programs {
-    for field in after[reader].reads {
-      if safety.has_writer(before, field.slot) { continue }
-      writer = programs.first_where(program => after[program].is_writer_of(field.slot)) else {
-        panic("in a safe step, a new field's writer is one of the programs that start")
-      }
+pub fn start_order(step: Step) -> Stages {
+  claim every program: Int {
+    replaces(step, program) == any stage in result { stage.has(program) }
+  }
 
-      waits_for.push((reader, writer))
+  claim writers_start_first(step, result)
+
+  programs = step.replaced()
+  waits = waits_for(step)
+  stages = graph.strongly_connected_components(programs, waits).map(stage => stage.sorted())
+  is_complete = programs.all(program => stage_of(stages, program) is not none)
+    and stages.all(stage => stage.all(program => programs.has(program)))
+  if not is_complete or not waits.all(((reader, writer)) => starts_by(stages, writer, reader)) {
+    panic("the proposed start order is unsafe")
+  }
+
+  stages
+}
+
+// Pairs each reader of a field that wasn't written before the step with that field's writer.
+fn waits_for(step: Step) -> List<(Int, Int)> {
+  claim every reader, release in step.after {
+    every field in release.reads { is_provided_for(step, result, reader, field.slot) }
+  }
+
+  programs = step.replaced()
+  var waits = List<(Int, Int)>()
+  for reader, release in step.after {
+    invariant every done in 0..reader {
+      every field in step.after[done].reads { is_provided_for(step, waits, done, field.slot) }
+    }
+
+    if not programs.has(reader) { continue }
+    writers = awaited_writers(step, programs, release)
+    spec earlier = waits
+    waits += writers.map(writer => (reader, writer))
+    prove every wait in earlier { waits.has(wait) }
+    prove every writer in writers { waits.has((reader, writer)) }
+  }
+
+  waits
+}
+
+fn awaited_writers(step: Step, programs: [Int], reader: Release) -> List<Int> {
+  claim every field in reader.reads {
+    is_written(step.before, field.slot) or any writer, release in step.after {
+      writes_slot(release, field.slot) and result.has(writer)
     }
   }
 
-  graph.strongly_connected_components(programs, waits_for).map(stage => stage.sorted())
+  reader.reads.filter(field => not safety.has_writer(step.before, field.slot)).map(field => {
+    programs.first_where(program => step.after[program].is_writer_of(field.slot)) else {
+      panic("in a safe step, a new field's writer is one of the programs that start")
+    }
+  })
+}
+
+spec fn is_provided_for(step: Step, waits: [(Int, Int)], reader: Int, slot: Slot) -> Bool {
+  is_written(step.before, slot) or any writer, release in step.after {
+    writes_slot(release, slot) and waits.has((reader, writer))
+  }
+}
+
+fn stage_of(stages: Stages, program: Int) -> Int? { stages.find_where(stage => stage.has(program)) }
+
+fn starts_by(stages: Stages, writer: Int, reader: Int) -> Bool {
+  claim result == starts_no_later(stages, writer, reader)
+
+  writer_stage = stage_of(stages, writer) else return false
+  stage_of(stages, reader) is some(reader_stage) and writer_stage <= reader_stage
+}
+
+spec fn starts_no_later(stages: Stages, writer: Int, reader: Int) -> Bool {
+  stages.find_where(stage => stage.has(writer)) is some(writer_stage)
+    and stages.find_where(stage => stage.has(reader)) is some(reader_stage)
+    and writer_stage <= reader_stage
+}
+
+spec fn writers_start_first(step: Step, stages: Stages) -> Bool {
+  every reader, release in step.after {
+    every field in release.reads {
+      is_written(step.before, field.slot) or is_written_in_time(step, stages, reader, field.slot)
+    }
+  }
+}
+
+spec fn is_written_in_time(step: Step, stages: Stages, reader: Int, slot: Slot) -> Bool {
+  any writer, release in step.after {
+    writes_slot(release, slot) and starts_no_later(stages, writer, reader)
+  }
+}
+
+// The harm that the order is meant to prevent. Whether a program is started or was left running,
+// the bytes that it reads either held just that field when the group stopped, or have been written
+// again by then. And nothing that starts writes them as anything else.
+pub proof fn nothing_is_misread_in_a_stop(step: Step, stages: Stages) {
+  require writers_start_first(step, stages)
+  claim every reader, release in step.after {
+    every field in release.reads {
+      holds_only(step.after, field.slot)
+        and (holds_only(step.before, field.slot)
+          or is_written_in_time(step, stages, reader, field.slot))
+    }
+  }
 }
 
 // Returns the programs that keep running through the step, but read a field of one that stops.

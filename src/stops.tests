@@ -1,30 +1,25 @@
+import ./model
 import ./planner
-import ./samples
-import ./sites { Release }
+import ./samples { migrating }
+import ./sites { Site }
 
-fn is_fed(reader: Release, writers: Mixture) -> Bool {
-  reader.reads.all(
-    wanted => writers.any(writer => writer.writes.any(own => own.slot == wanted.slot))
-  )
+fn expect_writers_first(step: Step) {
+  stages = start_order(step)
+  expect stages.flat_map(stage => stage).sorted() == step.replaced()
+  expect model.is_finest_start_order(stages, step.before, step.after)
 }
 
-fn expect_writers_first(programs: [Int], before: Mixture, after: Mixture) {
-  stages = start_order(programs, before, after)
-  expect stages.flat_map(stage => stage).sorted() == programs
-
-  var have_written = before
-  for stage in stages {
-    have_written += stage.map(program => after[program])
-    expect stage.all(program => is_fed(after[program], have_written))
-  }
-}
-
-test "no program starts before the writers of what it reads, either way" (seed: Int) {
+test "programs start after their writers, and at once only if they must, either way" (seed: Int) {
   route = planner.plan(samples.random_site(seed)) catch :stuck(_) { return }
   for step in route {
-    expect_writers_first(step.replaced(), step.before, step.after)
-    if step.is_reversible {
-      expect_writers_first(step.replaced(), step.after, step.before)
-    }
+    expect_writers_first(step)
+    if step.undoing() is some(undo) { expect_writers_first(undo) }
   }
+}
+
+test "a ring starts at once, after what feeds it and before what it feeds" {
+  sources: List<List<Int>> = [[2], [3, 4], [1], [2], []]
+  programs = List.filled_by(sources.size, id => migrating(id, ["1/1", "2/2"], sources[id]))
+  [step] = planner.plan(Site { programs }) else panic("they all have to stop")
+  expect start_order(step) == [[4], [1, 2, 3], [0]]
 }
