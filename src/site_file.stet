@@ -1,7 +1,7 @@
 // Reads a site file, whose format README.md describes. Each line starts with a keyword, and belongs
 // to the layout, program or release that was begun last. Indentation is only for people.
 import ./fields { Count, Field, Scalar, Slot }
-import ./sites { Overwrites, Program, Release, Site }
+import ./sites { Overwrites, Program, Release, Site, grows_into, has_slot }
 
 pub data Mistake { line_number: Int, message: Text }
 
@@ -36,6 +36,9 @@ pub fn parse(input: [u8]) -> Site {
 }
 
 fn Parser.read_line(edit self, bytes: [u8]) {
+  // No line takes away a program, a release or a field that an earlier line gave.
+  claim keeps(old @programs, @programs)
+
   // A comment has to fill its line. Otherwise "feeder #1" and "feeder #2" would mean the same.
   if bytes.is_empty() or bytes.starts_with("#") { return }
 
@@ -58,6 +61,14 @@ fn Parser.read_line(edit self, bytes: [u8]) {
     (:reads | :writes, [record, version, _, ..]) =>
       @add_accesses(keyword, @look_up(LayoutName { record, version }, words[3..]))
     else => fail @mistake("expected `{keyword.name} {keyword.operands}`")
+  }
+}
+
+spec fn keeps(earlier: Map<Text, ProgramDraft>, later: Map<Text, ProgramDraft>) -> Bool {
+  every name, draft in earlier {
+    later.get(name) is some(grown)
+      and draft.releases.size <= grown.releases.size
+      and every i, release in draft.releases { grows_into(release, grown.releases[i]) }
   }
 }
 
@@ -97,6 +108,15 @@ fn Parser.begin_release(edit self, version: Str) {
 }
 
 fn Parser.look_up(self, layout: LayoutName, names: [Str]) -> List<Field> {
+  // Each name gives a field, with the slot that the layout has under that name.
+  claim if succeeds {
+    result.size == names.size and every i, field in result {
+      field.name == names[i]
+        and @layouts.get(layout) is some(known)
+        and known.get(names[i]) == field.slot
+    }
+  }
+
   slots = @layouts.get(layout)
     else fail @mistake("there's no layout {layout.record} {layout.version} above this line")
 
@@ -109,10 +129,28 @@ fn Parser.look_up(self, layout: LayoutName, names: [Str]) -> List<Field> {
 }
 
 fn Parser.add_accesses(edit self, keyword: Keyword, accessed: [Field]) {
+  // Each field ends up in the release that was begun last.
+  claim if succeeds {
+    @section is :program(name)
+      and @programs.get(name) is some(draft)
+      and draft.releases.last() is some(latest)
+      and every field in accessed {
+        has_slot(if keyword is :reads { latest.reads } else { latest.writes }, field.slot)
+      }
+  }
+
+  claim keeps(old @programs, @programs)
+
   misplaced = @mistake("`{keyword.name}` has to be in a release")
   :program(program) = @section else fail misplaced
   edit release = @programs[program].releases.last() else fail misplaced
-  for field in accessed {
+  spec at_first = release
+  for at, field in accessed {
+    invariant grows_into(at_first, release)
+    invariant every done in accessed[..at] {
+      has_slot(if keyword is :reads { release.reads } else { release.writes }, done.slot)
+    }
+
     if keyword is :reads {
       release.add_read(field)
       continue
@@ -125,6 +163,17 @@ fn Parser.add_accesses(edit self, keyword: Keyword, accessed: [Field]) {
 }
 
 fn Parser.finish(self) -> Site {
+  // The site has every program and release, in the order that they were listed.
+  claim if succeeds {
+    result.programs.size == @programs.size and every id, entry in @programs.entry_list() {
+      result.programs[id].name == entry.key
+        and result.programs[id].releases.size == entry.value.releases.size
+        and every i, release in entry.value.releases {
+          result.programs[id].releases[i] == Frozen.of(release)
+        }
+    }
+  }
+
   if @programs.is_empty() { fail @mistake("the file ends without listing a program") }
 
   Site {

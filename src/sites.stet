@@ -28,10 +28,31 @@ pub type Mixture = List<Frozen<Release>>
 
 pub data Overwrites { earlier: Field }
 
-pub fn Release.new(program: Str, version: Str) -> Release { Release { program, version } }
+pub fn Release.new(program: Str, version: Str) -> Release {
+  claim result.program == program and result.version == version
+  claim result.reads.is_empty() and result.writes.is_empty()
+
+  Release { program, version }
+}
+
+pub spec fn has_slot(accessed: [Field], slot: Slot) -> Bool {
+  any field in accessed { field.slot == slot }
+}
+
+// Whether `later` is `earlier`, with nothing done to it but to add fields.
+pub spec fn grows_into(earlier: Release, later: Release) -> Bool {
+  later.program == earlier.program
+    and later.version == earlier.version
+    and earlier.reads.is_prefix_of(later.reads)
+    and earlier.writes.is_prefix_of(later.writes)
+}
 
 // A field that's in two of a release's layouts is only kept once, here and in add_write.
 pub fn Release.add_read(edit self, field: Field) {
+  claim has_slot(@reads, field.slot) and grows_into(old self, self)
+  claim @reads == old @reads or @reads == old @reads + [field]
+  claim @writes == old @writes
+
   if @read_of(field.slot) is not none { return }
 
   @records.add(field.slot.record)
@@ -39,6 +60,14 @@ pub fn Release.add_read(edit self, field: Field) {
 }
 
 pub fn Release.add_write(edit self, field: Field) {
+  claim if succeeds { has_slot(@writes, field.slot) }
+  claim grows_into(old self, self)
+  claim @writes == old @writes or @writes == old @writes + [field]
+  claim @reads == old @reads
+  claim fails == any own in old @writes {
+    own.slot != field.slot and share_a_byte(own.slot, field.slot)
+  }
+
   if @is_writer_of(field.slot) { return }
   if @write_over(field.slot) is some(earlier) { fail Overwrites { earlier } }
 
