@@ -26,8 +26,18 @@ type Parser {
 }
 
 pub fn parse(input: [u8]) -> Site {
+  // Every line is read, once and in order.
+  spec lines = (input.strip_prefix("\u{feff}") else input).parts('\n')
+  claim if succeeds { Parser.read_line.calls.size == lines.size }
+  claim before Parser.read_line(_, bytes) {
+    lines.get(Parser.read_line.calls.size) is some(line) and bytes == line.trim()
+  }
+
   var parser = Parser {}
   for line in (input.strip_prefix("\u{feff}") else input).split('\n') {
+    invariant Parser.read_line.calls.size <= lines.size
+      and _rest.remaining() == lines[Parser.read_line.calls.size..]
+
     parser.line_number += 1
     parser.read_line(line.trim())
   }
@@ -38,6 +48,15 @@ pub fn parse(input: [u8]) -> Site {
 fn Parser.read_line(edit self, bytes: [u8]) {
   // No line takes away a program, a release or a field that an earlier line gave.
   claim keeps(old @programs, @programs)
+
+  // Every field that a `reads` or `writes` line names is in the release afterward.
+  claim if succeeds and not bytes.starts_with("#") {
+    every keyword: Keyword {
+      if keyword is :reads | :writes and bytes.word_list().first() == keyword.name.bytes {
+        every i in 3..bytes.word_list().size { has_named(self, keyword, bytes.word_list(), i) }
+      }
+    }
+  }
 
   // A comment has to fill its line. Otherwise "feeder #1" and "feeder #2" would mean the same.
   if bytes.is_empty() or bytes.starts_with("#") { return }
@@ -70,6 +89,22 @@ spec fn keeps(earlier: Map<Text, ProgramDraft>, later: Map<Text, ProgramDraft>) 
       and draft.releases.size <= grown.releases.size
       and every i, release in draft.releases { grows_into(release, grown.releases[i]) }
   }
+}
+
+// Whether the latest release has the field that word `i` of a line names.
+spec fn has_named(parser: Parser, keyword: Keyword, words: [[u8]], i: Int) -> Bool {
+  any layout, slots in parser.layouts {
+    layout.record.bytes == words[1]
+      and layout.version.bytes == words[2]
+      and any name, slot in slots { name.bytes == words[i] and latest_has(parser, keyword, slot) }
+  }
+}
+
+spec fn latest_has(parser: Parser, keyword: Keyword, slot: Slot) -> Bool {
+  parser.section is :program(name)
+    and parser.programs.get(name) is some(draft)
+    and draft.releases.last() is some(latest)
+    and has_slot(if keyword is :reads { latest.reads } else { latest.writes }, slot)
 }
 
 fn Parser.begin_layout(edit self, name: LayoutName) {
@@ -131,14 +166,10 @@ fn Parser.look_up(self, layout: LayoutName, names: [Str]) -> List<Field> {
 fn Parser.add_accesses(edit self, keyword: Keyword, accessed: [Field]) {
   // Each field ends up in the release that was begun last.
   claim if succeeds {
-    @section is :program(name)
-      and @programs.get(name) is some(draft)
-      and draft.releases.last() is some(latest)
-      and every field in accessed {
-        has_slot(if keyword is :reads { latest.reads } else { latest.writes }, field.slot)
-      }
+    every field in accessed { latest_has(self, keyword, field.slot) }
   }
 
+  claim identical(@layouts, old @layouts)
   claim keeps(old @programs, @programs)
 
   misplaced = @mistake("`{keyword.name}` has to be in a release")
