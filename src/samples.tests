@@ -90,8 +90,8 @@ fn release_for(id: Int, version: Int, places: [Assignment?]) -> Release {
 }
 
 // Each place is four bytes, of one of two records. Its fields are mostly the same from one mixture
-// to the next, but may differ in position, type, length or meaning. A long array runs on over the
-// places after it.
+// to the next, but may differ in name, position, type, length or meaning. A long array runs on over
+// the places after it.
 fn random_field(edit rng: Rng, place: Int) -> Field {
   record = if place % 2 == 0 { "feeder" } else { "breaker" }
   usual = Slot { offset: place / 2 * 4, count: 1, scalar: :u16le, record, meaning: "usual" }
@@ -107,7 +107,7 @@ fn random_field(edit rng: Rng, place: Int) -> Field {
     else => usual
   }
 
-  Field { name: "field{place}", slot }
+  Field { name: if rng.chance(0.2) { "alias{place}" } else { "field{place}" }, slot }
 }
 
 fn safe_mixture(

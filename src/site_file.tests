@@ -1,3 +1,6 @@
+import ./samples
+import ./site_writer
+
 const sample = """
   # Every kind of line is here.
   layout feeder v1
@@ -30,6 +33,25 @@ test "it reads layouts, programs and releases" {
 
 test "a byte-order mark, CR LF and tabs make no difference" {
   expect parse("\u{feff}" + sample.replace("\n", "\r\n").replace("  ", "\t")) == parse(sample)
+}
+
+test "a drawn site reads back as it was written" (seed: Int, style: Int) {
+  site = samples.random_site(seed)
+  expect parse(site_writer.text_of(site, style)) == site
+}
+
+test "so does a field of any type, place and length" (
+  scalar: Scalar,
+  offset: Size,
+  count: Count,
+  style: Int,
+) {
+  slot = Slot { offset, count, scalar, record: "feeder", meaning: "Phase #2, in °" }
+  var release = Release.new("meter", "1")
+  release.add_read(Field { name: "in", slot })
+  release.add_write(Field { name: "out", slot })
+  site = Site { programs: [Program { name: "meter", releases: [Frozen.of(release)] }] }
+  expect parse(site_writer.text_of(site, style)) == site
 }
 
 test "a line that's malformed or out of place is refused" {

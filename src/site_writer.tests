@@ -1,0 +1,118 @@
+// Writes a site as a site file, for the tests that go through the file's text. Wherever the format
+// leaves a choice, the seed makes it.
+import random { Rng }
+import ./fields { Field, Slot }
+import ./sites { Release, Site }
+
+// Its version is its position among the layouts of its record.
+data Layout { record: Text, version: Int, first_user: Int, slots: Map<Text, Slot> = Map() }
+
+pub fn text_of(site: Site, seed: Int) -> Text {
+  var rng = random.new(seed), layouts = List<Layout>(), sections = List<List<Text>>()
+  for id, program in site.programs {
+    var section: List<Text> = ["program {program.name}"]
+    for release in program.releases {
+      section += release_lines(edit rng, edit layouts, id, release)
+    }
+
+    sections.push(section)
+  }
+
+  var lines = List<Text>()
+  for id, section in sections {
+    for layout in layouts {
+      if layout.first_user == id { lines += layout_lines(edit rng, layout) }
+    }
+
+    lines += section
+  }
+
+  lines.map(line => disguised(edit rng, line)).join(if rng.chance(0.2) { "\r\n" } else { "\n" })
+}
+
+// Reads and writes are interleaved, a few to a line, and some lines come twice.
+fn release_lines(
+  edit rng: Rng,
+  edit layouts: List<Layout>,
+  user: Int,
+  release: Release,
+) -> List<Text> {
+  var reads = access_lines(edit rng, edit layouts, user, "reads", release.reads)
+  var writes = access_lines(edit rng, edit layouts, user, "writes", release.writes)
+  var lines: List<Text> = ["release {release.version}"]
+  while reads.size + writes.size > 0 {
+    is_read = rng.below(reads.size + writes.size) < reads.size
+    line = if is_read { reads.remove(0) } else { writes.remove(0) }
+    lines += List.filled(if rng.chance(0.1) { 2 } else { 1 }, line)
+  }
+
+  lines
+}
+
+fn access_lines(
+  edit rng: Rng,
+  edit layouts: List<Layout>,
+  user: Int,
+  keyword: Str,
+  accessed: [Field],
+) -> List<Text> {
+  var lines = List<Text>(), previous: Int? = none
+  for field in accessed {
+    position = file_field(edit layouts, user, field)
+    if previous != position or rng.chance(0.2) {
+      lines.push("{keyword} {layouts[position].record} v{layouts[position].version}")
+    }
+
+    lines[lines.size - 1].add(" {field.name}")
+    previous = position
+  }
+
+  lines
+}
+
+// Puts the field in the first layout that has no other field of its name, and returns its position.
+fn file_field(edit layouts: List<Layout>, user: Int, field: Field) -> Int {
+  record = field.slot.record
+  position = layouts.find_where(layout => {
+    layout.record == record and (layout.slots.get(field.name) else field.slot) == field.slot
+  }) else layouts.size
+
+  if position == layouts.size {
+    version = layouts.count(layout => layout.record == record)
+    layouts.push(Layout { record, version, first_user: user })
+  }
+
+  layouts[position].slots[field.name] = field.slot
+  position
+}
+
+fn layout_lines(edit rng: Rng, layout: Layout) -> List<Text> {
+  var lines: List<Text> = ["layout {layout.record} v{layout.version}"]
+  for name, slot in layout.slots {
+    length = if slot.count == 1 and rng.chance(0.8) {
+      ""
+    } else {
+      "[{number(edit rng, slot.count)}]"
+    }
+
+    lines.push(
+      "field {name} {number(edit rng, slot.offset)} {slot.scalar.name}{length} {slot.meaning}"
+    )
+  }
+
+  lines
+}
+
+fn number(edit rng: Rng, value: Size) -> Text {
+  if rng.chance(0.3) { "0x{value.hex(2)}" } else { "{value}" }
+}
+
+fn disguised(edit rng: Rng, line: Str) -> Text {
+  match rng.below(10) {
+    0 => "\n{line}"
+    1 => "  # reads feeder v0 field0\n{line}"
+    2 => "\t{line.replace(" ", " \t ")} "
+    3 => "{line}\n"
+    else => "{line}"
+  }
+}
