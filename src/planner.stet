@@ -1,6 +1,6 @@
 // Has the search propose a route, and then checks it against the fields themselves.
 import ./catalog { Catalog }
-import ./safety { Access, Hazard }
+import ./safety { Access, Hazard, is_safe, is_unprepared }
 import ./search
 import ./sites { Mixture, Site }
 import ./steps { Step, is_route }
@@ -12,6 +12,15 @@ pub type NoRoute =
 
 pub fn plan(site: Site) -> List<Step> {
   claim if succeeds { is_route(site, result) }
+
+  // An unsafe end is always reported, and a refusal only gives reasons that are true.
+  claim (fails :unsafe_start(_)) == not is_safe(site.installed())
+  claim (fails :unsafe_end(_)) == (is_safe(site.installed()) and not is_safe(site.wanted()))
+  claim if fails :unsafe_start(hazards) { hazards == safety.hazards(site.installed()) }
+  claim if fails :unsafe_end(hazards) { hazards == safety.hazards(site.wanted()) }
+  claim if fails :stuck(causes) {
+    every cause in causes { is_cause(site, cause) }
+  }
 
   at_start = safety.hazards(site.installed())
   if not at_start.is_empty() { fail NoRoute.unsafe_start(at_start) }
@@ -35,8 +44,16 @@ pub fn plan(site: Site) -> List<Step> {
   steps.check(site, mixtures) else panic("the search proposed an unsafe route")
 }
 
+spec fn is_cause(site: Site, cause: Access) -> Bool {
+  any release in site.wanted() {
+    cause.release == release and is_unprepared(site.installed(), release, cause.field)
+  }
+}
+
 // Stopping the programs all at once would be a route, if it weren't for these fields.
 fn unprepared(site: Site, programs: [Int]) -> List<Access> {
+  claim every cause in result { is_cause(site, cause) }
+
   installed = site.installed()
   wanted = site.wanted()
   programs.flat_map(program => {

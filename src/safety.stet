@@ -89,9 +89,33 @@ pub data Access { release: Frozen<Release>, field: Field }
 
 pub type Hazard = unwritten(Access) | collision(Access, Access)
 
+// Whether what the hazard says is true of the mixture.
+pub spec fn is_real(hazard: Hazard, mixture: Mixture) -> Bool {
+  any program in 0..mixture.size { is_fault_of(hazard, mixture, program) }
+}
+
+spec fn is_fault_of(hazard: Hazard, mixture: Mixture, program: Int) -> Bool {
+  match hazard {
+    :unwritten(reader) => reader.release == mixture[program]
+      and mixture[program].reads.has(reader.field)
+      and not is_written(mixture, reader.field.slot)
+    :collision(own, theirs) => own.release == mixture[program]
+      and mixture[program].writes.has(own.field)
+      and share_a_byte(own.field.slot, theirs.field.slot)
+      and any other, rival in mixture {
+        other != program and theirs.release == rival and rival.writes.has(theirs.field)
+      }
+  }
+}
+
 // Returns a hazard for each program that has one.
 pub fn hazards(mixture: Mixture) -> List<Hazard> {
   claim result.is_empty() == is_safe(mixture)
+  claim every hazard in result { is_real(hazard, mixture) }
+  claim every program in 0..mixture.size {
+    (reads_are_written(mixture, program) and writes_are_apart(mixture, program))
+      or any hazard in result { is_fault_of(hazard, mixture, program) }
+  }
 
   var found = List<Hazard>()
   for program in 0..mixture.size {
@@ -105,6 +129,7 @@ pub fn hazards(mixture: Mixture) -> List<Hazard> {
 pub fn new_hazard(before: Mixture, after: Mixture) -> Hazard? {
   require before.size == after.size
   claim if is_safe(before) { (result is none) == is_safe(after) }
+  claim if result is some(hazard) { is_real(hazard, after) }
 
   for program, outgoing in before {
     if outgoing == after[program] { continue }
@@ -121,7 +146,15 @@ pub fn unprepared(before: Mixture, release: Release) -> List<Field> {
     if writes_slot(release, field.slot) { is_written(before, field.slot) }
   }
 
+  claim every field: Field { result.has(field) == is_unprepared(before, release, field) }
+
   release.carried_over().filter(field => not has_writer(before, field.slot))
+}
+
+pub spec fn is_unprepared(before: Mixture, release: Release, field: Field) -> Bool {
+  release.reads.has(field)
+    and writes_slot(release, field.slot)
+    and not is_written(before, field.slot)
 }
 
 pub fn is_prepared(before: Mixture, after: Mixture) -> Bool {
@@ -145,6 +178,7 @@ fn hazard_of(mixture: Mixture, program: Size) -> Hazard? {
   require program < mixture.size
   claim (result is none)
     == (reads_are_written(mixture, program) and writes_are_apart(mixture, program))
+  claim if result is some(hazard) { is_fault_of(hazard, mixture, program) }
 
   release = mixture[program]
   for field in release.reads {
@@ -169,6 +203,8 @@ fn stranded_reader(outgoing: Release, after: Mixture) -> Access? {
       every field in release.reads { field.slot != dropped.slot }
     }
   }
+
+  claim if result is some(reader) { is_real(:unwritten(reader), after) }
 
   for dropped in outgoing.writes {
     if has_writer(after, dropped.slot) { continue }

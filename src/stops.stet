@@ -1,13 +1,18 @@
 // Explains a step that stops several programs, and says how to start them again.
 import graph
 import ./fields { Slot }
-import ./safety { Hazard, holds_only, is_written, writes_slot }
+import ./safety { Hazard, holds_only, is_real, is_safe, is_written, writes_slot }
 import ./sites { Release }
 import ./steps { Step, replaces }
 
 // Returns what would go wrong if just one of the step's programs were replaced. It's none for a
 // program that's only in the group to hand a field over.
 pub fn hazard_alone(step: Step, program: Int) -> Hazard? {
+  require 0 <= program < step.before.size
+  spec if_alone = step.before.with_item_at(program, step.after[program])
+  claim (result is none) == is_safe(if_alone)
+  claim if result is some(hazard) { is_real(hazard, if_alone) }
+
   var alone = step.before
   alone[program] = step.after[program]
   safety.new_hazard(step.before, alone)
@@ -126,18 +131,55 @@ pub proof fn nothing_is_misread_in_a_stop(step: Step, stages: Stages) {
 
 // Returns the programs that keep running through the step, but read a field of one that stops.
 pub fn bystanders(step: Step) -> List<Int> {
-  stopped = step.replaced()
-  var paused = Set<Slot>()
-  for program in stopped {
-    for field in step.before[program].writes { paused.add(field.slot) }
-  }
+  claim every program: Int { result.has(program) == is_bystander(step, program) }
 
+  stopped = step.replaced()
+  paused = paused_slots(step)
   var found = List<Int>()
   for program, release in step.before {
+    invariant every other: Int {
+      found.has(other) == (other < program and is_bystander(step, other))
+    }
+
     if release.reads.any(field => paused.has(field.slot)) and not stopped.has(program) {
       found.push(program)
     }
   }
 
   found
+}
+
+fn paused_slots(step: Step) -> Set<Slot> {
+  claim every slot: Slot { result.has(slot) == is_paused(step, slot) }
+
+  var paused = Set<Slot>()
+  for program, release in step.before {
+    invariant every slot: Slot {
+      paused.has(slot) == any done in 0..program {
+        replaces(step, done) and writes_slot(step.before[done], slot)
+      }
+    }
+
+    if release != step.after[program] { add_written(edit paused, release) }
+  }
+
+  paused
+}
+
+fn add_written(edit slots: Set<Slot>, release: Release) {
+  claim every slot: Slot {
+    slots.has(slot) == ((old slots).has(slot) or writes_slot(release, slot))
+  }
+
+  for field in release.writes { slots.add(field.slot) }
+}
+
+spec fn is_bystander(step: Step, program: Int) -> Bool {
+  0 <= program < step.before.size
+    and not replaces(step, program)
+    and any field in step.before[program].reads { is_paused(step, field.slot) }
+}
+
+spec fn is_paused(step: Step, slot: Slot) -> Bool {
+  any writer, release in step.before { replaces(step, writer) and writes_slot(release, slot) }
 }
