@@ -1,5 +1,8 @@
 // These tests run the real main on a simulated machine.
 import server/scenarios { CommandResult, run_command, start_command }
+import ./audit
+import ./samples
+import ./site_writer
 
 const layouts = """
   layout feeder v1
@@ -215,4 +218,37 @@ test "there's no route if nothing prepares a field that's carried over" with sce
       `meter 2 carries over feeder.total (bytes 16-23, u64le, "Wh"), which nothing installed writes`,
     ],
   )
+}
+
+// Returns the exit code and the output for a site's file, without the cost of a simulated machine.
+fn answer_for(site: Site, style: Int, wants_pairs: Bool) -> (u8, Text) {
+  parsed = site_file.parse(site_writer.text_of(site, style))
+  (exit, text) = answer(parsed, Options { file: none, pairs: wants_pairs })
+  (exit.code, text)
+}
+
+test "--pairs lists just the pairs that the model has, in order, with true reasons" {
+  set_time_limit(120s)
+  var kinds = Set<Text>()
+  for seed in 0..500 {
+    site = samples.random_site(seed)
+    (code, printed) = answer_for(site, seed, wants_pairs: true)
+    expect code == 0
+    audit.expect_every_pair(site, printed)
+    for line in printed.lines() {
+      if line.ends_with("doesn't write it") { kinds.add("dropped") }
+      if line.contains("]") { kinds.add("array") }
+    }
+  }
+
+  expect kinds == Set.of(["dropped", "array"])
+}
+
+test "the command tells the truth about a drawn site" (seed: Int, style: Int) with scenarios {
+  site = samples.random_site(seed)
+  with_site("", () => {
+    listed = run_command("--pairs", input: site_writer.text_of(site, style))
+    expect listed.exit_code == 0 and listed.stderr == ""
+    audit.expect_every_pair(site, listed.stdout)
+  })
 }

@@ -1,0 +1,70 @@
+// Says all that's true of a site, in the words that the program prints. Like the model, it goes
+// byte by byte and calls none of the program's rules, nor its report.
+import ./fields { Field, Slot }
+import ./sites { Release, Site }
+
+// Returns the reasons that `--pairs` may give for two releases, which are of the first kind that
+// they have. There are none if it mustn't list them.
+pub fn pair_reasons(site: Site, one: Release, other: Release) -> List<Text> {
+  kinds = [
+    collisions(one, other) + collisions(other, one),
+    misreads(one, other) + misreads(other, one),
+    drops(site, one, other) + drops(site, other, one),
+  ]
+
+  reasons = kinds.first_where(kind => not kind.is_empty()) else return []
+  reasons.map(((first, second)) => "{first}\n  but {second}")
+}
+
+fn collisions(one: Release, other: Release) -> List<(Text, Text)> {
+  one.writes.flat_map(own => {
+    written_over(other, own.slot)
+      .map(theirs => (says(one, "writes", own), says(other, "writes", theirs)))
+  })
+}
+
+fn misreads(reader: Release, writer: Release) -> List<(Text, Text)> {
+  reader.reads.flat_map(wanted => {
+    others = written_over(writer, wanted.slot).filter(field => field.slot != wanted.slot)
+    others.map(field => (says(reader, "reads", wanted), says(writer, "writes", field)))
+  })
+}
+
+// The reader could have had a writer, but can't once this other release is running.
+fn drops(site: Site, reader: Release, other: Release) -> List<(Text, Text)> {
+  lost = reader.reads.filter(field => {
+    could_be_written(site, field.slot, [reader])
+      and not could_be_written(site, field.slot, [reader, other])
+  })
+
+  lost.map(
+    field => (says(reader, "reads", field), "{other.program} {other.version} doesn't write it")
+  )
+}
+
+fn could_be_written(site: Site, slot: Slot, running: [Release]) -> Bool {
+  running.any(release => writes(release, slot)) or site.programs.any(program => {
+    running.all(release => release.program != program.name)
+      and program.releases.any(release => writes(release, slot))
+  })
+}
+
+fn writes(release: Release, slot: Slot) -> Bool { release.writes.any(field => field.slot == slot) }
+
+fn written_over(release: Release, slot: Slot) -> List<Field> {
+  release.writes.filter(field => {
+    field.slot.record == slot.record and bytes_of(field.slot).any(byte => bytes_of(slot).has(byte))
+  })
+}
+
+fn bytes_of(slot: Slot) -> List<Int> {
+  List.filled_by(slot.count * slot.scalar.size, index => slot.offset + index)
+}
+
+fn says(release: Release, verb: Str, field: Field) -> Text {
+  slot = field.slot
+  bytes = bytes_of(slot)
+  place = if bytes is [only] { "byte {only}" } else { "bytes {bytes[0]}-{bytes[bytes.size - 1]}" }
+  type_name = if slot.count > 1 { "{slot.scalar.name}[{slot.count}]" } else { "{slot.scalar.name}" }
+  "{release.program} {release.version} {verb} {slot.record}.{field.name} ({place}, {type_name}, \"{slot.meaning}\")"
+}
