@@ -1,5 +1,6 @@
 // Reads what the program printed about a site, and expects it to be the whole truth and no more.
-import ./sites { Site }
+import ./model { Price }
+import ./sites { Mixture, Release, Site }
 import ./wording
 
 // Each piece of the output has to be one of the wordings that are allowed for it.
@@ -27,4 +28,144 @@ pub fn expect_every_pair(site: Site, printed: Str) {
   pairs.insert(0, [heading])
   expect printed.ends_with("\n")
   expect_pieces(printed[..printed.size - 1].split_text("\n\n"), pairs)
+}
+
+// Follows a printed route as an engineer would, knowing nothing of it but its words.
+pub fn expect_best_route(site: Site, exit_code: Int, printed: Str) {
+  [summary, listing] = printed.split_text("\n\n") else {
+    expect printed == "Nothing to do: what's wanted is installed, and it's safe.\n"
+    expect exit_code == 0 and site.programs.all(program => program.releases.size == 1)
+    return
+  }
+
+  var blocks = List<List<Str>>()
+  for line in listing.lines() {
+    if not line.starts_with(" ") { blocks.push([]) }
+    blocks[blocks.size - 1].push(line)
+  }
+
+  var before = site.programs.map(program => program.releases[0]), price = Price {}
+  for index, lines in blocks {
+    after = mixture_after(site, before, lines)
+    expect model.is_safe(after) and after.all(release => model.can_start(release, before))
+    expect_pieces(lines, step_lines(site, index + 1, before, after, lines))
+    price = price.with_step(before, after)
+    before = after
+  }
+
+  expect before == site.programs.map(program => program.releases[program.releases.size - 1])
+  expect model.lowest_price(site) == price
+
+  (code, manner) = if price.stops.is_empty() {
+    (0, "one program at a time")
+  } else {
+    (1, "and some programs must stop together")
+  }
+
+  expect exit_code == code
+  expect summary == "The upgrade takes {blocks.size.with_noun("step", "steps")}, {manner}."
+}
+
+// Does what the lines say to, if that's to replace a running release with a newer one.
+fn mixture_after(site: Site, before: Mixture, lines: [Str]) -> Mixture {
+  List.filled_by(before.size, id => {
+    releases = site.programs[id].releases
+    running = releases.find(before[id]) else panic("it's one of the program's releases")
+    releases[running + 1..].first_where(release => {
+      lines.any(line => line.ends_with(replacement(site, id, before[id], release)))
+    }) else before[id]
+  })
+}
+
+fn replacement(site: Site, id: Int, from: Frozen<Release>, to: Frozen<Release>) -> Text {
+  role = if site.programs[id].releases.last() == to { "" } else { ", a bridging release" }
+  "Replace {from.program} {from.version} with {to.version}{role}."
+}
+
+// Returns the wordings that are allowed for each of a step's lines.
+fn step_lines(
+  site: Site,
+  number: Int,
+  before: Mixture,
+  after: Mixture,
+  printed: [Str],
+) -> List<List<Text>> {
+  group = positions(before).filter(id => before[id] != after[id])
+  expect not group.is_empty()
+
+  replacements = group.map(id => replacement(site, id, before[id], after[id]))
+  losses = before.flat_map(release => wording.missed_carries(release, after))
+  action = if group.size == 1 { replacements[0] } else { "Stop together: {names(group, before)}." }
+
+  var details = List<List<Text>>()
+  if group.size > 1 {
+    for line in replacements { details.push([line]) }
+    details.push([start_line("Start ", printed, group, before, after)])
+    details += stop_lines(group, before, after)
+    if losses.is_empty() {
+      opening = "To undo: stop them all, put the old releases back, and start "
+      details.push([start_line(opening, printed, group, after, before)])
+    }
+  }
+
+  for loss in losses {
+    details.push(["No way back: {loss}, which is no longer written."])
+  }
+
+  var allowed = details.map(choices => choices.map(line => "     {line}"))
+  allowed.insert(0, [
+    "{number}. [{if losses.is_empty() { "reversible" } else { "one-way" }}] {action}",
+  ])
+  allowed
+}
+
+// Says who is left running, and why each of the group can't go alone.
+fn stop_lines(group: [Int], before: Mixture, after: Mixture) -> List<List<Text>> {
+  var lines = List<List<Text>>()
+  left = positions(before).filter(id => {
+    not group.has(id) and group.any(writer => wording.reads_from(before[id], before[writer]))
+  })
+
+  if not left.is_empty() {
+    lines.push(["Left running on the last values written: {names(left, before)}."])
+  }
+
+  for id in group {
+    var alone = copy before
+    alone[id] = after[id]
+    faults = positions(alone).flat_map(program => wording.faults(alone, program))
+    if faults.is_empty() {
+      // The only program that needs no reason is one that hands a field over to another.
+      expect group.any(heir => not model.can_start(after[heir], alone))
+    } else {
+      lines.push(faults.map(fault => "Why not {before[id].program} alone: {fault}."))
+    }
+  }
+
+  lines
+}
+
+// Several orders may be right. So this checks the one that's printed, and words it again.
+fn start_line(opening: Str, printed: [Str], group: [Int], before: Mixture, after: Mixture) -> Text {
+  line = printed.first_where(line => line.trim().starts_with(opening)) else return "{opening}..."
+  stages = line.split_text(", then ").map(stage => {
+    words = stage.words().map(word => word.trim_suffix(",").trim_suffix("."))
+    positions(after).filter(id => words.has(after[id].program))
+  })
+
+  expect stages.flat_map(stage => stage).sorted() == group
+  expect model.is_finest_start_order(stages, before, after)
+
+  worded = stages.map(stage => {
+    warning = if stage.size > 1 { " at once (none may read until all have written)" } else { "" }
+    "{names(stage, after)}{warning}"
+  })
+
+  "{opening}{worded.join(", then ")}."
+}
+
+fn positions(mixture: Mixture) -> List<Int> { List.filled_by(mixture.size, id => id) }
+
+fn names(programs: [Int], mixture: Mixture) -> Text {
+  programs.map(id => mixture[id].program).join(", ")
 }

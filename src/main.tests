@@ -244,11 +244,40 @@ test "--pairs lists just the pairs that the model has, in order, with true reaso
   expect kinds == Set.of(["dropped", "array"])
 }
 
+test "the printed route can be followed, is the best, and has every line that it should" {
+  set_time_limit(120s)
+  var unseen: List<Text> = [
+    "Nothing to do",
+    "a bridging release",
+    "[one-way] Replace",
+    "[one-way] Stop",
+    "at once",
+    "Left running",
+    "Why not",
+    "To undo",
+  ]
+
+  for seed in 5000..7000 {
+    site = samples.random_site(seed)
+    (code, printed) = answer_for(site, seed, wants_pairs: false)
+    if code != 3 { audit.expect_best_route(site, code, printed) }
+    unseen.retain(phrase => not printed.contains(phrase))
+  }
+
+  expect unseen == []
+}
+
 test "the command tells the truth about a drawn site" (seed: Int, style: Int) with scenarios {
   site = samples.random_site(seed)
   with_site("", () => {
     listed = run_command("--pairs", input: site_writer.text_of(site, style))
     expect listed.exit_code == 0 and listed.stderr == ""
     audit.expect_every_pair(site, listed.stdout)
+
+    planned = run_command("", input: site_writer.text_of(site, style))
+    expect planned.stderr == ""
+    if planned.exit_code != 3 {
+      audit.expect_best_route(site, planned.exit_code, planned.stdout)
+    }
   })
 }

@@ -1,7 +1,7 @@
 // Says all that's true of a site, in the words that the program prints. Like the model, it goes
 // byte by byte and calls none of the program's rules, nor its report.
 import ./fields { Field, Slot }
-import ./sites { Release, Site }
+import ./sites { Mixture, Release, Site }
 
 // Returns the reasons that `--pairs` may give for two releases, which are of the first kind that
 // they have. There are none if it mustn't list them.
@@ -14,6 +14,30 @@ pub fn pair_reasons(site: Site, one: Release, other: Release) -> List<Text> {
 
   reasons = kinds.first_where(kind => not kind.is_empty()) else return []
   reasons.map(((first, second)) => "{first}\n  but {second}")
+}
+
+// Returns all that's wrong with one program of a mixture.
+pub fn faults(mixture: Mixture, program: Int) -> List<Text> {
+  release = mixture[program]
+  unwritten = release.reads.filter(field => not mixture.any(writer => writes(writer, field.slot)))
+  rivals = mixture.filter(other => other.program != release.program)
+  unwritten.map(field => "{says(release, "reads", field)}, with no writer that agrees")
+    + rivals
+      .flat_map(rival => collisions(release, rival))
+      .map(((own, theirs)) => "{own}, and {theirs}")
+}
+
+// Names each field that the release would start without, after this mixture.
+pub fn missed_carries(release: Release, before: Mixture) -> List<Text> {
+  missed = release.reads.filter(field => {
+    writes(release, field.slot) and not before.any(writer => writes(writer, field.slot))
+  })
+
+  missed.map(field => says(release, "carries over", field))
+}
+
+pub fn reads_from(reader: Release, writer: Release) -> Bool {
+  reader.reads.any(field => writes(writer, field.slot))
 }
 
 fn collisions(one: Release, other: Release) -> List<(Text, Text)> {
