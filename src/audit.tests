@@ -1,6 +1,6 @@
 // Reads what the program printed about a site, and expects it to be the whole truth and no more.
 import ./model { Price }
-import ./sites { Mixture, Release, Site }
+import ./sites { Mixture, Program, Release, Site }
 import ./wording
 
 // Each piece of the output has to be one of the wordings that are allowed for it.
@@ -30,8 +30,64 @@ pub fn expect_every_pair(site: Site, printed: Str) {
   expect_pieces(printed[..printed.size - 1].split_text("\n\n"), pairs)
 }
 
+pub fn expect_right_plan(site: Site, exit_code: Int, printed: Str) {
+  installed = site.programs.map(program => program.releases[0])
+  wanted = site.programs.map(program => program.releases[program.releases.size - 1])
+  if not model.is_safe(installed) {
+    expect_refusal(exit_code, printed, "what's installed is already unsafe", faults_of(installed))
+  } else if not model.is_safe(wanted) {
+    expect_refusal(exit_code, printed, "the wanted releases can't run together", faults_of(wanted))
+  } else if model.lowest_price(site) is none {
+    heading = "no order, even with stops, prepares all that the wanted releases carry over"
+    expect_refusal(exit_code, printed, heading, causes_of(site, installed, wanted, printed))
+  } else {
+    expect_best_route(site, exit_code, printed)
+  }
+}
+
+fn expect_refusal(exit_code: Int, printed: Str, heading: Str, reasons: [List<Text>]) {
+  expect exit_code == 3 and not reasons.is_empty()
+
+  var allowed: List<List<Text>> = [["There's no safe route: {heading}."], [""]]
+  for choices in reasons { allowed.push(choices.map(reason => "- {reason}.")) }
+  expect_pieces(printed.lines(), allowed)
+}
+
+fn faults_of(mixture: Mixture) -> List<List<Text>> {
+  positions(mixture).map(id => wording.faults(mixture, id)).filter(faults => not faults.is_empty())
+}
+
+// The refusal may blame just some of the programs. But each has to be among linked programs that
+// have no route by themselves, and all that it lacks has to be listed.
+fn causes_of(site: Site, installed: Mixture, wanted: Mixture, printed: Str) -> List<List<Text>> {
+  var causes = List<List<Text>>()
+  for id, release in wanted {
+    if not printed.contains("- {release.program} ") { continue }
+    expect model.lowest_price(linked_to(site, id)) is none
+    for missed in wording.missed_carries(release, installed) {
+      causes.push(["{missed}, which nothing installed writes"])
+    }
+  }
+
+  causes
+}
+
+fn linked_to(site: Site, id: Int) -> Site {
+  var linked: List<Program> = [site.programs[id]]
+  for _ in site.programs {
+    releases = linked.flat_map(program => program.releases)
+    for program in site.programs {
+      if program.releases.any(own => releases.any(other => wording.are_linked(own, other))) {
+        linked.push_unique(program)
+      }
+    }
+  }
+
+  Site { programs: linked }
+}
+
 // Follows a printed route as an engineer would, knowing nothing of it but its words.
-pub fn expect_best_route(site: Site, exit_code: Int, printed: Str) {
+fn expect_best_route(site: Site, exit_code: Int, printed: Str) {
   [summary, listing] = printed.split_text("\n\n") else {
     expect printed == "Nothing to do: what's wanted is installed, and it's safe.\n"
     expect exit_code == 0 and site.programs.all(program => program.releases.size == 1)

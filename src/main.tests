@@ -244,7 +244,7 @@ test "--pairs lists just the pairs that the model has, in order, with true reaso
   expect kinds == Set.of(["dropped", "array"])
 }
 
-test "the printed route can be followed, is the best, and has every line that it should" {
+test "a printed route can be followed and is the best, and a refusal is true" {
   set_time_limit(120s)
   var unseen: List<Text> = [
     "Nothing to do",
@@ -255,12 +255,15 @@ test "the printed route can be followed, is the best, and has every line that it
     "Left running",
     "Why not",
     "To undo",
+    "already unsafe",
+    "can't run together",
+    "which nothing installed writes",
   ]
 
-  for seed in 5000..7000 {
-    site = samples.random_site(seed)
+  for seed in 5000..8000 {
+    site = samples.careless_site(seed)
     (code, printed) = answer_for(site, seed, wants_pairs: false)
-    if code != 3 { audit.expect_best_route(site, code, printed) }
+    audit.expect_right_plan(site, code, printed)
     unseen.retain(phrase => not printed.contains(phrase))
   }
 
@@ -268,7 +271,7 @@ test "the printed route can be followed, is the best, and has every line that it
 }
 
 test "the command tells the truth about a drawn site" (seed: Int, style: Int) with scenarios {
-  site = samples.random_site(seed)
+  site = samples.careless_site(seed)
   with_site("", () => {
     listed = run_command("--pairs", input: site_writer.text_of(site, style))
     expect listed.exit_code == 0 and listed.stderr == ""
@@ -276,8 +279,6 @@ test "the command tells the truth about a drawn site" (seed: Int, style: Int) wi
 
     planned = run_command("", input: site_writer.text_of(site, style))
     expect planned.stderr == ""
-    if planned.exit_code != 3 {
-      audit.expect_best_route(site, planned.exit_code, planned.stdout)
-    }
+    audit.expect_right_plan(site, planned.exit_code, planned.stdout)
   })
 }

@@ -10,6 +10,19 @@ pub fn random_site(seed: Int) -> Site {
   if rng.chance(0.5) { rewritten_site(edit rng) } else { evolved_site(edit rng) }
 }
 
+// Now and then a program's releases are shuffled, so either end may be unsafe.
+pub fn careless_site(seed: Int) -> Site {
+  var rng = random.new(seed)
+  var programs = random_site(rng.below(1 << 32)).programs
+  for edit program in programs {
+    var releases = copy program.releases
+    if rng.chance(0.1) { rng.shuffle(edit releases) }
+    program = Program { name: program.name, releases }
+  }
+
+  Site { programs }
+}
+
 // The wanted releases are drawn afresh, and bridges are mixed from the two ends.
 fn rewritten_site(edit rng: Rng) -> Site {
   program_count = rng.between(2, 6)

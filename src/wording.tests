@@ -40,6 +40,12 @@ pub fn reads_from(reader: Release, writer: Release) -> Bool {
   reader.reads.any(field => writes(writer, field.slot))
 }
 
+// Whether either release uses a byte that the other writes.
+pub fn are_linked(one: Release, other: Release) -> Bool {
+  (one.reads + one.writes).any(field => not written_over(other, field.slot).is_empty())
+    or other.reads.any(field => not written_over(one, field.slot).is_empty())
+}
+
 fn collisions(one: Release, other: Release) -> List<(Text, Text)> {
   one.writes.flat_map(own => {
     written_over(other, own.slot)
