@@ -58,6 +58,11 @@ fn Parser.read_line(edit self, bytes: [u8]) {
     }
   }
 
+  // An editor may show a lone CR as a line break, so a comment could hide a read behind one.
+  if bytes.starts_with("#") and bytes.has('\r') {
+    fail @mistake("the line has a control character")
+  }
+
   // A comment has to fill its line. Otherwise "feeder #1" and "feeder #2" would mean the same.
   if bytes.is_empty() or bytes.starts_with("#") { return }
 

@@ -69,6 +69,11 @@ test "a line that's malformed or out of place is refused" {
   expect refusal([0xff]) == "1: the line isn't UTF-8"
 }
 
+test "a comment can't swallow what looks like the next line" {
+  expect refusal("{sample}\n# It has phases now.\rreads feeder v1 phases")
+    == "11: the line has a control character"
+}
+
 test "a name that's repeated or unknown is refused" {
   expect refusal("{sample}\nlayout feeder v1") == "11: layout feeder v1 is listed twice"
   expect refusal("{sample}\nprogram meter") == "11: program meter is listed twice"
