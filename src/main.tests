@@ -177,6 +177,34 @@ test "a stop names the programs whose readings it pauses" with scenarios {
   })
 }
 
+test "a program that only stops to hand a field over is given no reason" with scenarios {
+  programs = """
+    program old_meter
+      release 1
+        writes feeder v1 total
+      release 2
+    program new_meter
+      release 1
+      release 2
+        reads  feeder v1 total
+        writes feeder v1 total
+    """
+  expected = """
+    The upgrade takes 1 step, and some programs must stop together.
+
+    1. [reversible] Stop together: old_meter, new_meter.
+         Replace old_meter 1 with 2.
+         Replace new_meter 1 with 2.
+         Start old_meter, then new_meter.
+         Why not new_meter alone: new_meter 2 writes feeder.total (bytes 4-7, u32le, "kWh"), and old_meter 1 writes feeder.total (bytes 4-7, u32le, "kWh").
+         To undo: stop them all, put the old releases back, and start old_meter, then new_meter.
+
+    """
+  with_site(programs, () => {
+    expect run_command("site") == CommandResult { exit_code: 1, stdout: expected }
+  })
+}
+
 test "there may be nothing to do" with scenarios {
   with_site("program meter\nrelease 1", () => {
     expect run_command("site")

@@ -64,6 +64,8 @@ test "a line that's malformed or out of place is refused" {
   expect refusal("program a\nlayout a 1\nrelease 1") == "3: a release has to be in a program"
   expect refusal("{sample}\nprogram b\nreads feeder v1 phases")
     == "12: `reads` has to be in a release"
+  expect refusal("{sample}\nlayout a 1\nwrites feeder v1 phases")
+    == "12: `writes` has to be in a release"
   expect refusal("program a\nprogram b\nrelease 1") == "1: program a has no release"
   expect refusal("program a\u{1b}[0m") == "1: the line has a control character"
   expect refusal([0xff]) == "1: the line isn't UTF-8"

@@ -64,3 +64,8 @@ test "a route is refused if a step replaces nothing" {
   expect check_route([[0, 0], [1, 0], [1, 1], [2, 1]]) is none
   expect check_route([[1, 0], [1, 1], [2, 1], [2, 1]]) is none
 }
+
+test "a route is refused if it starts from an unsafe mixture" {
+  site = site_file.parse("layout a 1\nfield x 0 u8 m\nprogram p\nrelease 1\nreads a 1 x\nrelease 2")
+  expect check(site, [site.wanted()]) is none
+}
