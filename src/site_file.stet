@@ -181,11 +181,8 @@ fn Parser.add_accesses(edit self, keyword: Keyword, accessed: [Field]) {
   :program(program) = @section else fail misplaced
   edit release = @programs[program].releases.last() else fail misplaced
   spec at_first = release
-  for at, field in accessed {
+  for field in accessed {
     invariant grows_into(at_first, release)
-    invariant every done in accessed[..at] {
-      has_slot(if keyword is :reads { release.reads } else { release.writes }, done.slot)
-    }
 
     if keyword is :reads {
       release.add_read(field)

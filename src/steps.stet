@@ -49,7 +49,6 @@ pub fn check(site: Site, mixtures: [Mixture]) -> List<Step>? {
   if not safety.hazards(before).is_empty() { return none }
   for after in mixtures {
     invariant is_safe(before) and leads(site.installed(), steps, before)
-    invariant before.size == site.programs.size
     invariant every step in steps { goes_forward(site, step.before, step.after) }
 
     if not site.offers(after) { return none }

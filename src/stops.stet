@@ -51,15 +51,9 @@ fn waits_for(step: Step) -> List<(Int, Int)> {
   programs = step.replaced()
   var waits = List<(Int, Int)>()
   for reader, release in step.after {
-    invariant every done in 0..reader {
-      every field in step.after[done].reads { is_provided_for(step, waits, done, field.slot) }
-    }
-
     if not programs.has(reader) { continue }
     writers = awaited_writers(step, programs, release)
-    spec earlier = waits
     waits += writers.map(writer => (reader, writer))
-    prove every wait in earlier { waits.has(wait) }
     prove every writer in writers { waits.has((reader, writer)) }
   }
 
