@@ -248,6 +248,30 @@ test "there's no route if nothing prepares a field that's carried over" with sce
   )
 }
 
+test "a program whose bridge prepares its field isn't blamed for another's" with scenarios {
+  programs = """
+    program counter
+      release 1
+      release 2
+        writes feeder v1 total
+      release 3
+        reads  feeder v1 total
+        writes feeder v1 total
+    program meter
+      release 1
+      release 2
+        reads  feeder v2 total
+        writes feeder v2 total
+    """
+  expect_no_route(
+    programs,
+    "no order, even with stops, prepares all that the wanted releases carry over",
+    [
+      `meter 2 carries over feeder.total (bytes 16-23, u64le, "Wh"), which nothing installed writes`,
+    ],
+  )
+}
+
 // Returns the exit code and the output for a site's file, without the cost of a simulated machine.
 fn answer_for(site: Site, style: Int, wants_pairs: Bool) -> (u8, Text) {
   parsed = site_file.parse(site_writer.text_of(site, style))
