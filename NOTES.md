@@ -12,6 +12,9 @@
    catered for.
 3. **May a route go back to an older release?** We say no. A program's releases are listed oldest
    first, and a route may skip any but never turns back. "Must stop together" is among such routes.
+4. **Can programs be started "at once"?** If each needs another's new field, no order is safe, so we
+   print "none may read until all have written", and take it that engineers can arrange that. It's
+   meant of the new fields: one that's carried over still has to be read before it's written.
 
 ## Rules that must always hold
 1. Before and after every step, each field that is read has a writer that agrees on its position,
@@ -19,9 +22,11 @@
 2. No two running programs ever write the same byte.
 3. No program ever reads bytes that were written as something else, even as it starts.
 4. A step is marked reversible if undoing it is equally safe, and only then.
-5. A route leads from what I have installed to what I want, with no gaps.
+5. A route leads from what I have installed to what I want, with no gaps. Each step replaces
+   something, and never with an older release.
 6. I'm never told to stop programs together if a route could do without, or to install a bridging
    release for nothing. Nor am I told that there's no route when there is one.
+7. Every read and write that I list counts. What's printed, and the exit code, are true of my site.
 
 ## Other rules
 - A release that writes one of its own fields over another is refused as bad input. Fields of a
@@ -32,6 +37,10 @@
   `u8`.
 - Meanings are compared word for word. Case matters, and the spacing between words doesn't.
 - `--pairs` gives one reason for each pair. It leaves out a reader whose field could be written by
-  two other programs, since no single release is to blame. The route still allows for it.
+  two other programs, since no single release is to blame. The route still allows for it. It also
+  leaves out a reader whose field no other program ever writes, unless they disagree about a byte.
+- A program that's only in a stop to hand a field over has no "Why not" line.
+- If fields that are carried over leave no route, the refusal may name only some of the programs that
+  are stuck. For each that it names, it lists every such field that nothing installed writes.
 - An unsafe installed or wanted mixture is reported with one reason for each program at fault.
 - Of equally good routes, the same file always gives the same one.

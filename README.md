@@ -79,21 +79,48 @@ sites of 20 to 24 such programs, all linked, took from milliseconds to a few sec
 finish.
 
 ## What's proved, and what isn't
-Every route is checked against the fields before it's printed, and the program would panic rather
-than print one that failed. **That check is proved** to let a route through only if:
+**Checked on every run, by a proved check.** The search and the ordering of a group aren't proved.
+Their answers are checked before anything is printed, and the program would panic rather than print
+one that failed. A route gets through only if:
 - it leads without a gap from the installed releases to the wanted ones, by listed releases;
+- each step replaces something, and only ever with a release that's listed later;
 - before and after each step, each field that's read has a writer that agrees on its position, type
   and meaning, and no two programs write the same byte;
 - each field that's carried over had such a writer just before the step;
-- each step is marked reversible exactly if undoing it meets the same conditions.
+- each step is marked reversible exactly if undoing it meets those last two conditions.
 
-It's also proved that in such a mixture no byte that's read is written as anything else, and that
-the same holds as a release starts, in a step that replaces one program.
+An order for starting a group, or for undoing that, gets through only if it has just the programs
+that the step replaces, and each new field's writer starts no later than its readers.
 
-**Only tested:** that a route is found whenever there is one, and is the best, which is compared with
-a brute-force model on thousands of random sites; the list of pairs; the order for starting a group
-again; reading the file; and the printed words. Nothing checks that the file tells the truth about
-the programs.
+**Proved:**
+- In such a mixture, no byte that's read is written as anything else. The same holds as a release
+  starts, alone or in a group, and for the programs that are left running. In a group, that relies on
+  you: programs that start "at once" mustn't read each other's new fields until they're written.
+- The programs that a step is found to replace are exactly those that change, and it's a stop exactly
+  if there are several. Once the output is written, the exit code is 1 if the route has a stop, 0 if
+  it has none, and 3 if it was refused. It's 2 for a mistake in the file, and 4 if the write fails.
+- An unsafe installed or wanted mixture is always refused, with a reason for each program at fault.
+  Each reason that's found for a refusal, for "Why not" or for "No way back" is true of the fields.
+  A "Why not" is found exactly if replacing that program alone would give an unsafe mixture.
+- The programs that are found to be "Left running" are exactly those outside a stop that read a field
+  which one inside it wrote.
+- Every line of the file is read. Each field that a `reads` or `writes` line names is then in the
+  latest release, with the position, type and meaning that were stored for it in that layout. No later
+  line takes away a field, a release or a program, and the site has them all.
+
+**Only tested,** on thousands of drawn sites, which have arrays and are written out as files, against
+a model that goes byte by byte and tries every combination:
+- that a route is found whenever there is one, and is the best;
+- that programs start at once only if they must;
+- that `--pairs` lists just the right pairs, with true reasons;
+- that a file reads back as the site that was written. The proofs don't cover the offsets, types and
+  meanings in `field` lines, where a release begins, or that nothing extra is added;
+- the printed words. The proofs stop where findings are put into words, so a test follows the printed
+  route and checks each line of it, or of the refusal.
+
+The drawn sites have at most six programs. Larger sites, the command line and the messages for bad
+input are only tried on fixed examples. Nothing checks that the file tells the truth about the
+programs.
 
 ## The code
 | In src/ | Job |
@@ -103,3 +130,6 @@ the programs.
 | catalog, pairs | Who uses which bytes, and the incompatible pairs |
 | constraints, presolve, board, moves, packing, search | The search |
 | planner, stops, report, main | Joining those up, and the output |
+
+The tests share five helpers: samples draws sites, site_writer writes them as files, model and wording
+work out the right answers, and audit compares those with what was printed.
