@@ -40,7 +40,7 @@
   two other programs, since no single release is to blame. The route still allows for it. It also
   leaves out a reader whose field no other program ever writes, unless they disagree about a byte.
 - A program that's only in a stop to hand a field over has no "Why not" line.
-- If fields that are carried over leave no route, the refusal may name only some of the programs that
-  are stuck. For each that it names, it lists every such field that nothing installed writes.
+- If fields that are carried over leave no route, the refusal may name only some of the programs
+  that are stuck. For each that it names, it lists every such field that nothing installed writes.
 - An unsafe installed or wanted mixture is reported with one reason for each program at fault.
 - Of equally good routes, the same file always gives the same one.

@@ -94,29 +94,32 @@ that the step replaces, and each new field's writer starts no later than its rea
 
 **Proved:**
 - In such a mixture, no byte that's read is written as anything else. The same holds as a release
-  starts, alone or in a group, and for the programs that are left running. In a group, that relies on
-  you: programs that start "at once" mustn't read each other's new fields until they're written.
-- The programs that a step is found to replace are exactly those that change, and it's a stop exactly
-  if there are several. Once the output is written, the exit code is 1 if the route has a stop, 0 if
-  it has none, and 3 if it was refused. It's 2 for a mistake in the file, and 4 if the write fails.
-- An unsafe installed or wanted mixture is always refused, with a reason for each program at fault.
-  Each reason that's found for a refusal, for "Why not" or for "No way back" is true of the fields.
-  A "Why not" is found exactly if replacing that program alone would give an unsafe mixture.
-- The programs that are found to be "Left running" are exactly those outside a stop that read a field
-  which one inside it wrote.
+  starts, alone or in a group, and for the programs that are left running. In a group, that relies
+  on you: programs that start "at once" mustn't read each other's new fields until they're written.
+- The programs that a step is found to replace are exactly those that change, and it's a stop
+  exactly if there are several. Once the output is written, the exit code is 1 if the route has a
+  stop, 0 if it has none, and 3 if it was refused. It's 2 for a mistake in the file, and 4 if the
+  write fails.
+- An unsafe installed or wanted mixture is always refused, with a reason for each program at fault
+  in the first of them that's unsafe. Each reason that's found for a refusal, for "Why not" or for
+  "No way back" is true of the fields. A "Why not" is found exactly if replacing that program alone
+  would give an unsafe mixture.
+- The programs that are found to be "Left running" are exactly those outside a stop that read a
+  field which one inside it wrote.
 - Every line of the file is read. Each field that a `reads` or `writes` line names is then in the
-  latest release, with the position, type and meaning that were stored for it in that layout. No later
-  line takes away a field, a release or a program, and the site has them all.
+  latest release, with the position, type and meaning that were stored for it in that layout. No
+  later line takes away a field, a release or a program, and the site has them all.
 
-**Only tested,** on thousands of drawn sites, which have arrays and are written out as files, against
-a model that goes byte by byte and tries every combination:
+**Only tested,** on thousands of drawn sites, which have arrays and are written out as files,
+against a model that goes byte by byte and tries every combination:
 - that a route is found whenever there is one, and is the best;
 - that programs start at once only if they must;
 - that `--pairs` lists just the right pairs, with true reasons;
 - that a file reads back as the site that was written. The proofs don't cover the offsets, types and
-  meanings in `field` lines, where a release begins, or that nothing extra is added;
-- the printed words. The proofs stop where findings are put into words, so a test follows the printed
-  route and checks each line of it, or of the refusal.
+  meanings in `field` lines, where a release begins, the short loop that carries what was read from
+  line to line, or that nothing extra is added;
+- the printed words. The proofs stop where findings are put into words, so a test follows the
+  printed route and checks each line of it, or of the refusal.
 
 The drawn sites have at most six programs. Larger sites, the command line and the messages for bad
 input are only tried on fixed examples. Nothing checks that the file tells the truth about the
@@ -131,5 +134,5 @@ programs.
 | constraints, presolve, board, moves, packing, search | The search |
 | planner, stops, report, main | Joining those up, and the output |
 
-The tests share five helpers: samples draws sites, site_writer writes them as files, model and wording
-work out the right answers, and audit compares those with what was printed.
+The tests share five helpers: samples draws sites, site_writer writes them as files, model and
+wording work out the right answers, and audit compares those with what was printed.
