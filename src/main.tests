@@ -238,6 +238,46 @@ test "there's no route to an unsafe mixture" with scenarios {
   )
 }
 
+test "a character that doesn't show can't hide a collision" with scenarios {
+  programs = """
+    layout feeder\u{200b} v4
+      field state 0 u8 tripped
+    program a
+      release 1
+        writes feeder v1 voltage
+    program b
+      release 1
+      release 2
+        writes feeder\u{200b} v4 state
+    """
+  a = `a 1 writes feeder.voltage (bytes 0-1, u16le, "volts")`
+  b = `b 2 writes feeder.state (byte 0, u8, "tripped")`
+  expect_no_route(programs, "the wanted releases can't run together", [
+    "{a}, and {b}",
+    "{b}, and {a}",
+  ])
+}
+
+test "a no-break space in a meaning doesn't force a stop" with scenarios {
+  programs = """
+    layout bus v1
+      field voltage 0 u16le tenths of a kV
+    layout bus v2
+      field voltage 0 u16le tenths of a\u{a0}kV
+    program meter
+      release 1
+        writes bus v1 voltage
+      release 2
+        writes bus v2 voltage
+    program display
+      release 1
+        reads bus v1 voltage
+      release 2
+        reads bus v2 voltage
+    """
+  with_site(programs, () => { expect run_command("site").exit_code == 0 })
+}
+
 test "there's no route if nothing prepares a field that's carried over" with scenarios {
   expect_no_route(
     "program meter\nrelease 1\nrelease 2\nreads feeder v2 total\nwrites feeder v2 total",
