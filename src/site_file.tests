@@ -46,7 +46,7 @@ test "so does a field of any type, place and length" (
   count: Count,
   style: Int,
 ) {
-  slot = Slot { offset, count, scalar, record: "feeder", meaning: "Phase #2, in °" }
+  slot = Slot { offset, count, scalar, record: "Zähler", meaning: "Phase #2, décalée, in °" }
   var release = Release.new("meter", "1")
   release.add_read(Field { name: "in", slot })
   release.add_write(Field { name: "out", slot })

@@ -1,11 +1,12 @@
 // Writes a site as a site file, for the tests that go through the file's text. Wherever the format
 // leaves a choice, the seed makes it.
 import random { Rng }
+import unicode
 import ./fields { Field, Slot }
 import ./sites { Release, Site }
 
-// Its version is its position among the layouts of its record.
-data Layout { record: Text, version: Int, first_user: Int, slots: Map<Text, Slot> = Map() }
+// Its version is its position among the layouts of its record, and `title` is how lines name it.
+data Layout { record: Text, title: Text, first_user: Int, slots: Map<Text, Slot> = Map() }
 
 pub fn text_of(site: Site, seed: Int) -> Text {
   var rng = random.new(seed), layouts = List<Layout>(), sections = List<List<Text>>()
@@ -58,10 +59,8 @@ fn access_lines(
 ) -> List<Text> {
   var lines = List<Text>(), previous: Int? = none
   for field in accessed {
-    position = file_field(edit layouts, user, field)
-    if previous != position or rng.chance(0.2) {
-      lines.push("{keyword} {layouts[position].record} v{layouts[position].version}")
-    }
+    position = file_field(edit rng, edit layouts, user, field)
+    if previous != position or rng.chance(0.2) { lines.push("{keyword} {layouts[position].title}") }
 
     lines[lines.size - 1].add(" {field.name}")
     previous = position
@@ -71,7 +70,7 @@ fn access_lines(
 }
 
 // Puts the field in the first layout that has no other field of its name, and returns its position.
-fn file_field(edit layouts: List<Layout>, user: Int, field: Field) -> Int {
+fn file_field(edit rng: Rng, edit layouts: List<Layout>, user: Int, field: Field) -> Int {
   record = field.slot.record
   position = layouts.find_where(layout => {
     layout.record == record and (layout.slots.get(field.name) else field.slot) == field.slot
@@ -79,7 +78,11 @@ fn file_field(edit layouts: List<Layout>, user: Int, field: Field) -> Int {
 
   if position == layouts.size {
     version = layouts.count(layout => layout.record == record)
-    layouts.push(Layout { record, version, first_user: user })
+    layouts.push(Layout {
+      record,
+      title: "{look_alike(edit rng, record)} v{version}",
+      first_user: user,
+    })
   }
 
   layouts[position].slots[field.name] = field.slot
@@ -87,7 +90,7 @@ fn file_field(edit layouts: List<Layout>, user: Int, field: Field) -> Int {
 }
 
 fn layout_lines(edit rng: Rng, layout: Layout) -> List<Text> {
-  var lines: List<Text> = ["layout {layout.record} v{layout.version}"]
+  var lines: List<Text> = ["layout {layout.title}"]
   for name, slot in layout.slots {
     length = if slot.count == 1 and rng.chance(0.8) {
       ""
@@ -95,12 +98,29 @@ fn layout_lines(edit rng: Rng, layout: Layout) -> List<Text> {
       "[{number(edit rng, slot.count)}]"
     }
 
-    lines.push(
-      "field {name} {number(edit rng, slot.offset)} {slot.scalar.name}{length} {slot.meaning}"
-    )
+    meaning = look_alike(edit rng, slot.meaning)
+    lines.push("field {name} {number(edit rng, slot.offset)} {slot.scalar.name}{length} {meaning}")
   }
 
   lines
+}
+
+const unseen: List<Text> = ["\u{ad}", "\u{200b}", "\u{200d}", "\u{2060}", "\u{fe0f}", "\u{feff}"]
+const odd_spaces: List<Text> = ["\u{a0}", "\u{2009}", "\u{202f}", "\u{3000}"]
+
+// Text that's pasted from a document often has other characters than it seems to.
+fn look_alike(edit rng: Rng, text: Str) -> Text {
+  space = odd_spaces[rng.below(odd_spaces.size)]
+  match rng.below(10) {
+    0 => unicode.nfd(text)
+    1 => text.replace(" ", space)
+    2 => "{text}{space}"
+    3 => unicode.nfd(text)
+      .char_list()
+      .map(char => "{char}{unseen[rng.below(unseen.size)]}")
+      .join("")
+    else => "{text}"
+  }
 }
 
 fn number(edit rng: Rng, value: Size) -> Text {
