@@ -35,7 +35,8 @@
   line of its own.
 - An array agrees only with an array of the same length, and not with one of its items. `u8[1]` is
   `u8`.
-- Meanings are compared word for word. Case matters, and the spacing between words doesn't.
+- Meanings and records' names are compared word for word. Case matters. Spacing, invisible
+  characters and the way that an accent was typed don't.
 - `--pairs` gives one reason for each pair. It leaves out a reader whose field could be written by
   two other programs, since no single release is to blame. The route still allows for it. It also
   leaves out a reader whose field no other program ever writes, unless they disagree about a byte.

@@ -1,5 +1,6 @@
 // Reads a site file, whose format README.md describes. Each line starts with a keyword, and belongs
 // to the layout, program or release that was begun last. Indentation is only for people.
+import unicode
 import ./fields { Count, Field, Scalar, Slot }
 import ./sites { Overwrites, Program, Release, Site, grows_into, has_slot }
 
@@ -129,7 +130,24 @@ fn Parser.add_field(edit self, name: Str, offset: Str, type_name: Str, meaning: 
   (scalar, count) = parse_type(type_name)
     else fail @mistake("{type_name} isn't a type, such as u8, i16be, f32le or u32le[4]")
 
-  @layouts[layout][name] = Slot { offset: start, count, scalar, record: layout.record, meaning }
+  @layouts[layout][name] = Slot {
+    offset: start,
+    count,
+    scalar,
+    record: as_seen(layout.record),
+    meaning: as_seen(meaning),
+  }
+}
+
+// Records and meanings are matched by their text, and a mismatch isn't a mistake that we could
+// report. So this takes out the differences that someone reading the file can't see.
+fn as_seen(text: Str) -> Text {
+  var visible = ""
+  for char in text.chars {
+    if not unicode.is_default_ignorable(char) { visible.push_char(char) }
+  }
+
+  unicode.words(unicode.nfc(visible)).join(" ")
 }
 
 fn Parser.begin_program(edit self, name: Str) {
