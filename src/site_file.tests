@@ -74,6 +74,8 @@ test "a line that's malformed or out of place is refused" {
 test "a comment can't swallow what looks like the next line" {
   expect refusal("{sample}\n# It has phases now.\rreads feeder v1 phases")
     == "11: the line has a control character"
+  expect refusal("{sample}\n# It has phases now.\u{2028}reads feeder v1 phases")
+    == "11: the line has a control character"
 }
 
 test "a name that's repeated or unknown is refused" {
