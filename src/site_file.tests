@@ -78,6 +78,18 @@ test "a comment can't swallow what looks like the next line" {
     == "11: the line has a control character"
 }
 
+// These are all that Unicode says must break a line, apart from LF.
+test "a comment may have any character but one that breaks a line" {
+  var refused = List<u32>()
+  for code in u32(0)..0x10000 {
+    char = Char.of(code) else continue
+    if refusal("# a{char}# b\nprogram p\nrelease 1") != "accepted" { refused.push(code) }
+  }
+
+  expect refused == [0x0b, 0x0c, 0x0d, 0x85, 0x2028, 0x2029]
+  expect refusal(concat(["# Z", [u8(0xe4)], "hler\nprogram p\nrelease 1"])) == "accepted"
+}
+
 test "a name that's repeated or unknown is refused" {
   expect refusal("{sample}\nlayout feeder v1") == "11: layout feeder v1 is listed twice"
   expect refusal("{sample}\nprogram meter") == "11: program meter is listed twice"
