@@ -31,8 +31,8 @@
 ## Other rules
 - A release that writes one of its own fields over another is refused as bad input. Fields of a
   layout may overlap, as in a union, so long as no release writes both.
-- A comment with a lone carriage return inside it is refused, since what follows may look like a
-  line of its own.
+- A comment with a lone carriage return, a form feed or any other line break inside it is refused,
+  since what follows may look like a line of its own.
 - An array agrees only with an array of the same length, and not with one of its items. `u8[1]` is
   `u8`.
 - Meanings and records' names are compared word for word. Case matters. Spacing, invisible

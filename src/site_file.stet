@@ -59,8 +59,8 @@ fn Parser.read_line(edit self, bytes: [u8]) {
     }
   }
 
-  // An editor may show a lone CR as a line break, so a comment could hide a read behind one.
-  if bytes.starts_with("#") and bytes.has('\r') {
+  // Otherwise a comment could hide a read that seems to be on the next line.
+  if bytes.starts_with("#") and may_show_as_several_lines(bytes) {
     fail @mistake("the line has a control character")
   }
 
@@ -87,6 +87,12 @@ fn Parser.read_line(edit self, bytes: [u8]) {
       @add_accesses(keyword, @look_up(LayoutName { record, version }, words[3..]))
     else => fail @mistake("expected `{keyword.name} {keyword.operands}`")
   }
+}
+
+fn may_show_as_several_lines(line: [u8]) -> Bool {
+  line.utf8_lossy().char_list().any(char => {
+    char is '\r' | '\u{b}' | '\u{c}' | '\u{85}' | '\u{2028}' | '\u{2029}'
+  })
 }
 
 spec fn keeps(earlier: Map<Text, ProgramDraft>, later: Map<Text, ProgramDraft>) -> Bool {
