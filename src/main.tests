@@ -151,6 +151,43 @@ test "programs that need each other's new fields start at once" with scenarios {
   })
 }
 
+test "a program that starts at once may still read what it carries over" with scenarios {
+  programs = """
+    layout status v1
+      field state 0 u8 closed
+    layout status v2
+      field state 0 u8 open
+    program meter
+      release 1
+        reads  status v1 state
+        reads  feeder v1 total
+        writes feeder v1 voltage total
+      release 2
+        reads  status v2 state
+        reads  feeder v1 total
+        writes feeder v1 total
+        writes feeder v3 voltage
+    program guard
+      release 1
+        reads  feeder v1 voltage
+        writes status v1 state
+      release 2
+        reads  feeder v3 voltage
+        writes status v2 state
+    """
+  with_site(programs, () => {
+    printed = run_command("site").stdout
+    expect printed.lines().filter(line => line.contains("at once") or line.contains("until")) == [
+      "     Start meter, guard at once.",
+      `       meter 2 mustn't read status.state (byte 0, u8, "open") until guard 2 has written it.`,
+      `       guard 2 mustn't read feeder.voltage (bytes 0-1, u16le, "kilovolts") until meter 2 has written it.`,
+      "     To undo: stop them all, put the old releases back, and start meter, guard at once.",
+      `       meter 1 mustn't read status.state (byte 0, u8, "closed") until guard 1 has written it.`,
+      `       guard 1 mustn't read feeder.voltage (bytes 0-1, u16le, "volts") until meter 1 has written it.`,
+    ]
+  })
+}
+
 test "a stop names the programs whose readings it pauses" with scenarios {
   programs = """
     program meter
