@@ -156,11 +156,11 @@ fn step_lines(
   var details = List<List<Text>>()
   if group.size > 1 {
     for line in replacements { details.push([line]) }
-    details.push([start_line("Start ", printed, group, before, after)])
+    details += start_lines("Start ", printed, group, before, after).map(line => [line])
     details += stop_lines(group, before, after)
     if losses.is_empty() {
       opening = "To undo: stop them all, put the old releases back, and start "
-      details.push([start_line(opening, printed, group, after, before)])
+      details += start_lines(opening, printed, group, after, before).map(line => [line])
     }
   }
 
@@ -201,9 +201,16 @@ fn stop_lines(group: [Int], before: Mixture, after: Mixture) -> List<List<Text>>
   lines
 }
 
-// Several orders may be right. So this checks the one that's printed, and words it again.
-fn start_line(opening: Str, printed: [Str], group: [Int], before: Mixture, after: Mixture) -> Text {
-  line = printed.first_where(line => line.trim().starts_with(opening)) else return "{opening}..."
+// Several orders may be right. So this checks the one that's printed, and words it again. Just
+// those reads have to be held back that would find nothing written when their stage starts.
+fn start_lines(
+  opening: Str,
+  printed: [Str],
+  group: [Int],
+  before: Mixture,
+  after: Mixture,
+) -> List<Text> {
+  line = printed.first_where(line => line.trim().starts_with(opening)) else return ["{opening}..."]
   stages = line.split_text(", then ").map(stage => {
     words = stage.words().map(word => word.trim_suffix(",").trim_suffix("."))
     positions(after).filter(id => words.has(after[id].program))
@@ -212,12 +219,18 @@ fn start_line(opening: Str, printed: [Str], group: [Int], before: Mixture, after
   expect stages.flat_map(stage => stage).sorted() == group
   expect model.is_finest_start_order(stages, before, after)
 
-  worded = stages.map(stage => {
-    warning = if stage.size > 1 { " at once (none may read until all have written)" } else { "" }
-    "{names(stage, after)}{warning}"
-  })
+  worded =
+    stages.map(stage => "{names(stage, after)}{if stage.size > 1 { " at once" } else { "" }}")
+  var lines: List<Text> = ["{opening}{worded.join(", then ")}."], have_written = copy before
+  for stage in stages {
+    for id in stage {
+      lines += wording.early_reads(after[id], have_written, after).map(early => "  {early}.")
+    }
 
-  "{opening}{worded.join(", then ")}."
+    have_written += stage.map(id => after[id])
+  }
+
+  lines
 }
 
 fn positions(mixture: Mixture) -> List<Int> { List.filled_by(mixture.size, id => id) }

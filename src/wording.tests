@@ -36,6 +36,16 @@ pub fn missed_carries(release: Release, before: Mixture) -> List<Text> {
   missed.map(field => says(release, "carries over", field))
 }
 
+// Forbids each read that would find nothing yet, and says who in `after` will write it.
+pub fn early_reads(reader: Release, have_written: Mixture, after: Mixture) -> List<Text> {
+  early = reader.reads.filter(field => not have_written.any(writer => writes(writer, field.slot)))
+  early.flat_map(field => {
+    after.filter(writer => writes(writer, field.slot)).map(writer => {
+      "{says(reader, "mustn't read", field)} until {writer.program} {writer.version} has written it"
+    })
+  })
+}
+
 pub fn reads_from(reader: Release, writer: Release) -> Bool {
   reader.reads.any(field => writes(writer, field.slot))
 }
