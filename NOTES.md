@@ -13,8 +13,8 @@
 3. **May a route go back to an older release?** We say no. A program's releases are listed oldest
    first, and a route may skip any but never turns back. "Must stop together" is among such routes.
 4. **Can programs be started "at once"?** If each needs another's new field, no order is safe, so we
-   print "none may read until all have written", and take it that engineers can arrange that. It's
-   meant of the new fields: one that's carried over still has to be read before it's written.
+   list the reads that have to wait for their writers, and take it that engineers can arrange that.
+   A program that can't write before it has read can't be started so, and the route ignores that.
 
 ## Rules that must always hold
 1. Before and after every step, each field that is read has a writer that agrees on its position,

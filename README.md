@@ -96,6 +96,8 @@ that the step replaces, and each new field's writer starts no later than its rea
 - In such a mixture, no byte that's read is written as anything else. The same holds as a release
   starts, alone or in a group, and for the programs that are left running. In a group, that relies
   on you: programs that start "at once" mustn't read each other's new fields until they're written.
+  Those are exactly the reads that are found to have to wait, and none is of a field that its
+  reader carries over.
 - The programs that a step is found to replace are exactly those that change, and it's a stop
   exactly if there are several. Once the output is written, the exit code is 1 if the route has a
   stop, 0 if it has none, and 3 if it was refused. It's 2 for a mistake in the file, and 4 if the

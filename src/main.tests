@@ -140,7 +140,9 @@ test "programs that need each other's new fields start at once" with scenarios {
     1. [one-way] Stop together: meter, counter.
          Replace meter 1 with 2.
          Replace counter 1 with 2.
-         Start meter, counter at once (none may read until all have written).
+         Start meter, counter at once.
+           meter 2 mustn't read feeder.total (bytes 16-23, u64le, "Wh") until counter 2 has written it.
+           counter 2 mustn't read feeder.voltage (bytes 8-11, f32le, "volts") until meter 2 has written it.
          Why not meter alone: meter 2 reads feeder.total (bytes 16-23, u64le, "Wh"), with no writer that agrees.
          Why not counter alone: counter 2 reads feeder.voltage (bytes 8-11, f32le, "volts"), with no writer that agrees.
          No way back: counter 1 carries over feeder.total (bytes 4-7, u32le, "kWh"), which is no longer written.

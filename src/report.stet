@@ -37,7 +37,7 @@ fn describe_step(step: Step, wanted: Mixture) -> (Text, List<Text>) {
   if programs is [program] { return (replacement(step, program, wanted), []) }
 
   var lines = programs.map(program => replacement(step, program, wanted))
-  lines.push("Start {start_order(step)}.")
+  lines += start_lines("Start", step)
   bystanders = stops.bystanders(step)
   if not bystanders.is_empty() {
     lines.push("Left running on the last values written: {names(bystanders, step.before)}.")
@@ -60,7 +60,7 @@ fn replacement(step: Step, program: Int, wanted: Mixture) -> Text {
 fn undo_lines(step: Step) -> List<Text> {
   if step.is_reversible and not step.is_stop() { return [] }
   if step.undoing() is some(undo) {
-    return ["To undo: stop them all, put the old releases back, and start {start_order(undo)}."]
+    return start_lines("To undo: stop them all, put the old releases back, and start", undo)
   }
 
   step.replaced().flat_map(program => {
@@ -71,13 +71,21 @@ fn undo_lines(step: Step) -> List<Text> {
   })
 }
 
-fn start_order(step: Step) -> Text {
-  stages = stops.start_order(step).map(stage => {
+fn start_lines(opening: Str, step: Step) -> List<Text> {
+  stages = stops.start_order(step)
+  order = stages.map(stage => {
     listed = names(stage, step.after)
-    if stage.size == 1 { listed } else { "{listed} at once (none may read until all have written)" }
+    if stage.size == 1 { listed } else { "{listed} at once" }
   })
 
-  stages.join(", then ")
+  var lines: List<Text> = ["{opening} {order.join(", then ")}."]
+  for hold in stages.flat_map(stage => stops.holds(step, stage)) {
+    reader = step.after[hold.reader].title()
+    writer = step.after[hold.writer].title()
+    lines.push("  {reader} mustn't read {hold.field.description()} until {writer} has written it.")
+  }
+
+  lines
 }
 
 fn names(programs: [Int], mixture: Mixture) -> Text {

@@ -1,6 +1,6 @@
 // Explains a step that stops several programs, and says how to start them again.
 import graph
-import ./fields { Slot }
+import ./fields { Field, Slot }
 import ./safety { Hazard, holds_only, is_real, is_safe, is_written, writes_slot }
 import ./sites { Release }
 import ./steps { Step, replaces }
@@ -67,11 +67,15 @@ fn awaited_writers(step: Step, programs: [Int], reader: Release) -> List<Int> {
     }
   }
 
-  reader.reads.filter(field => not safety.has_writer(step.before, field.slot)).map(field => {
+  new_reads(step, reader).map(field => {
     programs.first_where(program => step.after[program].is_writer_of(field.slot)) else {
       panic("in a safe step, a new field's writer is one of the programs that start")
     }
   })
+}
+
+fn new_reads(step: Step, reader: Release) -> List<Field> {
+  reader.reads.filter(field => not safety.has_writer(step.before, field.slot))
 }
 
 spec fn is_provided_for(step: Step, waits: [(Int, Int)], reader: Int, slot: Slot) -> Bool {
@@ -121,6 +125,42 @@ pub proof fn nothing_is_misread_in_a_stop(step: Step, stages: Stages) {
           or is_written_in_time(step, stages, reader, field.slot))
     }
   }
+}
+
+// The reader starts at once with the writer, and has to leave the field alone until it's written.
+pub data Hold { reader: Int, field: Field, writer: Int }
+
+pub fn holds(step: Step, stage: [Int]) -> List<Hold> {
+  require stage.all(program => 0 <= program < step.after.size)
+
+  // Each read of a new field from the same stage waits for that field's writer.
+  claim every reader in stage {
+    every field in step.after[reader].reads {
+      is_written(step.before, field.slot)
+        or (every writer in stage { not writes_slot(step.after[writer], field.slot) })
+        or any hold in result { hold.reader == reader and hold.field == field }
+    }
+  }
+
+  claim every hold in result { is_needed(step, stage, hold) }
+
+  // Nobody is kept from reading what it carries over, which it would then write over and lose.
+  claim every hold in result { not writes_slot(step.after[hold.reader], hold.field.slot) }
+
+  stage.flat_map(reader => {
+    new_reads(step, step.after[reader]).filter_map(field => {
+      writer = try stage.first_where(program => step.after[program].is_writer_of(field.slot))
+      Hold { reader, field, writer }
+    })
+  })
+}
+
+spec fn is_needed(step: Step, stage: [Int], hold: Hold) -> Bool {
+  stage.has(hold.reader)
+    and stage.has(hold.writer)
+    and step.after[hold.reader].reads.has(hold.field)
+    and writes_slot(step.after[hold.writer], hold.field.slot)
+    and not is_written(step.before, hold.field.slot)
 }
 
 // Returns the programs that keep running through the step, but read a field of one that stops.
