@@ -52,6 +52,31 @@ test "--pairs gives a reason for each pair" with scenarios {
   })
 }
 
+test "--pairs names a release that can't run with anything" with scenarios {
+  programs = """
+    program meter
+      release 1
+        writes feeder v1 voltage
+    program display
+      release 1
+        reads feeder v1 voltage
+      release 2
+        reads feeder v2 voltage total
+    """
+  expected = """
+    0 pairs of releases can't run together.
+
+    1 release can't run at all.
+
+    display 2 reads feeder.voltage (bytes 8-11, f32le, "volts")
+      but neither it nor any other program's release writes it
+
+    """
+  with_site(programs, () => {
+    expect run_command("--pairs site") == CommandResult { stdout: expected }
+  })
+}
+
 test "bad input exits with 2" with scenarios {
   with_site("program meter", () => {
     expect run_command("site") == CommandResult {
