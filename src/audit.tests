@@ -30,6 +30,13 @@ pub fn expect_every_pair(site: Site, printed: Str) {
   expect_pieces(printed[..printed.size - 1].split_text("\n\n"), pairs)
 }
 
+// Returns the releases that each entry of `--pairs` names.
+pub fn releases_warned_of(site: Site, printed: Str) -> List<Mixture> {
+  releases = site.programs.flat_map(program => program.releases)
+  entries = printed.split_text("\n\n").filter(piece => piece.contains("\n  but "))
+  entries.map(entry => releases.filter(release => entry.contains("{release.title()} ")))
+}
+
 pub fn expect_right_plan(site: Site, exit_code: Int, printed: Str) {
   installed = site.programs.map(program => program.releases[0])
   wanted = site.programs.map(program => program.releases[program.releases.size - 1])

@@ -1,6 +1,7 @@
 // These tests run the real main on a simulated machine.
 import server/scenarios { CommandResult, run_command, start_command }
 import ./audit
+import ./model
 import ./samples
 import ./site_writer
 
@@ -398,6 +399,21 @@ test "--pairs lists just the pairs that the model has, in order, with true reaso
   }
 
   expect kinds == Set.of(["dropped", "array"])
+}
+
+// Someone who avoids all that's listed is safe. NOTES.md has the one exception.
+test "--pairs warns of each unsafe mixture, unless two programs could write what it lacks" {
+  set_time_limit(120s)
+  for seed in 500..800 {
+    site = samples.random_site(seed)
+    warnings = audit.releases_warned_of(site, answer_for(site, seed, wants_pairs: true).1)
+    for combination in model.combinations(site) {
+      mixture = model.mixture_of(site, combination)
+      is_listed = warnings.any(releases => releases.all(release => mixture.has(release)))
+      if not is_listed and model.lacks_what_two_could_write(site, mixture) { continue }
+      expect (seed, combination, is_listed) == (seed, combination, not model.is_safe(mixture))
+    }
+  }
 }
 
 test "a printed route can be followed and is the best, and a refusal is true" {

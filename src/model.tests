@@ -22,6 +22,15 @@ pub fn can_start(release: Release, before: Mixture) -> Bool {
   })
 }
 
+// Whether a field goes unwritten that two programs, besides its reader's, have releases to write.
+pub fn lacks_what_two_could_write(site: Site, mixture: Mixture) -> Bool {
+  mixture.any(reader => reader.reads.any(field => {
+    others = site.programs.filter(program => program.name != reader.program)
+    not written(mixture).has(field.slot)
+      and others.count(program => written(program.releases).has(field.slot)) >= 2
+  }))
+}
+
 // A combination has each program's position in its own list of releases.
 pub fn combinations(site: Site) -> List<List<Int>> {
   var partial: List<List<Int>> = [[]]
