@@ -38,8 +38,8 @@
 - Meanings and records' names are compared word for word. Case matters. Spacing, invisible
   characters and the way that an accent was typed don't.
 - `--pairs` gives one reason for each pair. It leaves out a reader whose field could be written by
-  two other programs, since no single release is to blame. The route still allows for it. It also
-  leaves out a reader whose field no other program ever writes, unless they disagree about a byte.
+  two other programs, since no single release is to blame. The route still allows for it. After
+  the pairs, it lists each release that reads a field which could never have a writer.
 - A program that's only in a stop to hand a field over has no "Why not" line.
 - If fields that are carried over leave no route, the refusal may name only some of the programs
   that are stuck. For each that it names, it lists every such field that nothing installed writes.

@@ -116,7 +116,8 @@ that the step replaces, and each new field's writer starts no later than its rea
 against a model that goes byte by byte and tries every combination:
 - that a route is found whenever there is one, and is the best;
 - that programs start at once only if they must;
-- that `--pairs` lists just the right pairs, with true reasons;
+- that `--pairs` lists just the right pairs, and the releases that can't run at all, with true
+  reasons;
 - that a file reads back as the site that was written. The proofs don't cover the offsets, types and
   meanings in `field` lines, where a release begins, the short loop that carries what was read from
   line to line, or that nothing extra is added;

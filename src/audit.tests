@@ -26,6 +26,15 @@ pub fn expect_every_pair(site: Site, printed: Str) {
 
   heading = "{pairs.size.with_noun("pair", "pairs")} of releases can't run together."
   pairs.insert(0, [heading])
+
+  hopeless = releases
+    .map(release => wording.hopeless_reads(site, release))
+    .filter(reasons => not reasons.is_empty())
+  if not hopeless.is_empty() {
+    pairs.push(["{hopeless.size.with_noun("release", "releases")} can't run at all."])
+    pairs += hopeless
+  }
+
   expect printed.ends_with("\n")
   expect_pieces(printed[..printed.size - 1].split_text("\n\n"), pairs)
 }

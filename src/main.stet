@@ -37,7 +37,9 @@ fn answer(site: Site, options: Options) -> (Exit, Text) {
   claim if options.pairs { result.0.code == 0 }
 
   if options.pairs {
-    return (:done, report.describe_conflicts(pairs.incompatible(Catalog(site))))
+    catalog = Catalog(site)
+    text = report.describe_conflicts(pairs.incompatible(catalog), pairs.hopeless_reads(catalog))
+    return (:done, text)
   }
 
   route = planner.plan(site) catch refusal { return (:no_route, report.describe_refusal(refusal)) }

@@ -1,5 +1,5 @@
-// Finds the pairs of releases that can't run together, whatever else is installed.
-import ./catalog { Catalog, ReleaseId, Usage }
+// Finds the releases that can't run together, or at all, whatever else is installed.
+import ./catalog { Catalog, ProgramId, ReleaseId, Usage }
 import ./fields { Field, Slot }
 import ./safety { Access }
 import ./sites { Release }
@@ -34,6 +34,20 @@ pub fn incompatible(catalog: Catalog) -> List<Conflict> {
   found.entry_list().sorted_by(entry => entry.key).map(entry => entry.value)
 }
 
+// Returns a read that could never have a writer, for each release that has one, in the order of the
+// site file.
+pub fn hopeless_reads(catalog: Catalog) -> List<Access> {
+  var found = Map<ReleaseId, Access>()
+  for usage in catalog.usages {
+    for reader in usage.readers {
+      if usage.writers.has(reader) or not sources(catalog, usage, reader).is_empty() { continue }
+      _ = found.get_or_insert_by(reader, () => reading(catalog, reader, usage.slot))
+    }
+  }
+
+  found.entry_list().sorted_by(entry => entry.key).map(entry => entry.value)
+}
+
 type Found = Map<(ReleaseId, ReleaseId), Conflict>
 
 fn note(edit found: Found, a: ReleaseId, b: ReleaseId, conflict: fn() -> Conflict) {
@@ -51,10 +65,7 @@ fn note_misreads(edit found: Found, catalog: Catalog, wanted: Usage, written: Us
 // If two programs can write the slot then no single release is to blame, so there's no pair.
 fn note_drops(edit found: Found, catalog: Catalog, usage: Usage, reader: ReleaseId) {
   if usage.writers.has(reader) { return }
-  var sources = usage.writers.map(writer => catalog.program_of[writer])
-  sources.retain(program => program != catalog.program_of[reader])
-  sources.dedup()
-  [source] = sources else return
+  [source] = sources(catalog, usage, reader) else return
 
   for release in catalog.installed[source]..=catalog.wanted[source] {
     if usage.writers.has(release) { continue }
@@ -62,6 +73,14 @@ fn note_drops(edit found: Found, catalog: Catalog, usage: Usage, reader: Release
       :dropped(reading(catalog, reader, usage.slot), catalog.releases[release])
     })
   }
+}
+
+// Returns the programs, besides the reader's own, that have a release which writes the slot.
+fn sources(catalog: Catalog, usage: Usage, reader: ReleaseId) -> List<ProgramId> {
+  var programs = usage.writers.map(writer => catalog.program_of[writer])
+  programs.retain(program => program != catalog.program_of[reader])
+  programs.dedup()
+  programs
 }
 
 fn reading(catalog: Catalog, reader: ReleaseId, slot: Slot) -> Access {

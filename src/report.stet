@@ -114,7 +114,7 @@ fn describe_hazard(hazard: Hazard) -> Text {
   }
 }
 
-pub fn describe_conflicts(conflicts: [Conflict]) -> Text {
+pub fn describe_conflicts(conflicts: [Conflict], hopeless: [Access]) -> Text {
   var text = "{conflicts.size.with_noun("pair", "pairs")} of releases can't run together.\n"
   for conflict in conflicts {
     (first, second) = match conflict {
@@ -124,6 +124,13 @@ pub fn describe_conflicts(conflicts: [Conflict]) -> Text {
     }
 
     text.add("\n{first}\n  but {second}\n")
+  }
+
+  if hopeless.is_empty() { return text }
+
+  text.add("\n{hopeless.size.with_noun("release", "releases")} can't run at all.\n")
+  for reader in hopeless {
+    text.add("\n{reads(reader)}\n  but neither it nor any other program's release writes it\n")
   }
 
   text

@@ -16,6 +16,13 @@ pub fn pair_reasons(site: Site, one: Release, other: Release) -> List<Text> {
   reasons.map(((first, second)) => "{first}\n  but {second}")
 }
 
+// Returns the reasons that `--pairs` may give why a release can't run at all.
+pub fn hopeless_reads(site: Site, reader: Release) -> List<Text> {
+  reader.reads.filter(field => not could_be_written(site, field.slot, [reader])).map(field => {
+    "{says(reader, "reads", field)}\n  but neither it nor any other program's release writes it"
+  })
+}
+
 // Returns all that's wrong with one program of a mixture.
 pub fn faults(mixture: Mixture, program: Int) -> List<Text> {
   release = mixture[program]
