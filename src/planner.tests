@@ -115,3 +115,12 @@ test "forty readers skip the releases that change nothing" {
   expect planned_price(Site { programs: readers + [migrating(0, plain)] })
     == Price { stops: [41], steps: 1 }
 }
+
+// Each of the first twenty is read by another, so it needs one of its three bridges.
+test "forty programs whose releases each make one change need no stop, and no long search" {
+  programs = List.filled_by(40, id => {
+    samples.changing_in_stages(id, if id < 2 { [] } else { [id / 2 - 1, id / 2] }, layout_count: 2)
+  })
+
+  expect planned_price(Site { programs }) == Price { steps: 60 }
+}

@@ -192,3 +192,29 @@ fn reading_of(program: Int, layout: u8) -> Field {
   slot = Slot { offset: layout, count: 1, scalar: :u8, record: "record{program}", meaning: "volts" }
   Field { name: "reading", slot }
 }
+
+// A program whose releases each make one change. For each new layout, it first writes that beside
+// the old one, then reads it from one source after another, and then drops the old one.
+pub fn changing_in_stages(id: Int, sources: [Int], layout_count: Int) -> Program {
+  var wanted = sources.map(source => reading_of(source, 0)), releases: Mixture = []
+  add_release(edit releases, id, [0], wanted)
+  for number in 1..layout_count {
+    layout = u8(number)
+    add_release(edit releases, id, [layout - 1, layout], wanted)
+    for position, source in sources {
+      wanted[position] = reading_of(source, layout)
+      add_release(edit releases, id, [layout - 1, layout], wanted)
+    }
+
+    add_release(edit releases, id, [layout], wanted)
+  }
+
+  Program { name: "program{id}", releases }
+}
+
+fn add_release(edit releases: Mixture, id: Int, layouts: [u8], wanted: [Field]) {
+  var release = Release.new("program{id}", "{releases.size}")
+  for layout in layouts { write_if_free(edit release, reading_of(id, layout)) }
+  for field in wanted { release.add_read(field) }
+  releases.push(Frozen.of(release))
+}
