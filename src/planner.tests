@@ -1,6 +1,8 @@
+import random
 import ./model { Price }
 import ./samples { migrating }
 import ./site_file
+import ./sites { Program }
 
 fn planned_price(site: Site) -> Price? {
   route = plan(site) catch :stuck(causes) {
@@ -123,4 +125,26 @@ test "forty programs whose releases each make one change need no stop, and no lo
   })
 
   expect planned_price(Site { programs }) == Price { steps: 60 }
+}
+
+// No program feeds one that feeds it, so the price is known. One that's read needs a bridge for
+// each change of layout, and one that only reads needs to stop at each layout on the way.
+test "any such site is planned quickly, if its readings flow one way" {
+  for seed in 0..20 {
+    var rng = random.new(seed)
+    changes = rng.between(1, 3)
+    sources = List.filled_by(30, id => {
+      Set.of(List.filled_by(min(id, rng.below(4)), _ => rng.below(id))).keys()
+    })
+
+    var programs = List<Program>(), steps = 0
+    for id, own in sources {
+      programs.push(samples.changing_in_stages(id, own, layout_count: changes + 1))
+      is_read = sources.any(others => others.has(id))
+      steps += if is_read { changes + 1 } else if own.is_empty() { 1 } else { changes }
+    }
+
+    rng.shuffle(edit programs)
+    expect (seed, planned_price(Site { programs })) == (seed, Price { steps })
+  }
 }
