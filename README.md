@@ -134,7 +134,7 @@ programs.
 | fields, sites, site_file | What a site is, and reading one |
 | safety, steps | The rules, and the proved check of a route |
 | catalog, pairs | Who uses which bytes, and the incompatible pairs |
-| constraints, presolve, board, moves, packing, search | The search |
+| constraints, presolve, board, moves, outlook, packing, search | The search |
 | planner, stops, report, main | Joining those up, and the output |
 
 The tests share five helpers: samples draws sites, site_writer writes them as files, model and

@@ -1,4 +1,4 @@
-// Finds the cheapest route through the safe combinations, by Dijkstra's algorithm.
+// Finds the cheapest route through the safe combinations, by A* search.
 //
 // It takes two passes. The first only finds out which sizes of stop are needed, so it can install
 // any harmless bridge without trying to do without. The second finds the best route that has just
@@ -6,6 +6,7 @@
 import ./catalog { Catalog, ProgramId, ReleaseId }
 import ./constraints { Constraints }
 import ./moves { Choices, Move, MoveFinder }
+import ./outlook { Outlook }
 import ./packing { Packed, Packing }
 import ./presolve
 
@@ -25,13 +26,13 @@ data Cost { stops: Stops = [], bridges: Int = 0, one_way_steps: Int = 0 }
 
 Cost is Ordered
 
-type Pass = least_stops(max_group: Int) | best_with(Stops)
+type Pass = least_stops(max_group: Int) | best_with(Stops, read Outlook)
 
 // The best way that's known to a combination. `parent` is a position in the map of visits.
 data Visit { cost: Cost, parent: Int?, is_expanded: Bool = false }
 
-// Of combinations with the same priority, the one with the least left to do comes first.
-data Candidate { priority: Cost, unfinished: Int, position: Int }
+// Of combinations with the same priority, the one with the fewest releases ahead comes first.
+data Candidate { priority: Cost, ahead: Int, position: Int }
 
 Candidate is Ordered
 
@@ -43,10 +44,11 @@ pub fn find_route(catalog: Catalog) -> Route {
   stranded = presolve.stranded_programs(catalog, constraints)
   if not stranded.is_empty() { fail Stuck { programs: stranded } }
 
+  outlook = Outlook(catalog, constraints)
   var finder = MoveFinder(catalog, constraints), route: Route = []
   for programs in presolve.clusters(catalog, constraints) {
     stops = least_stops(catalog, edit finder, programs)
-    :found(part, _) = search(catalog, edit finder, programs, :best_with(stops)) else {
+    :found(part, _) = search(catalog, edit finder, programs, :best_with(stops, outlook)) else {
       panic("the first pass found a route with these stops")
     }
 
@@ -71,13 +73,13 @@ fn search(catalog: Catalog, edit finder: MoveFinder, programs: [ProgramId], pass
   packing = Packing(catalog, programs)
   var visits = Map<Packed, Visit>(), queue = Heap<Candidate>(), was_cut_short = false
   visits[packing.installed()] = Visit { cost: Cost {}, parent: none }
-  unfinished = programs.count(program => not catalog.is_wanted(catalog.installed[program]))
-  queue.push(Candidate { priority: Cost {}, unfinished, position: 0 }, comes_first)
+  at_first = releases_ahead(catalog, packing.unpack(packing.installed()))
+  queue.push(Candidate { priority: Cost {}, ahead: at_first, position: 0 }, comes_first)
 
   while queue.pop(comes_first) is some(current) {
     if replace(edit visits.value_at(current.position).is_expanded, true) { continue }
     so_far = visits.value_at(current.position).cost
-    if current.unfinished == 0 {
+    if current.ahead == 0 {
       return :found(route_to(current.position, visits, packing), so_far.stops)
     }
 
@@ -86,8 +88,7 @@ fn search(catalog: Catalog, edit finder: MoveFinder, programs: [ProgramId], pass
     if choices.was_cut_short { was_cut_short = true }
     for move in choices.moves {
       finished = move.releases.count(release => catalog.is_wanted(release))
-      cost = so_far.after(move, finished)
-      priority = pass.priority(cost) else continue
+      cost = pass.counted(so_far.after(move, finished)) else continue
 
       var packed = copy visits.key_at(current.position)
       for release in move.releases {
@@ -97,12 +98,12 @@ fn search(catalog: Catalog, edit finder: MoveFinder, programs: [ProgramId], pass
       known = visits.position(packed)
       if known is some(position) and visits.value_at(position).cost <= cost { continue }
 
+      combination = packing.unpack(packed)
+      priority = pass.priority(cost, combination) else continue
       position = known else visits.size
       visits.put(packed, Visit { cost, parent: current.position })
-      queue.push(
-        Candidate { priority, unfinished: current.unfinished - finished, position },
-        comes_first,
-      )
+      ahead = releases_ahead(catalog, combination)
+      queue.push(Candidate { priority, ahead, position }, comes_first)
     }
   }
 
@@ -115,20 +116,32 @@ fn Pass.choices(self, edit finder: MoveFinder) -> Choices {
       move = finder.harmless_move() else return finder.find(max_group)
       Choices { moves: [move] }
     }
-    :best_with(stops) => finder.find(stops.first() else 1)
+    :best_with(stops, _) => finder.find(stops.first() else 1)
   }
 }
 
-// Returns the part of a cost that the pass is after, or none if the pass has no use for the route.
-fn Pass.priority(self, cost: Cost) -> Cost? {
+// Returns the part of a cost that the pass counts, or none if the pass has no use for the route.
+fn Pass.counted(self, cost: Cost) -> Cost? {
   match self {
     :least_stops(_) => Cost { stops: cost.stops }
-    :best_with(stops) => if is_part_of(cost.stops, stops) {
-      Cost { ..cost, stops: [] }
-    } else {
-      none
-    }
+    :best_with(stops, _) => if is_part_of(cost.stops, stops) { cost } else { none }
   }
+}
+
+// Returns the least that a whole route could cost, if it reaches the combination at this cost. It's
+// none if the stops that are left aren't enough.
+fn Pass.priority(self, cost: Cost, combination: [ReleaseId]) -> Cost? {
+  :best_with(stops, outlook) = self else return cost
+  toll = try outlook.least_toll(combination, places: stops.sum() - cost.stops.sum())
+  Cost {
+    stops,
+    bridges: cost.bridges + toll.bridges,
+    one_way_steps: cost.one_way_steps + toll.one_way_steps,
+  }
+}
+
+fn releases_ahead(catalog: Catalog, combination: [ReleaseId]) -> Int {
+  combination.sum(release => catalog.wanted[catalog.program_of[release]] - release)
 }
 
 // Whether `part` can be made by leaving out some of `whole`.

@@ -1,0 +1,92 @@
+// Says what a combination has still to cost, at the least. Without that, the search would try every
+// way of doing with fewer bridges before it installed the ones that are plainly needed.
+import ./catalog { Catalog, ProgramId, ReleaseId }
+import ./constraints { ClauseId, Constraints }
+
+// An earlier field outweighs the later one.
+pub data Toll { bridges: Int = 0, one_way_steps: Int = 0 }
+
+pub Toll is Ordered
+
+pub type Outlook {
+  // For each release, the least that its program pays from there if it's never in a stop. It's none
+  // if the program has to be in one.
+  tolls: List<Toll?>,
+}
+
+pub fn Outlook.new(catalog: Catalog, constraints: Constraints) -> Outlook {
+  var tolls: List<Toll?> = List.filled(catalog.releases.size, none)
+  for program, wanted in catalog.wanted {
+    ties = ties_of(catalog, constraints, program)
+    tolls[wanted] = Toll {}
+    for from in reverse catalog.installed[program]..wanted {
+      for to in reverse from + 1..wanted + 1 {
+        rest = tolls[to] else continue
+        toll = Toll {
+          bridges: rest.bridges + Int(to != wanted),
+          one_way_steps: rest.one_way_steps + Int(not prepares(constraints, to, from)),
+        }
+
+        if tolls[from] is some(least) and least <= toll { continue }
+        if prepares(constraints, from, to) and can_hold(ties, from, to) { tolls[from] = toll }
+      }
+    }
+  }
+
+  Outlook { tolls }
+}
+
+// No route from the combination pays less, if its stops have only so many places among them.
+// Returns none if that's too few for the programs that have to be in one.
+pub fn Outlook.least_toll(self, combination: [ReleaseId], places: Int) -> Toll? {
+  var tolls = combination.filter_map(release => @tolls[release])
+  spare = places - (combination.size - tolls.size)
+  if spare < 0 { return none }
+
+  // A program that's in a stop might pay nothing, so the spare places go to those that pay most.
+  tolls.sort()
+  paid = tolls.first_items(max(tolls.size - spare, 0))
+  Toll {
+    bridges: paid.sum(toll => toll.bridges),
+    one_way_steps: paid.sum(toll => toll.one_way_steps),
+  }
+}
+
+// Whether `outgoing` writes all that `incoming` carries over. No program that's left running can,
+// since it would collide with `incoming`.
+fn prepares(constraints: Constraints, outgoing: ReleaseId, incoming: ReleaseId) -> Bool {
+  constraints.prerequisites[incoming].all(writers => writers.has(outgoing))
+}
+
+// A clause of one program's releases, and those of at most one partner. Leaving out the clauses of
+// more programs can only make a toll lower.
+data Tie { own: List<ReleaseId>, partner: ProgramId?, theirs: List<ReleaseId> }
+
+fn ties_of(catalog: Catalog, constraints: Constraints, program: ProgramId) -> List<Tie> {
+  var ids = Set<ClauseId>()
+  for release in catalog.installed[program]..=catalog.wanted[program] {
+    ids.extend(constraints.clauses_with[release])
+  }
+
+  ids.filter_map(id => {
+    clause = constraints.clauses[id]
+    theirs = clause.filter(release => catalog.program_of[release] != program)
+    partner = theirs.first().map(release => catalog.program_of[release])
+    if theirs.any(release => catalog.program_of[release] != partner) { return none }
+    Tie { own: clause.filter(release => catalog.program_of[release] == program), partner, theirs }
+  })
+}
+
+// Whether each partner has a release that could be left running while `from` gives way to `to`.
+fn can_hold(ties: [Tie], from: ReleaseId, to: ReleaseId) -> Bool {
+  var fitting = Map<ProgramId, List<ReleaseId>>()
+  for tie in ties {
+    if tie.own.has(from) and tie.own.has(to) { continue }
+    partner = tie.partner else return false
+    edit releases = fitting.get_or_insert(partner, tie.theirs)
+    releases.retain(release => tie.theirs.has(release))
+    if releases.is_empty() { return false }
+  }
+
+  true
+}

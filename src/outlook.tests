@@ -1,0 +1,30 @@
+import ./model
+import ./samples { changing_in_stages, migrating }
+import ./sites { Site }
+
+fn first_toll(site: Site, places: Int) -> Toll? {
+  catalog = Catalog(site)
+  Outlook(catalog, Constraints(catalog)).least_toll(catalog.installed, places)
+}
+
+// If it were, the search could pass over the best route.
+test "the toll is never more than the best route pays" (seed: Int) {
+  site = samples.random_site(seed)
+  price = model.lowest_price(site) else return
+  places = price.stops.sum()
+  installs = price.steps - price.stops.size + places
+  bridges = installs - site.programs.count(program => program.releases.size > 1)
+  expect first_toll(site, places) is some(toll)
+    and toll <= Toll { bridges, one_way_steps: price.one_way_steps }
+}
+
+test "a writer can't skip a layout that's read, nor a reader one that's written" {
+  site = Site { programs: [changing_in_stages(0, [], 3), changing_in_stages(1, [0], 3)] }
+  expect first_toll(site, places: 0) == Toll { bridges: 3 }
+}
+
+test "programs with no bridge between them need places in a stop" {
+  site = Site { programs: [migrating(0, ["1/1", "2/2"]), migrating(1, ["1/1", "2/2"], [0])] }
+  expect first_toll(site, places: 1) is none
+  expect first_toll(site, places: 2) == Toll {}
+}
