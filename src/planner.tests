@@ -148,3 +148,19 @@ test "any such site is planned quickly, if its readings flow one way" {
     expect (seed, planned_price(Site { programs })) == (seed, Price { steps })
   }
 }
+
+// Each moves its field into the next one's old byte, halfway through its history.
+test "six programs that trade places all stop, and skip the releases that change nothing" {
+  var text = ""
+  for id in 0..6 {
+    text.add("layout bus old{id}\nfield reading {id} u8 volts\n")
+    text.add("layout bus new{id}\nfield reading {(id + 1) % 6} u8 volts\n")
+    text.add("program program{id}\n")
+    for version in 0..10 {
+      layout = if version < 5 { "old" } else { "new" }
+      text.add("release {version}\nwrites bus {layout}{id} reading\n")
+    }
+  }
+
+  expect planned_price(site_file.parse(text)) == Price { stops: [6], steps: 1 }
+}
