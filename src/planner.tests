@@ -26,6 +26,11 @@ test "a route is safe, and as cheap as the model's" (seed: Int) {
   expect planned_price(site) == model.lowest_price(site)
 }
 
+test "releases that change nothing don't change the price" (seed: Int) {
+  site = samples.random_site(seed)
+  expect planned_price(samples.with_repeats(site, 2)) == model.lowest_price(site)
+}
+
 // The fixed seeds make sure that every kind of answer is compared, on every run.
 test "it matches the model on three thousand sites, of every kind" {
   set_time_limit(120s)

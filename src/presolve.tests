@@ -38,3 +38,19 @@ test "a program is stranded if its bridge can't start either" {
     """))
   expect stranded_programs(catalog, Constraints(catalog)) == [1]
 }
+
+fn bridges_to_try(site: Site) -> Int {
+  catalog = Catalog(site)
+  constraints = Constraints(catalog)
+  List.filled_by(catalog.releases.size, release => release).count(release => {
+    not catalog.installed.has(release)
+      and not catalog.is_wanted(release)
+      and not is_superseded(catalog, constraints, release)
+  })
+}
+
+test "more releases that change nothing give the search no more to try" (seed: Int) {
+  site = samples.random_site(seed)
+  expect bridges_to_try(samples.with_repeats(site, 5))
+    == bridges_to_try(samples.with_repeats(site, 1))
+}

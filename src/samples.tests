@@ -218,3 +218,24 @@ fn add_release(edit releases: Mixture, id: Int, layouts: [u8], wanted: [Field]) 
   for field in wanted { release.add_read(field) }
   releases.push(Frozen.of(release))
 }
+
+// Follows each release of a program that's upgraded with some that change nothing that's shared.
+pub fn with_repeats(site: Site, repeats: Int) -> Site {
+  Site {
+    programs: site.programs.map(program => {
+      count = if program.releases.size == 1 { 1 } else { 1 + repeats }
+      releases = program.releases.flat_map(release => {
+        List.filled_by(count, number => renamed(release, "{release.version}.{number}"))
+      })
+
+      Program { name: program.name, releases }
+    }),
+  }
+}
+
+fn renamed(release: Release, version: Str) -> Frozen<Release> {
+  var twin = Release.new(release.program, version)
+  for field in release.reads { twin.add_read(field) }
+  for field in release.writes { write_if_free(edit twin, field) }
+  Frozen.of(twin)
+}
