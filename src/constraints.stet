@@ -46,7 +46,7 @@ pub fn Constraints.new(catalog: Catalog) -> Constraints {
 
 // Fields mostly change together, so many of them give the same clause, which is only kept once.
 fn safety_clauses(catalog: Catalog) -> List<Clause> {
-  var clauses = Set<Clause>(), collisions = Set<(ReleaseId, ReleaseId)>()
+  var clauses = Set<Clause>()
   for usage in catalog.usages {
     // Either the program is at a release that doesn't read the field, or the field has a writer.
     for readers in usage.readers.chunks_by(reader => catalog.program_of[reader]) {
@@ -54,13 +54,16 @@ fn safety_clauses(catalog: Catalog) -> List<Clause> {
     }
   }
 
+  // Of two programs whose fields share a byte, one is at a release that doesn't write its field.
+  // Releases that are alike have to get the same clauses, or the search can't skip any of them.
   catalog.each_overlap((first, second) => {
-    catalog.each_pair(first.writers, second.writers, (a, b) => { collisions.add((a, b)) })
+    for ours in first.writers.chunks_by(writer => catalog.program_of[writer]) {
+      for theirs in second.writers.chunks_by(writer => catalog.program_of[writer]) {
+        if catalog.program_of[ours[0]] == catalog.program_of[theirs[0]] { continue }
+        clauses.add(clause_of(alternatives(catalog, ours) + alternatives(catalog, theirs)))
+      }
+    }
   })
-
-  for (a, b) in collisions {
-    clauses.add(clause_of(alternatives(catalog, [a]) + alternatives(catalog, [b])))
-  }
 
   clauses.keys().filter(clause => not is_always_met(catalog, clause))
 }

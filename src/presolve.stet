@@ -3,13 +3,19 @@ import graph { UnionFind }
 import ./catalog { Catalog, ProgramId, ReleaseId }
 import ./constraints { Constraints }
 
-// Splits the programs into clusters that share no clause, so that each can be planned by itself.
-// Prerequisites needn't be looked at: two writers of a field collide, so a clause links them too.
+// Splits the programs into clusters that share no clause and hand no field over, so that each can
+// be planned by itself.
 pub fn clusters(catalog: Catalog, constraints: Constraints) -> List<List<ProgramId>> {
   var linked = UnionFind.new()
   for clause in constraints.clauses {
     for release in clause {
       _ = linked.union(catalog.program_of[clause[0]], catalog.program_of[release])
+    }
+  }
+
+  for release, heirs in constraints.heirs {
+    for heir in heirs {
+      _ = linked.union(catalog.program_of[release], catalog.program_of[heir])
     }
   }
 

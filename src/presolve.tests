@@ -15,6 +15,25 @@ test "programs are in one cluster only if a change links them" {
   expect clusters(catalog, Constraints(catalog)) == [[0, 2], [1], [3]]
 }
 
+test "a program that never gives up a field is still in one cluster with its heir" {
+  catalog = Catalog(site_file.parse("""
+    layout totals v1
+      field import 0 u32le kWh in
+    program owner
+      release 1
+        writes totals v1 import
+      release 2
+        writes totals v1 import
+    program heir
+      release 1
+      release 2
+        reads  totals v1 import
+        writes totals v1 import
+      release 3
+    """))
+  expect clusters(catalog, Constraints(catalog)) == [[0, 1]]
+}
+
 test "a program is stranded if its bridge can't start either" {
   catalog = Catalog(site_file.parse("""
     layout totals v1
