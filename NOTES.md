@@ -15,6 +15,15 @@
 4. **Can programs be started "at once"?** If each needs another's new field, no order is safe, so we
    list the reads that have to wait for their writers, and take it that engineers can arrange that.
    A program that can't write before it has read can't be started so, and the route ignores that.
+5. **Must the route be the best, however long that takes?** We say yes, so a hard site of 20 programs
+   can take minutes and gigabytes (README.md). The search could instead stop at a limit, and print a
+   safe route with a warning that it may have needless bridges or stops.
+6. **Should records be declared?** Any new name in a `layout` line makes a new record. So `Feeder`
+   or `feedr` for `feeder` hides a collision with it, with no warning.
+7. **How much should the output explain about carried-over fields?** A program that's only in a stop
+   to hand a field over has no "Why not" line, so it may look safe to replace alone. A refusal may
+   name only some of the stuck programs, or others that are linked to them. For each, it lists every
+   carried-over field that nothing installed writes, even one that a bridge would prepare.
 
 ## Rules that must always hold
 1. Before and after every step, each field that is read has a writer that agrees on its position,
@@ -40,8 +49,5 @@
 - `--pairs` gives one reason for each pair. It leaves out a reader whose field could be written by
   two other programs, since no single release is to blame. The route still allows for it. After
   the pairs, it lists each release that reads a field which could never have a writer.
-- A program that's only in a stop to hand a field over has no "Why not" line.
-- If fields that are carried over leave no route, the refusal may name only some of the programs
-  that are stuck. For each that it names, it lists every such field that nothing installed writes.
 - An unsafe installed or wanted mixture is reported with one reason for each program at fault.
 - Of equally good routes, the same file always gives the same one.

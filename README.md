@@ -6,7 +6,7 @@ isn't enough, names the programs that must stop together.
 
     stet build -o tmp/upgrade-order
     tmp/upgrade-order examples/substation.site           # prints the route below
-    tmp/upgrade-order --pairs examples/substation.site   # lists releases that can't run together
+    tmp/upgrade-order --pairs examples/substation.site   # lists releases that can't run together, or at all
 
 ```text
 The upgrade takes 4 steps, and some programs must stop together.
@@ -73,10 +73,11 @@ one-way steps. It never goes back to an older release.
 Let each new release write its fields before you go on. A reversible step can be undone while it's
 the latest, so undo steps in reverse order. NOTES.md has the assumptions about pauses in readings.
 
-The search is exact, so it can take exponential time. Without stops, 100 programs with 30,000 fields
-took under 3 seconds. Large stops among programs that also have bridges are the hard case: random
-sites of 20 to 24 such programs, all linked, took from milliseconds to a few seconds, and 40 may not
-finish.
+The search is exact, so it can take exponential time and memory. Sites that need no stop are usually
+quick: 100 programs with 30,000 fields, or 500 with six releases each, took under a second. A few of
+24 programs or more, with several bridges each, still take many seconds or longer. The hard case is a
+stop, even a small one, among linked programs that have several bridges. With 20 such programs, that
+took from a fraction of a second to over a minute and 3 GB.
 
 ## What's proved, and what isn't
 **Checked on every run, by a proved check.** The search and the ordering of a group aren't proved.
@@ -96,8 +97,8 @@ that the step replaces, and each new field's writer starts no later than its rea
 - In such a mixture, no byte that's read is written as anything else. The same holds as a release
   starts, alone or in a group, and for the programs that are left running. In a group, that relies
   on you: programs that start "at once" mustn't read each other's new fields until they're written.
-  Those are exactly the reads that are found to have to wait, and none is of a field that its
-  reader carries over.
+- The reads that are found to need such a wait are exactly those. Nobody is told to wait for a field
+  that it carries over.
 - The programs that a step is found to replace are exactly those that change, and it's a stop
   exactly if there are several. Once the output is written, the exit code is 1 if the route has a
   stop, 0 if it has none, and 3 if it was refused. It's 2 for a mistake in the file, and 4 if the
@@ -118,15 +119,15 @@ against a model that goes byte by byte and tries every combination:
 - that programs start at once only if they must;
 - that `--pairs` lists just the right pairs, and the releases that can't run at all, with true
   reasons;
-- that a file reads back as the site that was written. The proofs don't cover the offsets, types and
-  meanings in `field` lines, where a release begins, the short loop that carries what was read from
-  line to line, or that nothing extra is added;
+- that a file reads back as the site that was written. The proofs don't cover which record a field
+  is in, the offsets, types and meanings in `field` lines, where a release begins, the short loop
+  that carries what was read from line to line, or that nothing extra is added;
 - the printed words. The proofs stop where findings are put into words, so a test follows the
   printed route and checks each line of it, or of the refusal.
 
-The drawn sites have at most six programs. Larger sites, the command line and the messages for bad
-input are only tried on fixed examples. Nothing checks that the file tells the truth about the
-programs.
+The model only goes up to six programs. Larger sites are only tried in a few shapes whose best route
+is known, and the command line and the messages for bad input on fixed examples. Nothing checks that
+the file tells the truth about the programs.
 
 ## The code
 | In src/ | Job |
