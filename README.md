@@ -6,7 +6,7 @@ isn't enough, names the programs that must stop together.
 
     stet build -o tmp/upgrade-order
     tmp/upgrade-order examples/substation.site           # prints the route below
-    tmp/upgrade-order --pairs examples/substation.site   # lists releases that can't run together, or at all
+    tmp/upgrade-order --pairs examples/substation.site   # lists incompatible releases
 
 ```text
 The upgrade takes 4 steps, and some programs must stop together.
@@ -97,8 +97,8 @@ that the step replaces, and each new field's writer starts no later than its rea
 - In such a mixture, no byte that's read is written as anything else. The same holds as a release
   starts, alone or in a group, and for the programs that are left running. In a group, that relies
   on you: programs that start "at once" mustn't read each other's new fields until they're written.
-- The reads that are found to need such a wait are exactly those. Nobody is told to wait for a field
-  that it carries over.
+- For programs that start at once, the reads that are found to have to wait are exactly their reads
+  of each other's new fields. None is of a field that its reader carries over.
 - The programs that a step is found to replace are exactly those that change, and it's a stop
   exactly if there are several. Once the output is written, the exit code is 1 if the route has a
   stop, 0 if it has none, and 3 if it was refused. It's 2 for a mistake in the file, and 4 if the
