@@ -323,6 +323,75 @@ test "a character that doesn't show can't hide a collision" with scenarios {
   ])
 }
 
+// Runs the command on a file that has just this text.
+fn expect_run(arguments: Str, text: Str, expected: CommandResult) {
+  scenarios.run(main, autostart: false, files: [("site", "{text}")], () => {
+    expect run_command(arguments) == expected
+  })
+}
+
+test "a capital letter can't hide a collision" with scenarios {
+  text = """
+    layout feeder v1
+      field voltage 0 u16le bus voltage
+    layout Feeder v1
+      field current 0 u16le line current
+    program meter
+      release 1.0
+        writes feeder v1 voltage
+    program probe
+      release absent
+      release 1.0
+        writes Feeder v1 current
+    """
+  expect_run("site", text, CommandResult {
+    exit_code: 2,
+    stderr: "upgrade-order: line 3: records feeder and Feeder differ only in case\n",
+  })
+}
+
+test "an accented capital is refused too, even in a layout that nothing uses" with scenarios {
+  text = """
+    layout Übergabe v1
+      field power 0 f32le power, MW
+    layout breaker v1
+      field state 0 u8 0 open, 1 closed
+    layout übergabe v2
+      field power 8 f32le power, MW
+    program switchgear
+      release 1
+        writes breaker v1 state
+    """
+  expect_run(each("site", "--pairs site"), text, CommandResult {
+    exit_code: 2,
+    stderr: "upgrade-order: line 5: records Übergabe and übergabe differ only in case\n",
+  })
+}
+
+test "case still matters in a meaning" with scenarios {
+  text = """
+    layout feeder v1
+      field power 0 f32le power, MW
+    layout feeder v2
+      field power 0 f32le power, mW
+    program meter
+      release 1.0
+        writes feeder v1 power
+      release 2.0
+        writes feeder v2 power
+    program display
+      release 1
+        reads feeder v1 power
+    """
+  expected = """
+    There's no safe route: the wanted releases can't run together.
+
+    - display 1 reads feeder.power (bytes 0-3, f32le, "power, MW"), with no writer that agrees.
+
+    """
+  expect_run("site", text, CommandResult { exit_code: 3, stdout: expected })
+}
+
 test "a no-break space in a meaning doesn't force a stop" with scenarios {
   programs = """
     layout bus v1
