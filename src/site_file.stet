@@ -34,6 +34,17 @@ pub fn parse(input: [u8]) -> Site {
     lines.get(Parser.read_line.calls.size) is some(line) and bytes == line.trim()
   }
 
+  // No two fields are put in separate records whose names differ only in case.
+  claim if succeeds {
+    every one: Text {
+      every other: Text {
+        if uses_record(result, one) and uses_record(result, other) {
+          one == other or unicode.name_key(one) != unicode.name_key(other)
+        }
+      }
+    }
+  }
+
   var parser = Parser {}
   for line in (input.strip_prefix("\u{feff}") else input).split('\n') {
     invariant Parser.read_line.calls.size <= lines.size
@@ -44,6 +55,14 @@ pub fn parse(input: [u8]) -> Site {
   }
 
   parser.finish()
+}
+
+spec fn uses_record(site: Site, record: Text) -> Bool {
+  any program in site.programs {
+    any release in program.releases {
+      any field in release.reads + release.writes { field.slot.record == record }
+    }
+  }
 }
 
 fn Parser.read_line(edit self, bytes: [u8]) {

@@ -1,3 +1,4 @@
+import random
 import ./samples
 import ./site_writer
 
@@ -98,6 +99,58 @@ test "a name that's repeated or unknown is refused" {
   expect refusal("{sample}\nreads feeder v2 phases")
     == "11: there's no layout feeder v2 above this line"
   expect refusal("{sample}\nreads feeder v1 amps") == "11: layout feeder v1 has no field amps"
+}
+
+// Each letter is given small and as a capital. An accent makes another letter.
+const letters: List<List<Text>> = [["u", "U"], ["ü", "Ü"], ["ß", "SS"], ["ς", "Σ"], ["д", "Д"]]
+
+// The right answer comes from how the names were drawn, and not from Unicode's tables.
+test "a file is refused at the first layout that has an earlier record in another case" {
+  var refused = 0
+  for seed in 0..1000 {
+    var rng = random.new(seed), lines = List<Text>(), expected = "accepted"
+    var first_spellings = Map<List<Int>, Text>()
+    for version in 0..rng.between(2, 8) {
+      record = List.filled_by(rng.between(1, 2), _ => rng.below(letters.size))
+      name = record.map(letter => letters[letter][rng.below(2)]).join("")
+      lines.push("layout {site_writer.look_alike(edit rng, name)} v{version}")
+      first = first_spellings.get_or_insert(record, name)
+      if first != name and expected == "accepted" {
+        expected = "{lines.size}: records {first} and {name} differ only in case"
+        refused += 1
+      }
+
+      if rng.chance(0.5) { lines += ["program p{version}", "release 1"] }
+    }
+
+    expect (seed, refusal("{lines.join("\n")}\nprogram last\nrelease 1")) == (seed, expected)
+  }
+
+  expect 100 < refused < 900
+}
+
+fn is_refused_with(one: Str, other: Str) -> Bool {
+  refusal("layout {one} 1\nlayout {other} 2\nprogram p\nrelease 1") != "accepted"
+}
+
+test "no letter's capital or small form makes a separate record" {
+  for code in u32(0)..0x20000 {
+    char = Char.of(code) else continue
+    if not unicode.is_upper(char) and not unicode.is_lower(char) { continue }
+    for other in [
+      unicode.upper("{char}"),
+      unicode.lower("{char}"),
+      unicode.lower_simple("{char}"),
+    ] {
+      is_respelled = unicode.nfc(other) != unicode.nfc("{char}")
+      expect (char, other, is_refused_with("{char}", other)) == (char, other, is_respelled)
+    }
+  }
+}
+
+test "the Turkish i, with a dot or without, clashes with its own capital" {
+  expect is_refused_with("ışık", "IŞIK") and is_refused_with("İzmir", "izmir")
+  expect not is_refused_with("kır", "kir") and not is_refused_with("KIR", "KİR")
 }
 
 test "a bad offset is refused" {

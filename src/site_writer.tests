@@ -109,7 +109,7 @@ const unseen: List<Text> = ["\u{ad}", "\u{200b}", "\u{200d}", "\u{2060}", "\u{fe
 const odd_spaces: List<Text> = ["\u{a0}", "\u{2009}", "\u{202f}", "\u{3000}"]
 
 // Text that's pasted from a document often has other characters than it seems to.
-fn look_alike(edit rng: Rng, text: Str) -> Text {
+pub fn look_alike(edit rng: Rng, text: Str) -> Text {
   space = odd_spaces[rng.below(odd_spaces.size)]
   match rng.below(10) {
     0 => unicode.nfd(text)
