@@ -18,9 +18,7 @@
 5. **Must the route be the best, however long that takes?** We say yes, so a hard site of 20 programs
    can take minutes and gigabytes (README.md). The search could instead stop at a limit, and print a
    safe route with a warning that it may have needless bridges or stops.
-6. **Should records be declared?** Any new name in a `layout` line makes a new record. So `Feeder`
-   or `feedr` for `feeder` hides a collision with it, with no warning.
-7. **How much should the output explain about carried-over fields?** A program that's only in a stop
+6. **How much should the output explain about carried-over fields?** A program that's only in a stop
    to hand a field over has no "Why not" line, so it may look safe to replace alone. A refusal may
    name only some of the stuck programs, or others that are linked to them. For each, it lists every
    carried-over field that nothing installed writes, even one that a bridge would prepare.
@@ -36,6 +34,7 @@
 6. I'm never told to stop programs together if a route could do without, or to install a bridging
    release for nothing. Nor am I told that there's no route when there is one.
 7. Every read and write that I list counts. What's printed, and the exit code, are true of my site.
+8. Records whose names differ only in case are never taken as separate.
 
 ## Other rules
 - A release that writes one of its own fields over another is refused as bad input. Fields of a
@@ -44,8 +43,12 @@
   since what follows may look like a line of its own.
 - An array agrees only with an array of the same length, and not with one of its items. `u8[1]` is
   `u8`.
-- Meanings and records' names are compared word for word. Case matters. Spacing, invisible
-  characters and the way that an accent was typed don't.
+- Meanings and records' names are compared word for word. Spacing, invisible characters and the way
+  that an accent was typed don't matter. Case matters in a meaning, since mW isn't MW.
+- Two records' names that differ only in case are bad input, with or without `--pairs`, even if no
+  release uses them. The message has both, and the line of the first `layout` that clashes.
+- Case goes by Unicode's rules, in which ß counts as ss, and by Turkish ones too. So `Straße`
+  clashes with `STRASSE` and with `Strasse`, and `ışık` with `IŞIK`. `ü` doesn't clash with `u`.
 - `--pairs` gives one reason for each pair. It leaves out a reader whose field could be written by
   two other programs, since no single release is to blame. The route still allows for it. After
   the pairs, it lists each release that reads a field which could never have a writer.

@@ -58,6 +58,9 @@ program display
   may serve as bridges. An empty release stands for a program that isn't running.
 - Layouts of one record describe the same bytes, and come before the releases that use them. A reader
   and a writer agree if record, offset, type and meaning are the same. Fields' names don't matter.
+- Records aren't declared, so **spell each one the same way everywhere.** A file is refused if two
+  records' names differ only in case, as `feeder` and `Feeder` do. But any other spelling, such as
+  `feedr`, makes a separate record, whose collisions with `feeder` go unnoticed.
 - The types are `u8` and `i8`, and `u16`, `i16`, `u32`, `i32`, `f32`, `u64`, `i64` and `f64` followed
   by `le` or `be`. `[N]` makes an array.
 - A field that a release both reads and writes, such as a running total, is *carried over*: something
@@ -112,6 +115,8 @@ that the step replaces, and each new field's writer starts no later than its rea
 - Every line of the file is read. Each field that a `reads` or `writes` line names is then in the
   latest release, with the position, type and meaning that were stored for it in that layout. No
   later line takes away a field, a release or a program, and the site has them all.
+- In a file that's accepted, no two fields that are read or written are in records whose names
+  differ only in case, by Unicode's default rules.
 
 **Only tested,** on thousands of drawn sites, which have arrays and are written out as files,
 against a model that goes byte by byte and tries every combination:
@@ -122,6 +127,8 @@ against a model that goes byte by byte and tries every combination:
 - that a file reads back as the site that was written. The proofs don't cover which record a field
   is in, the offsets, types and meanings in `field` lines, where a release begins, the short loop
   that carries what was read from line to line, or that nothing extra is added;
+- that a file is refused at the first `layout` whose record clashes in case, used or not, and that
+  other names are accepted. The Turkish dotted and dotless i are only tried in a few examples;
 - the printed words. The proofs stop where findings are put into words, so a test follows the
   printed route and checks each line of it, or of the refusal.
 

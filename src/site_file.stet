@@ -19,11 +19,31 @@ data LayoutName { record: Text, version: Text }
 data ProgramDraft { line_number: Int, releases: List<Release> = [] }
 type Section = top | layout(LayoutName) | program(Text)
 
+// A name with its case taken out. In Turkish, I is the capital of ı, and İ is the capital of i.
+type Caseless = usual(Text) | turkish(Text)
+
 type Parser {
   line_number: Int = 0,
   section: Section = :top,
   layouts: Map<LayoutName, Map<Text, Slot>> = Map(),
   programs: Map<Text, ProgramDraft> = Map(),
+  spellings: Map<Caseless, Text> = Map(),  // Each record's name, under each of its caseless forms
+}
+  // Each record has just the one spelling, wherever it's used.
+  claim every layout, slots in @layouts {
+    is_spelled(@spellings, as_seen(layout.record))
+      and every _, slot in slots { is_spelled(@spellings, slot.record) }
+  }
+
+  claim every _, draft in @programs {
+    every release in draft.releases {
+      (every field in release.reads { is_spelled(@spellings, field.slot.record) })
+        and every field in release.writes { is_spelled(@spellings, field.slot.record) }
+    }
+  }
+
+spec fn is_spelled(spellings: Map<Caseless, Text>, record: Text) -> Bool {
+  spellings.get(:usual(unicode.name_key(record))) == record
 }
 
 pub fn parse(input: [u8]) -> Site {
@@ -143,8 +163,33 @@ fn Parser.begin_layout(edit self, name: LayoutName) {
     fail @mistake("layout {name.record} {name.version} is listed twice")
   }
 
+  record = as_seen(name.record)
+  if add_spelling(edit @spellings, record) is some(first) {
+    fail @mistake("records {first} and {record} differ only in case")
+  }
+
   @layouts[name] = Map()
   @section = :layout(name)
+}
+
+// Returns the record's earlier spelling, if that was in another case.
+fn add_spelling(edit spellings: Map<Caseless, Text>, record: Text) -> Text? {
+  claim if result is none { is_spelled(spellings, record) }
+  claim every known: Text {
+    if is_spelled(old spellings, known) { is_spelled(spellings, known) }
+  }
+
+  for form in caseless_forms(record) {
+    first = spellings.get_or_insert(form, record)
+    if first != record { return first }
+  }
+
+  none
+}
+
+fn caseless_forms(name: Str) -> [Caseless; 2] {
+  turkish = name.replace("I", "ı").replace("İ", "i")
+  [:usual(unicode.name_key(name)), :turkish(unicode.name_key(turkish))]
 }
 
 fn Parser.add_field(edit self, name: Str, offset: Str, type_name: Str, meaning: Str) {
@@ -212,6 +257,8 @@ fn Parser.look_up(self, layout: LayoutName, names: [Str]) -> List<Field> {
 }
 
 fn Parser.add_accesses(edit self, keyword: Keyword, accessed: [Field]) {
+  proved require every field in accessed { is_spelled(@spellings, field.slot.record) }
+
   // Each field ends up in the release that was begun last.
   claim if succeeds {
     every field in accessed { latest_has(self, keyword, field.slot) }
