@@ -242,7 +242,7 @@ test "a stop names the programs whose readings it pauses" with scenarios {
   })
 }
 
-test "a program that only stops to hand a field over is given no reason" with scenarios {
+test "a program that only stops to hand a field over is told so" with scenarios {
   programs = """
     program old_meter
       release 1
@@ -261,6 +261,7 @@ test "a program that only stops to hand a field over is given no reason" with sc
          Replace old_meter 1 with 2.
          Replace new_meter 1 with 2.
          Start old_meter, then new_meter.
+         Why not old_meter alone: new_meter 2 carries over feeder.total (bytes 4-7, u32le, "kWh"), which would no longer be written.
          Why not new_meter alone: new_meter 2 writes feeder.total (bytes 4-7, u32le, "kWh"), and old_meter 1 writes feeder.total (bytes 4-7, u32le, "kWh").
          To undo: stop them all, put the old releases back, and start old_meter, then new_meter.
 
@@ -268,6 +269,74 @@ test "a program that only stops to hand a field over is given no reason" with sc
   with_site(programs, () => {
     expect run_command("site") == CommandResult { exit_code: 1, stdout: expected }
   })
+}
+
+test "a meter that hands its total over doesn't look safe to replace alone" with scenarios {
+  text = """
+    layout feeder v1
+      field energy 0 u32le energy, kWh
+    program meter
+      release 1.0
+        reads feeder v1 energy
+        writes feeder v1 energy
+      release 2.0
+    program totals
+      release absent
+      release 1.0
+        reads feeder v1 energy
+        writes feeder v1 energy
+    """
+  expected = """
+    The upgrade takes 1 step, and some programs must stop together.
+
+    1. [reversible] Stop together: meter, totals.
+         Replace meter 1.0 with 2.0.
+         Replace totals absent with 1.0.
+         Start meter, then totals.
+         Why not meter alone: totals 1.0 carries over feeder.energy (bytes 0-3, u32le, "energy, kWh"), which would no longer be written.
+         Why not totals alone: totals 1.0 writes feeder.energy (bytes 0-3, u32le, "energy, kWh"), and meter 1.0 writes feeder.energy (bytes 0-3, u32le, "energy, kWh").
+         To undo: stop them all, put the old releases back, and start meter, then totals.
+
+    """
+  expect_run("site", text, CommandResult { exit_code: 1, stdout: expected })
+}
+
+test "of several fields that are handed over, the first heir's first read is named" with scenarios {
+  text = """
+    layout feeder v1
+      field energy 0 u32le energy, kWh
+      field hours 4 u16le hours run
+      field starts 6 u16le starts
+    program runtime
+      release absent
+      release 1.0
+        reads feeder v1 starts hours
+        writes feeder v1 hours starts
+    program meter
+      release 1.0
+        writes feeder v1 energy hours starts
+      release 2.0
+    program totals
+      release absent
+      release 1.0
+        reads feeder v1 energy
+        writes feeder v1 energy
+    """
+  expected = """
+    The upgrade takes 1 step, and some programs must stop together.
+
+    1. [reversible] Stop together: runtime, meter, totals.
+         Replace runtime absent with 1.0.
+         Replace meter 1.0 with 2.0.
+         Replace totals absent with 1.0.
+         Start runtime, then meter, then totals.
+         Why not runtime alone: runtime 1.0 writes feeder.hours (bytes 4-5, u16le, "hours run"), and meter 1.0 writes feeder.hours (bytes 4-5, u16le, "hours run").
+         Why not meter alone: runtime 1.0 carries over feeder.starts (bytes 6-7, u16le, "starts"), which would no longer be written.
+         Why not totals alone: totals 1.0 writes feeder.energy (bytes 0-3, u32le, "energy, kWh"), and meter 1.0 writes feeder.energy (bytes 0-3, u32le, "energy, kWh").
+         To undo: stop them all, put the old releases back, and start runtime, then meter, then totals.
+
+    """
+  expect_run("site", text, CommandResult { exit_code: 1, stdout: expected })
 }
 
 test "there may be nothing to do" with scenarios {
