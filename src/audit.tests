@@ -207,8 +207,11 @@ fn stop_lines(group: [Int], before: Mixture, after: Mixture) -> List<List<Text>>
     alone[id] = after[id]
     faults = positions(alone).flat_map(program => wording.faults(alone, program))
     if faults.is_empty() {
-      // The only program that needs no reason is one that hands a field over to another.
-      expect group.any(heir => not model.can_start(after[heir], alone))
+      lost = group.flat_map(heir => wording.missed_carries(after[heir], alone))
+      expect not lost.is_empty()
+      lines.push([
+        "Why not {before[id].program} alone: {lost[0]}, which would no longer be written.",
+      ])
     } else {
       lines.push(faults.map(fault => "Why not {before[id].program} alone: {fault}."))
     }

@@ -580,6 +580,19 @@ test "a printed route can be followed and is the best, and a refusal is true" {
   expect unseen == []
 }
 
+test "what's printed about running totals is the whole truth" {
+  set_time_limit(120s)
+  var unseen: List<Text> = ["would no longer be written", "which nothing installed writes"]
+  for seed in 0..1000 {
+    site = samples.totals_site(seed)
+    (code, printed) = answer_for(site, seed, wants_pairs: false)
+    audit.expect_right_plan(site, code, printed)
+    unseen.retain(phrase => not printed.contains(phrase))
+  }
+
+  expect unseen == []
+}
+
 test "the command tells the truth about a drawn site" (seed: Int, style: Int) with scenarios {
   site = samples.careless_site(seed)
   with_site("", () => {

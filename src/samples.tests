@@ -173,6 +173,46 @@ fn write_if_free(edit release: Release, field: Field) {
   }
 }
 
+// Running totals begin, end and change hands, often several at a time. Both ends are safe.
+pub fn totals_site(seed: Int) -> Site {
+  var rng = random.new(seed)
+  program_count = rng.between(2, 5)
+  totals = List.filled_by(rng.between(1, 6), place => Field {
+    name: "total{place}",
+    slot: Slot { offset: place * 4, count: 1, scalar: :u32le, record: "feeder", meaning: "kWh" },
+  })
+
+  installed = totals_shared_out(edit rng, "old", program_count, totals)
+  bridges = totals_shared_out(edit rng, "bridge", program_count, totals)
+  wanted = totals_shared_out(edit rng, "new", program_count, totals)
+  Site {
+    programs: List.filled_by(program_count, id => {
+      var releases: Mixture = [installed[id], wanted[id]]
+      if rng.chance(0.4) { releases.insert(1, bridges[id]) }
+      Program { name: "program{id}", releases }
+    }),
+  }
+}
+
+// Most totals get a writer, which mostly carries them over. They're read in any order.
+fn totals_shared_out(edit rng: Rng, version: Str, program_count: Int, totals: [Field]) -> Mixture {
+  var releases = List.filled_by(program_count, id => Release.new("program{id}", version))
+  var written = totals.filter(_ => rng.chance(0.75))
+  for field in written {
+    write_if_free(edit releases[rng.below(program_count)], field)
+  }
+
+  for edit release in releases {
+    rng.shuffle(edit written)
+    for field in written {
+      chance = if release.is_writer_of(field.slot) { 0.8 } else { 0.05 }
+      if rng.chance(chance) { release.add_read(field) }
+    }
+  }
+
+  releases.map(release => Frozen.of(release))
+}
+
 // A program that moves a record of its own, and those that it reads, from one layout to the next.
 // Each release is named by the layouts that it uses: "12/1" writes both, and reads the first.
 pub fn migrating(id: Int, versions: [Str], sources: [Int] = []) -> Program {
