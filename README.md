@@ -73,6 +73,10 @@ It has the smallest stops possible: the largest group is as small as it can be, 
 largest, and so on. Among those routes it has the fewest bridging releases, and then the fewest
 one-way steps. It never goes back to an older release.
 
+Each program in a stop has one "Why not" line. It gives a fault in the mixture that you'd get by
+replacing that program alone. If that mixture is safe, it names a field that the program hands over,
+and that would be lost before the release which carries it over had started.
+
 Let each new release write its fields before you go on. A reversible step can be undone while it's
 the latest, so undo steps in reverse order. NOTES.md has the assumptions about pauses in readings.
 
@@ -94,7 +98,8 @@ one that failed. A route gets through only if:
 - each step is marked reversible exactly if undoing it meets those last two conditions.
 
 An order for starting a group, or for undoing that, gets through only if it has just the programs
-that the step replaces, and each new field's writer starts no later than its readers.
+that the step replaces, and each new field's writer starts no later than its readers. A stop gets
+through only if a reason is found why each of its programs can't go alone.
 
 **Proved:**
 - In such a mixture, no byte that's read is written as anything else. The same holds as a release
@@ -108,8 +113,10 @@ that the step replaces, and each new field's writer starts no later than its rea
   write fails.
 - An unsafe installed or wanted mixture is always refused, with a reason for each program at fault
   in the first of them that's unsafe. Each reason that's found for a refusal, for "Why not" or for
-  "No way back" is true of the fields. A "Why not" is found exactly if replacing that program alone
-  would give an unsafe mixture.
+  "No way back" is true of the fields.
+- The "Why not" that's found is a fault in the mixture exactly if replacing that program alone would
+  give an unsafe one. Otherwise it's the first field that the stop's new releases carry over, and
+  that would then have no writer.
 - The programs that are found to be "Left running" are exactly those outside a stop that read a
   field which one inside it wrote.
 - Every line of the file is read. Each field that a `reads` or `writes` line names is then in the

@@ -44,8 +44,12 @@ fn describe_step(step: Step, wanted: Mixture) -> (Text, List<Text>) {
   }
 
   for program in programs {
-    hazard = stops.hazard_alone(step, program) else continue
-    lines.push("Why not {step.before[program].program} alone: {describe_hazard(hazard)}.")
+    reason = match stops.why_not_alone(step, program) {
+      :hazard(hazard) => describe_hazard(hazard)
+      :handover(heir) => "{carries_over(heir)}, which would no longer be written"
+    }
+
+    lines.push("Why not {step.before[program].program} alone: {reason}.")
   }
 
   ("Stop together: {names(programs, step.before)}.", lines)

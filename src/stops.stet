@@ -1,21 +1,90 @@
 // Explains a step that stops several programs, and says how to start them again.
 import graph
 import ./fields { Field, Slot }
-import ./safety { Hazard, holds_only, is_real, is_safe, is_written, writes_slot }
-import ./sites { Release }
+import ./safety {
+  Access, Hazard, can_follow, holds_only, is_real, is_safe, is_unprepared, is_written, writes_slot,
+}
+import ./sites { Mixture, Release }
 import ./steps { Step, replaces }
 
-// Returns what would go wrong if just one of the step's programs were replaced. It's none for a
-// program that's only in the group to hand a field over.
-pub fn hazard_alone(step: Step, program: Int) -> Hazard? {
+// What would go wrong if just one of a stop's programs were replaced. Either the mixture would be
+// unsafe, or a field would go unwritten before its heir had taken it over.
+pub type Obstacle = hazard(Hazard) | handover(Access)
+
+pub fn why_not_alone(step: Step, program: Int) -> Obstacle {
   require 0 <= program < step.before.size
   spec if_alone = step.before.with_item_at(program, step.after[program])
-  claim (result is none) == is_safe(if_alone)
-  claim if result is some(hazard) { is_real(hazard, if_alone) }
+  claim (result is :hazard(_)) == not is_safe(if_alone)
+  claim if result is :hazard(hazard) { is_real(hazard, if_alone) }
+  claim if result is :handover(access) { is_first_loss(step, if_alone, access) }
 
   var alone = step.before
   alone[program] = step.after[program]
-  safety.new_hazard(step.before, alone)
+  if safety.new_hazard(step.before, alone) is some(hazard) { return :hazard(hazard) }
+
+  :handover(first_handover(step, program) else {
+    panic("the search proposed a stop with a program that could go alone")
+  })
+}
+
+// Finds a field that the program writes before the step, and that another then carries over.
+fn first_handover(step: Step, program: Int) -> Access? {
+  require 0 <= program < step.before.size
+  spec if_alone = step.before.with_item_at(program, step.after[program])
+  claim (result is none) == can_follow(if_alone, step.after)
+  claim if result is some(access) { is_first_loss(step, if_alone, access) }
+
+  outgoing = step.before[program]
+  for heir, release in step.after {
+    invariant every earlier in 0..heir { loses_nothing(if_alone, step.after[earlier]) }
+
+    prove every field in release.reads {
+      is_unprepared(if_alone, release, field)
+        == (heir != program
+          and writes_slot(outgoing, field.slot)
+          and writes_slot(release, field.slot))
+    } by {
+      only_its_own_fields_are_lost(step, program, heir, field)
+    }
+
+    if heir == program or release == step.before[heir] { continue }
+    field = release.reads.first_where(field => {
+      outgoing.is_writer_of(field.slot) and release.is_writer_of(field.slot)
+    }) else continue
+
+    return Access { release, field }
+  }
+
+  none
+}
+
+// Whether the step installs a release that carries this field over, and wouldn't find it written in
+// `mixture`. Of several, it's the first program's, and the first that it reads.
+spec fn is_first_loss(step: Step, mixture: Mixture, access: Access) -> Bool {
+  any heir, release in step.after {
+    replaces(step, heir)
+      and access.release == release
+      and release.reads.first_where(field => is_unprepared(mixture, release, field)) == access.field
+      and every earlier in 0..heir { loses_nothing(mixture, step.after[earlier]) }
+  }
+}
+
+spec fn loses_nothing(mixture: Mixture, release: Release) -> Bool {
+  every field in release.reads { not is_unprepared(mixture, release, field) }
+}
+
+// A field has one writer before the step and one after it, so only a change of hands can lose it.
+proof fn only_its_own_fields_are_lost(step: Step, program: Int, heir: Int, field: Field) {
+  require 0 <= program < step.before.size, 0 <= heir < step.after.size
+  require step.after[heir].reads.has(field)
+
+  spec if_alone = step.before.with_item_at(program, step.after[program])
+  claim is_unprepared(if_alone, step.after[heir], field)
+    == (heir != program
+      and writes_slot(step.before[program], field.slot)
+      and writes_slot(step.after[heir], field.slot))
+
+  prove field.slot.overlaps(field.slot)
 }
 
 // The programs of one stage start at once, and each stage starts after the one before has written.
