@@ -515,6 +515,107 @@ test "a program whose bridge prepares its field isn't blamed for another's" with
   )
 }
 
+test "a field that a bridge prepares isn't blamed with one that it doesn't" with scenarios {
+  text = """
+    layout feeder v1
+      field energy 0 u32le energy, kWh
+      field hours 4 u16le hours run
+    layout feeder v2
+      field energy 8 u64le energy, Wh
+      field hours 16 u32le minutes run
+    layout breaker v1
+      field trips 0 u16le trips
+    layout breaker v2
+      field trips 4 u32le trips
+    program meter
+      release 1.0
+        reads feeder v1 energy hours
+        writes feeder v1 energy hours
+      release 1.5
+        reads feeder v1 energy hours
+        writes feeder v1 energy hours
+        writes feeder v2 energy
+      release 2.0
+        reads feeder v2 energy hours
+        writes feeder v2 energy hours
+    program counter
+      release 1
+        reads breaker v1 trips
+        writes breaker v1 trips
+      release 2
+        reads breaker v2 trips
+        writes breaker v2 trips
+    """
+  expected = """
+    There's no safe route: no order, even with stops, prepares all that the wanted releases carry over.
+
+    - meter 2.0 carries over feeder.hours (bytes 16-19, u32le, "minutes run"), which nothing installed writes.
+    - counter 2 carries over breaker.trips (bytes 4-7, u32le, "trips"), which nothing installed writes.
+
+    """
+  expect_run("site", text, CommandResult { exit_code: 3, stdout: expected })
+}
+
+test "every program that's stuck on a field is named" with scenarios {
+  text = """
+    layout feeder v2
+      field energy 8 u64le energy, Wh
+      field hours 16 u32le hours run
+    layout breaker v2
+      field trips 4 u32le trips
+    program counter
+      release 1
+      release 2
+        reads breaker v2 trips
+        writes breaker v2 trips
+    program logger
+      release 1
+      release 1.5
+        reads breaker v2 trips
+        writes breaker v2 trips
+      release 2
+    program meter
+      release 1.0
+      release 2.0
+        reads feeder v2 hours energy
+        writes feeder v2 energy hours
+    """
+  expected = """
+    There's no safe route: no order, even with stops, prepares all that the wanted releases carry over.
+
+    - counter 2 carries over breaker.trips (bytes 4-7, u32le, "trips"), which nothing installed writes.
+    - meter 2.0 carries over feeder.hours (bytes 16-19, u32le, "hours run"), which nothing installed writes.
+    - meter 2.0 carries over feeder.energy (bytes 8-15, u64le, "energy, Wh"), which nothing installed writes.
+
+    """
+  expect_run("site", text, CommandResult { exit_code: 3, stdout: expected })
+}
+
+test "if each field could be prepared by some release, a refusal shows where to look"
+    with scenarios {
+  text = """
+    layout feeder v2
+      field energy 8 u64le energy, Wh
+    layout clock v1
+      field time 0 u64le seconds since 1970
+    program meter
+      release 1.0
+      release 1.5
+        reads clock v1 time
+        writes feeder v2 energy
+      release 2.0
+        reads feeder v2 energy
+        writes feeder v2 energy
+    """
+  expected = """
+    There's no safe route: no order, even with stops, prepares all that the wanted releases carry over.
+
+    - meter 2.0 carries over feeder.energy (bytes 8-15, u64le, "energy, Wh"), which nothing installed writes.
+
+    """
+  expect_run("site", text, CommandResult { exit_code: 3, stdout: expected })
+}
+
 // Returns the exit code and the output for a site's file, without the cost of a simulated machine.
 fn answer_for(site: Site, style: Int, wants_pairs: Bool) -> (u8, Text) {
   parsed = site_file.parse(site_writer.text_of(site, style))
