@@ -73,9 +73,15 @@ fn faults_of(mixture: Mixture) -> List<List<Text>> {
   positions(mixture).map(id => wording.faults(mixture, id)).filter(faults => not faults.is_empty())
 }
 
-// The refusal may blame just some of the programs. But each has to be among linked programs that
-// have no route by themselves, and all that it lacks has to be listed.
+// If any fields can't be prepared, the refusal lists just those. Otherwise it may blame just some
+// of the programs. But each has to be among linked programs that have no route by themselves, and
+// all that it lacks has to be listed.
 fn causes_of(site: Site, installed: Mixture, wanted: Mixture, printed: Str) -> List<List<Text>> {
+  hopeless = wanted.flat_map(release => wording.hopeless_carries(site, release))
+  if not hopeless.is_empty() {
+    return hopeless.map(missed => ["{missed}, which nothing installed writes"])
+  }
+
   var causes = List<List<Text>>()
   for id, release in wanted {
     if not printed.contains("- {release.program} ") { continue }

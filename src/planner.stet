@@ -1,8 +1,9 @@
 // Has the search propose a route, and then checks it against the fields themselves.
 import ./catalog { Catalog }
-import ./safety { Access, Hazard, is_safe, is_unprepared }
+import ./fields { Slot }
+import ./safety { Access, Hazard, is_safe, is_unprepared, writes_slot }
 import ./search
-import ./sites { Mixture, Site }
+import ./sites { Mixture, Site, has_slot }
 import ./steps { Step, is_route }
 
 pub type NoRoute =
@@ -20,6 +21,13 @@ pub fn plan(site: Site) -> List<Step> {
   claim if fails :unsafe_end(hazards) { hazards == safety.hazards(site.wanted()) }
   claim if fails :stuck(causes) {
     every cause in causes { is_cause(site, cause) }
+  }
+
+  // If any fields can't be prepared, the refusal lists just those.
+  spec has_safe_ends = is_safe(site.installed()) and is_safe(site.wanted())
+  claim if has_safe_ends and any access: Access { is_unpreparable_cause(site, access) } {
+    fails :stuck(causes)
+      and every access: Access { causes.has(access) == is_unpreparable_cause(site, access) }
   }
 
   at_start = safety.hazards(site.installed())
@@ -47,6 +55,19 @@ pub fn plan(site: Site) -> List<Step> {
 spec fn is_cause(site: Site, cause: Access) -> Bool {
   any release in site.wanted() {
     cause.release == release and is_unprepared(site.installed(), release, cause.field)
+  }
+}
+
+spec fn is_unpreparable_cause(site: Site, cause: Access) -> Bool {
+  is_cause(site, cause) and is_always_carried(site, cause.field.slot)
+}
+
+// Whether every release that writes the field also carries it over.
+spec fn is_always_carried(site: Site, slot: Slot) -> Bool {
+  every program in site.programs {
+    every release in program.releases {
+      if writes_slot(release, slot) { has_slot(release.reads, slot) }
+    }
   }
 }
 

@@ -43,6 +43,19 @@ pub fn missed_carries(release: Release, before: Mixture) -> List<Text> {
   missed.map(field => says(release, "carries over", field))
 }
 
+// Names each field that the release carries over, and that can't be prepared.
+pub fn hopeless_carries(site: Site, release: Release) -> List<Text> {
+  hopeless = release.reads.filter(field => {
+    writes(release, field.slot) and site.programs.all(program => {
+      writers = program.releases.filter(writer => writes(writer, field.slot))
+      not writers.has(program.releases[0])
+        and writers.all(writer => writer.reads.any(own => own.slot == field.slot))
+    })
+  })
+
+  hopeless.map(field => says(release, "carries over", field))
+}
+
 // Forbids each read that would find nothing yet, and says who in `after` will write it.
 pub fn early_reads(reader: Release, have_written: Mixture, after: Mixture) -> List<Text> {
   early = reader.reads.filter(field => not have_written.any(writer => writes(writer, field.slot)))
