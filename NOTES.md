@@ -18,9 +18,6 @@
 5. **Must the route be the best, however long that takes?** We say yes, so a hard site of 20 programs
    can take minutes and gigabytes (README.md). The search could instead stop at a limit, and print a
    safe route with a warning that it may have needless bridges or stops.
-6. **How much should the output explain about carried-over fields?** A refusal may
-   name only some of the stuck programs, or others that are linked to them. For each, it lists every
-   carried-over field that nothing installed writes, even one that a bridge would prepare.
 
 ## Rules that must always hold
 1. Before and after every step, each field that is read has a writer that agrees on its position,
@@ -36,6 +33,8 @@
 8. Records whose names differ only in case are never taken as separate.
 9. For every program that I'm told to stop with others, I'm given a true reason why it can't go
    alone.
+10. If any field that a wanted release carries over can't be prepared, and both ends are safe, the
+    refusal lists just those fields.
 
 ## Other rules
 - A release that writes one of its own fields over another is refused as bad input. Fields of a
@@ -54,6 +53,8 @@
   two other programs, since no single release is to blame. The route still allows for it. After
   the pairs, it lists each release that reads a field which could never have a writer.
 - An unsafe installed or wanted mixture is reported with one reason for each program at fault.
+- Fields that can't be prepared are listed by the programs' order in the file, and then by each
+  release's `reads` lines.
 - "Why not" lines are in the file's order. Of several fields that a program hands over, its line
   names one of the first program that takes any over, and the first in that release's `reads` lines.
 - Of equally good routes, the same file always gives the same one.

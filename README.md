@@ -80,6 +80,11 @@ and that would be lost before the release which carries it over had started.
 Let each new release write its fields before you go on. A reversible step can be undone while it's
 the latest, so undo steps in reverse order. NOTES.md has the assumptions about pauses in readings.
 
+If both ends are safe but there's no route, the refusal lists each field that a wanted release
+carries over and that *can't be prepared*: nothing installed writes it, and every release that
+writes it also carries it over. If there's no such field, **the list only shows where to look.** It
+may then leave out programs that are stuck, and have fields that a bridge would prepare.
+
 The search is exact, so it can take exponential time and memory. Sites that need no stop are usually
 quick: 100 programs with 30,000 fields, or 500 with six releases each, took under a second. A few of
 24 programs or more, with several bridges each, still take many seconds or longer. The hard case is a
@@ -117,6 +122,8 @@ through only if a reason is found why each of its programs can't go alone.
 - The "Why not" that's found is a fault in the mixture exactly if replacing that program alone would
   give an unsafe one. Otherwise it's the first field that the stop's new releases carry over, and
   that would then have no writer.
+- If both ends are safe, and a wanted release carries over a field that can't be prepared, the site
+  is refused for all such fields and no others. No safe route exists for such a site.
 - The programs that are found to be "Left running" are exactly those outside a stop that read a
   field which one inside it wrote.
 - Every line of the file is read. Each field that a `reads` or `writes` line names is then in the
@@ -129,6 +136,7 @@ through only if a reason is found why each of its programs can't go alone.
 against a model that goes byte by byte and tries every combination:
 - that a route is found whenever there is one, and is the best;
 - that programs start at once only if they must;
+- the order of a refusal's fields, and that none is listed twice;
 - that `--pairs` lists just the right pairs, and the releases that can't run at all, with true
   reasons;
 - that a file reads back as the site that was written. The proofs don't cover which record a field

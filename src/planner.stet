@@ -1,7 +1,7 @@
 // Has the search propose a route, and then checks it against the fields themselves.
 import ./catalog { Catalog }
 import ./fields { Slot }
-import ./safety { Access, Hazard, is_safe, is_unprepared, writes_slot }
+import ./safety { Access, Hazard, is_safe, is_unprepared, is_written, writes_slot }
 import ./search
 import ./sites { Mixture, Site, has_slot }
 import ./steps { Step, is_route }
@@ -34,6 +34,8 @@ pub fn plan(site: Site) -> List<Step> {
   if not at_start.is_empty() { fail NoRoute.unsafe_start(at_start) }
   at_end = safety.hazards(site.wanted())
   if not at_end.is_empty() { fail NoRoute.unsafe_end(at_end) }
+  hopeless = unpreparable(site)
+  if not hopeless.is_empty() { fail NoRoute.stuck(hopeless) }
 
   catalog = Catalog(site)
   route = search.find_route(catalog) catch stuck {
@@ -71,7 +73,66 @@ spec fn is_always_carried(site: Site, slot: Slot) -> Bool {
   }
 }
 
-// Stopping the programs all at once would be a route, if it weren't for these fields.
+// The harm in refusing before the search would be to miss a route. But there's none, since the
+// first release to write such a field would have to find it written already.
+pub proof fn no_route_is_missed(site: Site, route: [Step], cause: Access) {
+  require is_unpreparable_cause(site, cause)
+  claim not is_route(site, route)
+
+  if is_route(site, route) and not route.is_empty() {
+    stays_unwritten(site, route, cause.field.slot, route.size - 1)
+  }
+}
+
+proof fn stays_unwritten(site: Site, route: [Step], slot: Slot, at: Int) {
+  require is_route(site, route), 0 <= at < route.size
+  require is_always_carried(site, slot), not is_written(site.installed(), slot)
+  claim not is_written(route[at].after, slot)
+
+  if at > 0 { stays_unwritten(site, route, slot, at - 1) }
+  prove not is_written(route[at].before, slot)
+  prove every id, release in route[at].after {
+    site.programs[id].releases.has(release)
+      and if writes_slot(release, slot) { has_slot(release.reads, slot) }
+  }
+}
+
+// Returns the fields that wanted releases carry over, and that can't be prepared.
+fn unpreparable(site: Site) -> List<Access> {
+  claim every access: Access { result.has(access) == is_unpreparable_cause(site, access) }
+
+  preparable = preparable_slots(site)
+  site.wanted().flat_map(release => {
+    release.reads
+      .filter(field => not preparable.has(field.slot) and release.is_writer_of(field.slot))
+      .map(field => Access { release, field })
+  })
+}
+
+// Returns the slots that something installed writes, or that some release starts afresh.
+fn preparable_slots(site: Site) -> Set<Slot> {
+  claim every slot: Slot {
+    result.has(slot) == (is_written(site.installed(), slot) or not is_always_carried(site, slot))
+  }
+
+  installed = site.installed().flat_map(release => release.writes.map(field => field.slot))
+  afresh = site.programs.flat_map(program => {
+    program.releases.flat_map(release => release.started_afresh())
+  })
+
+  prove every program in site.programs {
+    every release in program.releases {
+      every field in release.writes {
+        afresh.has(field.slot) or has_slot(release.reads, field.slot)
+      }
+    }
+  }
+
+  Set.of(installed + afresh)
+}
+
+// Stopping the programs all at once would be a route, if it weren't for these fields. A bridge may
+// prepare some of them, so they only show where to look.
 fn unprepared(site: Site, programs: [Int]) -> List<Access> {
   claim every cause in result { is_cause(site, cause) }
 

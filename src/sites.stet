@@ -101,6 +101,16 @@ pub fn Release.carried_over(self) -> List<Field> {
   @reads.filter(field => @is_writer_of(field.slot))
 }
 
+// Returns the slots that the release writes, and doesn't carry over.
+pub fn Release.started_afresh(self) -> List<Slot> {
+  claim every slot: Slot {
+    result.has(slot) == (has_slot(@writes, slot) and not has_slot(@reads, slot))
+  }
+
+  read_slots = Set.of(@reads.map(field => field.slot))
+  @writes.map(field => field.slot).filter(slot => not read_slots.has(slot))
+}
+
 pub fn Release.title(self) -> Text { "{@program} {@version}" }
 
 pub fn Site.installed(self) -> Mixture {
