@@ -56,5 +56,35 @@ printf 'program late\nrelease 1\nreads r0 2 f0\n' | cat mixed.site - > unsafe.si
 expect_exit 3 unsafe.site
 expect_lines 1 'late 1 reads r0.f0'
 
+# Prints a site in which one program takes over ten running totals from each of $1 meters. The
+# first $2 meters don't write them.
+totals() {
+  awk -v meters="$1" -v silent="$2" 'BEGIN {
+    for (f = 0; f < 10; f++) names = names " f" f
+    for (m = 0; m < meters; m++) {
+      print "layout r" m, 1
+      for (f = 0; f < 10; f++) print "field f" f, 4 * f, "u32le total", f
+      print "program meter" m "\nrelease 1"
+      if (m >= silent) print "writes r" m, 1, names
+      print "release 2"
+    }
+    print "program totals\nrelease absent\nrelease 1"
+    for (m = 0; m < meters; m++) print "reads r" m, 1, names "\nwrites r" m, 1, names
+  }'
+}
+
+totals 100 0 > handed.site
+expect_exit 1 handed.site
+expect_lines 101 'Why not'
+expect_lines 1 'Why not meter99 alone: totals 1 carries over r99.f0 '
+
+totals 1000 400 > stuck.site
+expect_exit 3 stuck.site
+expect_lines 4000 'which nothing installed writes'
+
+printf 'layout R999 2\n' | cat stuck.site - > respelled.site
+expect_exit 2 respelled.site
+grep -qF 'records r999 and R999 differ only in case' err
+
 expect_exit 2 missing.site
 grep -qF 'no such file or folder' err
