@@ -1,23 +1,8 @@
 # Notes
 
 ## Open questions about the spec
-1. **What can make undoing a step unsafe?** An undo returns to a mixture that already worked, so
-   mixtures alone would make every step reversible. But the records outlive the programs. We take a
-   field that a release both reads and writes, such as a running total, to be *carried over*: the
-   release reads it before it has written it, so it needs an agreeing writer just before the release
-   starts. A step is one-way if an old release would come back to find such a field gone.
-2. **Does a field lose its writer while that program is being replaced?** We say no. The record
-   keeps the last value, in the agreed form, and its readers go on. The same holds for readers
-   outside a group that stops together. A reader that can't bear a pause in its readings isn't
-   catered for.
-3. **May a route go back to an older release?** We say no. A program's releases are listed oldest
-   first, and a route may skip any but never turns back. "Must stop together" is among such routes.
-4. **Can programs be started "at once"?** If each needs another's new field, no order is safe, so we
-   list the reads that have to wait for their writers, and take it that engineers can arrange that.
-   A program that can't write before it has read can't be started so, and the route ignores that.
-5. **Must the route be the best, however long that takes?** We say yes, so a hard site of 20 programs
-   can take minutes and gigabytes (README.md). The search could instead stop at a limit, and print a
-   safe route with a warning that it may have needless bridges or stops.
+1. **Do `Maße` and `Masse` differ only in case?** Both are `MASSE` in capitals. We say yes, as
+   Unicode does, and refuse the file. That may cost you a renaming, but can't hide a collision.
 
 ## Rules that must always hold
 1. Before and after every step, each field that is read has a writer that agrees on its position,
@@ -37,6 +22,16 @@
     refusal lists just those fields.
 
 ## Other rules
+- Carried-over fields are what make a step one-way. A release reads such a field before it has
+  written it, so it needs an agreeing writer just before it starts. A step is one-way if an old
+  release would come back to find one gone.
+- Readers go on with the last values while a writer is replaced, alone or in a stop. The record
+  keeps them in the agreed form, so the field counts as written throughout.
+- A route never goes back to an older release, though it may skip any. "Must stop together" and
+  "no safe route" are said of such routes.
+- Programs that each need another's new field start at once, with the reads that have to wait
+  listed. This needs each of them to write before it makes those reads.
+- The route is always the best, and the search has no limit.
 - A release that writes one of its own fields over another is refused as bad input. Fields of a
   layout may overlap, as in a union, so long as no release writes both.
 - A comment with a lone carriage return, a form feed or any other line break inside it is refused,

@@ -78,18 +78,23 @@ replacing that program alone. If that mixture is safe, it names a field that the
 and that would be lost before the release which carries it over had started.
 
 Let each new release write its fields before you go on. A reversible step can be undone while it's
-the latest, so undo steps in reverse order. NOTES.md has the assumptions about pauses in readings.
+the latest, so undo steps in reverse order. While a writer is replaced, its readers go on with the
+last values.
+
+Programs that need each other's new fields are started "at once", and the step lists the reads that
+have to wait. **This needs each of them to write before it makes those reads.** The file doesn't say
+whether a program can, so check that yourself.
 
 If both ends are safe but there's no route, the refusal lists each field that a wanted release
 carries over and that *can't be prepared*: nothing installed writes it, and every release that
 writes it also carries it over. If there's no such field, **the list only shows where to look.** It
 may then leave out programs that are stuck, and have fields that a bridge would prepare.
 
-The search is exact, so it can take exponential time and memory. Sites that need no stop are usually
-quick: 100 programs with 30,000 fields, or 500 with six releases each, took under a second. A few of
-24 programs or more, with several bridges each, still take many seconds or longer. The hard case is a
-stop, even a small one, among linked programs that have several bridges. With 20 such programs, that
-took from a fraction of a second to over a minute and 3 GB.
+The search is exact and has no limit, so it can take exponential time and memory. Sites that need no
+stop are usually quick: 100 programs with 30,000 fields, or 500 with six releases each, took under a
+second. A few of 24 programs or more, with several bridges each, still take many seconds or longer.
+The hard case is a stop, even a small one, among linked programs that have several bridges. With 20
+such programs, that took from a fraction of a second to over a minute and 3 GB.
 
 ## What's proved, and what isn't
 **Checked on every run, by a proved check.** The search and the ordering of a group aren't proved.
