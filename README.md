@@ -125,8 +125,8 @@ through only if a reason is found why each of its programs can't go alone.
   in the first of them that's unsafe. Each reason that's found for a refusal, for "Why not" or for
   "No way back" is true of the fields.
 - The "Why not" that's found is a fault in the mixture exactly if replacing that program alone would
-  give an unsafe one. Otherwise it's the first field that the stop's new releases carry over, and
-  that would then have no writer.
+  give an unsafe one. Otherwise it names the first field that one of the stop's new releases
+  carries over, and that would then have no writer.
 - If both ends are safe, and a wanted release carries over a field that can't be prepared, the site
   is refused for all such fields and no others. No safe route exists for such a site.
 - The programs that are found to be "Left running" are exactly those outside a stop that read a

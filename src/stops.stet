@@ -38,15 +38,7 @@ fn first_handover(step: Step, program: Int) -> Access? {
   for heir, release in step.after {
     invariant every earlier in 0..heir { loses_nothing(if_alone, step.after[earlier]) }
 
-    prove every field in release.reads {
-      is_unprepared(if_alone, release, field)
-        == (heir != program
-          and writes_slot(outgoing, field.slot)
-          and writes_slot(release, field.slot))
-    } by {
-      only_its_own_fields_are_lost(step, program, heir, field)
-    }
-
+    proof only_its_own_fields_are_lost(step, program, heir)
     if heir == program or release == step.before[heir] { continue }
     field = release.reads.first_where(field => {
       outgoing.is_writer_of(field.slot) and release.is_writer_of(field.slot)
@@ -74,17 +66,19 @@ spec fn loses_nothing(mixture: Mixture, release: Release) -> Bool {
 }
 
 // A field has one writer before the step and one after it, so only a change of hands can lose it.
-proof fn only_its_own_fields_are_lost(step: Step, program: Int, heir: Int, field: Field) {
+proof fn only_its_own_fields_are_lost(step: Step, program: Int, heir: Int) {
   require 0 <= program < step.before.size, 0 <= heir < step.after.size
-  require step.after[heir].reads.has(field)
 
   spec if_alone = step.before.with_item_at(program, step.after[program])
-  claim is_unprepared(if_alone, step.after[heir], field)
-    == (heir != program
-      and writes_slot(step.before[program], field.slot)
-      and writes_slot(step.after[heir], field.slot))
+  claim every field in step.after[heir].reads {
+    is_unprepared(if_alone, step.after[heir], field)
+      == (heir != program
+        and writes_slot(step.before[program], field.slot)
+        and writes_slot(step.after[heir], field.slot))
+  }
 
-  prove field.slot.overlaps(field.slot)
+  // So two writers of one field would collide.
+  prove every field in step.after[heir].reads { field.slot.overlaps(field.slot) }
 }
 
 // The programs of one stage start at once, and each stage starts after the one before has written.
