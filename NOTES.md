@@ -1,8 +1,9 @@
 # Notes
 
 ## Open questions about the spec
-1. **Do `Maße` and `Masse` differ only in case?** Both are `MASSE` in capitals. We say yes, as
-   Unicode does, and refuse the file. That may cost you a renaming, but can't hide a collision.
+1. **Is a cover lost if there's nothing to upgrade, and none of its programs is in service?** No step
+   loses it, since there are none. We still refuse, with "is lost from the start.", as we do for
+   an installed mixture that's unsafe. Otherwise you'd be told that such a site is safe.
 
 ## Rules that must always hold
 1. Before and after every step, each field that is read has a writer that agrees on its position,
@@ -13,24 +14,44 @@
 5. A route leads from what I have installed to what I want, with no gaps. Each step replaces
    something, and never with an older release.
 6. I'm never told to stop programs together if a route could do without, or to install a bridging
-   release for nothing. Nor am I told that there's no route when there is one.
-7. Every read and write that I list counts. What's printed, and the exit code, are true of my site.
+   release for nothing. Nor am I told that there's no route when there is one. Only routes that keep
+   every cover count.
+7. Every read, watch, write and cover that I list counts. What's printed, and the exit code, are
+   true of my site.
 8. Records whose names differ only in case are never taken as separate.
 9. For every program that I'm told to stop with others, I'm given a true reason why it can't go
    alone.
 10. If any field that a wanted release carries over can't be prepared, and both ends are safe, the
     refusal lists just those fields.
+11. No program is left running while the writer of a field that it watches is out, and none is
+    paused otherwise.
+12. No step that I'm given, and no undoing of one, ever loses a cover.
+13. I'm refused for cover only if no route keeps them all.
 
 ## Other rules
 - Carried-over fields are what make a step one-way. A release reads such a field before it has
   written it, so it needs an agreeing writer just before it starts. A step is one-way if an old
   release would come back to find one gone.
-- Readers go on with the last values while a writer is replaced, alone or in a stop. The record
-  keeps them in the agreed form, so the field counts as written throughout.
+- Readers go on with the last values while a writer is out, unless they watch the field. The record
+  keeps the values in the agreed form, so the field counts as written throughout.
+- A watch counts as a read in every rule and message, in the place where the release first names
+  the field. A release that watches a field which it writes carries it over, and isn't paused for it.
+- "Also pause" lines are in the file's order, and name the writer before the step. Of several
+  fields, a line takes those whose writer is the fewest watches away from a replaced program, and
+  names the first in the release's `watches` lines, by the name that it has there.
+- Pauses don't make a step a stop. They get no "Why not", and don't change the marks, the first line
+  or the exit code.
 - A route never goes back to an older release, though it may skip any. "Must stop together" and
   "no safe route" are said of such routes.
-- Programs that each need another's new field start at once, with the reads that have to wait
-  listed. This needs each of them to write before it makes those reads.
+- In a Start or To undo order, a program comes after those whose fields it watches, and those whose
+  new fields it reads. That goes by the releases being started. Programs in a circle start at once,
+  with those reads and watches of each other listed as having to wait. This needs each of them to
+  write before it makes those reads.
+- A `cover` line ends the program or layout above it. A name that's repeated in it, or isn't a
+  program listed above it, is bad input, with or without `--pairs`. Covers may share programs.
+- Other refusals come before one for cover. That names the first cover which no route can keep along
+  with those above it, and the programs replaced in the first step that loses it, on a best route
+  that keeps those above. If several are best, it's the one that you'd get with just those covers.
 - The route is always the best, and the search has no limit.
 - A release that writes one of its own fields over another is refused as bad input. Fields of a
   layout may overlap, as in a union, so long as no release writes both.
@@ -43,7 +64,8 @@
 - Two records' names that differ only in case are bad input, with or without `--pairs`, even if no
   release uses them. The message has both, and the line of the first `layout` that clashes.
 - Case goes by Unicode's rules, in which ß counts as ss, and by Turkish ones too. So `Straße`
-  clashes with `STRASSE` and with `Strasse`, and `ışık` with `IŞIK`. `ü` doesn't clash with `u`.
+  clashes with `STRASSE` and with `Strasse`, and `ışık` with `IŞIK`. `Maße` clashes with
+  `Masse`, since both are `MASSE` in capitals. `ü` doesn't clash with `u`.
 - `--pairs` gives one reason for each pair. It leaves out a reader whose field could be written by
   two other programs, since no single release is to blame. The route still allows for it. After
   the pairs, it lists each release that reads a field which could never have a writer.
