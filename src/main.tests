@@ -618,9 +618,7 @@ test "if each field could be prepared by some release, a refusal shows where to 
 
 // Returns the exit code and the output for a site's file, without the cost of a simulated machine.
 fn answer_for(site: Site, style: Int, wants_pairs: Bool) -> (u8, Text) {
-  parsed = site_file.parse(site_writer.text_of(site, style))
-  (exit, text) = answer(parsed, Options { file: none, pairs: wants_pairs })
-  (exit.code, text)
+  answer_to(site_writer.text_of(site, style), wants_pairs)
 }
 
 test "--pairs lists just the pairs that the model has, in order, with true reasons" {
@@ -705,4 +703,23 @@ test "the command tells the truth about a drawn site" (seed: Int, style: Int) wi
     expect planned.stderr == ""
     audit.expect_right_plan(site, planned.exit_code, planned.stdout)
   })
+}
+
+// Returns what the command says of a file's text.
+fn answer_to(text: Str, wants_pairs: Bool) -> (u8, Text) {
+  (exit, printed) = answer(site_file.parse(text), Options { file: none, pairs: wants_pairs })
+  (exit.code, printed)
+}
+
+test "a watch counts as a read in --pairs, in the exit code and in a refusal" {
+  for seed in 0..500 {
+    text = site_writer.text_of(samples.watching_site(seed), seed)
+    as_reads = text.replace("watches", "reads")
+    expect answer_to(text, wants_pairs: true) == answer_to(as_reads, wants_pairs: true)
+
+    (code, printed) = answer_to(text, wants_pairs: false)
+    expected = answer_to(as_reads, wants_pairs: false)
+    expect code == expected.0
+    if code == 3 { expect printed == expected.1 }
+  }
 }

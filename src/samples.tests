@@ -23,6 +23,62 @@ pub fn careless_site(seed: Int) -> Site {
   Site { programs }
 }
 
+// Any of the small sites, with some of its reads made into watches.
+pub fn watching_site(seed: Int) -> Site {
+  var rng = random.new(seed)
+  site = match rng.below(4) {
+    0 => totals_site(seed)
+    1 => random_site(seed)
+    else => rewired_site(edit rng)
+  }
+
+  chance = [0.3, 0.7, 1.0][rng.below(3)]
+  Site {
+    programs: site.programs.map(program => Program {
+      name: program.name,
+      releases: program.releases.map(release => with_watches(edit rng, release, chance)),
+    }),
+  }
+}
+
+fn with_watches(edit rng: Rng, release: Release, chance: F64) -> Frozen<Release> {
+  var watched = release.reads.filter(_ => rng.chance(chance)), watcher = copy release
+  rng.shuffle(edit watched)
+  for field in watched { watcher.add_watch(field) }
+  Frozen.of(watcher)
+}
+
+// Most mixtures are safe, but releases differ in whom they read, and some are empty. Now and then a
+// field changes hands while others read it.
+fn rewired_site(edit rng: Rng) -> Site {
+  program_count = rng.between(3, 6)
+  writer_count = rng.between(2, program_count)
+  (giver, taker) = (rng.below(program_count), rng.below(program_count))
+  has_handover = giver != taker and rng.chance(0.3)
+  chance = [0.2, 0.4][rng.below(2)]
+  Site {
+    programs: List.filled_by(program_count, id => {
+      count = rng.between(if has_handover and (id == giver or id == taker) { 2 } else { 1 }, 3)
+      releases = List.filled_by(count, version => {
+        var release = Release.new("program{id}", "{version}")
+        if id < writer_count { write_if_free(edit release, reading_of(id, 0)) }
+        if has_handover and id == (if version == 0 { giver } else { taker }) {
+          write_if_free(edit release, reading_of(program_count, 0))
+        }
+
+        for source in 0..writer_count {
+          if source != id and rng.chance(chance) { release.add_read(reading_of(source, 0)) }
+        }
+
+        if has_handover and rng.chance(chance) { release.add_read(reading_of(program_count, 0)) }
+        Frozen.of(release)
+      })
+
+      Program { name: "program{id}", releases }
+    }),
+  }
+}
+
 // The wanted releases are drawn afresh, and bridges are mixed from the two ends.
 fn rewritten_site(edit rng: Rng) -> Site {
   program_count = rng.between(2, 6)
@@ -276,6 +332,7 @@ pub fn with_repeats(site: Site, repeats: Int) -> Site {
 fn renamed(release: Release, version: Str) -> Frozen<Release> {
   var twin = Release.new(release.program, version)
   for field in release.reads { twin.add_read(field) }
+  for field in release.watches { twin.add_watch(field) }
   for field in release.writes { write_if_free(edit twin, field) }
   Frozen.of(twin)
 }

@@ -12,6 +12,7 @@ table Keyword | operands: Str {
   program     | "NAME"
   release     | "VERSION"
   reads       | "RECORD VERSION FIELD..."
+  watches     | "RECORD VERSION FIELD..."
   writes      | "RECORD VERSION FIELD..."
 }
 
@@ -89,10 +90,11 @@ fn Parser.read_line(edit self, bytes: [u8]) {
   // No line takes away a program, a release or a field that an earlier line gave.
   claim keeps(old @programs, @programs)
 
-  // Every field that a `reads` or `writes` line names is in the release afterward.
+  // Every field that a `reads`, `watches` or `writes` line names is in the release afterward.
   claim if succeeds and not bytes.starts_with("#") {
     every keyword: Keyword {
-      if keyword is :reads | :writes and bytes.word_list().first() == keyword.name.bytes {
+      if keyword is :reads | :watches | :writes
+          and bytes.word_list().first() == keyword.name.bytes {
         every i in 3..bytes.word_list().size { has_named(self, keyword, bytes.word_list(), i) }
       }
     }
@@ -113,7 +115,7 @@ fn Parser.read_line(edit self, bytes: [u8]) {
 
   words = line.words().list()
   keyword = Keyword.from_name(words[0]) else fail @mistake(
-    "expected layout, field, program, release, reads or writes, but found {words[0]}"
+    "expected layout, field, program, release, reads, watches or writes, but found {words[0]}"
   )
 
   match (keyword, words[1..]) {
@@ -122,7 +124,7 @@ fn Parser.read_line(edit self, bytes: [u8]) {
       @add_field(name, offset, type_name, words[4..].join(" "))
     (:program, [name]) => @begin_program(name)
     (:release, [version]) => @begin_release(version)
-    (:reads | :writes, [record, version, _, ..]) =>
+    (:reads | :watches | :writes, [record, version, _, ..]) =>
       @add_accesses(keyword, @look_up(LayoutName { record, version }, words[3..]))
     else => fail @mistake("expected `{keyword.name} {keyword.operands}`")
   }
@@ -155,7 +157,11 @@ spec fn latest_has(parser: Parser, keyword: Keyword, slot: Slot) -> Bool {
   parser.section is :program(name)
     and parser.programs.get(name) is some(draft)
     and draft.releases.last() is some(latest)
-    and has_slot(if keyword is :reads { latest.reads } else { latest.writes }, slot)
+    and match keyword {
+      :reads => has_slot(latest.reads, slot)
+      :watches => has_slot(latest.watches, slot) and has_slot(latest.reads, slot)
+      else => has_slot(latest.writes, slot)
+    }
 }
 
 fn Parser.begin_layout(edit self, name: LayoutName) {
@@ -276,6 +282,11 @@ fn Parser.add_accesses(edit self, keyword: Keyword, accessed: [Field]) {
 
     if keyword is :reads {
       release.add_read(field)
+      continue
+    }
+
+    if keyword is :watches {
+      release.add_watch(field)
       continue
     }
 

@@ -37,8 +37,18 @@ test "a byte-order mark, CR LF and tabs make no difference" {
 }
 
 test "a drawn site reads back as it was written" (seed: Int, style: Int) {
-  site = samples.random_site(seed)
+  site = each(samples.random_site(seed), samples.watching_site(seed))
   expect parse(site_writer.text_of(site, style)) == site
+}
+
+test "a watch is also a read, and a field on both kinds of line is watched" {
+  lines = each(
+    "watches feeder v1 phases voltage",
+    "watches feeder v1 phases voltage phases\nreads feeder v1 phases",
+  )
+  release = parse("{sample}\n{lines}").wanted()[0]
+  expect release.reads.map(field => field.name) == ["voltage", "phases"]
+  expect release.watches.map(field => field.name) == ["phases", "voltage"]
 }
 
 test "so does a field of any type, place and length" (
@@ -58,7 +68,7 @@ test "so does a field of any type, place and length" (
 test "a line that's malformed or out of place is refused" {
   expect refusal("") == "1: the file ends without listing a program"
   expect refusal("\nrecord a")
-    == "2: expected layout, field, program, release, reads or writes, but found record"
+    == "2: expected layout, field, program, release, reads, watches or writes, but found record"
   expect refusal("program a b") == "1: expected `program NAME`"
   expect refusal("layout a 1\nfield x 0 u8") == "2: expected `field NAME OFFSET TYPE MEANING...`"
   expect refusal("program a\nfield x 0 u8 volts") == "2: a field has to be in a layout"
@@ -67,6 +77,9 @@ test "a line that's malformed or out of place is refused" {
     == "12: `reads` has to be in a release"
   expect refusal("{sample}\nlayout a 1\nwrites feeder v1 phases")
     == "12: `writes` has to be in a release"
+  expect refusal("{sample}\nprogram b\nwatches feeder v1 phases")
+    == "12: `watches` has to be in a release"
+  expect refusal("{sample}\nwatches feeder v1") == "11: expected `watches RECORD VERSION FIELD...`"
   expect refusal("program a\nprogram b\nrelease 1") == "1: program a has no release"
   expect refusal("program a\u{1b}[0m") == "1: the line has a control character"
   expect refusal([0xff]) == "1: the line isn't UTF-8"

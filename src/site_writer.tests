@@ -31,7 +31,8 @@ pub fn text_of(site: Site, seed: Int) -> Text {
   lines.map(line => disguised(edit rng, line)).join(if rng.chance(0.2) { "\r\n" } else { "\n" })
 }
 
-// Reads and writes are interleaved, a few to a line, and some lines come twice.
+// Reads and writes are interleaved, a few to a line, and some lines come twice. Watches come last,
+// and stand in for the reads if that leaves them in the same order.
 fn release_lines(
   edit rng: Rng,
   edit layouts: List<Layout>,
@@ -39,6 +40,7 @@ fn release_lines(
   release: Release,
 ) -> List<Text> {
   var reads = access_lines(edit rng, edit layouts, user, "reads", release.reads)
+  if release.reads == release.watches and not reads.is_empty() and rng.chance(0.7) { reads.clear() }
   var writes = access_lines(edit rng, edit layouts, user, "writes", release.writes)
   var lines: List<Text> = ["release {release.version}"]
   while reads.size + writes.size > 0 {
@@ -47,7 +49,7 @@ fn release_lines(
     lines += List.filled(if rng.chance(0.1) { 2 } else { 1 }, line)
   }
 
-  lines
+  lines + access_lines(edit rng, edit layouts, user, "watches", release.watches)
 }
 
 fn access_lines(

@@ -6,11 +6,14 @@ pub type Release {
   pub readonly version: Text,
   pub readonly reads: List<Field> = [],
   pub readonly writes: List<Field> = [],
+  // The reads that the release can't go on without, in the order of its `watches` lines.
+  pub readonly watches: List<Field> = [],
   // Most releases have nothing to do with most records, so this saves looking through their fields.
   records: Set<Text> = Set(),
 }
   claim every field in @reads { @records.has(field.slot.record) }
   claim every field in @writes { @records.has(field.slot.record) }
+  claim every field in @watches { has_slot(@reads, field.slot) }
 
   // A release never writes one of its own fields over another.
   claim every a in @writes {
@@ -30,7 +33,7 @@ pub data Overwrites { earlier: Field }
 
 pub fn Release.new(program: Str, version: Str) -> Release {
   claim result.program == program and result.version == version
-  claim result.reads.is_empty() and result.writes.is_empty()
+  claim result.reads.is_empty() and result.writes.is_empty() and result.watches.is_empty()
 
   Release { program, version }
 }
@@ -45,13 +48,14 @@ pub spec fn grows_into(earlier: Release, later: Release) -> Bool {
     and later.version == earlier.version
     and earlier.reads.is_prefix_of(later.reads)
     and earlier.writes.is_prefix_of(later.writes)
+    and earlier.watches.is_prefix_of(later.watches)
 }
 
-// A field that's in two of a release's layouts is only kept once, here and in add_write.
+// A field that's in two of a release's layouts is only kept once, here and below.
 pub fn Release.add_read(edit self, field: Field) {
   claim has_slot(@reads, field.slot) and grows_into(old self, self)
   claim @reads == old @reads or @reads == old @reads + [field]
-  claim @writes == old @writes
+  claim @writes == old @writes and @watches == old @watches
 
   if @read_of(field.slot) is not none { return }
 
@@ -59,11 +63,21 @@ pub fn Release.add_read(edit self, field: Field) {
   @reads.push(field)
 }
 
+pub fn Release.add_watch(edit self, field: Field) {
+  claim has_slot(@watches, field.slot) and grows_into(old self, self)
+  claim @watches == old @watches or @watches == old @watches + [field]
+  claim @reads == old @reads or @reads == old @reads + [field]
+  claim @writes == old @writes
+
+  @add_read(field)
+  if not @is_watcher_of(field.slot) { @watches.push(field) }
+}
+
 pub fn Release.add_write(edit self, field: Field) {
   claim if succeeds { has_slot(@writes, field.slot) }
   claim grows_into(old self, self)
   claim @writes == old @writes or @writes == old @writes + [field]
-  claim @reads == old @reads
+  claim @reads == old @reads and @watches == old @watches
   claim fails == any own in old @writes {
     own.slot != field.slot and share_a_byte(own.slot, field.slot)
   }
@@ -94,6 +108,12 @@ pub fn Release.is_writer_of(self, slot: Slot) -> Bool {
   claim result == any field in @writes { field.slot == slot }
 
   @records.has(slot.record) and @writes.any(field => field.slot == slot)
+}
+
+pub fn Release.is_watcher_of(self, slot: Slot) -> Bool {
+  claim result == has_slot(@watches, slot)
+
+  @watches.any(field => field.slot == slot)
 }
 
 // Returns the fields whose values the release takes over from whoever wrote them before it started.
