@@ -175,14 +175,18 @@ fn step_lines(
   losses = before.flat_map(release => wording.missed_carries(release, after))
   action = if group.size == 1 { replacements[0] } else { "Stop together: {names(group, before)}." }
 
+  out = model.distances(before, after).keys().sorted()
   var details = List<List<Text>>()
-  if group.size > 1 {
-    for line in replacements { details.push([line]) }
-    details += start_lines("Start ", printed, group, before, after).map(line => [line])
-    details += stop_lines(group, before, after)
+  if out.size > 1 {
+    if group.size > 1 { details += replacements.map(line => List.filled(1, line)) }
+    details += pause_lines(before, after)
+    details += start_lines("Start ", printed, out, before, after).map(line => [line])
+    details += left_running_lines(out, before)
+    if group.size > 1 { details += why_not_lines(group, before, after) }
     if losses.is_empty() {
       opening = "To undo: stop them all, put the old releases back, and start "
-      details += start_lines(opening, printed, group, after, before).map(line => [line])
+      undone = model.distances(after, before).keys().sorted()
+      details += start_lines(opening, printed, undone, after, before).map(line => [line])
     }
   }
 
@@ -197,17 +201,30 @@ fn step_lines(
   allowed
 }
 
-// Says who is left running, and why each of the group can't go alone.
-fn stop_lines(group: [Int], before: Mixture, after: Mixture) -> List<List<Text>> {
-  var lines = List<List<Text>>()
+fn pause_lines(before: Mixture, after: Mixture) -> List<List<Text>> {
+  distances = model.distances(before, after)
+  paused = positions(before).filter(id => distances.has(id) and before[id] == after[id])
+  paused.map(id => {
+    reasons = positions(before).flat_map(distance => {
+      writers = positions(before).filter(writer => distances.get(writer) == distance)
+      wording.watches_of(before[id], writers.map(writer => before[writer]))
+    })
+
+    ["Also pause {before[id].program}: {reasons[0]}."]
+  })
+}
+
+fn left_running_lines(out: [Int], before: Mixture) -> List<List<Text>> {
   left = positions(before).filter(id => {
-    not group.has(id) and group.any(writer => wording.reads_from(before[id], before[writer]))
+    not out.has(id) and out.any(writer => wording.reads_from(before[id], before[writer]))
   })
 
-  if not left.is_empty() {
-    lines.push(["Left running on the last values written: {names(left, before)}."])
-  }
+  if left.is_empty() { return [] }
+  [["Left running on the last values written: {names(left, before)}."]]
+}
 
+fn why_not_lines(group: [Int], before: Mixture, after: Mixture) -> List<List<Text>> {
+  var lines = List<List<Text>>()
   for id in group {
     var alone = copy before
     alone[id] = after[id]
@@ -227,7 +244,8 @@ fn stop_lines(group: [Int], before: Mixture, after: Mixture) -> List<List<Text>>
 }
 
 // Several orders may be right. So this checks the one that's printed, and words it again. Just
-// those reads have to be held back that would find nothing written when their stage starts.
+// those reads have to be held back that would find nothing written when their stage starts, and
+// watches within a stage.
 fn start_lines(
   opening: Str,
   printed: [Str],
@@ -248,11 +266,12 @@ fn start_lines(
     stages.map(stage => "{names(stage, after)}{if stage.size > 1 { " at once" } else { "" }}")
   var lines: List<Text> = ["{opening}{worded.join(", then ")}."], have_written = copy before
   for stage in stages {
-    for id in stage {
-      lines += wording.early_reads(after[id], have_written, after).map(early => "  {early}.")
+    starting = stage.map(id => after[id])
+    for reader in starting {
+      lines += wording.early_reads(reader, have_written, starting, after).map(early => "  {early}.")
     }
 
-    have_written += stage.map(id => after[id])
+    have_written += starting
   }
 
   lines

@@ -50,6 +50,23 @@ fn written(mixture: Mixture) -> List<Slot> {
   mixture.flat_map(release => release.writes.map(field => field.slot))
 }
 
+// For each program that's out in a step, returns how many watches it is from one that's replaced.
+pub fn distances(before: Mixture, after: Mixture) -> Map<Int, Int> {
+  var found = Map<Int, Int>()
+  for distance in 0..before.size {
+    frozen = written(found.keys().map(id => before[id]))
+    for id, release in before {
+      if release != after[id] or release.watches.any(field => frozen.has(field.slot)) {
+        _ = found.get_or_insert(id, distance)
+      }
+    }
+
+    if not found.values().has(distance) { break }
+  }
+
+  found
+}
+
 // An earlier field outweighs all the later ones. `stops` has the size of each group, largest first.
 pub data Price { stops: List<Int> = [], steps: Int = 0, one_way_steps: Int = 0 }
 
@@ -85,19 +102,25 @@ pub fn lowest_price(site: Site) -> Price? {
   best[safe.size - 1]
 }
 
-// Whether these programs would find all that they read, once they had all written.
-fn are_fed(programs: [Int], have_written: Mixture, after: Mixture) -> Bool {
+// Whether these programs would find all that they read, once they had all written, and would watch
+// nothing whose writer is still down.
+fn are_fed(programs: [Int], have_written: Mixture, down: [Int], after: Mixture) -> Bool {
   slots = written(have_written + programs.map(program => after[program]))
-  programs.all(program => after[program].reads.all(field => slots.has(field.slot)))
+  frozen = written(down.filter(program => not programs.has(program)).map(program => after[program]))
+  programs.all(program => {
+    after[program].reads.all(field => slots.has(field.slot))
+      and after[program].watches.all(field => not frozen.has(field.slot))
+  })
 }
 
 // Whether each stage is fed by the time that it starts, and no part of one could have gone first.
 pub fn is_finest_start_order(stages: [List<Int>], before: Mixture, after: Mixture) -> Bool {
   var have_written = copy before
-  for stage in stages {
-    if stage.is_empty() or not are_fed(stage, have_written, after) { return false }
+  for index, stage in stages {
+    down = stages[index..].flat_map(later => later)
+    if stage.is_empty() or not are_fed(stage, have_written, down, after) { return false }
     for part in subsets(stage) {
-      if 0 < part.size < stage.size and are_fed(part, have_written, after) { return false }
+      if 0 < part.size < stage.size and are_fed(part, have_written, down, after) { return false }
     }
 
     have_written += stage.map(program => after[program])

@@ -1,4 +1,5 @@
 // Puts the program's findings into words.
+import ./outages
 import ./pairs { Conflict }
 import ./planner { NoRoute }
 import ./safety { Access, Hazard }
@@ -34,15 +35,11 @@ pub fn describe_route(site: Site, route: [Step]) -> Text {
 // Returns the step's heading, and the lines that go below it.
 fn describe_step(step: Step, wanted: Mixture) -> (Text, List<Text>) {
   programs = step.replaced()
-  if programs is [program] { return (replacement(step, program, wanted), []) }
-
-  var lines = programs.map(program => replacement(step, program, wanted))
-  lines += start_lines("Start", step)
-  bystanders = stops.bystanders(step)
-  if not bystanders.is_empty() {
-    lines.push("Left running on the last values written: {names(bystanders, step.before)}.")
+  if programs is [program] {
+    return (replacement(step, program, wanted), outage_lines(step))
   }
 
+  var lines = programs.map(program => replacement(step, program, wanted)) + outage_lines(step)
   for program in programs {
     reason = match stops.why_not_alone(step, program) {
       :hazard(hazard) => describe_hazard(hazard)
@@ -55,6 +52,24 @@ fn describe_step(step: Step, wanted: Mixture) -> (Text, List<Text>) {
   ("Stop together: {names(programs, step.before)}.", lines)
 }
 
+// If several programs are out, says who is paused, how they all start, and who is left running.
+fn outage_lines(step: Step) -> List<Text> {
+  if step.out.size == 1 { return [] }
+
+  var lines = outages.pauses(step.before, step.after).map(pause => {
+    (paused, writer) = (step.before[pause.program].program, step.before[pause.writer].program)
+    "Also pause {paused}: it watches {pause.field.description()}, which {writer} writes."
+  })
+
+  lines += start_lines("Start", step)
+  bystanders = stops.bystanders(step)
+  if not bystanders.is_empty() {
+    lines.push("Left running on the last values written: {names(bystanders, step.before)}.")
+  }
+
+  lines
+}
+
 fn replacement(step: Step, program: Int, wanted: Mixture) -> Text {
   incoming = step.after[program]
   role = if incoming == wanted[program] { "" } else { ", a bridging release" }
@@ -62,7 +77,7 @@ fn replacement(step: Step, program: Int, wanted: Mixture) -> Text {
 }
 
 fn undo_lines(step: Step) -> List<Text> {
-  if step.is_reversible and not step.is_stop() { return [] }
+  if step.is_reversible and step.out.size == 1 { return [] }
   if step.undoing() is some(undo) {
     return start_lines("To undo: stop them all, put the old releases back, and start", undo)
   }

@@ -1,17 +1,21 @@
 // The steps of a route. Only `check` can make one, so a step that gets printed has been checked.
+import ./outages { is_out }
 import ./safety { can_follow, is_safe }
 import ./sites { Mixture, Site, never_goes_back }
 
 // The programs that differ between the two mixtures are all stopped, replaced and started again.
+// Those that are paused stop and start with them.
 pub type Step {
   pub readonly before: Mixture,
   pub readonly after: Mixture,
   pub readonly is_reversible: Bool,
+  pub readonly out: List<Int>,  // The programs that are replaced or paused, in ascending order
 }
   claim @before.size == @after.size
   claim @before != @after
   claim is_safe_change(@before, @after)
   claim @is_reversible == is_safe_change(@after, @before)
+  claim every program: Int { @out.has(program) == is_out(@before, @after, program) }
 
 spec fn is_safe_change(before: Mixture, after: Mixture) -> Bool {
   is_safe(before) and is_safe(after) and can_follow(before, after)
@@ -55,7 +59,8 @@ pub fn check(site: Site, mixtures: [Mixture]) -> List<Step>? {
     if before == after or not site.is_upgrade(before, after) { return none }
     if safety.new_hazard(before, after) is not none { return none }
     if not safety.is_prepared(before, after) { return none }
-    steps.push(Step { before, after, is_reversible: safety.is_prepared(after, before) })
+    is_reversible = safety.is_prepared(after, before)
+    steps.push(Step { before, after, is_reversible, out: outages.out(before, after) })
     before = after
   }
 
@@ -85,7 +90,7 @@ pub fn Step.undoing(self) -> Step? {
   claim if result is some(undo) { undo.before == @after and undo.after == @before }
 
   if not @is_reversible { return none }
-  Step { before: @after, after: @before, is_reversible: true }
+  Step { before: @after, after: @before, is_reversible: true, out: @out }
 }
 
 pub spec fn replaces(step: Step, program: Int) -> Bool {

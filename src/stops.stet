@@ -1,10 +1,11 @@
-// Explains a step that stops several programs, and says how to start them again.
+// Explains a step that stops or pauses several programs, and says how to start them again.
 import graph
 import ./fields { Field, Slot }
+import ./outages { watches }
 import ./safety {
   Access, Hazard, can_follow, holds_only, is_real, is_safe, is_unprepared, is_written, writes_slot,
 }
-import ./sites { Mixture, Release }
+import ./sites { Mixture, Release, has_slot }
 import ./steps { Step, replaces }
 
 // What would go wrong if just one of a stop's programs were replaced. Either the mixture would be
@@ -84,16 +85,21 @@ proof fn only_its_own_fields_are_lost(step: Step, program: Int, heir: Int) {
 // The programs of one stage start at once, and each stage starts after the one before has written.
 pub type Stages = List<List<Int>>
 
-// Orders the programs so that a new field is written before it's read. Programs that each need
-// another's new field can't be ordered, and share a stage.
+// Orders the programs that are out so that a new field is written before it's read, and any field
+// before it's watched. Programs that each wait for another can't be ordered, and share a stage.
 pub fn start_order(step: Step) -> Stages {
   claim every program: Int {
-    replaces(step, program) == any stage in result { stage.has(program) }
+    step.out.has(program) == any stage in result { stage.has(program) }
   }
 
   claim writers_start_first(step, result)
+  claim every watcher in step.out {
+    every writer in step.out {
+      if watches(step.after, watcher, writer) { starts_no_later(result, writer, watcher) }
+    }
+  }
 
-  programs = step.replaced()
+  programs = step.out
   waits = waits_for(step)
   stages = graph.strongly_connected_components(programs, waits).map(stage => stage.sorted())
   is_complete = programs.all(program => stage_of(stages, program) is not none)
@@ -105,15 +111,17 @@ pub fn start_order(step: Step) -> Stages {
   stages
 }
 
-// Pairs each reader of a field that wasn't written before the step with that field's writer.
+// Pairs each program that starts with the writer of each field that it has to wait for.
 fn waits_for(step: Step) -> List<(Int, Int)> {
   claim every reader, release in step.after {
     every field in release.reads { is_provided_for(step, result, reader, field.slot) }
   }
 
   programs = step.replaced()
+  watched = outages.watched_writers(step.after)
   var waits = List<(Int, Int)>()
   for reader, release in step.after {
+    waits += watched[reader].filter(writer => step.out.has(writer)).map(writer => (reader, writer))
     if not programs.has(reader) { continue }
     writers = awaited_writers(step, programs, release)
     waits += writers.map(writer => (reader, writer))
@@ -196,10 +204,10 @@ pub data Hold { reader: Int, field: Field, writer: Int }
 pub fn holds(step: Step, stage: [Int]) -> List<Hold> {
   require stage.all(program => 0 <= program < step.after.size)
 
-  // Each read of a new field from the same stage waits for that field's writer.
+  // Each watch, and each read of a new field, waits for that field's writer if it's in the stage.
   claim every reader in stage {
     every field in step.after[reader].reads {
-      is_written(step.before, field.slot)
+      not is_awaited(step, step.after[reader], field.slot)
         or (every writer in stage { not writes_slot(step.after[writer], field.slot) })
         or any hold in result { hold.reader == reader and hold.field == field }
     }
@@ -210,12 +218,26 @@ pub fn holds(step: Step, stage: [Int]) -> List<Hold> {
   // Nobody is kept from reading what it carries over, which it would then write over and lose.
   claim every hold in result { not writes_slot(step.after[hold.reader], hold.field.slot) }
 
+  if stage.size == 1 { return [] }
   stage.flat_map(reader => {
-    new_reads(step, step.after[reader]).filter_map(field => {
+    awaited_reads(step, step.after[reader]).filter_map(field => {
       writer = try stage.first_where(program => step.after[program].is_writer_of(field.slot))
       Hold { reader, field, writer }
     })
   })
+}
+
+fn awaited_reads(step: Step, reader: Release) -> List<Field> {
+  reader.reads.filter(field => {
+    (reader.is_watcher_of(field.slot) and not reader.is_writer_of(field.slot))
+      or not safety.has_writer(step.before, field.slot)
+  })
+}
+
+// Whether the field is new, or is another program's and the reader watches it.
+spec fn is_awaited(step: Step, reader: Release, slot: Slot) -> Bool {
+  not is_written(step.before, slot)
+    or (has_slot(reader.watches, slot) and not writes_slot(reader, slot))
 }
 
 spec fn is_needed(step: Step, stage: [Int], hold: Hold) -> Bool {
@@ -223,22 +245,21 @@ spec fn is_needed(step: Step, stage: [Int], hold: Hold) -> Bool {
     and stage.has(hold.writer)
     and step.after[hold.reader].reads.has(hold.field)
     and writes_slot(step.after[hold.writer], hold.field.slot)
-    and not is_written(step.before, hold.field.slot)
+    and is_awaited(step, step.after[hold.reader], hold.field.slot)
 }
 
-// Returns the programs that keep running through the step, but read a field of one that stops.
+// Returns the programs that keep running through the step, but read a field of one that's out.
 pub fn bystanders(step: Step) -> List<Int> {
   claim every program: Int { result.has(program) == is_bystander(step, program) }
 
-  stopped = step.replaced()
-  paused = paused_slots(step)
+  frozen = frozen_slots(step)
   var found = List<Int>()
   for program, release in step.before {
     invariant every other: Int {
       found.has(other) == (other < program and is_bystander(step, other))
     }
 
-    if release.reads.any(field => paused.has(field.slot)) and not stopped.has(program) {
+    if release.reads.any(field => frozen.has(field.slot)) and not step.out.has(program) {
       found.push(program)
     }
   }
@@ -246,21 +267,20 @@ pub fn bystanders(step: Step) -> List<Int> {
   found
 }
 
-fn paused_slots(step: Step) -> Set<Slot> {
-  claim every slot: Slot { result.has(slot) == is_paused(step, slot) }
+fn frozen_slots(step: Step) -> Set<Slot> {
+  claim every slot: Slot { result.has(slot) == is_frozen(step, slot) }
 
-  var paused = Set<Slot>()
+  var frozen = Set<Slot>()
   for program, release in step.before {
     invariant every slot: Slot {
-      paused.has(slot) == any done in 0..program {
-        replaces(step, done) and writes_slot(step.before[done], slot)
-      }
+      frozen.has(slot)
+        == any done in 0..program { step.out.has(done) and writes_slot(step.before[done], slot) }
     }
 
-    if release != step.after[program] { add_written(edit paused, release) }
+    if step.out.has(program) { add_written(edit frozen, release) }
   }
 
-  paused
+  frozen
 }
 
 fn add_written(edit slots: Set<Slot>, release: Release) {
@@ -273,10 +293,10 @@ fn add_written(edit slots: Set<Slot>, release: Release) {
 
 spec fn is_bystander(step: Step, program: Int) -> Bool {
   0 <= program < step.before.size
-    and not replaces(step, program)
-    and any field in step.before[program].reads { is_paused(step, field.slot) }
+    and not step.out.has(program)
+    and any field in step.before[program].reads { is_frozen(step, field.slot) }
 }
 
-spec fn is_paused(step: Step, slot: Slot) -> Bool {
-  any writer, release in step.before { replaces(step, writer) and writes_slot(release, slot) }
+spec fn is_frozen(step: Step, slot: Slot) -> Bool {
+  any writer, release in step.before { step.out.has(writer) and writes_slot(release, slot) }
 }

@@ -56,13 +56,33 @@ pub fn hopeless_carries(site: Site, release: Release) -> List<Text> {
   hopeless.map(field => says(release, "carries over", field))
 }
 
-// Forbids each read that would find nothing yet, and says who in `after` will write it.
-pub fn early_reads(reader: Release, have_written: Mixture, after: Mixture) -> List<Text> {
-  early = reader.reads.filter(field => not have_written.any(writer => writes(writer, field.slot)))
+// Forbids each read that would find nothing yet, and each watch of another program that's starting.
+// Says who in `after` will write the field.
+pub fn early_reads(
+  reader: Release,
+  have_written: Mixture,
+  starting: Mixture,
+  after: Mixture,
+) -> List<Text> {
+  early = reader.reads.filter(field => {
+    not have_written.any(writer => writes(writer, field.slot))
+      or (reader.watches.any(watched => watched.slot == field.slot)
+        and starting.any(writer => writer.program != reader.program and writes(writer, field.slot)))
+  })
+
   early.flat_map(field => {
     after.filter(writer => writes(writer, field.slot)).map(writer => {
       "{says(reader, "mustn't read", field)} until {writer.program} {writer.version} has written it"
     })
+  })
+}
+
+// Names each field that the release watches, and that one of these writes.
+pub fn watches_of(watcher: Release, writers: Mixture) -> List<Text> {
+  watcher.watches.flat_map(field => {
+    writers
+      .filter(writer => writes(writer, field.slot))
+      .map(writer => "it watches {described(field)}, which {writer.program} writes")
   })
 }
 
@@ -122,9 +142,13 @@ fn bytes_of(slot: Slot) -> List<Int> {
 }
 
 fn says(release: Release, verb: Str, field: Field) -> Text {
+  "{release.program} {release.version} {verb} {described(field)}"
+}
+
+fn described(field: Field) -> Text {
   slot = field.slot
   bytes = bytes_of(slot)
   place = if bytes is [only] { "byte {only}" } else { "bytes {bytes[0]}-{bytes[bytes.size - 1]}" }
   type_name = if slot.count > 1 { "{slot.scalar.name}[{slot.count}]" } else { "{slot.scalar.name}" }
-  "{release.program} {release.version} {verb} {slot.record}.{field.name} ({place}, {type_name}, \"{slot.meaning}\")"
+  "{slot.record}.{field.name} ({place}, {type_name}, \"{slot.meaning}\")"
 }
