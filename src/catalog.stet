@@ -8,8 +8,13 @@ pub type ProgramId = Int
 // Releases are numbered through the whole site, so a program's are consecutive, oldest first.
 pub type ReleaseId = Int
 
-// Both lists are in ascending order.
-pub data Usage { slot: Slot, readers: List<ReleaseId> = [], writers: List<ReleaseId> = [] }
+// The lists are in ascending order, and the watchers are among the readers.
+pub data Usage {
+  slot: Slot,
+  readers: List<ReleaseId> = [],
+  watchers: List<ReleaseId> = [],
+  writers: List<ReleaseId> = [],
+}
 
 pub type Catalog {
   pub readonly releases: List<Frozen<Release>> = [],
@@ -28,6 +33,7 @@ pub fn Catalog.new(site: Site) -> Catalog {
       catalog.releases.push(release)
       catalog.program_of.push(program_id)
       for field in release.reads { usage_of(edit usages, field.slot).readers.push(id) }
+      for field in release.watches { usage_of(edit usages, field.slot).watchers.push(id) }
       for field in release.writes { usage_of(edit usages, field.slot).writers.push(id) }
     }
 

@@ -851,3 +851,33 @@ test "programs that watch each other start at once" with scenarios {
     """
   expect_run("site", text, CommandResult { stdout: expected })
 }
+
+test "steps are ordered so that nobody is paused" with scenarios {
+  text = """
+    layout feeder v1
+      field current 0 u16le current, A
+    program relay
+      release absent
+      release 1
+        watches feeder v1 current
+    program meter
+      release 1.0
+        writes feeder v1 current
+      release 2.0
+        writes feeder v1 current
+    program recorder
+      release 3
+        watches feeder v1 current
+      release 4
+        reads feeder v1 current
+    """
+  expected = """
+    The upgrade takes 3 steps, one program at a time.
+
+    1. [reversible] Replace recorder 3 with 4.
+    2. [reversible] Replace meter 1.0 with 2.0.
+    3. [reversible] Replace relay absent with 1.
+
+    """
+  expect_run("site", text, CommandResult { stdout: expected })
+}

@@ -68,7 +68,7 @@ pub fn distances(before: Mixture, after: Mixture) -> Map<Int, Int> {
 }
 
 // An earlier field outweighs all the later ones. `stops` has the size of each group, largest first.
-pub data Price { stops: List<Int> = [], steps: Int = 0, one_way_steps: Int = 0 }
+pub data Price { stops: List<Int> = [], steps: Int = 0, one_way_steps: Int = 0, pauses: Int = 0 }
 
 pub Price is Ordered
 
@@ -76,7 +76,12 @@ pub fn Price.with_step(self, before: Mixture, after: Mixture) -> Price {
   is_reversible = before.all(release => can_start(release, after))
   replaced = after.count(release => not before.has(release))
   stops = if replaced > 1 { (@stops + [replaced]).sorted().reversed() } else { @stops }
-  Price { stops, steps: @steps + 1, one_way_steps: @one_way_steps + Int(not is_reversible) }
+  Price {
+    stops,
+    steps: @steps + 1,
+    one_way_steps: @one_way_steps + Int(not is_reversible),
+    pauses: @pauses + distances(before, after).size - replaced,
+  }
 }
 
 // Tries every step between every two safe combinations. They're listed in an order that puts each

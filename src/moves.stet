@@ -9,18 +9,23 @@
 // involved ones have. Some route has to move an involved program, and nothing that the others do
 // first can help or hinder that move, so it may as well come now. The moves of the involved
 // programs therefore include the start of a cheapest route. (They form a stubborn set.)
+//
+// With watches, the order of steps also decides whom they pause. So we involve each program that
+// could go first and spare a move some pauses, and each whose own moves it could make pause more.
 import ./board { Board }
 import ./catalog { Catalog, ProgramId, ReleaseId }
 import ./constraints { ClauseId, Constraints }
 import ./presolve
+import ./watching { Outage, Watching }
 
 // Installs these releases, of different programs, in one step.
-pub data Move { releases: List<ReleaseId>, is_reversible: Bool }
+pub data Move { releases: List<ReleaseId>, is_reversible: Bool, pauses: Int = 0 }
 
 // If `was_cut_short` is false, allowing larger groups wouldn't help.
 pub data Choices { moves: List<Move> = [], was_cut_short: Bool = false }
 
 pub type MoveFinder {
+  watching: read Watching,
   board: Board,                       // With the group installed
   before: List<ReleaseId>,            // For each program, its release without the group
   combination: List<ReleaseId> = [],  // The part of `before` that may move
@@ -38,15 +43,20 @@ pub type MoveFinder {
   choices: Choices = Choices {},
 }
 
-pub fn MoveFinder.new(catalog: Catalog, constraints: Constraints) -> MoveFinder {
+pub fn MoveFinder.new(
+  catalog: Catalog,
+  constraints: Constraints,
+  watching: Watching,
+) -> MoveFinder {
   MoveFinder {
+    watching,
     board: Board(catalog, constraints),
     before: catalog.installed,
     is_tried: List.filled(catalog.releases.size, false),
     goes_alone: List.filled(catalog.releases.size, false),
     is_superseded: List.filled_by(
       catalog.releases.size,
-      release => presolve.is_superseded(catalog, constraints, release),
+      release => presolve.is_superseded(catalog, constraints, watching, release),
     ),
     is_involved: List.filled(catalog.installed.size, false),
   }
@@ -134,16 +144,40 @@ fn MoveFinder.complete_group(edit self) {
     @board.unmet_prerequisite(@outgoing(release), @board.running) is none
   })
 
-  @choices.moves.push(Move { releases: @group, is_reversible })
+  paused = @paused()
+  @choices.moves.push(Move { releases: @group, is_reversible, pauses: paused.size })
+  for outage in paused { @keep_paused(outage) }
 
   for member in 0..@group.size {
     outgoing = @outgoing(@group[member])
+    if @watching.is_riskier(@group[member], outgoing) { @shield(@program_of(outgoing)) }
     for clause in constraints.clauses_with[outgoing] { @keep_met(constraints.clauses[clause]) }
 
     // The group is safe as it is. But a release that takes over one of its fields can't come later,
     // as the field would have gone unwritten by then.
     for heir in constraints.heirs[outgoing] { @try_with(heir) }
   }
+}
+
+// Returns those that the group takes out, besides its own programs.
+fn MoveFinder.paused(self) -> List<Outage> {
+  if not @watching.has_links { return [] }
+
+  replaced = @group.map(release => @program_of(release))
+  @watching.outages(replaced, @before).filter(outage => outage.cause is not none)
+}
+
+// Makes sure that a watch can't be ended by programs that aren't involved.
+fn MoveFinder.keep_paused(edit self, outage: Outage) {
+  source = outage.cause else return
+  watcher = @before[outage.program]
+  if not @watching.is_lasting(watcher, source) { @involve(outage.program) }
+  if not @watching.is_sure(watcher, source) { @involve(source) }
+}
+
+// Makes sure that, after the group, this program can't be taken out by any that aren't involved.
+fn MoveFinder.shield(edit self, program: ProgramId) {
+  for source in @watching.upstream(program, @board.running) { @involve(source) }
 }
 
 // Makes sure that a clause which is met now can't be broken by programs that aren't involved.

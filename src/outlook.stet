@@ -2,19 +2,22 @@
 // way of doing with fewer bridges before it installed the ones that are plainly needed.
 import ./catalog { Catalog, ProgramId, ReleaseId }
 import ./constraints { ClauseId, Constraints }
+import ./watching { Watching }
 
-// An earlier field outweighs the later one.
-pub data Toll { bridges: Int = 0, one_way_steps: Int = 0 }
+// An earlier field outweighs the later ones.
+pub data Toll { bridges: Int = 0, one_way_steps: Int = 0, pauses: Int = 0 }
 
 pub Toll is Ordered
 
 pub type Outlook {
+  catalog: read Catalog,
+  watching: read Watching,
   // For each release, the least that its program pays from there if it's never in a stop. It's none
   // if the program has to be in one.
   tolls: List<Toll?>,
 }
 
-pub fn Outlook.new(catalog: Catalog, constraints: Constraints) -> Outlook {
+pub fn Outlook.new(catalog: Catalog, constraints: Constraints, watching: Watching) -> Outlook {
   var tolls: List<Toll?> = List.filled(catalog.releases.size, none)
   for program, wanted in catalog.wanted {
     ties = ties_of(catalog, constraints, program)
@@ -33,13 +36,13 @@ pub fn Outlook.new(catalog: Catalog, constraints: Constraints) -> Outlook {
     }
   }
 
-  Outlook { tolls }
+  Outlook { catalog, watching, tolls }
 }
 
 // No route from the combination pays less, if its stops have only so many places among them.
 // Returns none if that's too few for the programs that have to be in one.
 pub fn Outlook.least_toll(self, combination: [ReleaseId], places: Int) -> Toll? {
-  var tolls = combination.filter_map(release => @tolls[release])
+  var tolls = @tolls_of(combination)
   spare = places - (combination.size - tolls.size)
   if spare < 0 { return none }
 
@@ -49,7 +52,20 @@ pub fn Outlook.least_toll(self, combination: [ReleaseId], places: Int) -> Toll? 
   Toll {
     bridges: paid.sum(toll => toll.bridges),
     one_way_steps: paid.sum(toll => toll.one_way_steps),
+    pauses: paid.sum(toll => toll.pauses),
   }
+}
+
+// Returns the toll of each program that needn't be in a stop.
+fn Outlook.tolls_of(self, combination: [ReleaseId]) -> List<Toll> {
+  if not @watching.has_links { return combination.filter_map(release => @tolls[release]) }
+
+  pauses = @watching.sure_pauses(combination)
+  combination.filter_map(release => {
+    toll = try @tolls[release]
+    steps = toll.bridges + Int(not @catalog.is_wanted(release))
+    Toll { ..toll, pauses: steps * pauses[@catalog.program_of[release]] }
+  })
 }
 
 // Whether `outgoing` writes all that `incoming` carries over. No program that's left running can,

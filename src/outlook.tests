@@ -4,18 +4,19 @@ import ./sites { Site }
 
 fn first_toll(site: Site, places: Int) -> Toll? {
   catalog = Catalog(site)
-  Outlook(catalog, Constraints(catalog)).least_toll(catalog.installed, places)
+  watching = Watching(catalog)
+  Outlook(catalog, Constraints(catalog), watching).least_toll(catalog.installed, places)
 }
 
 // If it were, the search could pass over the best route.
 test "the toll is never more than the best route pays" (seed: Int) {
-  site = samples.random_site(seed)
+  site = each(samples.random_site(seed), samples.watching_site(seed))
   price = model.lowest_price(site) else return
   places = price.stops.sum()
   installs = price.steps - price.stops.size + places
   bridges = installs - site.programs.count(program => program.releases.size > 1)
   expect first_toll(site, places) is some(toll)
-    and toll <= Toll { bridges, one_way_steps: price.one_way_steps }
+    and toll <= Toll { bridges, one_way_steps: price.one_way_steps, pauses: price.pauses }
 }
 
 test "a writer can't skip a layout that's read, nor a reader one that's written" {

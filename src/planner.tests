@@ -22,12 +22,12 @@ fn planned_price(site: Site) -> Price? {
 }
 
 test "a route is safe, and as cheap as the model's" (seed: Int) {
-  site = samples.random_site(seed)
+  site = each(samples.random_site(seed), samples.watching_site(seed))
   expect planned_price(site) == model.lowest_price(site)
 }
 
 test "releases that change nothing don't change the price" (seed: Int) {
-  site = samples.random_site(seed)
+  site = each(samples.random_site(seed), samples.watching_site(seed))
   expect planned_price(samples.with_repeats(site, 2)) == model.lowest_price(site)
 }
 

@@ -2,10 +2,15 @@
 import graph { UnionFind }
 import ./catalog { Catalog, ProgramId, ReleaseId }
 import ./constraints { Constraints }
+import ./watching { Watching }
 
-// Splits the programs into clusters that share no clause and hand no field over, so that each can
-// be planned by itself.
-pub fn clusters(catalog: Catalog, constraints: Constraints) -> List<List<ProgramId>> {
+// Splits the programs into clusters that share no clause or watch and hand no field over, so that
+// each can be planned by itself.
+pub fn clusters(
+  catalog: Catalog,
+  constraints: Constraints,
+  watching: Watching,
+) -> List<List<ProgramId>> {
   var linked = UnionFind.new()
   for clause in constraints.clauses {
     for release in clause {
@@ -18,6 +23,8 @@ pub fn clusters(catalog: Catalog, constraints: Constraints) -> List<List<Program
       _ = linked.union(catalog.program_of[release], catalog.program_of[heir])
     }
   }
+
+  watching.each_link((one, other) => { _ = linked.union(one, other) })
 
   var members = Map<ProgramId, List<ProgramId>>()
   for program, root in linked.labels(catalog.installed.size) {
@@ -49,11 +56,17 @@ pub fn stranded_programs(catalog: Catalog, constraints: Constraints) -> List<Pro
 
 // Whether a route could always use the program's next release in place of this bridge, at no cost.
 // That's so for most releases of a long history, which change nothing that's shared.
-pub fn is_superseded(catalog: Catalog, constraints: Constraints, release: ReleaseId) -> Bool {
+pub fn is_superseded(
+  catalog: Catalog,
+  constraints: Constraints,
+  watching: Watching,
+  release: ReleaseId,
+) -> Bool {
   if catalog.is_wanted(release) or constraints.ends_a_carry[release] { return false }
 
   next = release + 1
-  constraints.clauses_with[release].all(clause => constraints.clauses[clause].has(next))
+  not watching.is_riskier(next, release)
+    and constraints.clauses_with[release].all(clause => constraints.clauses[clause].has(next))
     and constraints.prerequisites[next].all(
       writers => constraints.prerequisites[release].has(writers)
     )

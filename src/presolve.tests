@@ -12,7 +12,7 @@ test "programs are in one cluster only if a change links them" {
     ],
   })
 
-  expect clusters(catalog, Constraints(catalog)) == [[0, 2], [1], [3]]
+  expect clusters(catalog, Constraints(catalog), Watching(catalog)) == [[0, 2], [1], [3]]
 }
 
 test "a program that never gives up a field is still in one cluster with its heir" {
@@ -31,7 +31,7 @@ test "a program that never gives up a field is still in one cluster with its hei
         writes totals v1 import
       release 3
     """))
-  expect clusters(catalog, Constraints(catalog)) == [[0, 1]]
+  expect clusters(catalog, Constraints(catalog), Watching(catalog)) == [[0, 1]]
 }
 
 test "a program is stranded if its bridge can't start either" {
@@ -61,15 +61,16 @@ test "a program is stranded if its bridge can't start either" {
 fn bridges_to_try(site: Site) -> Int {
   catalog = Catalog(site)
   constraints = Constraints(catalog)
+  watching = Watching(catalog)
   List.filled_by(catalog.releases.size, release => release).count(release => {
     not catalog.installed.has(release)
       and not catalog.is_wanted(release)
-      and not is_superseded(catalog, constraints, release)
+      and not is_superseded(catalog, constraints, watching, release)
   })
 }
 
 test "more releases that change nothing give the search no more to try" (seed: Int) {
-  site = samples.random_site(seed)
+  site = each(samples.random_site(seed), samples.watching_site(seed))
   expect bridges_to_try(samples.with_repeats(site, 5))
     == bridges_to_try(samples.with_repeats(site, 1))
 }

@@ -9,6 +9,7 @@ import ./moves { Choices, Move, MoveFinder }
 import ./outlook { Outlook }
 import ./packing { Packed, Packing }
 import ./presolve
+import ./watching { Watching }
 
 // The releases that each step installs.
 pub type Route = List<List<ReleaseId>>
@@ -22,7 +23,7 @@ type Stops = List<Int>
 
 // An earlier field outweighs all the later ones. Installing a wanted release is free, since every
 // route has to.
-data Cost { stops: Stops = [], bridges: Int = 0, one_way_steps: Int = 0 }
+data Cost { stops: Stops = [], bridges: Int = 0, one_way_steps: Int = 0, pauses: Int = 0 }
 
 Cost is Ordered
 
@@ -44,10 +45,12 @@ pub fn find_route(catalog: Catalog) -> Route {
   stranded = presolve.stranded_programs(catalog, constraints)
   if not stranded.is_empty() { fail Stuck { programs: stranded } }
 
-  outlook = Outlook(catalog, constraints)
-  var finder = MoveFinder(catalog, constraints), route: Route = []
-  for programs in presolve.clusters(catalog, constraints) {
-    stops = least_stops(catalog, edit finder, programs)
+  needed = needed_stops(catalog, constraints)
+  watching = Watching(catalog)
+  outlook = Outlook(catalog, constraints, watching)
+  var finder = MoveFinder(catalog, constraints, watching), route: Route = []
+  for programs in presolve.clusters(catalog, constraints, watching) {
+    stops = programs.flat_map(program => needed[program]).sorted().reversed()
     :found(part, _) = search(catalog, edit finder, programs, :best_with(stops, outlook)) else {
       panic("the first pass found a route with these stops")
     }
@@ -56,6 +59,19 @@ pub fn find_route(catalog: Catalog) -> Route {
   }
 
   route
+}
+
+// Returns the stops that each cluster needs, under its first program. Pauses have no say in those,
+// so these clusters may be parts of the second pass's.
+fn needed_stops(catalog: Catalog, constraints: Constraints) -> List<Stops> {
+  watching = Watching.nothing(catalog)
+  var finder = MoveFinder(catalog, constraints, watching)
+  var needed = List.filled(catalog.installed.size, Stops())
+  for programs in presolve.clusters(catalog, constraints, watching) {
+    needed[programs[0]] = least_stops(catalog, edit finder, programs)
+  }
+
+  needed
 }
 
 fn least_stops(catalog: Catalog, edit finder: MoveFinder, programs: [ProgramId]) -> Stops {
@@ -137,6 +153,7 @@ fn Pass.priority(self, cost: Cost, combination: [ReleaseId]) -> Cost? {
     stops,
     bridges: cost.bridges + toll.bridges,
     one_way_steps: cost.one_way_steps + toll.one_way_steps,
+    pauses: cost.pauses + toll.pauses,
   }
 }
 
@@ -167,6 +184,7 @@ fn Cost.after(self, move: Move, finished: Int) -> Cost {
     stops,
     bridges: @bridges + size - finished,
     one_way_steps: @one_way_steps + Int(not move.is_reversible),
+    pauses: @pauses + move.pauses,
   }
 }
 

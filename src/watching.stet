@@ -1,0 +1,149 @@
+// Boils a site's watches down to links between releases, so that the search can tell whom a move
+// pauses without looking at a field. The links only hold in safe combinations.
+import ./catalog { Catalog, ProgramId, ReleaseId }
+
+pub type Watching {
+  catalog: read Catalog,
+  // For each release, the releases of other programs that it watches, and those that watch it.
+  sources: List<Set<ReleaseId>>,
+  watchers: List<Set<ReleaseId>>,
+  // For each release, the programs that it watches whichever release they run.
+  sure_sources: List<List<ProgramId>>,
+  // Those of them that all its later releases watch too.
+  lasting_sources: List<List<ProgramId>>,
+  pub readonly has_links: Bool = false,
+}
+
+// A program that's out, and the one whose field it watches, unless it's replaced.
+pub data Outage { program: ProgramId, cause: ProgramId? = none }
+
+// Takes no notice of any watch.
+pub fn Watching.nothing(catalog: Catalog) -> Watching {
+  links = List.filled(catalog.releases.size, Set<ReleaseId>())
+  programs = List.filled(catalog.releases.size, List<ProgramId>())
+  Watching {
+    catalog,
+    sources: links,
+    watchers: links,
+    sure_sources: programs,
+    lasting_sources: programs,
+  }
+}
+
+pub fn Watching.new(catalog: Catalog) -> Watching {
+  var watching = Watching.nothing(catalog)
+  for usage in catalog.usages {
+    for watcher in usage.watchers {
+      if not usage.writers.has(watcher) { watching.add(watcher, usage.writers) }
+    }
+  }
+
+  for release in reverse 0..catalog.releases.size {
+    watching.lasting_sources[release] = watching.sure_sources[release].filter(source => {
+      catalog.is_wanted(release) or watching.lasting_sources[release + 1].has(source)
+    })
+  }
+
+  watching
+}
+
+fn Watching.add(edit self, watcher: ReleaseId, writers: [ReleaseId]) {
+  catalog = @catalog
+  others = writers.filter(writer => catalog.program_of[writer] != catalog.program_of[watcher])
+  source = catalog.program_of[others.first() else return]
+  if others.any(writer => catalog.program_of[writer] != source) {
+    for writer in others { @link(watcher, writer) }
+  } else if not @sure_sources[watcher].has(source) {
+    // Linking all of its releases keeps a mere change of layout from looking like a new watch.
+    @sure_sources[watcher].push(source)
+    for writer in catalog.installed[source]..=catalog.wanted[source] { @link(watcher, writer) }
+  }
+}
+
+fn Watching.link(edit self, watcher: ReleaseId, writer: ReleaseId) {
+  @sources[watcher].add(writer)
+  @watchers[writer].add(watcher)
+  @has_links = true
+}
+
+// Visits each two programs of which one may watch the other.
+pub fn Watching.each_link(self, visit: fn(ProgramId, ProgramId)) {
+  for watcher, writers in @sources {
+    for writer in writers {
+      visit(@catalog.program_of[watcher], @catalog.program_of[writer])
+    }
+  }
+}
+
+// Returns who is out while these programs are replaced, if `running` has each program's release.
+pub fn Watching.outages(self, replaced: [ProgramId], running: [ReleaseId]) -> List<Outage> {
+  @spread(@watchers, replaced, running)
+}
+
+// Returns the programs whose replacing would take this one out, including itself.
+pub fn Watching.upstream(self, program: ProgramId, running: [ReleaseId]) -> List<ProgramId> {
+  @spread(@sources, [program], running).map(outage => outage.program)
+}
+
+fn Watching.spread(
+  self,
+  links: [Set<ReleaseId>],
+  starts: [ProgramId],
+  running: [ReleaseId],
+) -> List<Outage> {
+  var reached = starts.map(program => Outage { program })
+  var is_reached = List.filled(running.size, false), done = 0
+  for program in starts { is_reached[program] = true }
+  while done < reached.size {  // The list grows as we go.
+    cause = reached[done].program
+    for release in links[running[cause]] {
+      program = @catalog.program_of[release]
+      if running[program] != release or is_reached[program] { continue }
+      is_reached[program] = true
+      reached.push(Outage { program, cause })
+    }
+
+    done += 1
+  }
+
+  reached
+}
+
+// Whether running `incoming` in place of `outgoing` could make any later step take more out.
+pub fn Watching.is_riskier(self, incoming: ReleaseId, outgoing: ReleaseId) -> Bool {
+  not @sources[outgoing].has_all(@sources[incoming])
+    or not @watchers[outgoing].has_all(@watchers[incoming])
+}
+
+// Whether the release watches the program, whichever release that runs.
+pub fn Watching.is_sure(self, watcher: ReleaseId, source: ProgramId) -> Bool {
+  @sure_sources[watcher].has(source)
+}
+
+// Whether its later releases do too.
+pub fn Watching.is_lasting(self, watcher: ReleaseId, source: ProgramId) -> Bool {
+  @lasting_sources[watcher].has(source)
+}
+
+// For each program, returns how many others its every step will pause, from this combination on.
+pub fn Watching.sure_pauses(self, combination: [ReleaseId]) -> List<Int> {
+  var running = copy @catalog.installed
+  for release in combination { running[@catalog.program_of[release]] = release }
+
+  var counts = List.filled(running.size, 0), seen_from = List.filled(running.size, -1)
+  var waiting = List<ProgramId>()
+  for release in combination {
+    watcher = @catalog.program_of[release]
+    seen_from[watcher] = watcher
+    waiting.push(watcher)
+    while waiting.pop() is some(program) {
+      for source in @lasting_sources[running[program]] {
+        if replace(edit seen_from[source], watcher) == watcher { continue }
+        counts[source] += 1
+        waiting.push(source)
+      }
+    }
+  }
+
+  counts
+}
