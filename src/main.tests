@@ -881,3 +881,21 @@ test "steps are ordered so that nobody is paused" with scenarios {
     """
   expect_run("site", text, CommandResult { stdout: expected })
 }
+
+test "a cover with an unknown name is bad input" with scenarios {
+  text = """
+    layout feeder v1
+      field current 0 u16le current, A
+    program main
+      release 5
+        writes feeder v1 current
+    program backup
+      release 1
+        reads feeder v1 current
+    cover main bakup
+    """
+  expect_run(each("site", "--pairs site"), text, CommandResult {
+    exit_code: 2,
+    stderr: "upgrade-order: line 9: there's no program bakup above this line\n",
+  })
+}

@@ -2,7 +2,7 @@
 // to the layout, program or release that was begun last. Indentation is only for people.
 import unicode
 import ./fields { Count, Field, Scalar, Slot }
-import ./sites { Overwrites, Program, Release, Site, grows_into, has_slot }
+import ./sites { Cover, Overwrites, Program, Release, Site, grows_into, has_slot }
 
 pub data Mistake { line_number: Int, message: Text }
 
@@ -14,6 +14,7 @@ table Keyword | operands: Str {
   reads       | "RECORD VERSION FIELD..."
   watches     | "RECORD VERSION FIELD..."
   writes      | "RECORD VERSION FIELD..."
+  cover       | "PROGRAM..."
 }
 
 data LayoutName { record: Text, version: Text }
@@ -28,6 +29,7 @@ type Parser {
   section: Section = :top,
   layouts: Map<LayoutName, Map<Text, Slot>> = Map(),
   programs: Map<Text, ProgramDraft> = Map(),
+  covers: List<Cover> = [],
   spellings: Map<Caseless, Text> = Map(),  // Each record's name, under each of its caseless forms
 }
   // Each record has just the one spelling, wherever it's used.
@@ -87,8 +89,8 @@ spec fn uses_record(site: Site, record: Text) -> Bool {
 }
 
 fn Parser.read_line(edit self, bytes: [u8]) {
-  // No line takes away a program, a release or a field that an earlier line gave.
-  claim keeps(old @programs, @programs)
+  // No line takes away a program, a release, a field or a cover that an earlier line gave.
+  claim keeps(old @programs, @programs) and (old @covers).is_prefix_of(@covers)
 
   // Every field that a `reads`, `watches` or `writes` line names is in the release afterward.
   claim if succeeds and not bytes.starts_with("#") {
@@ -115,7 +117,7 @@ fn Parser.read_line(edit self, bytes: [u8]) {
 
   words = line.words().list()
   keyword = Keyword.from_name(words[0]) else fail @mistake(
-    "expected layout, field, program, release, reads, watches or writes, but found {words[0]}"
+    "expected layout, field, program, release, reads, watches, writes or cover, but found {words[0]}"
   )
 
   match (keyword, words[1..]) {
@@ -126,6 +128,7 @@ fn Parser.read_line(edit self, bytes: [u8]) {
     (:release, [version]) => @begin_release(version)
     (:reads | :watches | :writes, [record, version, _, ..]) =>
       @add_accesses(keyword, @look_up(LayoutName { record, version }, words[3..]))
+    (:cover, [_, ..]) => @add_cover(words[1..])
     else => fail @mistake("expected `{keyword.name} {keyword.operands}`")
   }
 }
@@ -296,7 +299,31 @@ fn Parser.add_accesses(edit self, keyword: Keyword, accessed: [Field]) {
   }
 }
 
+fn Parser.add_cover(edit self, names: [Str]) {
+  // The new cover has just the programs that are named.
+  claim if succeeds {
+    @covers.size == (old @covers).size + 1
+      and @covers.last() is some(cover)
+      and cover.line_number == @line_number
+      and cover.programs.size == names.size
+      and every i, name in names { @programs.position(name) == cover.programs[i] }
+  }
+
+  var programs = List<Int>()
+  for name in names {
+    program =
+      @programs.position(name) else fail @mistake("there's no program {name} above this line")
+    if programs.has(program) { fail @mistake("the cover names {name} twice") }
+    programs.push(program)
+  }
+
+  @covers.push(Cover { programs, line_number: @line_number })
+  @section = :top
+}
+
 fn Parser.finish(self) -> Site {
+  claim if succeeds { result.covers == @covers }
+
   // The site has every program and release, in the order that they were listed.
   claim if succeeds {
     result.programs.size == @programs.size and every id, entry in @programs.entry_list() {
@@ -318,6 +345,7 @@ fn Parser.finish(self) -> Site {
 
       Program { name, releases: draft.releases.map(release => Frozen.of(release)) }
     }),
+    covers: @covers,
   }
 }
 

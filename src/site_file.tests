@@ -65,10 +65,31 @@ test "so does a field of any type, place and length" (
   expect parse(site_writer.text_of(site, style)) == site
 }
 
+test "a cover keeps its line, and its programs in the order that it names them" {
+  site = parse("{sample}\ncover meter\nprogram relay\nrelease 1\n\ncover relay meter")
+  expect site.covers
+    == [Cover { programs: [0], line_number: 11 }, Cover { programs: [1, 0], line_number: 15 }]
+}
+
+test "a cover names programs above it, once each" {
+  expect refusal("{sample}\ncover") == "11: expected `cover PROGRAM...`"
+  expect refusal("{sample}\ncover meter relay\nprogram relay\nrelease 1")
+    == "11: there's no program relay above this line"
+  expect refusal("{sample}\ncover meter meter") == "11: the cover names meter twice"
+}
+
+test "a cover ends the program or layout above it" {
+  expect refusal("{sample}\ncover meter\nrelease 3") == "12: a release has to be in a program"
+  expect refusal("{sample}\ncover meter\nwatches feeder v1 phases")
+    == "12: `watches` has to be in a release"
+  expect refusal("{sample}\nlayout a 1\ncover meter\nfield x 0 u8 m")
+    == "13: a field has to be in a layout"
+}
+
 test "a line that's malformed or out of place is refused" {
   expect refusal("") == "1: the file ends without listing a program"
   expect refusal("\nrecord a")
-    == "2: expected layout, field, program, release, reads, watches or writes, but found record"
+    == "2: expected layout, field, program, release, reads, watches, writes or cover, but found record"
   expect refusal("program a b") == "1: expected `program NAME`"
   expect refusal("layout a 1\nfield x 0 u8") == "2: expected `field NAME OFFSET TYPE MEANING...`"
   expect refusal("program a\nfield x 0 u8 volts") == "2: a field has to be in a layout"

@@ -24,7 +24,11 @@ pub type Release {
 // them are bridging releases.
 pub data Program { name: Text, releases: List<Frozen<Release>> } where releases.size > 0
 
-pub data Site { programs: List<Program> }
+// At least one of these programs always has to be in service. They're positions in the site, in the
+// order that the line names them.
+pub data Cover { programs: List<Int>, line_number: Int }
+
+pub data Site { programs: List<Program>, covers: List<Cover> = [] }
 
 // One release of each program, in the order of the site's programs.
 pub type Mixture = List<Frozen<Release>>
