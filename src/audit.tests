@@ -53,12 +53,33 @@ pub fn expect_right_plan(site: Site, exit_code: Int, printed: Str) {
     expect_refusal(exit_code, printed, "what's installed is already unsafe", faults_of(installed))
   } else if not model.is_safe(wanted) {
     expect_refusal(exit_code, printed, "the wanted releases can't run together", faults_of(wanted))
-  } else if model.lowest_price(site) is none {
+  } else if model.lowest_price(site) is not none {
+    expect_best_route(site, exit_code, printed)
+  } else if not site.covers.is_empty()
+      and model.lowest_price(with_first_covers(site, 0)) is not none {
+    expect_refusal(exit_code, printed, "no order keeps every cover", [losses_of(site, installed)])
+  } else {
     heading = "no order, even with stops, prepares all that the wanted releases carry over"
     expect_refusal(exit_code, printed, heading, causes_of(site, installed, wanted, printed))
-  } else {
-    expect_best_route(site, exit_code, printed)
   }
+}
+
+fn with_first_covers(site: Site, count: Int) -> Site {
+  Site { programs: site.programs, covers: copy site.covers[..count] }
+}
+
+// Words each way in which a best route first loses the first cover that can't be kept.
+fn losses_of(site: Site, installed: Mixture) -> List<Text> {
+  var above = 0
+  while model.lowest_price(with_first_covers(site, above + 1)) is not none { above += 1 }
+
+  cover = site.covers[above]
+  members = cover.programs.map(id => installed[id].program).join(" ")
+  opening = "cover {members} (line {cover.line_number}) is lost"
+  if not model.is_covered(cover, installed) { return ["{opening} from the start"] }
+
+  best = model.best_routes(with_first_covers(site, above), cover) else panic("those can be kept")
+  best.first_losses.map(group => "{opening} on replacing {names(group, installed)}")
 }
 
 fn expect_refusal(exit_code: Int, printed: Str, heading: Str, reasons: [List<Text>]) {
@@ -126,6 +147,7 @@ fn expect_best_route(site: Site, exit_code: Int, printed: Str) {
   for index, lines in blocks {
     after = mixture_after(site, before, lines)
     expect model.is_safe(after) and after.all(release => model.can_start(release, before))
+    expect site.covers.all(cover => model.keeps(cover, before, after))
     expect_pieces(lines, step_lines(site, index + 1, before, after, lines))
     price = price.with_step(before, after)
     before = after

@@ -42,7 +42,10 @@ fn answer(site: Site, options: Options) -> (Exit, Text) {
     return (:done, text)
   }
 
-  route = planner.plan(site) catch refusal { return (:no_route, report.describe_refusal(refusal)) }
+  route = planner.plan(site) catch refusal {
+    return (:no_route, report.describe_refusal(site, refusal))
+  }
+
   exit: Exit = if route.any(step => step.is_stop()) { :must_stop } else { :done }
   (exit, report.describe_route(site, route))
 }

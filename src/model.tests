@@ -1,7 +1,7 @@
 // A slow and obvious model of the spec. It goes byte by byte, tries every combination, and calls
 // none of the program's rules.
 import ./fields { Slot }
-import ./sites { Mixture, Release, Site }
+import ./sites { Cover, Mixture, Release, Site }
 
 pub fn is_safe(mixture: Mixture) -> Bool {
   var taken = Set<(Text, Int)>()
@@ -67,6 +67,20 @@ pub fn distances(before: Mixture, after: Mixture) -> Map<Int, Int> {
   found
 }
 
+// Whether one of the cover's programs has something to do, and isn't among those that are out.
+pub fn is_covered(cover: Cover, mixture: Mixture, out: [Int] = []) -> Bool {
+  cover.programs.any(id => {
+    not out.has(id)
+      and not (mixture[id].reads + mixture[id].watches + mixture[id].writes).is_empty()
+  })
+}
+
+// Whether the cover holds before, during and after the step, and during its undoing.
+pub fn keeps(cover: Cover, before: Mixture, after: Mixture) -> Bool {
+  is_covered(cover, before, distances(before, after).keys())
+    and is_covered(cover, after, distances(after, before).keys())
+}
+
 // An earlier field outweighs all the later ones. `stops` has the size of each group, largest first.
 pub data Price { stops: List<Int> = [], steps: Int = 0, one_way_steps: Int = 0, pauses: Int = 0 }
 
@@ -84,24 +98,43 @@ pub fn Price.with_step(self, before: Mixture, after: Mixture) -> Price {
   }
 }
 
+pub fn lowest_price(site: Site) -> Price? { best_routes(site, none).map(best => best.price) }
+
+// `first_losses` has each group whose replacing first loses some cover, on any route of this price.
+// An empty group stands for a route that doesn't lose it.
+pub data Best { price: Price, first_losses: Set<List<Int>> }
+
 // Tries every step between every two safe combinations. They're listed in an order that puts each
-// after all those that can lead to it.
-pub fn lowest_price(site: Site) -> Price? {
+// after all those that can lead to it. The site's covers have to be kept, but not `extra`.
+pub fn best_routes(site: Site, extra: Cover?) -> Best? {
   safe = combinations(site).filter(combination => is_safe(mixture_of(site, combination)))
   mixtures = safe.map(combination => mixture_of(site, combination))
-  var best: List<Price?> = [Price {}]
+  if not site.covers.all(cover => is_covered(cover, mixtures[0])) { return none }
+
+  var best: List<Best?> = [Best { price: Price {}, first_losses: Set.of([List<Int>()]) }]
   for to in 1..safe.size {
-    var prices = List<Price>()
+    var found: Best? = none
     for from in 0..to {
-      price = best[from] else continue
+      so_far = best[from] else continue
       gains = List.filled_by(site.programs.size, program => safe[to][program] - safe[from][program])
       if gains.any(gain => gain < 0) { continue }
-      if mixtures[to].all(release => can_start(release, mixtures[from])) {
-        prices.push(price.with_step(mixtures[from], mixtures[to]))
+      (before, after) = (mixtures[from], mixtures[to])
+      if not after.all(release => can_start(release, before)) { continue }
+      price = so_far.price.with_step(before, after)
+      if found is some(known) and known.price < price { continue }
+      if not site.covers.all(cover => keeps(cover, before, after)) { continue }
+
+      var first_losses = copy so_far.first_losses
+      if extra is some(cover) and not keeps(cover, before, after) {
+        group = List.filled_by(gains.size, id => id).filter(id => gains[id] > 0)
+        first_losses = Set.of(first_losses.map(loss => if loss.is_empty() { group } else { loss }))
       }
+
+      if found is some(known) and known.price == price { first_losses.add_all(known.first_losses) }
+      found = Best { price, first_losses }
     }
 
-    best.push(prices.min())
+    best.push(found)
   }
 
   best[safe.size - 1]

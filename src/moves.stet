@@ -11,11 +11,13 @@
 // programs therefore include the start of a cheapest route. (They form a stubborn set.)
 //
 // With watches, the order of steps also decides whom they pause. So we involve each program that
-// could go first and spare a move some pauses, and each whose own moves it could make pause more.
+// could go first and spare a move some pauses or a cover, and each whose own moves it could make
+// worse. No part of a group takes out more than the whole, so covers give no reason to group.
 import ./board { Board }
 import ./catalog { Catalog, ProgramId, ReleaseId }
 import ./constraints { ClauseId, Constraints }
 import ./presolve
+import ./sites { Cover }
 import ./watching { Outage, Watching }
 
 // Installs these releases, of different programs, in one step.
@@ -74,7 +76,12 @@ pub fn MoveFinder.stand_at(edit self, take combination: List<ReleaseId>) {
 
 // Returns a move that can't add to the stops that are needed, though it may be a needless step.
 pub fn MoveFinder.harmless_move(self) -> Move? {
-  outgoing = try @combination.first_where(release => @board.is_harmless_to_leave(release))
+  outgoing = try @combination.first_where(release => {
+    @board.is_harmless_to_leave(release)
+      and not @watching.is_riskier(release + 1, release)
+      and (@watching.covers.is_empty()
+        or @watching.lost_cover(@outages([release + 1]), @before) is none)
+  })
 
   // The next release writes all that this one carries over, or leaving it wouldn't be harmless.
   Move { releases: [outgoing + 1], is_reversible: true }
@@ -116,6 +123,7 @@ fn MoveFinder.try_with(edit self, release: ReleaseId) {
     return
   }
 
+  if not @keeps_covers_with(release) { return }
   if @group.size == @max_group {
     @choices.was_cut_short = true
     return
@@ -144,13 +152,19 @@ fn MoveFinder.complete_group(edit self) {
     @board.unmet_prerequisite(@outgoing(release), @board.running) is none
   })
 
-  paused = @paused()
-  @choices.moves.push(Move { releases: @group, is_reversible, pauses: paused.size })
-  for outage in paused { @keep_paused(outage) }
+  var pauses = 0
+  if @watching.counts_pauses {
+    outages = @outages(@group)
+    for outage in outages { @keep_paused(outage) }
+    pauses = outages.size - @group.size
+  }
+
+  @choices.moves.push(Move { releases: @group, is_reversible, pauses })
 
   for member in 0..@group.size {
     outgoing = @outgoing(@group[member])
-    if @watching.is_riskier(@group[member], outgoing) { @shield(@program_of(outgoing)) }
+    if @watching.adds_link(@group[member], outgoing) { @shield(@program_of(outgoing)) }
+    if @watching.leaves_covers(@group[member], outgoing) { @shield_covers(@program_of(outgoing)) }
     for clause in constraints.clauses_with[outgoing] { @keep_met(constraints.clauses[clause]) }
 
     // The group is safe as it is. But a release that takes over one of its fields can't come later,
@@ -159,12 +173,34 @@ fn MoveFinder.complete_group(edit self) {
   }
 }
 
-// Returns those that the group takes out, besides its own programs.
-fn MoveFinder.paused(self) -> List<Outage> {
-  if not @watching.has_links { return [] }
+// Returns who would be out while these releases were installed.
+fn MoveFinder.outages(self, releases: [ReleaseId]) -> List<Outage> {
+  @watching.outages(releases.map(release => @program_of(release)), @before)
+}
 
-  replaced = @group.map(release => @program_of(release))
-  @watching.outages(replaced, @before).filter(outage => outage.cause is not none)
+// Whether the group keeps every cover with this release in it. If not, nor does any larger one.
+fn MoveFinder.keeps_covers_with(edit self, release: ReleaseId) -> Bool {
+  watching = @watching
+  if watching.covers.is_empty() { return true }
+
+  outages = @outages(@group + [release])
+  cover = watching.lost_cover(outages, @before) else return true
+  @keep_lost(cover, outages)
+  false
+}
+
+// Makes sure that programs which aren't involved can't save a cover from these outages.
+fn MoveFinder.keep_lost(edit self, cover: Cover, outages: [Outage]) {
+  for program in cover.programs {
+    if @watching.is_empty(@before[program]) { @involve(program) }
+  }
+
+  var to_blame = copy cover.programs
+  for outage in reverse outages {
+    if not to_blame.has(outage.program) { continue }
+    @keep_paused(outage)
+    if outage.cause is some(source) { to_blame.push(source) }
+  }
 }
 
 // Makes sure that a watch can't be ended by programs that aren't involved.
@@ -178,6 +214,16 @@ fn MoveFinder.keep_paused(edit self, outage: Outage) {
 // Makes sure that, after the group, this program can't be taken out by any that aren't involved.
 fn MoveFinder.shield(edit self, program: ProgramId) {
   for source in @watching.upstream(program, @board.running) { @involve(source) }
+}
+
+// Shields a program that's still in service, in each cover that this one leaves.
+fn MoveFinder.shield_covers(edit self, leaver: ProgramId) {
+  watching = @watching
+  for cover in watching.covers {
+    if not cover.programs.has(leaver) { continue }
+    survivor = cover.programs.first_where(program => not watching.is_empty(@board.running[program]))
+    @shield(survivor else panic("the group keeps every cover"))
+  }
 }
 
 // Makes sure that a clause which is met now can't be broken by programs that aren't involved.

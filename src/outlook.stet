@@ -58,7 +58,7 @@ pub fn Outlook.least_toll(self, combination: [ReleaseId], places: Int) -> Toll? 
 
 // Returns the toll of each program that needn't be in a stop.
 fn Outlook.tolls_of(self, combination: [ReleaseId]) -> List<Toll> {
-  if not @watching.has_links { return combination.filter_map(release => @tolls[release]) }
+  if not @watching.counts_pauses { return combination.filter_map(release => @tolls[release]) }
 
   pauses = @watching.sure_pauses(combination)
   combination.filter_map(release => {

@@ -1,18 +1,23 @@
 // Has the search propose a route, and then checks it against the fields themselves.
 import ./catalog { Catalog }
+import ./covers { Loss, is_first_loss, keeps }
 import ./fields { Slot }
 import ./safety { Access, Hazard, is_safe, is_unprepared, is_written, writes_slot }
 import ./search
-import ./sites { Mixture, Site, has_slot }
+import ./sites { Cover, Mixture, Site, has_slot }
 import ./steps { Step, is_route }
 
 pub type NoRoute =
   | unsafe_start(List<Hazard>)
   | unsafe_end(List<Hazard>)
   | stuck(List<Access>)  // No route prepares all of these fields, which wanted releases carry over.
+  | uncovered(Cover, Loss)  // No route keeps this cover along with those above it.
 
 pub fn plan(site: Site) -> List<Step> {
   claim if succeeds { is_route(site, result) }
+  claim if succeeds {
+    every cover in site.covers { keeps(site, result, cover) }
+  }
 
   // An unsafe end is always reported, and a refusal only gives reasons that are true.
   claim (fails :unsafe_start(_)) == not is_safe(site.installed())
@@ -38,12 +43,12 @@ pub fn plan(site: Site) -> List<Step> {
   if not hopeless.is_empty() { fail NoRoute.stuck(hopeless) }
 
   catalog = Catalog(site)
-  route = search.find_route(catalog) catch stuck {
+  proposal = search.find_route(catalog, site.covers) catch stuck {
     fail NoRoute.stuck(unprepared(site, stuck.programs))
   }
 
   var mixtures = List<Mixture>(), mixture = site.installed()
-  for installed in route {
+  for installed in proposal.route {
     for release in installed {
       mixture[catalog.program_of[release]] = catalog.releases[release]
     }
@@ -51,7 +56,17 @@ pub fn plan(site: Site) -> List<Step> {
     mixtures.push(mixture)
   }
 
-  steps.check(site, mixtures) else panic("the search proposed an unsafe route")
+  route = steps.check(site, mixtures) else panic("the search proposed an unsafe route")
+  if site.covers[..proposal.covers_kept].any(
+    cover => covers.first_loss(site, route, cover) is not none
+  ) {
+    panic("the search proposed a route that loses a cover")
+  }
+
+  lost = site.covers.get(proposal.covers_kept) else return route
+  loss =
+    covers.first_loss(site, route, lost) else panic("the search gave up on a cover that it kept")
+  fail NoRoute.uncovered(lost, loss)
 }
 
 spec fn is_cause(site: Site, cause: Access) -> Bool {

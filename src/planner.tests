@@ -5,8 +5,9 @@ import ./site_file
 import ./sites { Program }
 
 fn planned_price(site: Site) -> Price? {
-  route = plan(site) catch :stuck(causes) {
-    expect not causes.is_empty()
+  route = plan(site) catch refusal {
+    expect refusal is :stuck([_, ..])
+      or (refusal is :uncovered(_, _) and not site.covers.is_empty())
     return none
   }
 
@@ -15,6 +16,7 @@ fn planned_price(site: Site) -> Price? {
     expect model.is_safe(step.after)
     expect step.after.all(release => model.can_start(release, step.before))
     expect step.is_reversible == step.before.all(release => model.can_start(release, step.after))
+    expect site.covers.all(cover => model.keeps(cover, step.before, step.after))
     price = price.with_step(step.before, step.after)
   }
 
@@ -22,12 +24,12 @@ fn planned_price(site: Site) -> Price? {
 }
 
 test "a route is safe, and as cheap as the model's" (seed: Int) {
-  site = each(samples.random_site(seed), samples.watching_site(seed))
+  site = each(samples.random_site(seed), samples.watching_site(seed), samples.covered_site(seed))
   expect planned_price(site) == model.lowest_price(site)
 }
 
 test "releases that change nothing don't change the price" (seed: Int) {
-  site = each(samples.random_site(seed), samples.watching_site(seed))
+  site = each(samples.random_site(seed), samples.watching_site(seed), samples.covered_site(seed))
   expect planned_price(samples.with_repeats(site, 2)) == model.lowest_price(site)
 }
 

@@ -4,8 +4,8 @@ import ./catalog { Catalog, ProgramId, ReleaseId }
 import ./constraints { Constraints }
 import ./watching { Watching }
 
-// Splits the programs into clusters that share no clause or watch and hand no field over, so that
-// each can be planned by itself.
+// Splits the programs into clusters that share no clause, watch or cover and hand no field over, so
+// that each can be planned by itself.
 pub fn clusters(
   catalog: Catalog,
   constraints: Constraints,

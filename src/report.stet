@@ -1,9 +1,10 @@
 // Puts the program's findings into words.
+import ./covers { Loss }
 import ./outages
 import ./pairs { Conflict }
 import ./planner { NoRoute }
 import ./safety { Access, Hazard }
-import ./sites { Mixture, Site }
+import ./sites { Cover, Mixture, Site }
 import ./steps { Step }
 import ./stops
 
@@ -111,19 +112,30 @@ fn names(programs: [Int], mixture: Mixture) -> Text {
   programs.map(program => mixture[program].program).join(", ")
 }
 
-pub fn describe_refusal(refusal: NoRoute) -> Text {
-  (heading, reasons) = match refusal {
+pub fn describe_refusal(site: Site, refusal: NoRoute) -> Text {
+  (heading, reasons): (Str, List<Text>) = match refusal {
     :unsafe_start(hazards) => ("what's installed is already unsafe", hazards.map(describe_hazard))
     :unsafe_end(hazards) => ("the wanted releases can't run together", hazards.map(describe_hazard))
     :stuck(accesses) => (
       "no order, even with stops, prepares all that the wanted releases carry over",
       accesses.map(access => "{carries_over(access)}, which nothing installed writes"),
     )
+    :uncovered(cover, loss) => ("no order keeps every cover", [describe_loss(site, cover, loss)])
   }
 
   var text = "There's no safe route: {heading}.\n\n"
   for reason in reasons { text.add("- {reason}.\n") }
   text
+}
+
+fn describe_loss(site: Site, cover: Cover, loss: Loss) -> Text {
+  members = cover.programs.map(program => site.programs[program].name).join(" ")
+  when = match loss {
+    :from_the_start => "from the start"
+    :on(step) => "on replacing {names(step.replaced(), step.before)}"
+  }
+
+  "cover {members} (line {cover.line_number}) is lost {when}"
 }
 
 fn describe_hazard(hazard: Hazard) -> Text {

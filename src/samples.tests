@@ -2,7 +2,7 @@
 // other's way, and large ones of a regular shape.
 import random { Rng }
 import ./fields { Field, Slot }
-import ./sites { Mixture, Program, Release, Site }
+import ./sites { Cover, Mixture, Program, Release, Site }
 
 // What's installed is safe. So is what's wanted, but the bridging releases may be anything.
 pub fn random_site(seed: Int) -> Site {
@@ -39,6 +39,20 @@ pub fn watching_site(seed: Int) -> Site {
       releases: program.releases.map(release => with_watches(edit rng, release, chance)),
     }),
   }
+}
+
+// Adds up to three covers, of two or three programs as a rule. They have no line until written.
+pub fn covered_site(seed: Int) -> Site {
+  var rng = random.new(seed)
+  programs = watching_site(rng.below(1 << 32)).programs
+  covers = List.filled_by(rng.between(1, 3), _ => {
+    var members = List.filled_by(programs.size, id => id)
+    rng.shuffle(edit members)
+    members.truncate([1, 2, 2, 2, 3, 3, 3, 3][rng.below(8)])
+    Cover { programs: members, line_number: 0 }
+  })
+
+  Site { programs, covers }
 }
 
 fn with_watches(edit rng: Rng, release: Release, chance: F64) -> Frozen<Release> {
@@ -326,6 +340,7 @@ pub fn with_repeats(site: Site, repeats: Int) -> Site {
 
       Program { name: program.name, releases }
     }),
+    covers: site.covers,
   }
 }
 

@@ -9,10 +9,14 @@ import ./moves { Choices, Move, MoveFinder }
 import ./outlook { Outlook }
 import ./packing { Packed, Packing }
 import ./presolve
+import ./sites { Cover }
 import ./watching { Watching }
 
 // The releases that each step installs.
 pub type Route = List<List<ReleaseId>>
+
+// The best route that keeps the first so many covers. No route keeps the next one with them.
+pub data Proposal { route: Route, covers_kept: Int }
 
 // These programs can't all reach their wanted releases.
 pub data Stuck { programs: List<ProgramId> }
@@ -39,14 +43,14 @@ Candidate is Ordered
 
 type Outcome = found(Route, Stops) | needs_larger_groups | impossible
 
-// What's installed has to be safe.
-pub fn find_route(catalog: Catalog) -> Route {
+// What's installed has to be safe. It only fails if there would be no route even without covers.
+pub fn find_route(catalog: Catalog, covers: [Cover]) -> Proposal {
   constraints = Constraints(catalog)
   stranded = presolve.stranded_programs(catalog, constraints)
   if not stranded.is_empty() { fail Stuck { programs: stranded } }
 
-  needed = needed_stops(catalog, constraints)
-  watching = Watching(catalog)
+  (covers_kept, needed) = keep_most_covers(catalog, constraints, covers)
+  watching = Watching(catalog, covers[..covers_kept])
   outlook = Outlook(catalog, constraints, watching)
   var finder = MoveFinder(catalog, constraints, watching), route: Route = []
   for programs in presolve.clusters(catalog, constraints, watching) {
@@ -58,13 +62,40 @@ pub fn find_route(catalog: Catalog) -> Route {
     route += part
   }
 
-  route
+  Proposal { route, covers_kept }
+}
+
+// Returns how many of the first covers a route can keep, and the stops that it then needs. It tries
+// them all, and then bisects.
+fn keep_most_covers(
+  catalog: Catalog,
+  constraints: Constraints,
+  covers: [Cover],
+) -> (Int, List<Stops>) {
+  var kept = 0, needed = needed_stops(catalog, constraints, [])
+  var at_most = covers.find_where(cover => {
+    cover.programs.all(program => catalog.releases[catalog.installed[program]].is_empty())
+  }) else covers.size
+
+  var count = at_most
+  while kept < at_most {
+    {
+      needed = needed_stops(catalog, constraints, covers[..count])
+      kept = count
+    } catch Stuck { .. } {
+      at_most = count - 1
+    }
+
+    count = (kept + at_most + 1) / 2
+  }
+
+  (kept, needed)
 }
 
 // Returns the stops that each cluster needs, under its first program. Pauses have no say in those,
 // so these clusters may be parts of the second pass's.
-fn needed_stops(catalog: Catalog, constraints: Constraints) -> List<Stops> {
-  watching = Watching.nothing(catalog)
+fn needed_stops(catalog: Catalog, constraints: Constraints, covers: [Cover]) -> List<Stops> {
+  watching = Watching.for_covers(catalog, covers)
   var finder = MoveFinder(catalog, constraints, watching)
   var needed = List.filled(catalog.installed.size, Stops())
   for programs in presolve.clusters(catalog, constraints, watching) {

@@ -37,8 +37,9 @@ test "a byte-order mark, CR LF and tabs make no difference" {
 }
 
 test "a drawn site reads back as it was written" (seed: Int, style: Int) {
-  site = each(samples.random_site(seed), samples.watching_site(seed))
-  expect parse(site_writer.text_of(site, style)) == site
+  site = each(samples.random_site(seed), samples.covered_site(seed))
+  text = site_writer.text_of(site, style)
+  expect parse(text) == site_writer.numbered(site, text)
 }
 
 test "a watch is also a read, and a field on both kinds of line is watched" {

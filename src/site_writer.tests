@@ -3,7 +3,7 @@
 import random { Rng }
 import unicode
 import ./fields { Field, Slot }
-import ./sites { Release, Site }
+import ./sites { Cover, Release, Site }
 
 // Its version is its position among the layouts of its record, and `title` is how lines name it.
 data Layout { record: Text, title: Text, first_user: Int, slots: Map<Text, Slot> = Map() }
@@ -28,7 +28,22 @@ pub fn text_of(site: Site, seed: Int) -> Text {
     lines += section
   }
 
+  for cover in site.covers {
+    lines.push("cover {cover.programs.map(id => site.programs[id].name).join(" ")}")
+  }
+
   lines.map(line => disguised(edit rng, line)).join(if rng.chance(0.2) { "\r\n" } else { "\n" })
+}
+
+// Gives each of a site's covers the line that it has in the site's text.
+pub fn numbered(site: Site, text: Str) -> Site {
+  var covers = List<Cover>()
+  for index, line in text.lines() {
+    if not line.trim().starts_with("cover") { continue }
+    covers.push(Cover { ..site.covers[covers.size], line_number: index + 1 })
+  }
+
+  Site { programs: site.programs, covers }
 }
 
 // Reads and writes are interleaved, a few to a line, and some lines come twice. Watches come last,

@@ -135,6 +135,9 @@ pub fn Release.started_afresh(self) -> List<Slot> {
   @writes.map(field => field.slot).filter(slot => not read_slots.has(slot))
 }
 
+// An empty release stands for a program that isn't running.
+pub fn Release.is_empty(self) -> Bool { @reads.is_empty() and @writes.is_empty() }
+
 pub fn Release.title(self) -> Text { "{@program} {@version}" }
 
 pub fn Site.installed(self) -> Mixture {

@@ -1,6 +1,9 @@
 // Boils a site's watches down to links between releases, so that the search can tell whom a move
-// pauses without looking at a field. The links only hold in safe combinations.
+// pauses, and which covers it loses, without looking at a field. The links only hold in safe
+// combinations.
+import graph
 import ./catalog { Catalog, ProgramId, ReleaseId }
+import ./sites { Cover }
 
 pub type Watching {
   catalog: read Catalog,
@@ -11,30 +14,54 @@ pub type Watching {
   sure_sources: List<List<ProgramId>>,
   // Those of them that all its later releases watch too.
   lasting_sources: List<List<ProgramId>>,
-  pub readonly has_links: Bool = false,
+  pub readonly counts_pauses: Bool = false,
+  pub readonly covers: List<Cover>,
+  is_in_a_cover: List<Bool>,  // For each program
 }
 
 // A program that's out, and the one whose field it watches, unless it's replaced.
 pub data Outage { program: ProgramId, cause: ProgramId? = none }
 
-// Takes no notice of any watch.
-pub fn Watching.nothing(catalog: Catalog) -> Watching {
+pub fn Watching.new(catalog: Catalog, covers: [Cover] = []) -> Watching {
+  var watching = Watching.of_programs(catalog, covers, _ => true)
+  watching.counts_pauses = watching.sources.any(writers => not writers.is_empty())
+  watching
+}
+
+// Only takes notice of the watches that could take out a cover's program.
+pub fn Watching.for_covers(catalog: Catalog, covers: [Cover]) -> Watching {
+  var sources = List.filled(catalog.installed.size, List<ProgramId>())
+  Watching(catalog).each_link((watcher, source) => sources[watcher].push_unique(source))
+  members = covers.flat_map(cover => cover.programs)
+  upstream = graph.reachable(members, program => sources[program])
+  Watching.of_programs(catalog, covers, program => upstream.has(program))
+}
+
+fn Watching.of_programs(
+  catalog: Catalog,
+  covers: [Cover],
+  matters: fn(ProgramId) -> Bool,
+) -> Watching {
   links = List.filled(catalog.releases.size, Set<ReleaseId>())
   programs = List.filled(catalog.releases.size, List<ProgramId>())
-  Watching {
+  var watching = Watching {
     catalog,
     sources: links,
     watchers: links,
     sure_sources: programs,
     lasting_sources: programs,
+    covers: copy covers,
+    is_in_a_cover: List.filled(catalog.installed.size, false),
   }
-}
 
-pub fn Watching.new(catalog: Catalog) -> Watching {
-  var watching = Watching.nothing(catalog)
+  for cover in covers {
+    for program in cover.programs { watching.is_in_a_cover[program] = true }
+  }
+
   for usage in catalog.usages {
     for watcher in usage.watchers {
-      if not usage.writers.has(watcher) { watching.add(watcher, usage.writers) }
+      if usage.writers.has(watcher) or not matters(catalog.program_of[watcher]) { continue }
+      watching.add(watcher, usage.writers)
     }
   }
 
@@ -63,15 +90,18 @@ fn Watching.add(edit self, watcher: ReleaseId, writers: [ReleaseId]) {
 fn Watching.link(edit self, watcher: ReleaseId, writer: ReleaseId) {
   @sources[watcher].add(writer)
   @watchers[writer].add(watcher)
-  @has_links = true
 }
 
-// Visits each two programs of which one may watch the other.
+// Visits each two programs of which the first may watch the second, or that share a cover.
 pub fn Watching.each_link(self, visit: fn(ProgramId, ProgramId)) {
   for watcher, writers in @sources {
     for writer in writers {
       visit(@catalog.program_of[watcher], @catalog.program_of[writer])
     }
+  }
+
+  for cover in @covers {
+    for program in cover.programs { visit(cover.programs[0], program) }
   }
 }
 
@@ -109,8 +139,25 @@ fn Watching.spread(
   reached
 }
 
-// Whether running `incoming` in place of `outgoing` could make any later step take more out.
+// Returns a cover that has no program in service during these outages.
+pub fn Watching.lost_cover(self, outages: [Outage], running: [ReleaseId]) -> read Cover? {
+  @covers.first_where(cover => cover.programs.all(program => {
+    @is_empty(running[program]) or outages.any(outage => outage.program == program)
+  }))
+}
+
+pub fn Watching.is_empty(self, release: ReleaseId) -> Bool { @catalog.releases[release].is_empty() }
+
+// Whether running `incoming` in place of `outgoing` could make any later step worse.
 pub fn Watching.is_riskier(self, incoming: ReleaseId, outgoing: ReleaseId) -> Bool {
+  @adds_link(incoming, outgoing) or @leaves_covers(incoming, outgoing)
+}
+
+pub fn Watching.leaves_covers(self, incoming: ReleaseId, outgoing: ReleaseId) -> Bool {
+  @is_in_a_cover[@catalog.program_of[incoming]] and @is_empty(incoming) and not @is_empty(outgoing)
+}
+
+pub fn Watching.adds_link(self, incoming: ReleaseId, outgoing: ReleaseId) -> Bool {
   not @sources[outgoing].has_all(@sources[incoming])
     or not @watchers[outgoing].has_all(@watchers[incoming])
 }

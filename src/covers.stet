@@ -1,0 +1,54 @@
+// The proved check that a route keeps a cover.
+import ./outages { is_out }
+import ./sites { Cover, Mixture, Site }
+import ./steps { Step }
+
+pub type Loss = from_the_start | on(Step)
+
+// Whether one of the cover's programs is in service at first, and all through each step.
+pub spec fn keeps(site: Site, route: [Step], cover: Cover) -> Bool {
+  holds_in(site.installed(), cover) and every step in route { holds_through(step, cover) }
+}
+
+pub spec fn holds_in(mixture: Mixture, cover: Cover) -> Bool {
+  any program in cover.programs { is_running(mixture, program) }
+}
+
+// Whether the same program is in service before, during and after the step.
+pub spec fn holds_through(step: Step, cover: Cover) -> Bool {
+  any program in cover.programs {
+    is_running(step.before, program)
+      and is_running(step.after, program)
+      and not is_out(step.before, step.after, program)
+  }
+}
+
+spec fn is_running(mixture: Mixture, program: Int) -> Bool {
+  0 <= program < mixture.size and mixture[program].reads.size + mixture[program].writes.size > 0
+}
+
+// Whether the route first loses the cover there.
+pub spec fn is_first_loss(site: Site, route: [Step], cover: Cover, loss: Loss) -> Bool {
+  match loss {
+    :from_the_start => not holds_in(site.installed(), cover)
+    :on(step) => holds_in(site.installed(), cover)
+      and route.first_where(other => not holds_through(other, cover)) == step
+  }
+}
+
+pub fn first_loss(site: Site, route: [Step], cover: Cover) -> Loss? {
+  claim (result is none) == keeps(site, route, cover)
+  claim if result is some(loss) { is_first_loss(site, route, cover, loss) }
+
+  if cover.programs.all(program => site.programs[program].releases[0].is_empty()) {
+    return :from_the_start
+  }
+
+  :on(try route.first_where(step => not survives(cover, step)))
+}
+
+fn survives(cover: Cover, step: Step) -> Bool {
+  claim result == holds_through(step, cover)
+
+  cover.programs.any(program => not step.before[program].is_empty() and not step.out.has(program))
+}
