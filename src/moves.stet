@@ -16,6 +16,7 @@
 import ./board { Board }
 import ./catalog { Catalog, ProgramId, ReleaseId }
 import ./constraints { ClauseId, Constraints }
+import ./foresight
 import ./presolve
 import ./sites { Cover }
 import ./watching { Outage, Watching }
@@ -88,6 +89,8 @@ pub fn MoveFinder.harmless_move(self) -> Move? {
 }
 
 pub fn MoveFinder.find(edit self, max_group: Int) -> Choices {
+  if foresight.is_dead_end(@watching, @combination, @before) { return Choices {} }
+
   @max_group = max_group
   for outgoing in @combination {
     has_heirs = not @board.constraints.heirs[outgoing].is_empty()

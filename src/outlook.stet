@@ -2,6 +2,7 @@
 // way of doing with fewer bridges before it installed the ones that are plainly needed.
 import ./catalog { Catalog, ProgramId, ReleaseId }
 import ./constraints { ClauseId, Constraints }
+import ./foresight
 import ./watching { Watching }
 
 // An earlier field outweighs the later ones.
@@ -10,7 +11,6 @@ pub data Toll { bridges: Int = 0, one_way_steps: Int = 0, pauses: Int = 0 }
 pub Toll is Ordered
 
 pub type Outlook {
-  catalog: read Catalog,
   watching: read Watching,
   // For each release, the least that its program pays from there if it's never in a stop. It's none
   // if the program has to be in one.
@@ -36,7 +36,7 @@ pub fn Outlook.new(catalog: Catalog, constraints: Constraints, watching: Watchin
     }
   }
 
-  Outlook { catalog, watching, tolls }
+  Outlook { watching, tolls }
 }
 
 // No route from the combination pays less, if its stops have only so many places among them.
@@ -60,12 +60,13 @@ pub fn Outlook.least_toll(self, combination: [ReleaseId], places: Int) -> Toll? 
 fn Outlook.tolls_of(self, combination: [ReleaseId]) -> List<Toll> {
   if not @watching.counts_pauses { return combination.filter_map(release => @tolls[release]) }
 
-  pauses = @watching.sure_pauses(combination)
-  combination.filter_map(release => {
-    toll = try @tolls[release]
-    steps = toll.bridges + Int(not @catalog.is_wanted(release))
-    Toll { ..toll, pauses: steps * pauses[@catalog.program_of[release]] }
-  })
+  var tolls = List<Toll>()
+  for position, pauses in foresight.sure_pauses(@watching, combination) {
+    toll = @tolls[combination[position]] else continue
+    tolls.push(Toll { ..toll, pauses: (toll.bridges + 1) * pauses })
+  }
+
+  tolls
 }
 
 // Whether `outgoing` writes all that `incoming` carries over. No program that's left running can,

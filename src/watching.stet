@@ -3,17 +3,16 @@
 // combinations.
 import graph
 import ./catalog { Catalog, ProgramId, ReleaseId }
+import ./constraints { has_all_later }
 import ./sites { Cover }
 
 pub type Watching {
-  catalog: read Catalog,
+  pub readonly catalog: read Catalog,
   // For each release, the releases of other programs that it watches, and those that watch it.
   sources: List<Set<ReleaseId>>,
   watchers: List<Set<ReleaseId>>,
-  // For each release, the programs that it watches whichever release they run.
-  sure_sources: List<List<ProgramId>>,
-  // Those of them that all its later releases watch too.
-  lasting_sources: List<List<ProgramId>>,
+  // For each program, the releases that watch it whichever release it runs, in ascending order.
+  pub readonly sure_watchers: List<List<ReleaseId>>,
   pub readonly counts_pauses: Bool = false,
   pub readonly covers: List<Cover>,
   is_in_a_cover: List<Bool>,  // For each program
@@ -43,13 +42,11 @@ fn Watching.of_programs(
   matters: fn(ProgramId) -> Bool,
 ) -> Watching {
   links = List.filled(catalog.releases.size, Set<ReleaseId>())
-  programs = List.filled(catalog.releases.size, List<ProgramId>())
   var watching = Watching {
     catalog,
     sources: links,
     watchers: links,
-    sure_sources: programs,
-    lasting_sources: programs,
+    sure_watchers: List.filled(catalog.installed.size, List<ReleaseId>()),
     covers: copy covers,
     is_in_a_cover: List.filled(catalog.installed.size, false),
   }
@@ -65,12 +62,7 @@ fn Watching.of_programs(
     }
   }
 
-  for release in reverse 0..catalog.releases.size {
-    watching.lasting_sources[release] = watching.sure_sources[release].filter(source => {
-      catalog.is_wanted(release) or watching.lasting_sources[release + 1].has(source)
-    })
-  }
-
+  for edit watchers in watching.sure_watchers { watchers.sort() }
   watching
 }
 
@@ -80,9 +72,9 @@ fn Watching.add(edit self, watcher: ReleaseId, writers: [ReleaseId]) {
   source = catalog.program_of[others.first() else return]
   if others.any(writer => catalog.program_of[writer] != source) {
     for writer in others { @link(watcher, writer) }
-  } else if not @sure_sources[watcher].has(source) {
+  } else if not @is_sure(watcher, source) {
     // Linking all of its releases keeps a mere change of layout from looking like a new watch.
-    @sure_sources[watcher].push(source)
+    @sure_watchers[source].push(watcher)
     for writer in catalog.installed[source]..=catalog.wanted[source] { @link(watcher, writer) }
   }
 }
@@ -164,33 +156,11 @@ pub fn Watching.adds_link(self, incoming: ReleaseId, outgoing: ReleaseId) -> Boo
 
 // Whether the release watches the program, whichever release that runs.
 pub fn Watching.is_sure(self, watcher: ReleaseId, source: ProgramId) -> Bool {
-  @sure_sources[watcher].has(source)
+  @sure_watchers[source].has(watcher)
 }
 
 // Whether its later releases do too.
 pub fn Watching.is_lasting(self, watcher: ReleaseId, source: ProgramId) -> Bool {
-  @lasting_sources[watcher].has(source)
-}
-
-// For each program, returns how many others its every step will pause, from this combination on.
-pub fn Watching.sure_pauses(self, combination: [ReleaseId]) -> List<Int> {
-  var running = copy @catalog.installed
-  for release in combination { running[@catalog.program_of[release]] = release }
-
-  var counts = List.filled(running.size, 0), seen_from = List.filled(running.size, -1)
-  var waiting = List<ProgramId>()
-  for release in combination {
-    watcher = @catalog.program_of[release]
-    seen_from[watcher] = watcher
-    waiting.push(watcher)
-    while waiting.pop() is some(program) {
-      for source in @lasting_sources[running[program]] {
-        if replace(edit seen_from[source], watcher) == watcher { continue }
-        counts[source] += 1
-        waiting.push(source)
-      }
-    }
-  }
-
-  counts
+  watchers = @sure_watchers[source]
+  watchers.find(watcher) is some(position) and has_all_later(@catalog, watchers, position)
 }
