@@ -43,6 +43,8 @@ pub type MoveFinder {
   is_superseded: List<Bool>,
   is_involved: List<Bool>,
   involved: List<ProgramId> = [],
+  // A program that a cover has blocked once is likely to be blocked again, so it's tried first.
+  last_blocked: ProgramId? = none,
   choices: Choices = Choices {},
 }
 
@@ -103,7 +105,12 @@ pub fn MoveFinder.find(edit self, max_group: Int) -> Choices {
     panic("the search doesn't go on from the wanted combination")
   }
 
-  @involve(@program_of(unfinished))
+  blocked = @combination.first_where(release => {
+    @program_of(release) == @last_blocked and not @board.catalog.is_wanted(release)
+  })
+
+  start = @program_of(blocked else unfinished)
+  @involve(start)
   var done = 0
   while done < @involved.size {  // The list grows as we go.
     program = @involved[done]
@@ -111,6 +118,7 @@ pub fn MoveFinder.find(edit self, max_group: Int) -> Choices {
     done += 1
   }
 
+  if @choices.moves.is_empty() and not @watching.covers.is_empty() { @last_blocked = start }
   for program in @involved { @is_involved[program] = false }
   @involved.clear()
   @forget_tried(0)
@@ -209,6 +217,7 @@ fn MoveFinder.keep_lost(edit self, cover: Cover, outages: [Outage]) {
 // Makes sure that a watch can't be ended by programs that aren't involved.
 fn MoveFinder.keep_paused(edit self, outage: Outage) {
   source = outage.cause else return
+  if @is_involved[outage.program] and @is_involved[source] { return }
   watcher = @before[outage.program]
   if not @watching.is_lasting(watcher, source) { @involve(outage.program) }
   if not @watching.is_sure(watcher, source) { @involve(source) }
@@ -216,6 +225,7 @@ fn MoveFinder.keep_paused(edit self, outage: Outage) {
 
 // Makes sure that, after the group, this program can't be taken out by any that aren't involved.
 fn MoveFinder.shield(edit self, program: ProgramId) {
+  if @involved.size == @combination.size { return }
   for source in @watching.upstream(program, @board.running) { @involve(source) }
 }
 

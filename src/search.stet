@@ -31,7 +31,8 @@ data Cost { stops: Stops = [], bridges: Int = 0, one_way_steps: Int = 0, pauses:
 
 Cost is Ordered
 
-type Pass = least_stops(max_group: Int) | best_with(Stops, read Outlook)
+// The `floor` is what's needed with fewer covers, so no route can do better.
+type Pass = least_stops(max_group: Int, floor: Stops) | best_with(Stops, read Outlook)
 
 // The best way that's known to a combination. `parent` is a position in the map of visits.
 data Visit { cost: Cost, parent: Int?, is_expanded: Bool = false }
@@ -54,7 +55,7 @@ pub fn find_route(catalog: Catalog, covers: [Cover]) -> Proposal {
   outlook = Outlook(catalog, constraints, watching)
   var finder = MoveFinder(catalog, constraints, watching), route: Route = []
   for programs in presolve.clusters(catalog, constraints, watching) {
-    stops = programs.flat_map(program => needed[program]).sorted().reversed()
+    stops = stops_of(programs, needed)
     :found(part, _) = search(catalog, edit finder, programs, :best_with(stops, outlook)) else {
       panic("the first pass found a route with these stops")
     }
@@ -72,7 +73,8 @@ fn keep_most_covers(
   constraints: Constraints,
   covers: [Cover],
 ) -> (Int, List<Stops>) {
-  var kept = 0, needed = needed_stops(catalog, constraints, [])
+  var kept = 0
+  var needed = needed_stops(catalog, constraints, [], List.filled(catalog.installed.size, Stops()))
   var at_most = covers.find_where(cover => {
     cover.programs.all(program => catalog.releases[catalog.installed[program]].is_empty())
   }) else covers.size
@@ -80,7 +82,7 @@ fn keep_most_covers(
   var count = at_most
   while kept < at_most {
     {
-      needed = needed_stops(catalog, constraints, covers[..count])
+      needed = needed_stops(catalog, constraints, covers[..count], needed)
       kept = count
     } catch Stuck { .. } {
       at_most = count - 1
@@ -93,22 +95,36 @@ fn keep_most_covers(
 }
 
 // Returns the stops that each cluster needs, under its first program. Pauses have no say in those,
-// so these clusters may be parts of the second pass's.
-fn needed_stops(catalog: Catalog, constraints: Constraints, covers: [Cover]) -> List<Stops> {
+// so these clusters may be parts of the second pass's. `floors` is the answer for fewer covers.
+fn needed_stops(
+  catalog: Catalog,
+  constraints: Constraints,
+  covers: [Cover],
+  floors: [Stops],
+) -> List<Stops> {
   watching = Watching.for_covers(catalog, covers)
   var finder = MoveFinder(catalog, constraints, watching)
   var needed = List.filled(catalog.installed.size, Stops())
   for programs in presolve.clusters(catalog, constraints, watching) {
-    needed[programs[0]] = least_stops(catalog, edit finder, programs)
+    needed[programs[0]] = least_stops(catalog, edit finder, programs, stops_of(programs, floors))
   }
 
   needed
 }
 
-fn least_stops(catalog: Catalog, edit finder: MoveFinder, programs: [ProgramId]) -> Stops {
-  var max_group = 1
+fn stops_of(programs: [ProgramId], needed: [Stops]) -> Stops {
+  programs.flat_map(program => needed[program]).sorted().reversed()
+}
+
+fn least_stops(
+  catalog: Catalog,
+  edit finder: MoveFinder,
+  programs: [ProgramId],
+  floor: Stops,
+) -> Stops {
+  var max_group = floor.first() else 1
   loop {
-    match search(catalog, edit finder, programs, :least_stops(max_group)) {
+    match search(catalog, edit finder, programs, :least_stops(max_group, floor)) {
       :found(_, stops) => return stops
       :needs_larger_groups => max_group += 1
       :impossible => fail Stuck { programs }
@@ -159,7 +175,7 @@ fn search(catalog: Catalog, edit finder: MoveFinder, programs: [ProgramId], pass
 
 fn Pass.choices(self, edit finder: MoveFinder) -> Choices {
   match self {
-    :least_stops(max_group) => {
+    :least_stops(max_group, _) => {
       move = finder.harmless_move() else return finder.find(max_group)
       Choices { moves: [move] }
     }
@@ -170,7 +186,7 @@ fn Pass.choices(self, edit finder: MoveFinder) -> Choices {
 // Returns the part of a cost that the pass counts, or none if the pass has no use for the route.
 fn Pass.counted(self, cost: Cost) -> Cost? {
   match self {
-    :least_stops(_) => Cost { stops: cost.stops }
+    :least_stops(_, _) => Cost { stops: cost.stops }
     :best_with(stops, _) => if is_part_of(cost.stops, stops) { cost } else { none }
   }
 }
@@ -178,6 +194,7 @@ fn Pass.counted(self, cost: Cost) -> Cost? {
 // Returns the least that a whole route could cost, if it reaches the combination at this cost. It's
 // none if the stops that are left aren't enough.
 fn Pass.priority(self, cost: Cost, combination: [ReleaseId]) -> Cost? {
+  if self is :least_stops(_, floor) and cost.stops < floor { return Cost { stops: copy floor } }
   :best_with(stops, outlook) = self else return cost
   toll = try outlook.least_toll(combination, places: stops.sum() - cost.stops.sum())
   Cost {
