@@ -40,3 +40,11 @@ test "it's a dead end if neither program can go first, or neither can go last" {
   expect starts_at_a_dead_end(site_of(each(["a b -", "b a -"], ["a - b", "b - a"]), "a b"))
   expect not starts_at_a_dead_end(site_of(["a b -", "b - a"], "a b"))
 }
+
+test "a bridge is foreseen for each cover that would go out with the meter" {
+  programs = ["meter - -", "a meter - meter", "b meter", "c b - b", "d meter - meter"]
+  site = site_of(programs, "a b\ncover c d")
+  catalog = Catalog(site)
+  expect forecast(Watching(catalog, site.covers), catalog.installed, _ => true)
+    == Forecast { bridges: 2, pauses: [1, 0, 0, 0, 0] }
+}

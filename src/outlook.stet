@@ -42,7 +42,7 @@ pub fn Outlook.new(catalog: Catalog, constraints: Constraints, watching: Watchin
 // No route from the combination pays less, if its stops have only so many places among them.
 // Returns none if that's too few for the programs that have to be in one.
 pub fn Outlook.least_toll(self, combination: [ReleaseId], places: Int) -> Toll? {
-  var tolls = @tolls_of(combination)
+  var (tolls, for_covers) = @tolls_of(combination)
   spare = places - (combination.size - tolls.size)
   if spare < 0 { return none }
 
@@ -50,23 +50,26 @@ pub fn Outlook.least_toll(self, combination: [ReleaseId], places: Int) -> Toll? 
   tolls.sort()
   paid = tolls.first_items(max(tolls.size - spare, 0))
   Toll {
-    bridges: paid.sum(toll => toll.bridges),
+    bridges: paid.sum(toll => toll.bridges) + for_covers,
     one_way_steps: paid.sum(toll => toll.one_way_steps),
     pauses: paid.sum(toll => toll.pauses),
   }
 }
 
-// Returns the toll of each program that needn't be in a stop.
-fn Outlook.tolls_of(self, combination: [ReleaseId]) -> List<Toll> {
-  if not @watching.counts_pauses { return combination.filter_map(release => @tolls[release]) }
-
-  var tolls = List<Toll>()
-  for position, pauses in foresight.sure_pauses(@watching, combination) {
-    toll = @tolls[combination[position]] else continue
-    tolls.push(Toll { ..toll, pauses: (toll.bridges + 1) * pauses })
+// Returns the toll of each program that needn't be in a stop, and the bridges that the covers add.
+fn Outlook.tolls_of(self, combination: [ReleaseId]) -> (List<Toll>, Int) {
+  if not @watching.counts_pauses and @watching.covers.is_empty() {
+    return (combination.filter_map(release => @tolls[release]), 0)
   }
 
-  tolls
+  forecast = foresight.forecast(@watching, combination, release => @tolls[release] == Toll {})
+  var tolls = List<Toll>()
+  for position, release in combination {
+    toll = @tolls[release] else continue
+    tolls.push(Toll { ..toll, pauses: (toll.bridges + 1) * forecast.pauses[position] })
+  }
+
+  (tolls, forecast.bridges)
 }
 
 // Whether `outgoing` writes all that `incoming` carries over. No program that's left running can,

@@ -4,13 +4,13 @@ import ./sites { Site }
 
 fn first_toll(site: Site, places: Int) -> Toll? {
   catalog = Catalog(site)
-  watching = Watching(catalog)
+  watching = Watching(catalog, site.covers)
   Outlook(catalog, Constraints(catalog), watching).least_toll(catalog.installed, places)
 }
 
 // If it were, the search could pass over the best route.
 test "the toll is never more than the best route pays" (seed: Int) {
-  site = each(samples.random_site(seed), samples.watching_site(seed))
+  site = each(samples.random_site(seed), samples.watching_site(seed), samples.covered_site(seed))
   price = model.lowest_price(site) else return
   places = price.stops.sum()
   installs = price.steps - price.stops.size + places

@@ -32,7 +32,7 @@ data Cost { stops: Stops = [], bridges: Int = 0, one_way_steps: Int = 0, pauses:
 Cost is Ordered
 
 // The `floor` is what's needed with fewer covers, so no route can do better.
-type Pass = least_stops(max_group: Int, floor: Stops) | best_with(Stops, read Outlook)
+type Pass = least_stops(max_group: Int, floor: read Stops) | best_with(Stops, read Outlook)
 
 // The best way that's known to a combination. `parent` is a position in the map of visits.
 data Visit { cost: Cost, parent: Int?, is_expanded: Bool = false }
