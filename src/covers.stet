@@ -27,6 +27,15 @@ spec fn is_running(mixture: Mixture, program: Int) -> Bool {
   0 <= program < mixture.size and mixture[program].reads.size + mixture[program].writes.size > 0
 }
 
+// The harm is the same either way, so a cover that holds through a step holds through its undoing.
+pub proof fn undoing_keeps_it(step: Step, undo: Step, cover: Cover) {
+  require identical(undo.before, step.after), identical(undo.after, step.before)
+  require holds_through(step, cover)
+  claim holds_through(undo, cover)
+
+  outages.undoing_is_alike(step.before, step.after)
+}
+
 // Whether the route first loses the cover there.
 pub spec fn is_first_loss(site: Site, route: [Step], cover: Cover, loss: Loss) -> Bool {
   match loss {

@@ -28,6 +28,12 @@ pub fn plan(site: Site) -> List<Step> {
     every cause in causes { is_cause(site, cause) }
   }
 
+  claim if fails :uncovered(cover, loss) {
+    any route: List<Step> {
+      is_route(site, route) and is_first_lost(site, route, cover, loss)
+    }
+  }
+
   // If any fields can't be prepared, the refusal lists just those.
   spec has_safe_ends = is_safe(site.installed()) and is_safe(site.wanted())
   claim if has_safe_ends and any access: Access { is_unpreparable_cause(site, access) } {
@@ -67,6 +73,13 @@ pub fn plan(site: Site) -> List<Step> {
   loss =
     covers.first_loss(site, route, lost) else panic("the search gave up on a cover that it kept")
   fail NoRoute.uncovered(lost, loss)
+}
+
+// Whether the route keeps the covers above this one, and first loses this one there.
+spec fn is_first_lost(site: Site, route: [Step], cover: Cover, loss: Loss) -> Bool {
+  is_first_loss(site, route, cover, loss) and any above, listed in site.covers {
+    listed == cover and every kept in site.covers[..above] { keeps(site, route, kept) }
+  }
 }
 
 spec fn is_cause(site: Site, cause: Access) -> Bool {

@@ -102,6 +102,12 @@ fn Parser.read_line(edit self, bytes: [u8]) {
     }
   }
 
+  // A `cover` line adds a cover, with as many programs as it names.
+  claim if succeeds and not bytes.starts_with("#") and bytes.word_list().first() == "cover".bytes {
+    @covers.size == (old @covers).size + 1
+      and @covers[@covers.size - 1].programs.size == bytes.word_list().size - 1
+  }
+
   // Otherwise a comment could hide a read that seems to be on the next line.
   if bytes.starts_with("#") and may_show_as_several_lines(bytes) {
     fail @mistake("the line has a control character")

@@ -87,9 +87,12 @@ pub fn Step.is_stop(self) -> Bool {
 // Returns the step that puts the old releases back, if that's safe.
 pub fn Step.undoing(self) -> Step? {
   claim (result is not none) == @is_reversible
-  claim if result is some(undo) { undo.before == @after and undo.after == @before }
+  claim if result is some(undo) {
+    identical(undo.before, @after) and identical(undo.after, @before)
+  }
 
   if not @is_reversible { return none }
+  proof outages.undoing_is_alike(@before, @after)
   Step { before: @after, after: @before, is_reversible: true, out: @out }
 }
 

@@ -117,13 +117,28 @@ fn waits_for(step: Step) -> List<(Int, Int)> {
     every field in release.reads { is_provided_for(step, result, reader, field.slot) }
   }
 
+  claim every watcher in 0..step.after.size {
+    every writer in step.out {
+      if watches(step.after, watcher, writer) { result.has((watcher, writer)) }
+    }
+  }
+
   programs = step.replaced()
   watched = outages.watched_writers(step.after)
   var waits = List<(Int, Int)>()
   for reader, release in step.after {
-    waits += watched[reader].filter(writer => step.out.has(writer)).map(writer => (reader, writer))
-    if not programs.has(reader) { continue }
-    writers = awaited_writers(step, programs, release)
+    invariant every watcher in 0..reader {
+      every writer in step.out {
+        if watches(step.after, watcher, writer) { waits.has((watcher, writer)) }
+      }
+    }
+
+    var writers = watched[reader].filter(writer => step.out.has(writer))
+    if programs.has(reader) { writers += awaited_writers(step, programs, release) }
+    prove every writer in step.out {
+      if watches(step.after, reader, writer) { writers.has(writer) }
+    }
+
     waits += writers.map(writer => (reader, writer))
     prove every writer in writers { waits.has((reader, writer)) }
   }
