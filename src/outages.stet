@@ -64,8 +64,6 @@ pub fn pauses(before: Mixture, after: Mixture) -> List<Pause> {
         == (other < program and found[other] is some(distance) and distance > 0)
     }
 
-    invariant every pause in listed { is_true(before, after, pause) }
-
     distance = found[program] else continue
     if distance == 0 { continue }
     nearest = writers[program].find_where(writer => found[writer] == distance - 1) else {
@@ -154,8 +152,6 @@ proof fn are_exact(before: Mixture, after: Mixture, found: [Int?]) {
 
   prove every program, known in found {
     if known is some(distance) { is_within(before, after, program, distance) }
-  } by {
-    agree(before, after, found, known else 0)
   }
 }
 

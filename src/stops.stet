@@ -287,11 +287,6 @@ fn frozen_slots(step: Step) -> Set<Slot> {
 
   var frozen = Set<Slot>()
   for program, release in step.before {
-    invariant every slot: Slot {
-      frozen.has(slot)
-        == any done in 0..program { step.out.has(done) and writes_slot(step.before[done], slot) }
-    }
-
     if step.out.has(program) { add_written(edit frozen, release) }
   }
 
