@@ -57,6 +57,24 @@ test "it matches the model on three thousand sites, of every kind" {
     == Set.of(["no route", "0 stops", "1 stops", "several stops", "bridge", "one-way", "array"])
 }
 
+test "it matches the model on three thousand sites with watches and covers" {
+  set_time_limit(120s)
+  var kinds = Set<Text>()
+  for seed in 10_000..13_000 {
+    site = samples.covered_site(seed)
+    expected = model.lowest_price(site)
+    expect (seed, planned_price(site)) == (seed, expected)
+
+    price = expected else continue
+    uncovered = planned_price(Site { programs: site.programs }) else panic("it has a route")
+    if price.stops > uncovered.stops { kinds.add("stop for cover") }
+    if price.steps > uncovered.steps { kinds.add("bridge for cover") }
+    if price.pauses > uncovered.pauses { kinds.add("pause for cover") }
+  }
+
+  expect kinds == Set.of(["stop for cover", "bridge for cover", "pause for cover"])
+}
+
 // Whether a field starts within an array, past its first item.
 fn has_array_over_a_later_field(site: Site) -> Bool {
   slots = Catalog(site).usages.map(usage => usage.slot)
@@ -170,4 +188,45 @@ test "six programs that trade places all stop, and skip the releases that change
   }
 
   expect planned_price(site_file.parse(text)) == Price { stops: [6], steps: 1 }
+}
+
+test "thirty programs in a chain of watches each pause all that come after them" {
+  programs = List.filled_by(30, id => migrating(id, bridged, if id == 0 { [] } else { [id - 1] }))
+  expect planned_price(samples.watching_all(Site { programs })) == Price { steps: 59, pauses: 870 }
+}
+
+// Two meters feed five bays, and each relay has a bridge that watches the second meter.
+fn bays(last_bay: Str) -> Site {
+  var text = ""
+  for meter in ["first", "second"] {
+    text.add("layout {meter} 1\nfield current 0 u8 amps\nprogram {meter}\n")
+    for version in 0..2 { text.add("release {version}\nwrites {meter} 1 current\n") }
+  }
+
+  for bay in 0..5 {
+    for relay in ["main", "backup"] {
+      text.add("program {relay}{bay}\n")
+      for version, meter in ["first", if bay == 4 { last_bay } else { "second" }, "first"] {
+        text.add("release {version}\nwatches {meter} 1 current\n")
+      }
+    }
+
+    text.add("cover main{bay} backup{bay}\n")
+  }
+
+  site_file.parse(text)
+}
+
+test "a dozen programs in covered bays take one bridge for each bay, or are refused" {
+  expect planned_price(bays(last_bay: "second")) == Price { steps: 17, pauses: 5 }
+
+  site = bays(last_bay: "first")
+  _ = plan(site) catch refusal {
+    expect refusal is :uncovered(cover, :on(step))
+      and cover == site.covers[4]
+      and step.replaced() == [0]
+    return
+  }
+
+  panic("the last bay goes out with the first meter")
 }

@@ -33,6 +33,15 @@ pub fn watching_site(seed: Int) -> Site {
   }
 
   chance = [0.3, 0.7, 1.0][rng.below(3)]
+  watching_some(edit rng, site, chance)
+}
+
+pub fn watching_all(site: Site) -> Site {
+  var rng = random.new(0)
+  watching_some(edit rng, site, 1.0)
+}
+
+fn watching_some(edit rng: Rng, site: Site, chance: F64) -> Site {
   Site {
     programs: site.programs.map(program => Program {
       name: program.name,

@@ -52,6 +52,36 @@ expect_lines 1 'Stop together: meter150, meter151,'
 expect_lines 151 'Why not'
 expect_lines 150 'a bridging release'
 
+sed 's/^reads/watches/' bridged.site > watched.site
+expect_exit 0 watched.site
+expect_lines 200 'Also pause display'
+
+printf 'cover meter0 display\ncover meter1 meter2\n' | cat watched.site - > uncovered.site
+expect_exit 3 uncovered.site
+expect_lines 1 'is lost on replacing meter0.'
+
+# Prints a site of twelve programs with $1 releases each. Each release watches another one.
+dozen() {
+  awk -v releases="$1" 'BEGIN {
+    for (p = 0; p < 12; p++) print "layout r" p, 1 "\nfield x 0 u8 reading"
+    for (p = 0; p < 12; p++) {
+      print "program p" p
+      for (v = 0; v < releases; v++) {
+        print "release", v "\nwrites r" p, 1, "x\nwatches r" (p + v + 1) % 12, 1, "x"
+      }
+    }
+  }'
+}
+
+# At first they're a ring, so whichever goes first takes them all out.
+dozen 5 > dozen.site
+expect_exit 0 dozen.site
+expect_lines 1 'The upgrade takes 12 steps'
+
+echo 'cover p0 p6' >> dozen.site
+expect_exit 3 dozen.site
+expect_lines 1 'cover p0 p6 (line 217) is lost on replacing p'
+
 printf 'program late\nrelease 1\nreads r0 2 f0\n' | cat mixed.site - > unsafe.site
 expect_exit 3 unsafe.site
 expect_lines 1 'late 1 reads r0.f0'
