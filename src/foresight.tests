@@ -48,3 +48,10 @@ test "a bridge is foreseen for each cover that would go out with the meter" {
   expect forecast(Watching(catalog, site.covers), catalog.installed, _ => true)
     == Forecast { bridges: 2, pauses: [1, 0, 0, 0, 0] }
 }
+
+test "only one is foreseen if a program that feeds both covers could take it" {
+  programs = ["meter - -", "hub meter - meter", "a hub - hub", "b meter", "c hub - hub", "d meter"]
+  site = site_of(programs, "a b\ncover c d")
+  catalog = Catalog(site)
+  expect forecast(Watching(catalog, site.covers), catalog.installed, _ => true).bridges == 1
+}

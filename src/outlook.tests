@@ -1,5 +1,6 @@
 import ./model
 import ./samples { changing_in_stages, migrating }
+import ./site_file
 import ./sites { Site }
 
 fn first_toll(site: Site, places: Int) -> Toll? {
@@ -28,4 +29,28 @@ test "programs with no bridge between them need places in a stop" {
   site = Site { programs: [migrating(0, ["1/1", "2/2"]), migrating(1, ["1/1", "2/2"], [0])] }
   expect first_toll(site, places: 1) is none
   expect first_toll(site, places: 2) == Toll {}
+}
+
+test "a bridge that keeps a cover may also save a one-way step" {
+  site = site_file.parse("""
+    layout feeder 1
+      field current 0 u8 amps
+      field trips   1 u8 trips
+    program meter
+      release 1
+        writes feeder 1 current
+      release 2
+        writes feeder 1 current
+    program relay
+      release 1
+        watches feeder 1 current trips
+        writes  feeder 1 trips
+      release 1.5
+        writes feeder 1 trips
+      release 2
+        watches feeder 1 current
+    cover meter relay
+    """)
+  expect model.lowest_price(site) == model.Price { steps: 3 }
+  expect first_toll(site, places: 0) is some(toll) and toll <= Toll { bridges: 1 }
 }

@@ -230,3 +230,34 @@ test "a dozen programs in covered bays take one bridge for each bay, or are refu
 
   panic("the last bay goes out with the first meter")
 }
+
+// The relay's field changes hands, and only one of its two writers watches the meter.
+test "a meter is replaced while the relay's field is with the writer that doesn't watch it" {
+  watch = "watches feeder 1 current"
+  (giver_watch, taker_watch) = each((watch, ""), ("", watch))
+  meter = "program meter\nrelease 1\nwrites feeder 1 current\nrelease 2\nwrites feeder 1 current"
+  (above, below) = each((meter, ""), ("", meter))
+  site = site_file.parse("""
+    layout feeder 1
+      field current 0 u8 amps
+      field fault   1 u8 faulted
+    {above}
+    program giver
+      release 1
+        {giver_watch}
+        writes feeder 1 fault
+      release 2
+        {giver_watch}
+    program taker
+      release 1
+        {taker_watch}
+      release 2
+        {taker_watch}
+        writes feeder 1 fault
+    program relay
+      release 1
+        watches feeder 1 fault
+    {below}
+    """)
+  expect planned_price(site) == Price { stops: [2], steps: 2, pauses: 2 }
+}
