@@ -2,7 +2,8 @@
 
 Finds an order for upgrading programs that share memory records, so that every mixture of old and
 new layouts on the way still works. It uses bridging releases where they're needed, and if that
-isn't enough, names the programs that must stop together.
+isn't enough, names the programs that must stop together. It pauses programs that can't run on
+frozen values, and keeps main and backup protection from being out together.
 
     stet build -o tmp/upgrade-order
     tmp/upgrade-order examples/substation.site           # prints the route below
@@ -41,7 +42,7 @@ layout feeder v1
   field voltage 0    u16le    bus voltage, tenths of a kV
   field phases  0x10 f32be[3] phase angles, degrees
 
-# program NAME, then: release VERSION, and then: reads or writes RECORD VERSION FIELD...
+# program NAME, then: release VERSION, and then: reads, watches or writes RECORD VERSION FIELD...
 program meter
   release 1.0
     writes feeder v1 voltage
@@ -52,6 +53,17 @@ program display
   release absent
   release 1.0
     reads feeder v1 voltage phases
+
+program main
+  release 5
+    watches feeder v1 voltage
+
+program backup
+  release 2
+    reads feeder v1 voltage
+
+# cover PROGRAM...
+cover main backup
 ```
 
 - List a program's releases oldest first. The first is installed, the last is wanted, and any between
@@ -66,35 +78,60 @@ program display
 - A field that a release both reads and writes, such as a running total, is *carried over*: something
   must be writing it just before the release starts. List it only as written if the release starts
   it afresh. A step is one-way if an old release would come back to find such a field gone.
+- `watches` counts as `reads`, and also says that the release can't go on with the last values. A
+  field on both kinds of line is watched.
+- `cover` names programs that are listed above it. At least one of them must be *in service* before,
+  during and after every step, which means that it isn't out and its release isn't empty.
 - A comment fills its line. Indentation is optional.
 
 ## The route
-It has the smallest stops possible: the largest group is as small as it can be, then the next
-largest, and so on. Among those routes it has the fewest bridging releases, and then the fewest
-one-way steps. It never goes back to an older release.
+Only routes that keep every cover count. Of those, it has the smallest stops possible: the largest
+group is as small as it can be, then the next largest, and so on. Among those routes it has the
+fewest bridging releases, then the fewest one-way steps, and then the fewest pauses, summed over its
+steps. It never goes back to an older release.
+
+In a step, a program is *out* if it's replaced, or if it watches a field written by another that's
+out. One that's out but not replaced is *paused*: it goes down with the others, and starts again on
+the same release, after those that it watches. Pauses don't make a step a stop.
+
+```text
+1. [reversible] Replace meter 1.0 with 2.0.
+     Also pause main: it watches feeder.voltage (bytes 0-1, u16le, "bus voltage, tenths of a kV"), which meter writes.
+     Start meter, then main.
+     Left running on the last values written: backup.
+     To undo: stop them all, put the old releases back, and start meter, then main.
+```
 
 Each program in a stop has one "Why not" line. It gives a fault in the mixture that you'd get by
 replacing that program alone. If that mixture is safe, it names a field that the program hands over,
 and that would be lost before the release which carries it over had started.
 
 Let each new release write its fields before you go on. A reversible step can be undone while it's
-the latest, so undo steps in reverse order. While a writer is replaced, its readers go on with the
-last values.
+the latest, so undo steps in reverse order. While a writer is out, readers that don't watch it go on
+with the last values.
 
-Programs that need each other's new fields are started "at once", and the step lists the reads that
-have to wait. **This needs each of them to write before it makes those reads.** The file doesn't say
-whether a program can, so check that yourself.
+Programs that need each other's new fields, or watch each other, are started "at once", and the step
+lists the reads that have to wait. **This needs each of them to write before it makes those reads.**
+The file doesn't say whether a program can, so check that yourself.
 
 If both ends are safe but there's no route, the refusal lists each field that a wanted release
 carries over and that *can't be prepared*: nothing installed writes it, and every release that
 writes it also carries it over. If there's no such field, **the list only shows where to look.** It
 may then leave out programs that are stuck, and have fields that a bridge would prepare.
 
+If only the covers rule out every route, the refusal names the first that can't be kept along with
+those above it, and says where a best route that keeps those loses it.
+
 The search is exact and has no limit, so it can take exponential time and memory. Sites that need no
 stop are usually quick: 100 programs with 30,000 fields, or 500 with six releases each, took under a
 second. A few of 24 programs or more, with several bridges each, still take many seconds or longer.
 The hard case is a stop, even a small one, among linked programs that have several bridges. With 20
 such programs, that took from a fraction of a second to over a minute and 3 GB.
+
+With watches and covers, 3,600 drawn sites of a dozen linked programs with two or three releases
+each took under 2 s apiece. The hard case is many bridges that each watch different programs. With
+four such releases each, 2 of 540 sites took over 10 s. With five, 17 did, and some over a minute.
+Ten covered pairs that each need a bridge took over 20 s.
 
 ## What's proved, and what isn't
 **Checked on every run, by a proved check.** The search and the ordering of a group aren't proved.
@@ -105,18 +142,26 @@ one that failed. A route gets through only if:
 - before and after each step, each field that's read has a writer that agrees on its position, type
   and meaning, and no two programs write the same byte;
 - each field that's carried over had such a writer just before the step;
-- each step is marked reversible exactly if undoing it meets those last two conditions.
+- each step is marked reversible exactly if undoing it meets those last two conditions;
+- each cover has a program in service at first, and one in service all through each step.
 
 An order for starting a group, or for undoing that, gets through only if it has just the programs
-that the step replaces, and each new field's writer starts no later than its readers. A stop gets
-through only if a reason is found why each of its programs can't go alone.
+that are out, each new field's writer starts no later than its readers, and none starts before one
+that it watches. A stop gets through only if a reason is found why each of its programs can't go
+alone. A refusal for cover gets through only with a safe route that keeps the covers above the one
+that's named, and first loses that one where it says.
 
 **Proved:**
 - In such a mixture, no byte that's read is written as anything else. The same holds as a release
   starts, alone or in a group, and for the programs that are left running. In a group, that relies
   on you: programs that start "at once" mustn't read each other's new fields until they're written.
+- The programs that are found to be out are exactly those that are replaced, and those that watch
+  one of them through some chain of watches. Undoing a step takes out the same programs, so it keeps
+  every cover that the step keeps. Just those that are out but not replaced are given a reason to
+  pause, which is a field that they watch, and whose writer is out.
 - For programs that start at once, the reads that are found to have to wait are exactly their reads
-  of each other's new fields. None is of a field that its reader carries over.
+  of each other's new fields, and their watches of each other. None is of a field that its reader
+  carries over.
 - The programs that a step is found to replace are exactly those that change, and it's a stop
   exactly if there are several. Once the output is written, the exit code is 1 if the route has a
   stop, 0 if it has none, and 3 if it was refused. It's 2 for a mistake in the file, and 4 if the
@@ -129,24 +174,29 @@ through only if a reason is found why each of its programs can't go alone.
   carries over, and that would then have no writer.
 - If both ends are safe, and a wanted release carries over a field that can't be prepared, the site
   is refused for all such fields and no others. No safe route exists for such a site.
-- The programs that are found to be "Left running" are exactly those outside a stop that read a
-  field which one inside it wrote.
-- Every line of the file is read. Each field that a `reads` or `writes` line names is then in the
-  latest release, with the position, type and meaning that were stored for it in that layout. No
-  later line takes away a field, a release or a program, and the site has them all.
+- The programs that are found to be "Left running" are exactly those that aren't out, and read a
+  field written by one that is.
+- Every line of the file is read. Each field that a `reads`, `watches` or `writes` line names is
+  then in the latest release, with the position, type and meaning that were stored for it in that
+  layout. A watched field is also read. Each `cover` line adds a cover of as many programs as it
+  names. No later line takes away a field, a release, a program or a cover, and the site has them
+  all.
 - In a file that's accepted, no two fields that are read or written are in records whose names
   differ only in case, by Unicode's default rules.
 
 **Only tested,** on thousands of drawn sites, which have arrays and are written out as files,
 against a model that goes byte by byte and tries every combination:
-- that a route is found whenever there is one, and is the best;
+- that a route is found whenever there is one, and is the best. So it's only tested that a cover
+  which is refused can't be kept, and that the step named is on a best route;
+- which of several watched fields an "Also pause" line names;
 - that programs start at once only if they must;
 - the order of a refusal's fields, and that none is listed twice;
 - that `--pairs` lists just the right pairs, and the releases that can't run at all, with true
   reasons;
 - that a file reads back as the site that was written. The proofs don't cover which record a field
-  is in, the offsets, types and meanings in `field` lines, where a release begins, the short loop
-  that carries what was read from line to line, or that nothing extra is added;
+  is in, the offsets, types and meanings in `field` lines, where a release begins, which programs
+  a `cover` line names, the short loop that carries what was read from line to line, or that nothing
+  extra is added;
 - that a file is refused at the first `layout` whose record clashes in case, used or not, and that
   other names are accepted. The Turkish dotted and dotless i are only tried in a few examples;
 - the printed words. The proofs stop where findings are put into words, so a test follows the
@@ -160,9 +210,9 @@ the file tells the truth about the programs.
 | In src/ | Job |
 |-|-|
 | fields, sites, site_file | What a site is, and reading one |
-| safety, steps | The rules, and the proved check of a route |
+| safety, outages, steps, covers | The rules, and the proved check of a route |
 | catalog, pairs | Who uses which bytes, and the incompatible pairs |
-| constraints, presolve, board, moves, outlook, packing, search | The search |
+| constraints, watching, presolve, board, moves, outlook, foresight, packing, search | The search |
 | planner, stops, report, main | Joining those up, and the output |
 
 The tests share five helpers: samples draws sites, site_writer writes them as files, model and

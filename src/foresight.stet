@@ -61,9 +61,9 @@ fn make_way(watching: Watching, replaced: ProgramId, edit spans: [Span]) -> Int 
     out = sure_outages(watching, replaced, spans)
     cover = out.lost_cover(watching, spans) else return bridges
     to_blame = graph.reachable(cover.programs, program => out.causes_of(spans[program]))
-    bound = to_blame.filter(program => program != replaced and not spans[program].has_bridges)
-    if bound.is_empty() { return bridges }
-    for program in bound { spans[program].has_bridges = true }
+    confined = to_blame.filter(program => program != replaced and not spans[program].has_bridges)
+    if confined.is_empty() { return bridges }
+    for program in confined { spans[program].has_bridges = true }
     bridges += 1
   }
 }

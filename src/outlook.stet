@@ -62,6 +62,7 @@ fn Outlook.tolls_of(self, combination: [ReleaseId]) -> (List<Toll>, Int) {
     return (combination.filter_map(release => @tolls[release]), 0)
   }
 
+  // A program that pays anything may take any bridge, since that might also lower its toll.
   forecast = foresight.forecast(@watching, combination, release => @tolls[release] == Toll {})
   var tolls = List<Toll>()
   for position, release in combination {

@@ -145,10 +145,12 @@ pub fn Watching.is_riskier(self, incoming: ReleaseId, outgoing: ReleaseId) -> Bo
   @adds_link(incoming, outgoing) or @leaves_covers(incoming, outgoing)
 }
 
+// Whether it would take a cover's program out of service.
 pub fn Watching.leaves_covers(self, incoming: ReleaseId, outgoing: ReleaseId) -> Bool {
   @is_in_a_cover[@catalog.program_of[incoming]] and @is_empty(incoming) and not @is_empty(outgoing)
 }
 
+// Whether it would watch a release, or be watched by one, that `outgoing` isn't linked to.
 pub fn Watching.adds_link(self, incoming: ReleaseId, outgoing: ReleaseId) -> Bool {
   not @sources[outgoing].has_all(@sources[incoming])
     or not @watchers[outgoing].has_all(@watchers[incoming])
