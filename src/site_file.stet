@@ -166,11 +166,15 @@ spec fn latest_has(parser: Parser, keyword: Keyword, slot: Slot) -> Bool {
   parser.section is :program(name)
     and parser.programs.get(name) is some(draft)
     and draft.releases.last() is some(latest)
-    and match keyword {
-      :reads => has_slot(latest.reads, slot)
-      :watches => has_slot(latest.watches, slot) and has_slot(latest.reads, slot)
-      else => has_slot(latest.writes, slot)
-    }
+    and has_access(latest, keyword, slot)
+}
+
+spec fn has_access(release: Release, keyword: Keyword, slot: Slot) -> Bool {
+  match keyword {
+    :reads => has_slot(release.reads, slot)
+    :watches => has_slot(release.watches, slot) and has_slot(release.reads, slot)
+    else => has_slot(release.writes, slot)
+  }
 }
 
 fn Parser.begin_layout(edit self, name: LayoutName) {
@@ -286,8 +290,11 @@ fn Parser.add_accesses(edit self, keyword: Keyword, accessed: [Field]) {
   :program(program) = @section else fail misplaced
   edit release = @programs[program].releases.last() else fail misplaced
   spec at_first = release
-  for field in accessed {
+  for done, field in accessed {
     invariant grows_into(at_first, release)
+
+    // Spelling this out keeps the proof quick.
+    invariant every added in accessed[..done] { has_access(release, keyword, added.slot) }
 
     if keyword is :reads {
       release.add_read(field)
