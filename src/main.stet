@@ -1,4 +1,4 @@
-// upgrade-order [--pairs] [FILE]
+// upgrade-order [--pairs] [--early] [FILE]
 import cli
 import io
 import system
@@ -14,6 +14,7 @@ import ./steps { replaces_several }
 data Options {
   file: cli.FileOrDash?,  // the site file, or else standard input
   pairs: Bool,            // list the releases that can't run together, in place of a route
+  early: Bool,            // say which steps of the route can be done earlier
 }
 
 Options is cli.Cli { file as "FILE" }
@@ -29,7 +30,7 @@ table Exit    | code: u8 {
 fn answer(site: Site, options: Options) -> (Exit, Text) {
   // The route that's described is the one that was checked, and the exit code goes with it.
   claim if not options.pairs and planner.plan(site) returns route {
-    result.1 == report.describe_route(site, route)
+    result.1 == report.describe_route(site, route, options.early)
       and result.0.code == if any step in route { replaces_several(step) } { 1 } else { 0 }
   }
 
@@ -47,7 +48,7 @@ fn answer(site: Site, options: Options) -> (Exit, Text) {
   }
 
   exit: Exit = if route.any(step => step.is_stop()) { :must_stop } else { :done }
-  (exit, report.describe_route(site, route))
+  (exit, report.describe_route(site, route, options.early))
 }
 
 fn complain(exit: Exit, message: Str) -> u8 {

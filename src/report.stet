@@ -1,5 +1,6 @@
 // Puts the program's findings into words.
 import ./covers { Loss }
+import ./early
 import ./outages
 import ./pairs { Conflict }
 import ./planner { NoRoute }
@@ -10,7 +11,7 @@ import ./stops
 
 const indent = "     "
 
-pub fn describe_route(site: Site, route: [Step]) -> Text {
+pub fn describe_route(site: Site, route: [Step], shows_early: Bool) -> Text {
   if route.is_empty() {
     return "Nothing to do: what's wanted is installed, and it's safe.\n"
   }
@@ -23,11 +24,13 @@ pub fn describe_route(site: Site, route: [Step]) -> Text {
 
   var text = "The upgrade takes {route.size.with_noun("step", "steps")}, {manner}.\n\n"
   wanted = site.wanted()
+  places: List<Int> = if shows_early { early.earliest_places(route) } else { [] }
   for index, step in route {
     mark = if step.is_reversible { "reversible" } else { "one-way" }
     (heading, details) = describe_step(step, wanted)
     text.add("{index + 1}. [{mark}] {heading}\n")
     for line in details + undo_lines(step) { text.add("{indent}{line}\n") }
+    if shows_early and places[index] < index { text.add("{indent}{early_line(places[index])}\n") }
   }
 
   text
@@ -89,6 +92,11 @@ fn undo_lines(step: Step) -> List<Text> {
       "No way back: {carries_over(Access { release, field })}, which is no longer written."
     })
   })
+}
+
+fn early_line(place: Int) -> Text {
+  when = if place == 0 { "from the start" } else { "after step {place}" }
+  "Can be done earlier, at any point {when}."
 }
 
 fn start_lines(opening: Str, step: Step) -> List<Text> {
