@@ -1,5 +1,5 @@
 // Reads what the program printed about a site, and expects it to be the whole truth and no more.
-import ./model { Price }
+import ./model { Change, Price }
 import ./sites { Mixture, Program, Release, Site }
 import ./wording
 
@@ -137,18 +137,11 @@ fn expect_best_route(site: Site, exit_code: Int, printed: Str) {
     return
   }
 
-  var blocks = List<List<Str>>()
-  for line in listing.lines() {
-    if not line.starts_with(" ") { blocks.push([]) }
-    blocks[blocks.size - 1].push(line)
-  }
-
+  blocks = blocks_of(listing)
   var before = site.programs.map(program => program.releases[0]), price = Price {}
   for index, lines in blocks {
     after = mixture_after(site, before, lines)
-    expect model.is_safe(after) and after.all(release => model.can_start(release, before))
-    expect site.covers.all(cover => model.keeps(cover, before, after))
-    expect_pieces(lines, step_lines(site, index + 1, before, after, lines))
+    expect_right_step(site, index + 1, before, after, lines)
     price = price.with_step(before, after)
     before = after
   }
@@ -164,6 +157,56 @@ fn expect_best_route(site: Site, exit_code: Int, printed: Str) {
 
   expect exit_code == code
   expect summary == "The upgrade takes {blocks.size.with_noun("step", "steps")}, {manner}."
+}
+
+// Returns the lines of each step.
+fn blocks_of(listing: Str) -> List<List<Str>> {
+  var blocks = List<List<Str>>()
+  for line in listing.lines() {
+    if not line.starts_with(" ") { blocks.push([]) }
+    blocks[blocks.size - 1].push(line)
+  }
+
+  blocks
+}
+
+fn expect_right_step(site: Site, number: Int, before: Mixture, after: Mixture, lines: [Str]) {
+  expect model.is_safe(after) and after.all(release => model.can_start(release, before))
+  expect site.covers.all(cover => model.keeps(cover, before, after))
+  expect_pieces(lines, step_lines(site, number, before, after, lines))
+}
+
+// `plain` is what's printed without --early. Wherever a line lets its step go, every step has to be
+// safe, and all that's printed of it has to stay true, from its mark to its pauses.
+pub fn expect_right_early_lines(site: Site, plain: Str, printed: Str) {
+  if not plain.starts_with("The upgrade takes") {
+    expect printed == plain
+    return
+  }
+
+  [summary, listing] = plain.split_text("\n\n") else panic("a route has two parts")
+  blocks = blocks_of(listing)
+  var route = List<Change>(), expected = "{summary}\n\n"
+  for lines in blocks {
+    before = route.last()?.after else site.programs.map(program => program.releases[0])
+    route.push(Change { before, after: mixture_after(site, before, lines) })
+  }
+
+  for from, lines in blocks {
+    for line in lines { expected.add("{line}\n") }
+    earliest = model.earliest_place(route, from)
+    if earliest == from { continue }
+    when = if earliest == 0 { "from the start" } else { "after step {earliest}" }
+    expected.add("     Can be done earlier, at any point {when}.\n")
+
+    for place in earliest..from {
+      for index, change in model.brought_forward(route, from, place) {
+        expect_right_step(site, index + 1, change.before, change.after, blocks[index])
+      }
+    }
+  }
+
+  expect printed == expected
 }
 
 // Does what the lines say to, if that's to replace a running release with a newer one.

@@ -1391,3 +1391,38 @@ test "--early changes nothing in --pairs" with scenarios {
     """
   expect_run("--early --pairs site", three_readers, CommandResult { stdout: expected })
 }
+
+test "--early changes nothing if there's nothing to do" with scenarios {
+  expect_run("--early site", "program meter\nrelease 1", CommandResult {
+    stdout: "Nothing to do: what's wanted is installed, and it's safe.\n",
+  })
+}
+
+// Returns what --early prints for the site, once that has been audited.
+fn audited_early_answer(site: Site, style: Int) -> Text {
+  text = site_writer.text_of(site, style)
+  (code, plain) = answer_to(text, wants_pairs: false)
+  (early_code, printed) = answer_to(text, wants_pairs: false, wants_early: true)
+  expect early_code == code
+  audit.expect_right_early_lines(site, plain, printed)
+  printed
+}
+
+test "--early only adds its lines, and each move that they allow leaves every step as it was" {
+  set_time_limit(120s)
+  var unseen: List<Text> = [
+    "any point from the start",
+    "any point after step 2",
+    "Stop together",
+    "one-way",
+    "Also pause",
+  ]
+  for seed in 0..1000 {
+    for site in [samples.careless_site(seed), samples.watching_site(seed)] {
+      printed = audited_early_answer(site, seed)
+      if printed.contains("earlier") { unseen.retain(phrase => not printed.contains(phrase)) }
+    }
+  }
+
+  expect unseen == []
+}

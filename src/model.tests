@@ -172,3 +172,54 @@ fn subsets(items: [Int]) -> List<List<Int>> {
   for item in items { found += found.map(subset => subset + [item]) }
   found
 }
+
+// A step, as the mixtures on either side of it.
+pub data Change { before: Mixture, after: Mixture }
+
+pub fn are_tied(one: Change, other: Change) -> Bool {
+  distances(one.before, one.after).any((id, _) => distances(other.before, other.after).has(id))
+    or writes_what_is_used(releases_out(one), releases_out(other))
+    or writes_what_is_used(releases_out(other), releases_out(one))
+}
+
+fn releases_out(change: Change) -> Mixture {
+  out = distances(change.before, change.after).keys()
+  out.map(id => change.before[id]) + out.map(id => change.after[id])
+}
+
+fn writes_what_is_used(writers: Mixture, users: Mixture) -> Bool {
+  used = users.flat_map(user => (user.reads + user.watches + user.writes).map(field => field.slot))
+  bytes_of(written(writers)).has_any(bytes_of(used))
+}
+
+fn bytes_of(slots: [Slot]) -> Set<(Text, Int)> {
+  Set.of(slots.flat_map(slot => {
+    List.filled_by(slot.count * slot.scalar.size, at => (slot.record, slot.offset + at))
+  }))
+}
+
+// Makes the route's replacements with one of them moved to an earlier place. Returns what each of
+// the route's steps then changes, by its old position.
+pub fn brought_forward(route: [Change], from: Int, to: Int) -> List<Change> {
+  var order = List.filled_by(route.size, position => position)
+  order.insert(to, order.remove(from))
+
+  var changes = copy route, mixture = route[0].before
+  for position in order {
+    before = mixture
+    for id, incoming in route[position].after {
+      if incoming != route[position].before[id] { mixture[id] = incoming }
+    }
+
+    changes[position] = Change { before, after: mixture }
+  }
+
+  changes
+}
+
+// Returns how many steps have to stay ahead of this one.
+pub fn earliest_place(route: [Change], from: Int) -> Int {
+  var place = from
+  while place > 0 and not are_tied(route[place - 1], route[from]) { place -= 1 }
+  place
+}
