@@ -194,7 +194,7 @@ pub fn expect_right_early_lines(site: Site, plain: Str, printed: Str) {
 
   for from, lines in blocks {
     for line in lines { expected.add("{line}\n") }
-    earliest = model.earliest_place(route, from)
+    earliest = model.earliest_place(site, route, from)
     if earliest == from { continue }
     when = if earliest == 0 { "from the start" } else { "after step {earliest}" }
     expected.add("     Can be done earlier, at any point {when}.\n")

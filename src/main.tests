@@ -1426,3 +1426,61 @@ test "--early only adds its lines, and each move that they allow leaves every st
 
   expect unseen == []
 }
+
+// A site whose meter stays as it is. Each relay is given as its name and its two releases.
+fn relays(histories: [(Str, Str, Str)], covers: Str) -> Text {
+  var text = "{layouts}\nprogram meter\nrelease 1\nwrites feeder v1 voltage\n"
+  for (name, installed, wanted) in histories {
+    text.add("program {name}\n")
+    for version in [installed, wanted] {
+      text.add("release {version}\n")
+      if version != "absent" { text.add("reads feeder v1 voltage\n") }
+    }
+  }
+
+  text + covers
+}
+
+test "a relay can't be retired ahead of the one that takes over its cover" with scenarios {
+  histories = [("new", "absent", "1"), ("main", "5", "absent"), ("old", "9", "absent")]
+  steps = """
+    The upgrade takes 3 steps, one program at a time.
+
+    1. [reversible] Replace new absent with 1.
+    2. [reversible] Replace main 5 with absent.
+    3. [reversible] Replace old 9 with absent.
+         Can be done earlier, at any point
+    """
+  (cover, when) = each(
+    ("cover old new", "after step 1"),
+    ("cover old new meter", "from the start"),
+    ("", "from the start"),
+  )
+  expect_run("--early site", relays(histories, "cover main new\n{cover}"), CommandResult {
+    stdout: "{steps} {when}.\n",
+  })
+}
+
+test "a covered relay can't be replaced before its backup is in, or retired before that's replaced"
+    with scenarios {
+  histories = [("backup", "absent", "1"), ("main", "5", "6")]
+  others = [("backup", "1", "2"), ("main", "5", "absent")]
+  with_site("", () => {
+    printed = run_command("--early", input: relays(each(histories, others), "cover main backup"))
+    expect printed.stdout.contains("2. [reversible] Replace main 5")
+    expect not printed.stdout.contains("earlier")
+  })
+}
+
+test "a move that --early allows never loses a cover, and covers rule out no others" {
+  set_time_limit(120s)
+  var unseen: List<Text> = ["any point from the start", "any point after step 2", "Also pause"]
+  for seed in 0..1000 {
+    for site in [samples.covered_site(seed), samples.relay_site(seed)] {
+      printed = audited_early_answer(site, seed)
+      if printed.contains("earlier") { unseen.retain(phrase => not printed.contains(phrase)) }
+    }
+  }
+
+  expect unseen == []
+}

@@ -176,7 +176,7 @@ fn subsets(items: [Int]) -> List<List<Int>> {
 // A step, as the mixtures on either side of it.
 pub data Change { before: Mixture, after: Mixture }
 
-pub fn are_tied(one: Change, other: Change) -> Bool {
+fn are_tied(one: Change, other: Change) -> Bool {
   distances(one.before, one.after).any((id, _) => distances(other.before, other.after).has(id))
     or writes_what_is_used(releases_out(one), releases_out(other))
     or writes_what_is_used(releases_out(other), releases_out(one))
@@ -218,8 +218,16 @@ pub fn brought_forward(route: [Change], from: Int, to: Int) -> List<Change> {
 }
 
 // Returns how many steps have to stay ahead of this one.
-pub fn earliest_place(route: [Change], from: Int) -> Int {
+pub fn earliest_place(site: Site, route: [Change], from: Int) -> Int {
   var place = from
-  while place > 0 and not are_tied(route[place - 1], route[from]) { place -= 1 }
+  while place > 0 and not are_tied(route[place - 1], route[from]) {
+    moved = brought_forward(route, from, place - 1)
+    if not site.covers.all(cover => moved.all(step => keeps(cover, step.before, step.after))) {
+      break
+    }
+
+    place -= 1
+  }
+
   place
 }

@@ -24,7 +24,7 @@ pub fn describe_route(site: Site, route: [Step], shows_early: Bool) -> Text {
 
   var text = "The upgrade takes {route.size.with_noun("step", "steps")}, {manner}.\n\n"
   wanted = site.wanted()
-  places: List<Int> = if shows_early { early.earliest_places(route) } else { [] }
+  places: List<Int> = if shows_early { early.earliest_places(site, route) } else { [] }
   for index, step in route {
     mark = if step.is_reversible { "reversible" } else { "one-way" }
     (heading, details) = describe_step(step, wanted)

@@ -54,6 +54,28 @@ fn watching_some(edit rng: Rng, site: Site, chance: F64) -> Site {
 pub fn covered_site(seed: Int) -> Site {
   var rng = random.new(seed)
   programs = watching_site(rng.below(1 << 32)).programs
+  with_covers(edit rng, programs)
+}
+
+// Relays are installed and retired under covers. They only read, so their steps are seldom tied.
+pub fn relay_site(seed: Int) -> Site {
+  var rng = random.new(seed)
+  meter = migrating(0, ["1/1", "1/2"][..rng.between(1, 2)])
+  relays = List.filled_by(rng.between(2, 5), position => {
+    name = "program{position + 1}"
+    releases = List.filled_by(rng.between(2, 3), version => {
+      var release = Release.new(name, "{version}")
+      if rng.chance(0.6) { release.add_read(reading_of(0, '1')) }
+      with_watches(edit rng, release, 0.3)
+    })
+
+    Program { name, releases }
+  })
+
+  with_covers(edit rng, [meter] + relays)
+}
+
+fn with_covers(edit rng: Rng, programs: [Program]) -> Site {
   covers = List.filled_by(rng.between(1, 3), _ => {
     var members = List.filled_by(programs.size, id => id)
     rng.shuffle(edit members)
