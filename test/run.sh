@@ -118,3 +118,37 @@ grep -qF 'records r999 and R999 differ only in case' err
 
 expect_exit 2 missing.site
 grep -qF 'no such file or folder' err
+
+# Checks that --early adds $2 lines to the route for the site $1, and changes nothing else.
+expect_early() {
+  expect_exit 0 "$1"
+  mv out plain
+  expect_exit 0 --early "$1"
+  expect_lines "$2" 'Can be done earlier'
+  grep -vF 'Can be done earlier' out | cmp - plain
+}
+
+# Prints a site of 500 programs that each write $1 fields of one record, in among the others'. No
+# two of its steps are tied, so each has to be compared with all that come before it.
+interleaved() {
+  awk -v fields="$1" 'BEGIN {
+    for (f = 0; f < fields; f++) names = names " f" f
+    for (p = 0; p < 500; p++) {
+      print "layout bus", p
+      for (f = 0; f < fields; f++) print "field f" f, 500 * f + p, "u8 reading"
+      print "program p" p
+      for (v = 1; v <= 2; v++) print "release", v "\nwrites bus", p, names
+      if (p > 0) print "cover p" p - 1, "p" p
+    }
+  }'
+}
+
+interleaved 20 > interleaved.site
+expect_early interleaved.site 499
+expect_lines 499 'at any point from the start.'
+
+# Each meter's first step is free, and its second only has to follow the display's.
+meters 250 20 250 > long.site
+expect_early long.site 498
+expect_lines 249 'at any point after step 251.'
+expect_early watched.site 0
