@@ -53,7 +53,7 @@ pub spec fn share_a_byte(a: Slot, b: Slot) -> Bool {
   a.record == b.record and any byte: Int { covers(a, byte) and covers(b, byte) }
 }
 
-spec fn covers(slot: Slot, byte: Int) -> Bool {
+pub spec fn covers(slot: Slot, byte: Int) -> Bool {
   slot.offset <= byte < slot.offset + slot.count * slot.scalar.size
 }
 
