@@ -16,10 +16,14 @@ pub spec fn holds_in(mixture: Mixture, cover: Cover) -> Bool {
 
 // Whether the same program is in service before, during and after the step.
 pub spec fn holds_through(step: Step, cover: Cover) -> Bool {
+  holds_between(step.before, step.after, cover)
+}
+
+pub spec fn holds_between(before: Mixture, after: Mixture, cover: Cover) -> Bool {
   any program in cover.programs {
-    is_running(step.before, program)
-      and is_running(step.after, program)
-      and not is_out(step.before, step.after, program)
+    is_running(before, program)
+      and is_running(after, program)
+      and not is_out(before, after, program)
   }
 }
 

@@ -1,17 +1,19 @@
 // Puts the program's findings into words.
-import ./covers { Loss }
+import ./covers { Loss, keeps }
 import ./early
 import ./outages
 import ./pairs { Conflict }
 import ./planner { NoRoute }
 import ./safety { Access, Hazard }
 import ./sites { Cover, Mixture, Site }
-import ./steps { Step }
+import ./steps { Step, is_route }
 import ./stops
 
 const indent = "     "
 
 pub fn describe_route(site: Site, route: [Step], shows_early: Bool) -> Text {
+  proved require is_route(site, route), every cover in site.covers { keeps(site, route, cover) }
+
   if route.is_empty() {
     return "Nothing to do: what's wanted is installed, and it's safe.\n"
   }

@@ -17,7 +17,7 @@ pub type Step {
   claim @is_reversible == is_safe_change(@after, @before)
   claim every program: Int { @out.has(program) == is_out(@before, @after, program) }
 
-spec fn is_safe_change(before: Mixture, after: Mixture) -> Bool {
+pub spec fn is_safe_change(before: Mixture, after: Mixture) -> Bool {
   is_safe(before) and is_safe(after) and can_follow(before, after)
 }
 
