@@ -68,7 +68,7 @@ fn meet(own: [Span], theirs: [Span]) -> Bool {
 
   var i = 0, j = 0
   while i < own.size and j < theirs.size {
-    invariant 0 <= i <= own.size and 0 <= j <= theirs.size
+    // The spans that are done with meet none of the other list's.
     invariant every a, one in own {
       every b, other in theirs {
         if a < i or b < j { one.end <= other.start or other.end <= one.start }

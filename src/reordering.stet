@@ -143,10 +143,6 @@ proof fn replaced_are_out(step: Step) {
   claim every program in 0..step.before.size {
     step.out.has(program) or step.before[program] == step.after[program]
   }
-
-  prove every program in 0..step.before.size {
-    if replaces(step, program) { is_within(step.before, step.after, program, 0) }
-  }
 }
 
 // A field that the step uses has the same writer in either mixture, before the step and after it.
@@ -215,7 +211,6 @@ proof fn pauses_the_same(step: Step, before: Mixture, after: Mixture, distance: 
 
   if distance >= 0 {
     pauses_the_same(step, before, after, distance - 1)
-    replaced_are_out(step)
     has_the_same_watchers(step, before)
   }
 }

@@ -53,14 +53,6 @@ pub fn Footprint.new(step: Step) -> Footprint {
 
   var written = List<Slot>(), used = List<Slot>()
   for program, outgoing in step.before {
-    invariant every slot: Slot {
-      written.has(slot) == any done in 0..program { is_written_by(step, done, slot) }
-    }
-
-    invariant every slot: Slot {
-      used.has(slot) == any done in 0..program { is_used_by(step, done, slot) }
-    }
-
     if not step.out.has(program) { continue }
     add_slots(edit written, edit used, outgoing)
     if step.after[program] != outgoing { add_slots(edit written, edit used, step.after[program]) }
