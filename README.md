@@ -7,6 +7,7 @@ frozen values, and keeps main and backup protection from being out together.
 
     stet build -o tmp/upgrade-order
     tmp/upgrade-order examples/substation.site           # prints the route below
+    tmp/upgrade-order --early examples/substation.site   # adds which steps can be done earlier
     tmp/upgrade-order --pairs examples/substation.site   # lists incompatible releases
 
 ```text
@@ -133,6 +134,37 @@ each took under 2 s apiece. The hard case is many bridges that each watch differ
 four such releases each, 2 of 540 sites took over 10 s. With five, 17 did, and some over a minute.
 Ten covered pairs that each need a bridge took over 20 s.
 
+## Doing a step earlier
+If a step is held up, `--early` says which later ones you could do meanwhile. It prints the same
+route, and ends each step that can be brought forward with one more line.
+
+```text
+1. [reversible] Replace meter 1.0 with 1.5, a bridging release.
+2. [reversible] Replace display 3 with 4.
+3. [reversible] Replace logger 1 with 2.
+     Can be done earlier, at any point after step 1.
+4. [reversible] Replace clock 1 with 2.
+     Can be done earlier, at any point from the start.
+```
+
+**Each line is about moving that one step, with the others kept in their order.** Two moves that are
+each allowed may lose a cover if you make both.
+
+Two steps are *tied* if some program is out in both, or if one that's out in either writes a byte
+which one that's out in the other reads, watches or writes. That counts their releases both before
+and after the step, and goes by a record's bytes, whatever the layout. Just reading the same bytes
+doesn't tie two steps. The line names the latest earlier step that this one is tied to, and is left
+out if that's the one just before.
+
+Nor does a line let a step go where a cover would be lost. So an old relay can't be retired ahead of
+the new one that takes over its cover, though the two steps may not be tied. The line then names the
+step that this one can't go ahead of, or is left out in the same way.
+
+`--early` changes nothing in a refusal, in "Nothing to do" or in `--pairs`. On routes of 500 steps
+with up to 100,000 fields, it added about a second at most. Planning and checking a route that long
+can take more, with or without it: 2 s with 10,000 fields in one record, and 15 to 19 s with
+50,000.
+
 ## What's proved, and what isn't
 **Checked on every run, by a proved check.** The search and the ordering of a group aren't proved.
 Their answers are checked before anything is printed, and the program would panic rather than print
@@ -176,6 +208,10 @@ that's named, and first loses that one where it says.
   is refused for all such fields and no others. No safe route exists for such a site.
 - The programs that are found to be "Left running" are exactly those that aren't out, and read a
   field written by one that is.
+- Wherever a step is found to be able to go, moving it there leaves every step safe, with the same
+  releases replaced, the same programs out and the same mark, and every cover kept. It passes no
+  step that it's tied to, and is only held back by one that it is, or by a cover that would be lost.
+  The route and the exit code don't depend on `--early`.
 - Every line of the file is read. Each field that a `reads`, `watches` or `writes` line names is
   then in the latest release, with the position, type and meaning that were stored for it in that
   layout. A watched field is also read. Each `cover` line adds a cover of as many programs as it
@@ -190,6 +226,8 @@ against a model that goes byte by byte and tries every combination:
   which is refused can't be kept, and that the step named is on a best route;
 - which of several watched fields an "Also pause" line names;
 - that programs start at once only if they must;
+- that `--early` only adds its lines to the text, that they name the steps that were found, and that
+  all else which is printed of each step stays true after a move;
 - the order of a refusal's fields, and that none is listed twice;
 - that `--pairs` lists just the right pairs, and the releases that can't run at all, with true
   reasons;
@@ -213,6 +251,7 @@ the file tells the truth about the programs.
 | safety, outages, steps, covers | The rules, and the proved check of a route |
 | catalog, pairs | Who uses which bytes, and the incompatible pairs |
 | constraints, watching, presolve, board, moves, outlook, foresight, packing, search | The search |
+| byte_sets, ties, early, reordering | Which steps can be done earlier, and the proof that it's safe |
 | planner, stops, report, main | Joining those up, and the output |
 
 The tests share five helpers: samples draws sites, site_writer writes them as files, model and
