@@ -183,42 +183,42 @@ that it watches. A stop gets through only if a reason is found why each of its p
 alone. A refusal for cover gets through only with a safe route that keeps the covers above the one
 that's named, and first loses that one where it says.
 
-**Proved:**
-- In such a mixture, no byte that's read is written as anything else. The same holds as a release
-  starts, alone or in a group, and for the programs that are left running. In a group, that relies
-  on you: programs that start "at once" mustn't read each other's new fields until they're written.
-- The programs that are found to be out are exactly those that are replaced, and those that watch
-  one of them through some chain of watches. Undoing a step takes out the same programs, so it keeps
-  every cover that the step keeps. Just those that are out but not replaced are given a reason to
-  pause, which is a field that they watch, and whose writer is out.
-- For programs that start at once, the reads that are found to have to wait are exactly their reads
-  of each other's new fields, and their watches of each other. None is of a field that its reader
-  carries over.
-- The programs that a step is found to replace are exactly those that change, and it's a stop
-  exactly if there are several. Once the output is written, the exit code is 1 if the route has a
-  stop, 0 if it has none, and 3 if it was refused. It's 2 for a mistake in the file, and 4 if the
-  write fails.
-- An unsafe installed or wanted mixture is always refused, with a reason for each program at fault
-  in the first of them that's unsafe. Each reason that's found for a refusal, for "Why not" or for
-  "No way back" is true of the fields.
-- The "Why not" that's found is a fault in the mixture exactly if replacing that program alone would
-  give an unsafe one. Otherwise it names the first field that one of the stop's new releases
-  carries over, and that would then have no writer.
+**Proved.** These are about what the program finds. That it prints those findings correctly is only
+tested.
+- On a route that gets through, no byte that's read is written as anything else, even as a release
+  starts. In a group, that relies on you: programs that start "at once" mustn't read each other's
+  new fields until they're written.
+- A program is out exactly if it's replaced, or watches one that is through some chain of watches.
+  Undoing a step takes out the same programs, so it keeps every cover that the step keeps.
+- A program is paused exactly if it's out but not replaced. The reason is a field that it watches,
+  and whose writer is out.
+- Programs that start at once have to wait for just their reads of each other's new fields, and
+  their watches of each other. None has to wait for a field that it carries over.
+- The programs "Left running" are exactly those that aren't out, and read a field written by one
+  that is. They're only listed if several programs are out.
+- A step replaces exactly the programs that change, and it's a stop exactly if there are several.
+- Without `--pairs`, the exit code is 1 if the route has a stop, 0 if it has none, and 3 if it's
+  refused. It's 2 if a mistake is found in the file, and 4 if the output can't be written.
+- If what's installed is unsafe, the site is refused, with a reason for each program at fault.
+  Otherwise the same goes for what's wanted.
 - If both ends are safe, and a wanted release carries over a field that can't be prepared, the site
   is refused for all such fields and no others. No safe route exists for such a site.
-- The programs that are found to be "Left running" are exactly those that aren't out, and read a
-  field written by one that is.
-- Wherever a step is found to be able to go, moving it there leaves every step safe, with the same
-  releases replaced, the same programs out and the same mark, and every cover kept. It passes no
-  step that it's tied to, and is only held back by one that it is, or by a cover that would be lost.
-  The route and the exit code don't depend on `--early`.
-- Every line of the file is read. Each field that a `reads`, `watches` or `writes` line names is
-  then in the latest release, with the position, type and meaning that were stored for it in that
-  layout. A watched field is also read. Each `cover` line adds a cover of as many programs as it
-  names. No later line takes away a field, a release, a program or a cover, and the site has them
-  all.
+- Each reason for a refusal, for "Why not" or for "No way back" is true of the fields.
+- "Why not" gives a fault in the mixture exactly if replacing that program alone would leave an
+  unsafe one. Otherwise it names the first field that one of the stop's new releases carries over,
+  and that would then have no writer.
+- If you move **one** step as `--early` allows, every step stays safe, replaces the same releases,
+  takes out the same programs, and keeps its mark and every cover. That isn't so of two moves, which
+  may lose a cover.
+- `--early` never lets a step pass one that it's tied to. It only holds a step back for a tie, or
+  for a cover that would be lost. The route that's chosen and the exit code don't depend on it.
+- Every line of the file is read, and no later line takes away what an earlier one gave. Each field
+  that a `reads`, `watches` or `writes` line names ends up in the latest release, as it was stored
+  for that layout. A watched field is also read. Each `cover` line adds a cover of as many programs
+  as it names. The rest of reading the file is only tested.
 - In a file that's accepted, no two fields that are read or written are in records whose names
-  differ only in case, by Unicode's default rules.
+  differ only in case, by Unicode's default rules. The Turkish rules aren't proved, and a name that
+  needs both gets through: `FİDER_IO` and `fider_io` are taken as separate records.
 
 **Only tested,** on thousands of drawn sites, which have arrays and are written out as files,
 against a model that goes byte by byte and tries every combination:
@@ -232,13 +232,12 @@ against a model that goes byte by byte and tries every combination:
 - that `--pairs` lists just the right pairs, and the releases that can't run at all, with true
   reasons;
 - that a file reads back as the site that was written. The proofs don't cover which record a field
-  is in, the offsets, types and meanings in `field` lines, where a release begins, which programs
-  a `cover` line names, the short loop that carries what was read from line to line, or that nothing
-  extra is added;
+  is in, the offsets, types and meanings in `field` lines, how many bytes each type takes, where a
+  program or a release begins, which programs a `cover` line names, the short loop that carries what
+  was read from line to line, or that nothing extra is added;
 - that a file is refused at the first `layout` whose record clashes in case, used or not, and that
   other names are accepted. The Turkish dotted and dotless i are only tried in a few examples;
-- the printed words. The proofs stop where findings are put into words, so a test follows the
-  printed route and checks each line of it, or of the refusal.
+- the printed words. A test follows the printed route and checks each line of it, or of the refusal.
 
 The model only goes up to six programs. Larger sites are only tried in a few shapes whose best route
 is known, and the command line and the messages for bad input on fixed examples. Nothing checks that
