@@ -108,3 +108,130 @@ each, and 194 s with 400, or 179 s without `--early`. README.md admits the small
 - **A step can say "Start p, q at once" though only p is replaced,** if they then watch each other.
   Neither can start unless it writes before it reads, which the file can't say. The step does list
   the reads that have to wait.
+
+## 2027-01-09, a second review, of commit 8384faa
+The code is as it was for the review above, so its bugs and gaps stand, and aren't repeated here.
+
+### What was tried
+- 276,000 drawn sites of 2 to 6 programs with up to eight releases each, against a new model that
+  goes byte by byte. They had arrays, fields that partly overlap, empty bridges, and changes that a
+  later release takes back. It checked `--pairs`, the refusals, the route's cost, the Start and To undo
+  orders, the reads that have to wait, and each "Also pause", "Left running", "Why not" and "No way
+  back" line. All agreed. It didn't check `--early`.
+- What becomes of a running total along a whole route, which the rules only judge a step at a time.
+- Timing, with and without `--pairs`, on 23 regular shapes: totals that change hands, long histories,
+  relays that are retired, stops of up to 1,001 programs, and refusals among many healthy bays. Also
+  600 drawn sites of a dozen programs with five releases, watches and covers, of which none took 10 s.
+- One name typed in two ways, on different kinds of line. Odd command lines, closed input and output,
+  and a file that's a link, a pipe or a folder, or whose name isn't UTF-8.
+
+### Bugs, worst first
+**1. The route wipes a running total without a word, though an equally good route keeps it.** The
+meter carries its energy over in every release but 1.5, which starts it afresh:
+
+    layout energy 1
+      field total 0 u32le kWh
+    layout feeder 1
+      field volts 0 u8 volts
+    layout feeder 2
+      field volts 8 u8 volts
+    program meter
+      release 1
+        reads energy 1 total
+        writes energy 1 total
+        writes feeder 1 volts
+      release 1.4
+        reads energy 1 total
+        writes energy 1 total
+        writes feeder 1 volts
+        writes feeder 2 volts
+      release 1.5
+        writes energy 1 total
+        writes feeder 1 volts
+        writes feeder 2 volts
+      release 2
+        reads energy 1 total
+        writes energy 1 total
+        writes feeder 2 volts
+    program display
+      release 1
+        reads feeder 1 volts
+      release 2
+        reads feeder 2 volts
+
+It should bridge by 1.4, which costs the same by each of README.md's measures, or at least say that
+the total is lost. Both the installed and the wanted meter carry it over, and an earlier ticket
+counted it a fault that an engineer could lose a total unwarned. But the program prints
+"1. [reversible] Replace meter 1 with 1.5, a bridging release.", with no line below it, and exits 0.
+Release 2 then carries over a total that began again at step 1, and undoing doesn't bring the old one
+back. No written rule forbids this choice. It's listed as a bug because data is lost for nothing.
+
+**2. Minutes and gigabytes for a route of one step, with no bridge, watch or cover.** A central meter
+is retired, and each of `n` bays takes over its own total:
+
+    awk -v n=22 'BEGIN {
+      print "layout totals 1"
+      for (i = 0; i < n; i++) { print "field e" i, 4 * i, "u32le kWh"; all = all " e" i }
+      print "program central\nrelease 1\nreads totals 1" all "\nwrites totals 1" all "\nrelease absent"
+      for (i = 0; i < n; i++)
+        print "program bay" i "\nrelease absent\nrelease 1\nreads totals 1 e" i "\nwrites totals 1 e" i
+    }' | tmp/main
+
+It should take seconds at most, since the only route is to stop them all together. This took 3 s with
+18 bays, 19 s with 20, 115 s and 1.5 GB with 22, and 252 s and 3.1 GB with 23. The opposite job, in
+which 30 bays hand their totals to one program, takes under 0.1 s.
+
+**3. Minutes and 11 GB to replace each bay's meter, if they all read one clock.** Each old meter hands
+its total to a new one, and only the clock has a bridge:
+
+    awk -v n=18 'BEGIN {
+      print "layout g 1\nfield t 0 u8 time\nlayout g 2\nfield t 8 u8 time"
+      print "program clock\nrelease 1\nwrites g 1 t\nrelease 2\nwrites g 1 t\nwrites g 2 t"
+      print "release 3\nwrites g 2 t"
+      for (i = 0; i < n; i++) {
+        total = "reads bay" i " 1 e\nwrites bay" i " 1 e"
+        print "layout bay" i, 1 "\nfield e 0 u32le kWh"
+        print "program old" i "\nrelease 1\nreads g 1 t\n" total "\nrelease absent"
+        print "program new" i "\nrelease absent\nrelease 1\nreads g 2 t\n" total
+      }
+    }' | tmp/main
+
+It should take seconds at most. The route is the clock's bridge, a stop of two for each bay in any
+order, and the clock's last release. This took 13 s and 1.1 GB with 18 bays, 77 s and 5.2 GB with 20,
+and 179 s and 11 GB with 21, so **try it with 18.** If each bay's stop is for a field that changes in
+place, and not for a total, 50 bays take under 0.1 s.
+
+**4. How an accent was typed in a record's name does matter, and can hide a collision.** NOTES.md says
+that it doesn't, and nor do invisible characters. Here `$a` and `$b` are both `zähler`:
+
+    a=$(printf 'z\303\244hler') b=$(printf 'za\314\210hler')
+    printf '%s\n' "layout $a 1" 'field x 0 u8 amps' "layout $b 1" 'field x 4 u8 amps' \
+      'program meter' 'release 1' "writes $a 1 x" \
+      'program probe' 'release absent' 'release 1' "writes $b 1 x" | tmp/main
+
+It should exit 2 with "layout zähler 1 is listed twice", as it does if `b=$a`. But it takes the two
+for different layouts, prints "1. [reversible] Replace probe absent with 1." and exits 0, though on
+screen both programs write the same field of the same layout. A zero-width space does the same.
+
+The likelier case is a good file that's refused. With just the first layout, `writes $b 1 x` should
+be accepted, but gives "there's no layout zähler 1 above this line" and exit 2.
+
+### Known gaps, for the owner to decide
+- **Listing one more release can turn a stop that saves a total into steps that lose it.** A meter
+  that hands its total to `totals 2` gets a stop, with exit 1. Add a release `totals 1` that starts it
+  afresh, and the route retires the meter first, and exits 0. That's the best route by README.md's
+  measures. The step is marked one-way, but nothing says that `totals 2` won't get the old total.
+- **Capitals that drop their accents hide a collision.** That's the usual way to write Greek, so
+  `τάση` in capitals is `ΤΑΣΗ`. They're taken as separate records, and two writers of one byte exit 0.
+  `état` and `ETAT` are accepted together too. It follows NOTES.md's rule that `ü` isn't `u`.
+- **A program that's listed twice can be its own backup.** `relé`, typed in the two ways of bug 4, is
+  taken as two programs. So `cover relé relé` is accepted, and the route replaces relé with exit 0.
+- **A Start line names programs that have just been retired,** as in "Replace central 1 with absent"
+  and then "Start central, then bay0". The given cases do the same in "To undo". But an engineer who
+  starts the old program again would have two writers of the same bytes.
+- **Covered pairs that each need a bridge are slow,** as README.md admits. With one meter that all
+  the relays watch, except in their bridges, 10 pairs took 7 s and 11 took 30 s.
+- **Very long histories and very wide releases are slow.** Two programs that take turns through 200
+  releases each took 4 s, and through 400, 93 s. One writer and one reader of 65,536 fields took 20 s.
+- **A left-to-right or right-to-left mark in a meaning is refused** as "a control character", though
+  NOTES.md says that invisible characters don't matter. Hebrew and Arabic text often has them.
