@@ -1484,3 +1484,61 @@ test "a move that --early allows never loses a cover, and covers rule out no oth
 
   expect unseen == []
 }
+
+test "thirty bays on one clock each hand their total to a new meter" with scenarios {
+  var text = """
+    layout g 1
+      field t 0 u8 time
+    layout g 2
+      field t 8 u8 time
+    program clock
+      release 1
+        writes g 1 t
+      release 2
+        writes g 1 t
+        writes g 2 t
+      release 3
+        writes g 2 t
+
+    """
+  var expected = """
+    The upgrade takes 32 steps, and some programs must stop together.
+
+    1. [reversible] Replace clock 1 with 2, a bridging release.
+
+    """
+  for bay in 0..30 {
+    text.add("""
+      layout bay{bay} 1
+        field e 0 u32le kWh
+      program old{bay}
+        release 1
+          reads g 1 t
+          reads bay{bay} 1 e
+          writes bay{bay} 1 e
+        release absent
+      program new{bay}
+        release absent
+        release 1
+          reads g 2 t
+          reads bay{bay} 1 e
+          writes bay{bay} 1 e
+
+      """)
+
+    total = "bay{bay}.e (bytes 0-3, u32le, \"kWh\")"
+    expected.add("""
+      {bay + 2}. [reversible] Stop together: old{bay}, new{bay}.
+           Replace old{bay} 1 with absent.
+           Replace new{bay} absent with 1.
+           Start old{bay}, then new{bay}.
+           Why not old{bay} alone: new{bay} 1 carries over {total}, which would no longer be written.
+           Why not new{bay} alone: new{bay} 1 writes {total}, and old{bay} 1 writes {total}.
+           To undo: stop them all, put the old releases back, and start old{bay}, then new{bay}.
+
+      """)
+  }
+
+  expected.add("32. [reversible] Replace clock 2 with 3.\n")
+  expect_run("site", text, CommandResult { exit_code: 1, stdout: expected })
+}
