@@ -261,3 +261,22 @@ test "a meter is replaced while the relay's field is with the writer that doesn'
     """)
   expect planned_price(site) == Price { stops: [2], steps: 2, pauses: 2 }
 }
+
+// A bay's meters have to stop together, between the clock's two steps, so the price is known.
+test "any site whose totals change hands is planned quickly, however they're shared out" {
+  for seed in 0..20 {
+    var rng = random.new(seed)
+    (bay_count, most_meters) = [(40, 2), (20, 3), (1, 40)][seed % 3]
+    var programs: List<Program> = [migrating(0, bridged)], stops = List<Int>()
+    for bay in 0..bay_count {
+      meters = rng.between(max(most_meters - 1, 2), most_meters)
+      old_count = [1, meters / 2, meters - 1][rng.below(3)]
+      programs += samples.handing_over(bay, old_count, new_count: meters - old_count)
+      stops.push(meters)
+    }
+
+    if rng.chance(0.5) { rng.shuffle(edit programs) }
+    expected = Price { stops: stops.sorted().reversed(), steps: bay_count + 2 }
+    expect (seed, planned_price(Site { programs })) == (seed, expected)
+  }
+}

@@ -382,3 +382,37 @@ fn renamed(release: Release, version: Str) -> Frozen<Release> {
   for field in release.writes { write_if_free(edit twin, field) }
   Frozen.of(twin)
 }
+
+// The meters of one bay, which all read the clock that's program 0. The old ones are retired, and
+// the new ones take over their totals, of which each old meter has one for each new one.
+pub fn handing_over(bay: Int, old_count: Int, new_count: Int) -> List<Program> {
+  retired = List.filled_by(old_count, giver => {
+    name = "old{bay}.{giver}"
+    totals = List.filled_by(new_count, taker => total_of(bay, giver * new_count + taker))
+    Program { name, releases: [metering(name, '1', totals), absent(name)] }
+  })
+
+  retired + List.filled_by(new_count, taker => {
+    name = "new{bay}.{taker}"
+    totals = List.filled_by(old_count, giver => total_of(bay, giver * new_count + taker))
+    Program { name, releases: [absent(name), metering(name, '2', totals)] }
+  })
+}
+
+fn total_of(bay: Int, place: Int) -> Field {
+  slot = Slot { offset: place * 4, count: 1, scalar: :u32le, record: "bay{bay}", meaning: "kWh" }
+  Field { name: "total{place}", slot }
+}
+
+fn metering(program: Str, clock_layout: u8, totals: [Field]) -> Frozen<Release> {
+  var release = Release.new(program, "1")
+  release.add_read(reading_of(0, clock_layout))
+  for field in totals {
+    release.add_read(field)
+    write_if_free(edit release, field)
+  }
+
+  Frozen.of(release)
+}
+
+fn absent(program: Str) -> Frozen<Release> { Frozen.of(Release.new(program, "absent")) }
