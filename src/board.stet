@@ -39,6 +39,13 @@ pub fn Board.unmet_prerequisite(self, release: ReleaseId, running: [ReleaseId]) 
   })
 }
 
+// Returns a lifeline that this release was in, and that no running release is.
+pub fn Board.cut_lifeline(self, outgoing: ReleaseId) -> read Clause? {
+  @constraints.lifelines[outgoing].first_where(lifeline => {
+    not lifeline.any(release => @is_running(release))
+  })
+}
+
 // Whether it would be safe to install just this release.
 pub fn Board.can_install(self, release: ReleaseId) -> Bool {
   outgoing = @running[@catalog.program_of[release]]

@@ -19,6 +19,9 @@ pub type Constraints {
   pub readonly heirs: List<List<ReleaseId>>,
   // For each release, whether it writes a field that's carried over, and the next one doesn't.
   pub readonly ends_a_carry: List<Bool>,
+  // For each release, the lifelines that it's in. A mixture that doesn't meet one may be safe, but
+  // no route goes on from it, since a field that a wanted release carries over is gone for good.
+  pub readonly lifelines: List<List<Clause>>,
 }
 
 pub fn Constraints.new(catalog: Catalog) -> Constraints {
@@ -31,6 +34,7 @@ pub fn Constraints.new(catalog: Catalog) -> Constraints {
   var prerequisites = catalog.releases.map(_ => List<Clause>())
   var heirs = catalog.releases.map(_ => List<ReleaseId>())
   var ends_a_carry = List.filled(catalog.releases.size, false)
+  var lifelines = catalog.releases.map(_ => List<Clause>())
   for usage in catalog.usages {
     carriers = keepers(usage)
     if carriers.is_empty() { continue }
@@ -39,9 +43,25 @@ pub fn Constraints.new(catalog: Catalog) -> Constraints {
     for writer in usage.writers {
       if not usage.writers.has(writer + 1) { ends_a_carry[writer] = true }
     }
+
+    if not carriers.any(keeper => catalog.is_wanted(keeper)) { continue }
+    lifeline = lifeline_of(catalog, usage)
+    if is_always_met(catalog, lifeline) { continue }
+    for release in lifeline { lifelines[release].push_unique(lifeline) }
   }
 
-  Constraints { clauses, clauses_with, prerequisites, heirs, ends_a_carry }
+  Constraints { clauses, clauses_with, prerequisites, heirs, ends_a_carry, lifelines }
+}
+
+// Either the field has a writer, or a release that starts it afresh is still to come.
+fn lifeline_of(catalog: Catalog, usage: Usage) -> Clause {
+  var releases = copy usage.writers
+  for writer in usage.writers {
+    if usage.readers.has(writer) { continue }
+    for earlier in catalog.installed[catalog.program_of[writer]]..writer { releases.push(earlier) }
+  }
+
+  clause_of(releases)
 }
 
 // Fields mostly change together, so many of them give the same clause, which is only kept once.

@@ -15,7 +15,7 @@
 // worse. No part of a group takes out more than the whole, so covers give no reason to group.
 import ./board { Board }
 import ./catalog { Catalog, ProgramId, ReleaseId }
-import ./constraints { ClauseId, Constraints }
+import ./constraints { Clause, ClauseId, Constraints }
 import ./foresight
 import ./presolve
 import ./sites { Cover }
@@ -170,7 +170,10 @@ fn MoveFinder.complete_group(edit self) {
     pauses = outages.size - @group.size
   }
 
-  @choices.moves.push(Move { releases: @group, is_reversible, pauses })
+  cut = @cut_lifeline()
+  if cut is none {
+    @choices.moves.push(Move { releases: @group, is_reversible, pauses })
+  }
 
   for member in 0..@group.size {
     outgoing = @outgoing(@group[member])
@@ -179,9 +182,21 @@ fn MoveFinder.complete_group(edit self) {
     for clause in constraints.clauses_with[outgoing] { @keep_met(constraints.clauses[clause]) }
 
     // The group is safe as it is. But a release that takes over one of its fields can't come later,
-    // as the field would have gone unwritten by then.
-    for heir in constraints.heirs[outgoing] { @try_with(heir) }
+    // as the field would have gone unwritten by then. If a lifeline is cut, one of its releases has
+    // to join, so the other heirs can wait until it has.
+    for heir in constraints.heirs[outgoing] {
+      can_wait = cut is some(lifeline) and not lifeline.has(heir)
+      if can_wait { @involve_if_ahead(heir) } else { @try_with(heir) }
+    }
   }
+}
+
+fn MoveFinder.cut_lifeline(self) -> Clause? {
+  for member in @group {
+    if @board.cut_lifeline(@outgoing(member)) is some(lifeline) { return lifeline }
+  }
+
+  none
 }
 
 // Returns who would be out while these releases were installed.
