@@ -109,7 +109,19 @@ pub fn MoveFinder.find(edit self, max_group: Int) -> Choices {
     @program_of(release) == @last_blocked and not @board.catalog.is_wanted(release)
   })
 
-  start = @program_of(blocked else unfinished)
+  @find_from(@program_of(blocked else unfinished))
+}
+
+// If `find` starts from a program that many depend on, it involves them all. So this also starts
+// from the last one that it found a move for. A route then has its steps in an odder order.
+pub fn MoveFinder.find_fewer(edit self, max_group: Int) -> Choices {
+  first = @find(max_group)
+  [_, .., last] = first.moves else return first
+  second = @find_from(@program_of(last.releases[0]))
+  if second.moves.size < first.moves.size { second } else { first }
+}
+
+fn MoveFinder.find_from(edit self, start: ProgramId) -> Choices {
   @involve(start)
   var done = 0
   while done < @involved.size {  // The list grows as we go.

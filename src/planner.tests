@@ -280,3 +280,10 @@ test "any site whose totals change hands is planned quickly, however they're sha
     expect (seed, planned_price(Site { programs })) == (seed, expected)
   }
 }
+
+// The larger the groups, the more bays the clock's last step involves.
+test "thirty bays that each share a meter's totals among six new ones stop a bay at a time" {
+  meters = List.filled_by(30, bay => samples.handing_over(bay, old_count: 1, new_count: 6))
+  expect planned_price(Site { programs: [migrating(0, bridged)] + meters.flat_map(bay => bay) })
+    == Price { stops: List.filled(30, 7), steps: 32 }
+}

@@ -176,7 +176,7 @@ fn search(catalog: Catalog, edit finder: MoveFinder, programs: [ProgramId], pass
 fn Pass.choices(self, edit finder: MoveFinder) -> Choices {
   match self {
     :least_stops(max_group, _) => {
-      move = finder.harmless_move() else return finder.find(max_group)
+      move = finder.harmless_move() else return finder.find_fewer(max_group)
       Choices { moves: [move] }
     }
     :best_with(stops, _) => finder.find(stops.first() else 1)
