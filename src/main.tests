@@ -1542,3 +1542,141 @@ test "thirty bays on one clock each hand their total to a new meter" with scenar
   expected.add("32. [reversible] Replace clock 2 with 3.\n")
   expect_run("site", text, CommandResult { exit_code: 1, stdout: expected })
 }
+
+test "a bridge that keeps a total is taken over one that starts it afresh" with scenarios {
+  text = """
+    layout energy 1
+      field total 0 u32le kWh
+    layout feeder 1
+      field volts 0 u8 volts
+    layout feeder 2
+      field volts 8 u8 volts
+    program meter
+      release 1
+        reads energy 1 total
+        writes energy 1 total
+        writes feeder 1 volts
+      release 1.4
+        reads energy 1 total
+        writes energy 1 total
+        writes feeder 1 volts
+        writes feeder 2 volts
+      release 1.5
+        writes energy 1 total
+        writes feeder 1 volts
+        writes feeder 2 volts
+      release 2
+        reads energy 1 total
+        writes energy 1 total
+        writes feeder 2 volts
+    program display
+      release 1
+        reads feeder 1 volts
+      release 2
+        reads feeder 2 volts
+    """
+  expected = """
+    The upgrade takes 3 steps, one program at a time.
+
+    1. [reversible] Replace meter 1 with 1.4, a bridging release.
+    2. [reversible] Replace display 1 with 2.
+    3. [reversible] Replace meter 1.4 with 2.
+
+    """
+  expect_run("site", text, CommandResult { stdout: expected })
+}
+
+test "a second bridge is taken to save a total, and one that's still lost gets a line"
+    with scenarios {
+  text = """
+    layout energy 1
+      field import 0 u32le kWh in
+      field export 4 u32le kWh out
+    layout feeder 1
+      field volts 0 u8 volts
+      field amps 1 u8 amps
+    layout feeder 2
+      field volts 8 u8 volts
+      field amps 9 u8 amps
+    program meter
+      release 1
+        reads energy 1 import export
+        writes energy 1 import export
+        writes feeder 1 volts amps
+      release 1.3
+        reads energy 1 import
+        writes energy 1 import export
+        writes feeder 1 volts amps
+        writes feeder 2 volts
+      release 1.4
+        reads energy 1 import
+        writes energy 1 import export
+        writes feeder 1 amps
+        writes feeder 2 volts amps
+      release 1.5
+        writes energy 1 import export
+        writes feeder 1 volts amps
+        writes feeder 2 volts amps
+      release 2
+        reads energy 1 import export
+        writes energy 1 import export
+        writes feeder 2 volts amps
+    program display
+      release 1
+        reads feeder 1 volts
+      release 2
+        reads feeder 2 volts
+    program logger
+      release 1
+        reads feeder 1 amps
+      release 2
+        reads feeder 2 amps
+    """
+  expected = """
+    The upgrade takes 5 steps, one program at a time.
+
+    1. [reversible] Replace meter 1 with 1.3, a bridging release.
+         Total lost: meter 1 carries over energy.export (bytes 4-7, u32le, "kWh out"), but nothing does after this step.
+    2. [reversible] Replace display 1 with 2.
+    3. [reversible] Replace meter 1.3 with 1.4, a bridging release.
+    4. [reversible] Replace logger 1 with 2.
+    5. [reversible] Replace meter 1.4 with 2.
+
+    """
+  expect_run("site", text, CommandResult { stdout: expected })
+}
+
+test "only lasting totals get a line, in the order that they're read" with scenarios {
+  text = """
+    layout energy 1
+      field import 0 u32le kWh in
+      field export 4 u32le kWh out
+      field hours 8 u16le hours run
+    program meter
+      release 1
+        reads energy 1 export hours import
+        writes energy 1 import export hours
+      release absent
+    program totals
+      release absent
+      release 1
+        writes energy 1 import export
+      release 2
+        reads energy 1 import export
+        writes energy 1 import export
+    """
+  expected = """
+    The upgrade takes 3 steps, one program at a time.
+
+    1. [one-way] Replace meter 1 with absent.
+         No way back: meter 1 carries over energy.export (bytes 4-7, u32le, "kWh out"), which is no longer written.
+         No way back: meter 1 carries over energy.hours (bytes 8-9, u16le, "hours run"), which is no longer written.
+         No way back: meter 1 carries over energy.import (bytes 0-3, u32le, "kWh in"), which is no longer written.
+         Total lost: meter 1 carries over energy.export (bytes 4-7, u32le, "kWh out"), but nothing does after this step.
+         Total lost: meter 1 carries over energy.import (bytes 0-3, u32le, "kWh in"), but nothing does after this step.
+    2. [reversible] Replace totals absent with 1, a bridging release.
+    3. [reversible] Replace totals 1 with 2.
+
+    """
+  expect_run("site", text, CommandResult { stdout: expected })
+}
