@@ -142,7 +142,7 @@ fn expect_best_route(site: Site, exit_code: Int, printed: Str) {
   for index, lines in blocks {
     after = mixture_after(site, before, lines)
     expect_right_step(site, index + 1, before, after, lines)
-    price = price.with_step(before, after)
+    price = price.with_step(site, before, after)
     before = after
   }
 
@@ -257,6 +257,11 @@ fn step_lines(
 
   for loss in losses {
     details.push(["No way back: {loss}, which is no longer written."])
+  }
+
+  lost = model.lost_totals(site, before, after)
+  for total in before.flat_map(release => wording.carries_among(release, lost)) {
+    details.push(["Total lost: {total}, but nothing does after this step."])
   }
 
   var allowed = details.map(choices => choices.map(line => "     {line}"))

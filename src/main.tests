@@ -692,6 +692,20 @@ test "what's printed about running totals is the whole truth" {
   expect unseen == []
 }
 
+test "a route loses as few totals as its stops allow, and says so of each" {
+  set_time_limit(120s)
+  var unseen: List<Text> = ["Stop together", "No way back", "Also pause", "total2"]
+  for seed in 0..1500 {
+    site = samples.metered_site(seed)
+    text = site_writer.text_of(site, seed)
+    (code, printed) = answer_to(text, wants_pairs: false)
+    audit.expect_right_plan(site_writer.numbered(site, text), code, printed)
+    if printed.contains("Total lost") { unseen.retain(phrase => not printed.contains(phrase)) }
+  }
+
+  expect unseen == []
+}
+
 test "the command tells the truth about a drawn site" (seed: Int, style: Int) with scenarios {
   site = samples.careless_site(seed)
   with_site("", () => {

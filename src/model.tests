@@ -50,6 +50,22 @@ fn written(mixture: Mixture) -> List<Slot> {
   mixture.flat_map(release => release.writes.map(field => field.slot))
 }
 
+fn carried(mixture: Mixture) -> List<Slot> {
+  mixture.flat_map(release => {
+    release.reads.map(field => field.slot).filter(slot => written([release]).has(slot))
+  })
+}
+
+// Returns the fields that are carried over at both ends of the route, and that this step ends.
+pub fn lost_totals(site: Site, before: Mixture, after: Mixture) -> List<Slot> {
+  carried(before).filter(slot => {
+    not carried(after).has(slot)
+      and carried(site.programs.map(program => program.releases[0])).has(slot)
+      and carried(site.programs.map(program => program.releases[program.releases.size - 1]))
+        .has(slot)
+  })
+}
+
 // For each program that's out in a step, returns how many watches it is from one that's replaced.
 pub fn distances(before: Mixture, after: Mixture) -> Map<Int, Int> {
   var found = Map<Int, Int>()
@@ -82,16 +98,23 @@ pub fn keeps(cover: Cover, before: Mixture, after: Mixture) -> Bool {
 }
 
 // An earlier field outweighs all the later ones. `stops` has the size of each group, largest first.
-pub data Price { stops: List<Int> = [], steps: Int = 0, one_way_steps: Int = 0, pauses: Int = 0 }
+pub data Price {
+  stops: List<Int> = [],
+  losses: Int = 0,
+  steps: Int = 0,
+  one_way_steps: Int = 0,
+  pauses: Int = 0,
+}
 
 pub Price is Ordered
 
-pub fn Price.with_step(self, before: Mixture, after: Mixture) -> Price {
+pub fn Price.with_step(self, site: Site, before: Mixture, after: Mixture) -> Price {
   is_reversible = before.all(release => can_start(release, after))
   replaced = after.count(release => not before.has(release))
   stops = if replaced > 1 { (@stops + [replaced]).sorted().reversed() } else { @stops }
   Price {
     stops,
+    losses: @losses + lost_totals(site, before, after).size,
     steps: @steps + 1,
     one_way_steps: @one_way_steps + Int(not is_reversible),
     pauses: @pauses + distances(before, after).size - replaced,
@@ -120,7 +143,7 @@ pub fn best_routes(site: Site, extra: Cover?) -> Best? {
       if gains.any(gain => gain < 0) { continue }
       (before, after) = (mixtures[from], mixtures[to])
       if not after.all(release => can_start(release, before)) { continue }
-      price = so_far.price.with_step(before, after)
+      price = so_far.price.with_step(site, before, after)
       if found is some(known) and known.price < price { continue }
       if not site.covers.all(cover => keeps(cover, before, after)) { continue }
 

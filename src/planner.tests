@@ -17,19 +17,29 @@ fn planned_price(site: Site) -> Price? {
     expect step.after.all(release => model.can_start(release, step.before))
     expect step.is_reversible == step.before.all(release => model.can_start(release, step.after))
     expect site.covers.all(cover => model.keeps(cover, step.before, step.after))
-    price = price.with_step(step.before, step.after)
+    price = price.with_step(site, step.before, step.after)
   }
 
   price
 }
 
 test "a route is safe, and as cheap as the model's" (seed: Int) {
-  site = each(samples.random_site(seed), samples.watching_site(seed), samples.covered_site(seed))
+  site = each(
+    samples.random_site(seed),
+    samples.watching_site(seed),
+    samples.covered_site(seed),
+    samples.metered_site(seed),
+  )
   expect planned_price(site) == model.lowest_price(site)
 }
 
 test "releases that change nothing don't change the price" (seed: Int) {
-  site = each(samples.random_site(seed), samples.watching_site(seed), samples.covered_site(seed))
+  site = each(
+    samples.random_site(seed),
+    samples.watching_site(seed),
+    samples.covered_site(seed),
+    samples.metered_site(seed),
+  )
   expect planned_price(samples.with_repeats(site, 2)) == model.lowest_price(site)
 }
 

@@ -314,6 +314,49 @@ fn totals_shared_out(edit rng: Rng, version: Str, program_count: Int, totals: [F
   releases.map(release => Frozen.of(release))
 }
 
+// Programs need their bridges to change layout, and some of those start a running total afresh.
+pub fn metered_site(seed: Int) -> Site {
+  var rng = random.new(seed)
+  count = rng.between(2, 4)
+  var programs = List.filled_by(count, id => {
+    bridges = List.filled_by(rng.below(if id == 0 { 4 } else { 3 }), number => {
+      "{["12/1", "12/1", "12/2", "12/2", "1/2", "2/1"][rng.below(6)]}.{number}"
+    })
+
+    others = List.filled_by(count, source => source).filter(source => source != id)
+    sources = others.filter(source => rng.chance(if source < id { 0.7 } else { 0.15 }))
+    migrating(id, ["1/1"] + bridges + ["2/2"], sources)
+  })
+
+  for place in 0..rng.between(1, 4) { add_total(edit rng, edit programs, total_of(0, place)) }
+  rng.shuffle(edit programs)
+  site = watching_some(edit rng, Site { programs }, [0.0, 0.0, 0.5][rng.below(3)])
+  if rng.chance(0.2) { with_covers(edit rng, site.programs) } else { site }
+}
+
+// The total mostly stays with one program. Bridges may start it afresh, or leave it out.
+fn add_total(edit rng: Rng, edit programs: List<Program>, total: Field) {
+  giver = rng.below(rng.between(1, programs.size))
+  taker = if rng.chance(0.25) { rng.below(programs.size) } else { giver }
+  for id, edit program in programs {
+    if id != giver and id != taker { continue }
+    last = program.releases.size - 1
+    releases = List.filled_by(last + 1, version => {
+      var release: Release = copy program.releases[version]
+      is_end = version == 0 or version == last
+      owner = if version == 0 { giver } else { taker }
+      if (is_end and id == owner) or (not is_end and rng.chance(0.8)) {
+        write_if_free(edit release, total)
+        if rng.chance(if is_end { 0.9 } else { 0.5 }) { release.add_read(total) }
+      }
+
+      Frozen.of(release)
+    })
+
+    program = Program { name: program.name, releases }
+  }
+}
+
 // A program that moves a record of its own, and those that it reads, from one layout to the next.
 // Each release is named by the layouts that it uses: "12/1" writes both, and reads the first.
 pub fn migrating(id: Int, versions: [Str], sources: [Int] = []) -> Program {

@@ -43,6 +43,12 @@ pub fn missed_carries(release: Release, before: Mixture) -> List<Text> {
   missed.map(field => says(release, "carries over", field))
 }
 
+// Names each of these slots that the release carries over.
+pub fn carries_among(release: Release, slots: [Slot]) -> List<Text> {
+  carried = release.reads.filter(field => slots.has(field.slot) and writes(release, field.slot))
+  carried.map(field => says(release, "carries over", field))
+}
+
 // Names each field that the release carries over, and that can't be prepared.
 pub fn hopeless_carries(site: Site, release: Release) -> List<Text> {
   hopeless = release.reads.filter(field => {
