@@ -32,11 +32,15 @@
 14. If I bring a step forward as its line allows, each field that's read still has a writer that
     agrees, and every step keeps its mark.
 15. `--early` only adds its lines. The route and the exit code are the same as without it.
+16. No step loses a lasting total without saying so, and no route with the same stops loses fewer.
 
 ## Other rules
 - Carried-over fields are what make a step one-way. A release reads such a field before it has
   written it, so it needs an agreeing writer just before it starts. A step is one-way if an old
   release would come back to find one gone.
+- "Total lost" lines come last in a step, but before an `--early` line. They're by the programs'
+  order, and then by the release's `reads` lines. A total that's lost twice gets a line, and counts,
+  each time. Undoing a step doesn't bring its value back, though the step may be marked reversible.
 - Readers go on with the last values while a writer is out, unless they watch the field. The record
   keeps the values in the agreed form, so the field counts as written throughout.
 - A watch counts as a read in every rule and message, in the place where the release first names

@@ -88,8 +88,18 @@ cover main backup
 ## The route
 Only routes that keep every cover count. Of those, it has the smallest stops possible: the largest
 group is as small as it can be, then the next largest, and so on. Among those routes it has the
-fewest bridging releases, then the fewest one-way steps, and then the fewest pauses, summed over its
-steps. It never goes back to an older release.
+fewest lost totals, then the fewest bridging releases, then the fewest one-way steps, and then the
+fewest pauses, summed over its steps. It never goes back to an older release.
+
+A *lasting total* is a field that some installed release carries over, and some wanted one too. A
+step *loses* it if a release carries it over before the step, and none does after. Each loss gets a
+line, which doesn't change the step's mark or the exit code. **A total that moves to another field
+isn't followed,** so nothing is said if its value isn't brought across.
+
+```text
+1. [reversible] Replace meter 1 with 1.5, a bridging release.
+     Total lost: meter 1 carries over energy.total (bytes 0-3, u32le, "kWh"), but nothing does after this step.
+```
 
 In a step, a program is *out* if it's replaced, or if it watches a field written by another that's
 out. One that's out but not replaced is *paused*: it goes down with the others, and starts again on
@@ -247,7 +257,7 @@ the file tells the truth about the programs.
 | In src/ | Job |
 |-|-|
 | fields, sites, site_file | What a site is, and reading one |
-| safety, outages, steps, covers | The rules, and the proved check of a route |
+| safety, outages, steps, covers, totals | The rules, and the proved check of a route |
 | catalog, pairs | Who uses which bytes, and the incompatible pairs |
 | constraints, watching, presolve, board, moves, outlook, foresight, packing, search | The search |
 | byte_sets, ties, early, reordering | Which steps can be done earlier, and the proof that it's safe |

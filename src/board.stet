@@ -58,7 +58,7 @@ pub fn Board.can_install(self, release: ReleaseId) -> Bool {
 // Whether a running release can give way to the next without closing off any route: the next one
 // can start now, and does all that the other programs could still want of this one.
 pub fn Board.is_harmless_to_leave(self, release: ReleaseId) -> Bool {
-  if @catalog.is_wanted(release) or @constraints.ends_a_carry[release] { return false }
+  if @catalog.is_wanted(release) or @constraints.next_carries_differently(release) { return false }
 
   @unmet_prerequisite(release + 1, @running) is none
     and @constraints.clauses_with[release].all(id => {

@@ -18,10 +18,12 @@ pub type Constraints {
   // For each release, the releases of other programs that carry over a field that it writes.
   pub readonly heirs: List<List<ReleaseId>>,
   // For each release, whether it writes a field that's carried over, and the next one doesn't.
-  pub readonly ends_a_carry: List<Bool>,
+  ends_a_carry: List<Bool>,
   // For each release, the lifelines that it's in. A mixture that doesn't meet one may be safe, but
   // no route goes on from it, since a field that a wanted release carries over is gone for good.
   pub readonly lifelines: List<List<Clause>>,
+  // For each release, the lasting totals that it carries over, as positions in the usages.
+  totals: List<Set<Int>>,
 }
 
 pub fn Constraints.new(catalog: Catalog) -> Constraints {
@@ -35,7 +37,8 @@ pub fn Constraints.new(catalog: Catalog) -> Constraints {
   var heirs = catalog.releases.map(_ => List<ReleaseId>())
   var ends_a_carry = List.filled(catalog.releases.size, false)
   var lifelines = catalog.releases.map(_ => List<Clause>())
-  for usage in catalog.usages {
+  var totals = catalog.releases.map(_ => Set<Int>())
+  for position, usage in catalog.usages {
     carriers = keepers(usage)
     if carriers.is_empty() { continue }
     for keeper in carriers { prerequisites[keeper].push_unique(usage.writers) }
@@ -45,12 +48,28 @@ pub fn Constraints.new(catalog: Catalog) -> Constraints {
     }
 
     if not carriers.any(keeper => catalog.is_wanted(keeper)) { continue }
+    if carriers.any(keeper => keeper == catalog.installed[catalog.program_of[keeper]]) {
+      for keeper in carriers { totals[keeper].add(position) }
+    }
+
     lifeline = lifeline_of(catalog, usage)
     if is_always_met(catalog, lifeline) { continue }
     for release in lifeline { lifelines[release].push_unique(lifeline) }
   }
 
-  Constraints { clauses, clauses_with, prerequisites, heirs, ends_a_carry, lifelines }
+  Constraints { clauses, clauses_with, prerequisites, heirs, ends_a_carry, lifelines, totals }
+}
+
+// Returns how many of its lasting totals a release loses, in a step that installs these releases.
+// No program that's left running can carry them over, since it would have collided with it.
+pub fn Constraints.losses(self, outgoing: ReleaseId, incoming: [ReleaseId]) -> Int {
+  @totals[outgoing].count(total => not incoming.any(release => @totals[release].has(total)))
+}
+
+// Whether running the next release in place of this one could leave a carried field unwritten, or
+// lose a total. Even one more total could be lost, by a later bridge that starts it afresh.
+pub fn Constraints.next_carries_differently(self, release: ReleaseId) -> Bool {
+  @ends_a_carry[release] or @totals[release] != @totals[release + 1]
 }
 
 // Either the field has a writer, or a release that starts it afresh is still to come.

@@ -22,7 +22,7 @@ import ./sites { Cover }
 import ./watching { Outage, Watching }
 
 // Installs these releases, of different programs, in one step.
-pub data Move { releases: List<ReleaseId>, is_reversible: Bool, pauses: Int = 0 }
+pub data Move { releases: List<ReleaseId>, is_reversible: Bool, losses: Int = 0, pauses: Int = 0 }
 
 // If `was_cut_short` is false, allowing larger groups wouldn't help.
 pub data Choices { moves: List<Move> = [], was_cut_short: Bool = false }
@@ -77,7 +77,7 @@ pub fn MoveFinder.stand_at(edit self, take combination: List<ReleaseId>) {
   @combination = combination
 }
 
-// Returns a move that can't add to the stops that are needed, though it may be a needless step.
+// Returns a move that can't add to the stops or losses that are needed, though it may be needless.
 pub fn MoveFinder.harmless_move(self) -> Move? {
   outgoing = try @combination.first_where(release => {
     @board.is_harmless_to_leave(release)
@@ -182,9 +182,10 @@ fn MoveFinder.complete_group(edit self) {
     pauses = outages.size - @group.size
   }
 
+  losses = @group.sum(release => constraints.losses(@outgoing(release), @group))
   cut = @cut_lifeline()
   if cut is none {
-    @choices.moves.push(Move { releases: @group, is_reversible, pauses })
+    @choices.moves.push(Move { releases: @group, is_reversible, losses, pauses })
   }
 
   for member in 0..@group.size {

@@ -6,7 +6,7 @@ import ./foresight
 import ./watching { Watching }
 
 // An earlier field outweighs the later ones.
-pub data Toll { bridges: Int = 0, one_way_steps: Int = 0, pauses: Int = 0 }
+pub data Toll { losses: Int = 0, bridges: Int = 0, one_way_steps: Int = 0, pauses: Int = 0 }
 
 pub Toll is Ordered
 
@@ -26,6 +26,7 @@ pub fn Outlook.new(catalog: Catalog, constraints: Constraints, watching: Watchin
       for to in reverse from + 1..wanted + 1 {
         rest = tolls[to] else continue
         toll = Toll {
+          losses: rest.losses + constraints.losses(from, [to]),
           bridges: rest.bridges + Int(to != wanted),
           one_way_steps: rest.one_way_steps + Int(not prepares(constraints, to, from)),
         }
@@ -50,6 +51,7 @@ pub fn Outlook.least_toll(self, combination: [ReleaseId], places: Int) -> Toll? 
   tolls.sort()
   paid = tolls.first_items(max(tolls.size - spare, 0))
   Toll {
+    losses: paid.sum(toll => toll.losses),
     bridges: paid.sum(toll => toll.bridges) + for_covers,
     one_way_steps: paid.sum(toll => toll.one_way_steps),
     pauses: paid.sum(toll => toll.pauses),

@@ -11,13 +11,23 @@ fn first_toll(site: Site, places: Int) -> Toll? {
 
 // If it were, the search could pass over the best route.
 test "the toll is never more than the best route pays" (seed: Int) {
-  site = each(samples.random_site(seed), samples.watching_site(seed), samples.covered_site(seed))
+  site = each(
+    samples.random_site(seed),
+    samples.watching_site(seed),
+    samples.covered_site(seed),
+    samples.metered_site(seed),
+  )
   price = model.lowest_price(site) else return
   places = price.stops.sum()
   installs = price.steps - price.stops.size + places
   bridges = installs - site.programs.count(program => program.releases.size > 1)
   expect first_toll(site, places) is some(toll)
-    and toll <= Toll { bridges, one_way_steps: price.one_way_steps, pauses: price.pauses }
+    and toll <= Toll {
+      losses: price.losses,
+      bridges,
+      one_way_steps: price.one_way_steps,
+      pauses: price.pauses,
+    }
 }
 
 test "a writer can't skip a layout that's read, nor a reader one that's written" {

@@ -62,7 +62,7 @@ pub fn is_superseded(
   watching: Watching,
   release: ReleaseId,
 ) -> Bool {
-  if catalog.is_wanted(release) or constraints.ends_a_carry[release] { return false }
+  if catalog.is_wanted(release) or constraints.next_carries_differently(release) { return false }
 
   next = release + 1
   not watching.is_riskier(next, release)

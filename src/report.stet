@@ -8,6 +8,7 @@ import ./safety { Access, Hazard }
 import ./sites { Cover, Mixture, Site }
 import ./steps { Step, is_route }
 import ./stops
+import ./totals
 
 const indent = "     "
 
@@ -26,12 +27,14 @@ pub fn describe_route(site: Site, route: [Step], shows_early: Bool) -> Text {
 
   var text = "The upgrade takes {route.size.with_noun("step", "steps")}, {manner}.\n\n"
   wanted = site.wanted()
+  lasting = totals.lasting(site)
   places: List<Int> = if shows_early { early.earliest_places(site, route) } else { [] }
   for index, step in route {
     mark = if step.is_reversible { "reversible" } else { "one-way" }
     (heading, details) = describe_step(step, wanted)
     text.add("{index + 1}. [{mark}] {heading}\n")
-    for line in details + undo_lines(step) { text.add("{indent}{line}\n") }
+    losses = totals.lost(step, lasting).map(loss_line)
+    for line in details + undo_lines(step) + losses { text.add("{indent}{line}\n") }
     if shows_early and places[index] < index { text.add("{indent}{early_line(places[index])}\n") }
   }
 
@@ -94,6 +97,10 @@ fn undo_lines(step: Step) -> List<Text> {
       "No way back: {carries_over(Access { release, field })}, which is no longer written."
     })
   })
+}
+
+fn loss_line(total: Access) -> Text {
+  "Total lost: {carries_over(total)}, but nothing does after this step."
 }
 
 fn early_line(place: Int) -> Text {

@@ -27,7 +27,13 @@ type Stops = List<Int>
 
 // An earlier field outweighs all the later ones. Installing a wanted release is free, since every
 // route has to.
-data Cost { stops: Stops = [], bridges: Int = 0, one_way_steps: Int = 0, pauses: Int = 0 }
+data Cost {
+  stops: Stops = [],
+  losses: Int = 0,
+  bridges: Int = 0,
+  one_way_steps: Int = 0,
+  pauses: Int = 0,
+}
 
 Cost is Ordered
 
@@ -199,6 +205,7 @@ fn Pass.priority(self, cost: Cost, combination: [ReleaseId]) -> Cost? {
   toll = try outlook.least_toll(combination, places: stops.sum() - cost.stops.sum())
   Cost {
     stops,
+    losses: cost.losses + toll.losses,
     bridges: cost.bridges + toll.bridges,
     one_way_steps: cost.one_way_steps + toll.one_way_steps,
     pauses: cost.pauses + toll.pauses,
@@ -230,6 +237,7 @@ fn Cost.after(self, move: Move, finished: Int) -> Cost {
 
   Cost {
     stops,
+    losses: @losses + move.losses,
     bridges: @bridges + size - finished,
     one_way_steps: @one_way_steps + Int(not move.is_reversible),
     pauses: @pauses + move.pauses,
