@@ -60,6 +60,11 @@ pub fn Constraints.new(catalog: Catalog) -> Constraints {
   Constraints { clauses, clauses_with, prerequisites, heirs, ends_a_carry, lifelines, totals }
 }
 
+// Returns the same constraints, for a search that takes no notice of losses.
+pub fn Constraints.without_totals(self) -> Constraints {
+  Constraints { ..self, totals: @totals.map(_ => Set<Int>()) }
+}
+
 // Returns how many of its lasting totals a release loses, in a step that installs these releases.
 // No program that's left running can carry them over, since it would have collided with it.
 pub fn Constraints.losses(self, outgoing: ReleaseId, incoming: [ReleaseId]) -> Int {

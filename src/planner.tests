@@ -297,3 +297,64 @@ test "thirty bays that each share a meter's totals among six new ones stop a bay
   expect planned_price(Site { programs: [migrating(0, bridged)] + meters.flat_map(bay => bay) })
     == Price { stops: List.filled(30, 7), steps: 32 }
 }
+
+// Each meter reads program 0, and needs a bridge for its display's sake. Release 1.4 keeps its
+// total and 1.5 doesn't. But in the first few bays, 1.4 needs a helper's release that can't run.
+fn metered_bays(count: Int, helpless: Int) -> List<Program> {
+  var text = "layout record0 1\nfield time 0 u8 volts\nlayout record0 2\nfield time 1 u8 volts\n"
+  for bay in 0..count {
+    text.add("""
+      layout bay{bay} 1
+        field total   0 u32le kWh
+        field old     4 u8    volts
+        field new     5 u8    volts
+        field help    6 u8    help
+        field missing 7 u8    missing
+      program meter{bay}
+        release 1
+          reads  record0 1 time
+          reads  bay{bay} 1 total
+          writes bay{bay} 1 total old
+        release 1.4
+          reads  record0 2 time
+          reads  bay{bay} 1 total {if bay < helpless { "help" } else { "" }}
+          writes bay{bay} 1 total old new
+        release 1.5
+          reads  record0 2 time
+          writes bay{bay} 1 total old new
+        release 2
+          reads  record0 2 time
+          reads  bay{bay} 1 total
+          writes bay{bay} 1 total new
+      program display{bay}
+        release 1
+          reads bay{bay} 1 old
+        release 2
+          reads bay{bay} 1 new
+      program helper{bay}
+        release 1
+        release 2
+          reads  bay{bay} 1 missing
+          writes bay{bay} 1 help
+        release 3
+
+      """)
+  }
+
+  site_file.parse(text).programs
+}
+
+test "thirty bays lose just the totals that they must, though no two programs show which" {
+  helpless = each(0, 1, 15, 30)
+  programs = [samples.changing_in_stages(0, [], layout_count: 2)] + metered_bays(30, helpless)
+  expect planned_price(Site { programs }) == Price { losses: helpless, steps: 122 }
+}
+
+test "such a loss doesn't set off a long search among forty programs with many bridges" {
+  staged = List.filled_by(40, id => {
+    samples.changing_in_stages(id, if id < 2 { [] } else { [id / 2 - 1, id / 2] }, layout_count: 2)
+  })
+
+  expect planned_price(Site { programs: staged + metered_bays(1, helpless: 1) })
+    == Price { losses: 1, steps: 64 }
+}

@@ -3,6 +3,9 @@
 // It takes two passes. The first only finds out which sizes of stop are needed, so it can install
 // any harmless bridge without trying to do without. The second finds the best route that has just
 // those stops, so it needn't exhaust the routes that have fewer.
+//
+// Neither takes any notice of lasting totals, as most routes lose none. Where the route does, two
+// more passes do the same for losses: one finds how few there can be, and one the best such route.
 import ./catalog { Catalog, ProgramId, ReleaseId }
 import ./constraints { Constraints }
 import ./moves { Choices, Move, MoveFinder }
@@ -37,8 +40,17 @@ data Cost {
 
 Cost is Ordered
 
-// The `floor` is what's needed with fewer covers, so no route can do better.
-type Pass = least_stops(max_group: Int, floor: read Stops) | best_with(Stops, read Outlook)
+type Pass =
+  // The `floor` is what's needed with fewer covers, so no route can do better.
+  | least_stops(max_group: Int, floor: read Stops)
+  | best_with(Stops, read Outlook)
+  | least_losses(Stops, below: Int, outlook: read Outlook)
+  // For when there have to be more losses than the outlook foresees. It can't tell which bridges
+  // those will save, so until they've come we go by the `blind` one, which takes no notice of them.
+  | best_with_losses(Stops, losses: Int, outlook: read Outlook, blind: read Outlook)
+
+// A cluster's programs, and their part of the route.
+data Part { programs: List<ProgramId>, stops: Stops, route: Route }
 
 // The best way that's known to a combination. `parent` is a position in the map of visits.
 data Visit { cost: Cost, parent: Int?, is_expanded: Bool = false }
@@ -48,28 +60,86 @@ data Candidate { priority: Cost, ahead: Int, position: Int }
 
 Candidate is Ordered
 
-type Outcome = found(Route, Stops) | needs_larger_groups | impossible
+type Outcome = found(Route, Cost) | needs_larger_groups | impossible
 
 // What's installed has to be safe. It only fails if there would be no route even without covers.
 pub fn find_route(catalog: Catalog, covers: [Cover]) -> Proposal {
-  constraints = Constraints(catalog)
+  with_totals = Constraints(catalog)
+  constraints = with_totals.without_totals()
   stranded = presolve.stranded_programs(catalog, constraints)
   if not stranded.is_empty() { fail Stuck { programs: stranded } }
 
   (covers_kept, needed) = keep_most_covers(catalog, constraints, covers)
   watching = Watching(catalog, covers[..covers_kept])
   outlook = Outlook(catalog, constraints, watching)
-  var finder = MoveFinder(catalog, constraints, watching), route: Route = []
+  var finder = MoveFinder(catalog, constraints, watching), parts = List<Part>()
   for programs in presolve.clusters(catalog, constraints, watching) {
     stops = stops_of(programs, needed)
-    :found(part, _) = search(catalog, edit finder, programs, :best_with(stops, outlook)) else {
-      panic("the first pass found a route with these stops")
-    }
-
-    route += part
+    route = best_route(catalog, edit finder, programs, :best_with(stops, outlook))
+    parts.push(Part { programs, stops, route })
   }
 
-  Proposal { route, covers_kept }
+  if parts.any(part => losses_on(part.route, catalog, with_totals) > 0) {
+    save_totals(catalog, with_totals, watching, outlook, edit parts)
+  }
+
+  Proposal { route: parts.flat_map(part => part.route), covers_kept }
+}
+
+// Plans again each part that could lose fewer totals. The rest are the best already.
+fn save_totals(
+  catalog: Catalog,
+  constraints: Constraints,
+  watching: Watching,
+  blind: Outlook,
+  edit parts: List<Part>,
+) {
+  outlook = Outlook(catalog, constraints, watching)
+  for_covers = Watching.for_covers(catalog, watching.covers)
+  var scout = MoveFinder(catalog, constraints, for_covers)
+  var finder = MoveFinder(catalog, constraints, watching)
+  for edit part in parts {
+    (programs, stops) = (part.programs, part.stops)
+    below = losses_on(part.route, catalog, constraints)
+    if below == 0 { continue }
+    :found(_, least) =
+      search(catalog, edit scout, programs, :least_losses(stops, below, outlook)) else continue
+
+    at_first = programs.map(program => catalog.installed[program])
+    pass: Pass = if outlook.least_toll(at_first, places: stops.sum())?.losses == least.losses {
+      :best_with(stops, outlook)
+    } else {
+      :best_with_losses(stops, least.losses, outlook, blind)
+    }
+
+    part.route = best_route(catalog, edit finder, programs, pass)
+  }
+}
+
+fn losses_on(route: Route, catalog: Catalog, constraints: Constraints) -> Int {
+  var running = Map<ProgramId, ReleaseId>(), losses = 0
+  for step in route {
+    for release in step {
+      program = catalog.program_of[release]
+      losses += constraints.losses(running.get(program) else catalog.installed[program], step)
+      running[program] = release
+    }
+  }
+
+  losses
+}
+
+fn best_route(
+  catalog: Catalog,
+  edit finder: MoveFinder,
+  programs: [ProgramId],
+  pass: Pass,
+) -> Route {
+  :found(route, _) = search(catalog, edit finder, programs, pass) else {
+    panic("an earlier pass found a route with these stops and losses")
+  }
+
+  route
 }
 
 // Returns how many of the first covers a route can keep, and the stops that it then needs. It tries
@@ -131,7 +201,7 @@ fn least_stops(
   var max_group = floor.first() else 1
   loop {
     match search(catalog, edit finder, programs, :least_stops(max_group, floor)) {
-      :found(_, stops) => return stops
+      :found(_, cost) => return cost.stops
       :needs_larger_groups => max_group += 1
       :impossible => fail Stuck { programs }
     }
@@ -149,7 +219,7 @@ fn search(catalog: Catalog, edit finder: MoveFinder, programs: [ProgramId], pass
     if replace(edit visits.value_at(current.position).is_expanded, true) { continue }
     so_far = visits.value_at(current.position).cost
     if current.ahead == 0 {
-      return :found(route_to(current.position, visits, packing), so_far.stops)
+      return :found(route_to(current.position, visits, packing), so_far)
     }
 
     finder.stand_at(packing.unpack(visits.key_at(current.position)))
@@ -180,12 +250,15 @@ fn search(catalog: Catalog, edit finder: MoveFinder, programs: [ProgramId], pass
 }
 
 fn Pass.choices(self, edit finder: MoveFinder) -> Choices {
+  if self is :least_stops(_, _) | :least_losses(_, _, _) and finder.harmless_move() is some(move) {
+    return Choices { moves: [move] }
+  }
+
   match self {
-    :least_stops(max_group, _) => {
-      move = finder.harmless_move() else return finder.find_fewer(max_group)
-      Choices { moves: [move] }
-    }
+    :least_stops(max_group, _) => finder.find_fewer(max_group)
     :best_with(stops, _) => finder.find(stops.first() else 1)
+    :least_losses(stops, _, _) | :best_with_losses(stops, _, _, _) =>
+      finder.find_fewer(stops.first() else 1)
   }
 }
 
@@ -193,22 +266,44 @@ fn Pass.choices(self, edit finder: MoveFinder) -> Choices {
 fn Pass.counted(self, cost: Cost) -> Cost? {
   match self {
     :least_stops(_, _) => Cost { stops: cost.stops }
-    :best_with(stops, _) => if is_part_of(cost.stops, stops) { cost } else { none }
+    :least_losses(stops, _, _) if is_part_of(cost.stops, stops) => Cost {
+      stops: cost.stops,
+      losses: cost.losses,
+    }
+    :best_with(stops, _) | :best_with_losses(stops, _, _, _) if is_part_of(cost.stops, stops) =>
+      cost
+    else => none
   }
 }
 
 // Returns the least that a whole route could cost, if it reaches the combination at this cost. It's
-// none if the stops that are left aren't enough.
+// none if the stops that are left aren't enough, or it would have too many losses.
 fn Pass.priority(self, cost: Cost, combination: [ReleaseId]) -> Cost? {
-  if self is :least_stops(_, floor) and cost.stops < floor { return Cost { stops: copy floor } }
-  :best_with(stops, outlook) = self else return cost
-  toll = try outlook.least_toll(combination, places: stops.sum() - cost.stops.sum())
+  match self {
+    :least_stops(_, floor) => if cost.stops < floor { Cost { stops: copy floor } } else { cost }
+    :best_with(stops, outlook) => cost.at_the_end(combination, stops, outlook)
+    :least_losses(stops, below, outlook) => {
+      least = try cost.at_the_end(combination, stops, outlook)
+      if least.losses < below { Cost { stops, losses: least.losses } } else { none }
+    }
+    :best_with_losses(stops, losses, outlook, blind) => {
+      least = try cost.at_the_end(combination, stops, outlook)
+      if least.losses > losses { return none }
+      if least.losses == losses { return least }
+      Cost { ..try cost.at_the_end(combination, stops, blind), losses }
+    }
+  }
+}
+
+// Returns the least that this cost grows to from the combination, on a route with these stops.
+fn Cost.at_the_end(self, combination: [ReleaseId], stops: Stops, outlook: Outlook) -> Cost? {
+  toll = try outlook.least_toll(combination, places: stops.sum() - @stops.sum())
   Cost {
     stops,
-    losses: cost.losses + toll.losses,
-    bridges: cost.bridges + toll.bridges,
-    one_way_steps: cost.one_way_steps + toll.one_way_steps,
-    pauses: cost.pauses + toll.pauses,
+    losses: @losses + toll.losses,
+    bridges: @bridges + toll.bridges,
+    one_way_steps: @one_way_steps + toll.one_way_steps,
+    pauses: @pauses + toll.pauses,
   }
 }
 
