@@ -1694,3 +1694,42 @@ test "only lasting totals get a line, in the order that they're read" with scena
     """
   expect_run("site", text, CommandResult { stdout: expected })
 }
+
+test "--early doesn't let both old relays be retired before the new one is in" with scenarios {
+  text = """
+    layout bus v1
+      field voltage 0 u16le bus voltage
+    program meter
+      release 1
+        writes bus v1 voltage
+    program new_relay
+      release absent
+      release 1
+        reads bus v1 voltage
+    program old_main
+      release 5
+        reads bus v1 voltage
+      release gone
+    program old_backup
+      release 2
+        reads bus v1 voltage
+      release gone
+    program display
+      release 1
+        reads bus v1 voltage
+      release 2
+        reads bus v1 voltage
+    cover new_relay old_main old_backup
+    """
+  expected = """
+    The upgrade takes 4 steps, one program at a time.
+
+    1. [reversible] Replace new_relay absent with 1.
+    2. [reversible] Replace old_main 5 with gone.
+    3. [reversible] Replace old_backup 2 with gone.
+    4. [reversible] Replace display 1 with 2.
+         Can be done earlier, at any point from the start.
+
+    """
+  expect_run("--early site", text, CommandResult { stdout: expected })
+}
