@@ -176,8 +176,8 @@ fn expect_right_step(site: Site, number: Int, before: Mixture, after: Mixture, l
   expect_pieces(lines, step_lines(site, number, before, after, lines))
 }
 
-// `plain` is what's printed without --early. Wherever a line lets its step go, every step has to be
-// safe, and all that's printed of it has to stay true, from its mark to its pauses.
+// `plain` is what's printed without --early. In every order that the lines allow, every step has
+// to be safe, and all that's printed of it has to stay true, from its mark to its pauses.
 pub fn expect_right_early_lines(site: Site, plain: Str, printed: Str) {
   if not plain.starts_with("The upgrade takes") {
     expect printed == plain
@@ -192,21 +192,19 @@ pub fn expect_right_early_lines(site: Site, plain: Str, printed: Str) {
     route.push(Change { before, after: mixture_after(site, before, lines) })
   }
 
+  places = List.filled_by(route.size, from => model.earliest_place(site, route, from))
   for from, lines in blocks {
     for line in lines { expected.add("{line}\n") }
-    earliest = model.earliest_place(site, route, from)
+    earliest = places[from]
     if earliest == from { continue }
     when = if earliest == 0 { "from the start" } else { "after step {earliest}" }
     expected.add("     Can be done earlier, at any point {when}.\n")
-
-    for place in earliest..from {
-      for index, change in model.brought_forward(route, from, place) {
-        expect_right_step(site, index + 1, change.before, change.after, blocks[index])
-      }
-    }
   }
 
   expect printed == expected
+  for (index, change) in model.in_every_order(route, places) {
+    expect_right_step(site, index + 1, change.before, change.after, blocks[index])
+  }
 }
 
 // Does what the lines say to, if that's to replace a running release with a newer one.

@@ -1422,7 +1422,7 @@ fn audited_early_answer(site: Site, style: Int) -> Text {
   printed
 }
 
-test "--early only adds its lines, and each move that they allow leaves every step as it was" {
+test "--early only adds its lines, and any moves that they allow leave every step as it was" {
   set_time_limit(120s)
   var unseen: List<Text> = [
     "any point from the start",
@@ -1486,7 +1486,7 @@ test "a covered relay can't be replaced before its backup is in, or retired befo
   })
 }
 
-test "a move that --early allows never loses a cover, and covers rule out no others" {
+test "no moves that --early allows ever lose a cover, and covers rule out no others" {
   set_time_limit(120s)
   var unseen: List<Text> = ["any point from the start", "any point after step 2", "Also pause"]
   for seed in 0..1000 {

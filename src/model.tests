@@ -254,3 +254,28 @@ pub fn earliest_place(site: Site, route: [Change], from: Int) -> Int {
 
   place
 }
+
+// Does the steps in every order in which each waits for the first `places[i]` of them. Returns each
+// change that a step may then make, with the step's position in the route.
+pub fn in_every_order(route: [Change], places: [Int]) -> List<(Int, Change)> {
+  var found = List<(Int, Change)>(), reached = List<(List<Bool>, Mixture)>(), tried = 0
+  reached.push((List.filled(route.size, false), route[0].before))
+  while tried < reached.size {  // The list grows as we go.
+    (is_done, before) = copy reached[tried]
+    for position, step in route {
+      if is_done[position] or is_done[..places[position]].has(false) { continue }
+      after = List.filled_by(before.size, id => {
+        if step.after[id] != step.before[id] { step.after[id] } else { before[id] }
+      })
+
+      var now_done = copy is_done
+      now_done[position] = true
+      found.push((position, Change { before, after }))
+      reached.push_unique((now_done, after))
+    }
+
+    tried += 1
+  }
+
+  found
+}
