@@ -1,10 +1,7 @@
 # Notes
 
 ## Open questions about the spec
-1. **Should `--early` let a step go where it would lose a cover?** By the ticket's test, installing a
-   new relay and retiring the old one aren't tied if they only read, though a cover names the two.
-   But retiring first would leave neither in service. Rule 12 outranks the ticket, so in just such
-   cases the line allows less than the ties would, or is left out.
+None.
 
 ## Rules that must always hold
 1. Before and after every step, each field that is read has a writer that agrees on its position,
@@ -27,10 +24,10 @@
 11. No program is left running while the writer of a field that it watches is out, and none is
     paused otherwise.
 12. No step that I'm given, and no undoing of one, ever loses a cover. That includes any order that
-    an `--early` line allows.
+    the `--early` lines allow.
 13. I'm refused for cover only if no route keeps them all.
-14. If I bring a step forward as its line allows, each field that's read still has a writer that
-    agrees, and every step keeps its mark.
+14. However many steps I bring forward as their lines allow, each stays safe, and keeps its mark and
+    every cover.
 15. `--early` only adds its lines. The route and the exit code are the same as without it.
 16. No step loses a lasting total without saying so, and no route with the same stops loses fewer.
 
@@ -66,9 +63,9 @@
 - Two steps are tied if some program is out in both, or if one that's out in either writes a byte
   which one that's out in the other reads, watches or writes. Paused programs count, and so do the
   releases both before and after each step.
-- An `--early` line comes last in its step. It names the latest earlier step that this one is tied
-  to, or can't go just ahead of without either of them losing a cover. There's no line for step 1,
-  or if it would name the step just before. Each line is about moving that one step.
+- An `--early` line comes last in its step. It names the latest earlier step that holds this one
+  back, by a tie or for a cover. There's no line for step 1, or if it would name the step just before.
+  A paused program counts as out for a cover too.
 - The route is always the best, and the search has no limit.
 - A release that writes one of its own fields over another is refused as bad input. Fields of a
   layout may overlap, as in a union, so long as no release writes both.

@@ -157,18 +157,21 @@ route, and ends each step that can be brought forward with one more line.
      Can be done earlier, at any point from the start.
 ```
 
-**Each line is about moving that one step, with the others kept in their order.** Two moves that are
-each allowed may lose a cover if you make both.
+Moves can be combined, so you may bring forward as many steps as their lines allow. **"After step 3"
+means once steps 1 to 3 are all done.** A step with no line waits for all those before it.
 
 Two steps are *tied* if some program is out in both, or if one that's out in either writes a byte
 which one that's out in the other reads, watches or writes. That counts their releases both before
 and after the step, and goes by a record's bytes, whatever the layout. Just reading the same bytes
-doesn't tie two steps. The line names the latest earlier step that this one is tied to, and is left
-out if that's the one just before.
+doesn't tie two steps. A step never goes ahead of one that it's tied to.
 
-Nor does a line let a step go where a cover would be lost. So an old relay can't be retired ahead of
-the new one that takes over its cover, though the two steps may not be tied. The line then names the
-step that this one can't go ahead of, or is left out in the same way.
+A step *installs* a program if it replaces an empty release with one that isn't, and *retires* it if
+the reverse. For each cover, even if another of its programs would keep it:
+- a step with one of its programs out never goes ahead of a step that installs one;
+- a step that retires one never goes ahead of a step with one out.
+
+The line names the latest earlier step that holds this one back, by a tie or for a cover. It's left
+out if that's the one just before.
 
 `--early` changes nothing in a refusal, in "Nothing to do" or in `--pairs`. On routes of 500 steps
 with up to 100,000 fields, it added about a second at most. Planning and checking a route that long
@@ -217,11 +220,12 @@ tested.
 - "Why not" gives a fault in the mixture exactly if replacing that program alone would leave an
   unsafe one. Otherwise it names the first field that one of the stop's new releases carries over,
   and that would then have no writer.
-- If you move **one** step as `--early` allows, every step stays safe, replaces the same releases,
-  takes out the same programs, and keeps its mark and every cover. That isn't so of two moves, which
-  may lose a cover.
-- `--early` never lets a step pass one that it's tied to. It only holds a step back for a tie, or
-  for a cover that would be lost. The route that's chosen and the exit code don't depend on it.
+- However many steps you move as `--early` allows, every step stays safe, replaces the same
+  releases, takes out the same programs, and keeps its mark and every cover.
+- `--early` has each step wait for just the latest one that holds it back, by a tie or by the two
+  rules for covers. The route that's chosen and the exit code don't depend on it.
+- The totals that a step is found to lose are exactly the lasting ones that are carried over before
+  it and not after. Until a step loses one, every release that writes it carries it over.
 - Every line of the file is read, and no later line takes away what an earlier one gave. Each field
   that a `reads`, `watches` or `writes` line names ends up in the latest release, as it was stored
   for that layout. A watched field is also read. Each `cover` line adds a cover of as many programs
@@ -232,12 +236,14 @@ tested.
 
 **Only tested,** on thousands of drawn sites, which have arrays and are written out as files,
 against a model that goes byte by byte and tries every combination:
-- that a route is found whenever there is one, and is the best. So it's only tested that a cover
-  which is refused can't be kept, and that the step named is on a best route;
+- that a route is found whenever there is one, and is the best. So it's only tested that it
+  loses the fewest totals, that a cover which is refused can't be kept, and that the step named is on
+  a best route;
 - which of several watched fields an "Also pause" line names;
 - that programs start at once only if they must;
 - that `--early` only adds its lines to the text, that they name the steps that were found, and that
-  all else which is printed of each step stays true after a move;
+  all else which is printed of each step stays true after any moves;
+- the order of a step's "Total lost" lines, and that none is given twice;
 - the order of a refusal's fields, and that none is listed twice;
 - that `--pairs` lists just the right pairs, and the releases that can't run at all, with true
   reasons;
@@ -260,7 +266,7 @@ the file tells the truth about the programs.
 | safety, outages, steps, covers, totals | The rules, and the proved check of a route |
 | catalog, pairs | Who uses which bytes, and the incompatible pairs |
 | constraints, watching, presolve, board, moves, outlook, foresight, packing, search | The search |
-| byte_sets, ties, early, reordering | Which steps can be done earlier, and the proof that it's safe |
+| byte_sets, ties, early, reordering, orders | Which steps can be done earlier, and the proof that it's safe |
 | planner, stops, report, main | Joining those up, and the output |
 
 The tests share five helpers: samples draws sites, site_writer writes them as files, model and

@@ -27,7 +27,7 @@ pub spec fn holds_between(before: Mixture, after: Mixture, cover: Cover) -> Bool
   }
 }
 
-spec fn is_running(mixture: Mixture, program: Int) -> Bool {
+pub spec fn is_running(mixture: Mixture, program: Int) -> Bool {
   0 <= program < mixture.size and mixture[program].reads.size + mixture[program].writes.size > 0
 }
 

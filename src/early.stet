@@ -1,82 +1,100 @@
-// How far each step of a route can be brought forward, with the others kept in their order.
-import ./covers { holds_between, holds_through, keeps }
-import ./reordering { applied, can_go_ahead }
-import ./sites { Cover, Site }
+// How far each step of a route can be brought forward, whichever others are too.
+import ./covers { keeps }
+import ./orders { is_allowed, is_as_safe, is_free_from }
+import ./reordering
+import ./sites { Site }
 import ./steps { Step, is_route }
-import ./ties { Footprint, are_tied }
+import ./ties {
+  Footprint, has_one_out, holds_back, installs, is_held_for_cover, retires, retires_one,
+}
 
-// Whether the step at `from` can be done at any point from `place` on, and no sooner.
+// Whether the step at `from` waits for the latest step that holds it back, and no longer.
 spec fn is_earliest(site: Site, route: [Step], from: Int, place: Int) -> Bool {
-  0 <= place <= from < route.size
-    and (every passed in place..from {
-      may_pass(site, route[from], route[passed]) and can_go_ahead(route[from], route[passed])
-    })
-    and (place == 0 or not may_pass(site, route[from], route[place - 1]))
+  is_free_from(site, route, from, place)
+    and (place == 0 or holds_back(site, route[place - 1], route[from]))
 }
 
-spec fn may_pass(site: Site, step: Step, passed: Step) -> Bool {
-  not are_tied(passed, step) and every cover in site.covers { holds_if_ahead(cover, step, passed) }
-}
-
-spec fn holds_if_ahead(cover: Cover, step: Step, passed: Step) -> Bool {
-  holds_between(passed.before, applied(step, passed.before), cover)
-    and holds_between(applied(step, passed.before), applied(step, passed.after), cover)
-}
-
-// For each step, returns how many of the route's first steps have to stay ahead of it.
+// For each step, returns how many of the route's first steps have to be done before it.
 pub fn earliest_places(site: Site, route: [Step]) -> List<Int> {
   proved require is_route(site, route), every cover in site.covers { keeps(site, route, cover) }
   claim result.size == route.size
   claim every at, place in result { is_earliest(site, route, at, place) }
+
+  // However many steps are brought forward, each is as it was, and keeps every cover.
+  claim every order: List<Int> {
+    if is_allowed(result, order) { is_as_safe(site, route, order) }
+  } by {
+    orders.any_allowed_order_is_safe(site, route, result, order)
+  }
 
   footprints = route.map(step => Footprint(step))
   List.filled_by(route.size, at => earliest_place(site, route, footprints, at))
 }
 
 fn earliest_place(site: Site, route: [Step], footprints: [Footprint], at: Int) -> Int {
-  proved require is_route(site, route), every cover in site.covers { keeps(site, route, cover) }
   proved require 0 <= at < route.size, footprints.size == route.size
   proved require every i, footprint in footprints { identical(footprint.step, route[i]) }
   claim is_earliest(site, route, at, result)
 
-  step = route[at]
-  at_stake = site.covers.filter(cover => cover.programs.any(program => step.out.has(program)))
+  stakes = Stakes(site, route[at])
   for earlier in reverse 0..at {
-    invariant every passed in earlier..at {
-      may_pass(site, step, route[passed]) and can_go_ahead(step, route[passed])
-    }
+    invariant every passed in earlier..at { not holds_back(site, route[passed], route[at]) }
 
-    if footprints[earlier].is_tied_to(footprints[at]) { return earlier + 1 }
-    proof reordering.untied_steps_can_be_passed(site, route, at, earlier)
-    if not keeps_covers(at_stake, step, route[earlier]) { return earlier + 1 }
-    prove every cover in site.covers { holds_if_ahead(cover, step, route[earlier]) } by {
-      others_are_kept(cover, step, route[earlier])
+    if footprints[earlier].is_tied_to(footprints[at]) or stakes.are_held_by(route[earlier]) {
+      return earlier + 1
     }
   }
 
   0
 }
 
-// Steps that aren't tied can still lose a cover if they change places, where either of them
-// installs or retires one of its programs.
-fn keeps_covers(at_stake: [Cover], step: Step, passed: Step) -> Bool {
-  proved require can_go_ahead(step, passed)
-  claim result == every cover in at_stake { holds_if_ahead(cover, step, passed) }
+// The covers that a step bears on, as the programs that are in them.
+type Stakes {
+  site: ProofOnly<Site>,
+  step: ProofOnly<Step>,
+  with_one_out: Set<Int>,
+  with_one_retired: Set<Int>,
+}
+  claim every member: Int {
+    @with_one_out.has(member)
+      == any cover in @site.covers { cover.programs.has(member) and has_one_out(@step, cover) }
+  }
 
-  at_stake.all(cover => {
-    cover.programs.any(
-      program => not step.out.has(program) and not passed.before[program].is_empty()
-    )
-      and cover.programs.any(program => {
-        release = if step.out.has(program) { step.after[program] } else { passed.before[program] }
-        not passed.out.has(program) and not release.is_empty()
-      })
-  })
+  claim every member: Int {
+    @with_one_retired.has(member)
+      == any cover in @site.covers { cover.programs.has(member) and retires_one(@step, cover) }
+  }
+
+fn Stakes.new(site: Site, step: Step) -> Stakes {
+  claim identical(result.site, site) and identical(result.step, step)
+
+  retired = step.replaced().filter(program => step.retires(program))
+  prove every program: Int { retired.has(program) == retires(step, program) }
+  Stakes {
+    site: proof_only(site),
+    step: proof_only(step),
+    with_one_out: covered_with(site, step.out),
+    with_one_retired: covered_with(site, retired),
+  }
 }
 
-// A step can't lose a cover by going early, if it leaves all of that cover's programs running.
-proof fn others_are_kept(cover: Cover, step: Step, passed: Step) {
-  require can_go_ahead(step, passed), holds_through(passed, cover)
-  claim (any program in cover.programs { step.out.has(program) })
-    or holds_if_ahead(cover, step, passed)
+fn Stakes.are_held_by(self, earlier: Step) -> Bool {
+  claim result == is_held_for_cover(@site, earlier, @step)
+
+  proof reordering.replaced_are_out(earlier)
+  has_install = earlier.out.any(program => @with_one_out.has(program) and earlier.installs(program))
+  prove has_install == any program in @with_one_out { installs(earlier, program) }
+  has_install or earlier.out.any(program => @with_one_retired.has(program))
+}
+
+// Returns all the programs of each cover that has one of these.
+fn covered_with(site: Site, programs: [Int]) -> Set<Int> {
+  claim every member: Int {
+    result.has(member) == any cover in site.covers {
+      cover.programs.has(member) and any program in cover.programs { programs.has(program) }
+    }
+  }
+
+  at_stake = site.covers.filter(cover => cover.programs.any(program => programs.has(program)))
+  Set.of(at_stake.flat_map(cover => cover.programs))
 }

@@ -1467,7 +1467,7 @@ test "a relay can't be retired ahead of the one that takes over its cover" with 
     """
   (cover, when) = each(
     ("cover old new", "after step 1"),
-    ("cover old new meter", "from the start"),
+    ("cover old new meter", "after step 1"),  // The test is simple, though the meter would keep it.
     ("", "from the start"),
   )
   expect_run("--early site", relays(histories, "cover main new\n{cover}"), CommandResult {
@@ -1486,7 +1486,7 @@ test "a covered relay can't be replaced before its backup is in, or retired befo
   })
 }
 
-test "no moves that --early allows ever lose a cover, and covers rule out no others" {
+test "no moves that --early allows ever lose a cover, and each line names what holds its step" {
   set_time_limit(120s)
   var unseen: List<Text> = ["any point from the start", "any point after step 2", "Also pause"]
   for seed in 0..1000 {

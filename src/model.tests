@@ -85,10 +85,11 @@ pub fn distances(before: Mixture, after: Mixture) -> Map<Int, Int> {
 
 // Whether one of the cover's programs has something to do, and isn't among those that are out.
 pub fn is_covered(cover: Cover, mixture: Mixture, out: [Int] = []) -> Bool {
-  cover.programs.any(id => {
-    not out.has(id)
-      and not (mixture[id].reads + mixture[id].watches + mixture[id].writes).is_empty()
-  })
+  cover.programs.any(id => not out.has(id) and not is_idle(mixture[id]))
+}
+
+fn is_idle(release: Release) -> Bool {
+  (release.reads + release.watches + release.writes).is_empty()
 }
 
 // Whether the cover holds before, during and after the step, and during its undoing.
@@ -221,38 +222,28 @@ fn bytes_of(slots: [Slot]) -> Set<(Text, Int)> {
   }))
 }
 
-// Makes the route's replacements with one of them moved to an earlier place. Returns what each of
-// the route's steps then changes, by its old position.
-pub fn brought_forward(route: [Change], from: Int, to: Int) -> List<Change> {
-  var order = List.filled_by(route.size, position => position)
-  order.insert(to, order.remove(from))
+// Whether a cover keeps the later step from going ahead of the earlier one.
+fn is_held_by(cover: Cover, earlier: Change, later: Change) -> Bool {
+  (has_one_out(cover, later) and installs_one(cover, earlier.before, earlier.after))
+    or (installs_one(cover, later.after, later.before) and has_one_out(cover, earlier))
+}
 
-  var changes = copy route, mixture = route[0].before
-  for position in order {
-    before = mixture
-    for id, incoming in route[position].after {
-      if incoming != route[position].before[id] { mixture[id] = incoming }
-    }
+fn has_one_out(cover: Cover, change: Change) -> Bool {
+  distances(change.before, change.after).any((id, _) => cover.programs.has(id))
+}
 
-    changes[position] = Change { before, after: mixture }
-  }
-
-  changes
+fn installs_one(cover: Cover, from: Mixture, to: Mixture) -> Bool {
+  cover.programs.any(id => is_idle(from[id]) and not is_idle(to[id]))
 }
 
 // Returns how many steps have to stay ahead of this one.
 pub fn earliest_place(site: Site, route: [Change], from: Int) -> Int {
-  var place = from
-  while place > 0 and not are_tied(route[place - 1], route[from]) {
-    moved = brought_forward(route, from, place - 1)
-    if not site.covers.all(cover => moved.all(step => keeps(cover, step.before, step.after))) {
-      break
-    }
+  holder = route[..from].find_last_where(earlier => {
+    are_tied(earlier, route[from])
+      or site.covers.any(cover => is_held_by(cover, earlier, route[from]))
+  })
 
-    place -= 1
-  }
-
-  place
+  holder.map(position => position + 1) else 0
 }
 
 // Does the steps in every order in which each waits for the first `places[i]` of them. Returns each

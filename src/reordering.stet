@@ -1,9 +1,10 @@
-// The proof that a step can go ahead of those that it isn't tied to. None of this runs.
+// The proof that a step is the same, whether or not those that it isn't tied to have been done.
+// None of this runs.
 import ./fields { Slot, share_a_byte }
 import ./outages { is_out, is_within, watches }
 import ./safety { can_follow, is_safe, is_written, writes_slot }
-import ./sites { Mixture, Release, Site, has_slot }
-import ./steps { Step, is_route, is_safe_change, replaces }
+import ./sites { Mixture, Release, has_slot }
+import ./steps { Step, is_safe_change, replaces }
 import ./ties { are_tied, is_user, uses, writes }
 
 // Returns what the step would make of another mixture than its own.
@@ -41,55 +42,7 @@ pub spec fn does_the_same(step: Step, before: Mixture, after: Mixture) -> Bool {
     }
 }
 
-// Whether both steps are as they were, if `step` has gone ahead of `passed`. That holds whether
-// it's done just before `passed`, or earlier still.
-pub spec fn can_go_ahead(step: Step, passed: Step) -> Bool {
-  is_same_step(step, passed.before, applied(step, passed.before))
-    and is_same_step(passed, applied(step, passed.before), applied(step, passed.after))
-}
-
-pub proof fn untied_steps_can_be_passed(site: Site, route: [Step], from: Int, to: Int) {
-  require is_route(site, route), 0 <= to < from < route.size
-  require every passed in to..from { not are_tied(route[passed], route[from]) }
-  claim can_go_ahead(route[from], route[to])
-
-  fits_earlier(site, route, from, to)
-  one_step_can_be_passed(route[from], route[to])
-}
-
-proof fn fits_earlier(site: Site, route: [Step], from: Int, to: Int) {
-  require is_route(site, route), 0 <= to <= from < route.size
-  require every passed in to..from { not are_tied(route[passed], route[from]) }
-  claim fits(route[from], route[to].before)
-  decreases from - to
-
-  if to < from {
-    fits_earlier(site, route, from, to + 1)
-    fits_a_step_earlier(route[from], route[to], route[to + 1].before)
-  }
-}
-
-proof fn fits_a_step_earlier(step: Step, passed: Step, between: Mixture) {
-  require fits(step, between), between == passed.after, not are_tied(passed, step)
-  claim fits(step, passed.before)
-
-  replaced_are_out(passed)
-  untied_are_strangers(step, passed)
-}
-
-proof fn one_step_can_be_passed(step: Step, passed: Step) {
-  require fits(step, passed.before), not are_tied(passed, step)
-  claim can_go_ahead(step, passed)
-
-  replaced_are_out(step)
-  replaced_are_out(passed)
-  untied_are_strangers(step, passed)
-  untied_are_strangers(passed, step)
-  strangers_change_nothing(step, passed.before, applied(step, passed.before))
-  strangers_change_nothing(passed, applied(step, passed.before), applied(step, passed.after))
-}
-
-proof fn untied_are_strangers(step: Step, other: Step) {
+pub proof fn untied_are_strangers(step: Step, other: Step) {
   require not are_tied(step, other) or not are_tied(other, step)
   claim every program in 0..other.before.size {
     if other.out.has(program) {
@@ -101,7 +54,7 @@ proof fn untied_are_strangers(step: Step, other: Step) {
 }
 
 // Whether the release leaves alone all that the step writes, and writes nothing that it uses.
-spec fn is_stranger(step: Step, release: Release) -> Bool {
+pub spec fn is_stranger(step: Step, release: Release) -> Bool {
   every own: Slot {
     every theirs: Slot {
       if share_a_byte(own, theirs) {
@@ -113,16 +66,24 @@ spec fn is_stranger(step: Step, release: Release) -> Bool {
 }
 
 // Whether the mixture is the step's own, except where one stranger stands for another.
-spec fn fits(step: Step, mixture: Mixture) -> Bool {
+pub spec fn fits(step: Step, mixture: Mixture) -> Bool {
   mixture.size == step.before.size and every program in 0..mixture.size {
-    mixture[program] == step.before[program]
-      or (not step.out.has(program)
-        and is_stranger(step, mixture[program])
-        and is_stranger(step, step.before[program]))
+    are_alike(step, program, mixture[program], step.before[program])
   }
 }
 
-proof fn strangers_change_nothing(step: Step, before: Mixture, after: Mixture) {
+// Whether it's all the same to the step which of these releases the program runs.
+pub spec fn are_alike(
+  step: Step,
+  program: Int,
+  one: Frozen<Release>,
+  other: Frozen<Release>,
+) -> Bool {
+  one == other
+    or (not step.out.has(program) and is_stranger(step, one) and is_stranger(step, other))
+}
+
+pub proof fn strangers_change_nothing(step: Step, before: Mixture, after: Mixture) {
   require fits(step, before), is_safe(before), does_the_same(step, before, after)
   claim is_same_step(step, before, after)
 
@@ -139,7 +100,7 @@ proof fn strangers_change_nothing(step: Step, before: Mixture, after: Mixture) {
   }
 }
 
-proof fn replaced_are_out(step: Step) {
+pub proof fn replaced_are_out(step: Step) {
   claim every program in 0..step.before.size {
     step.out.has(program) or step.before[program] == step.after[program]
   }

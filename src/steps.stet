@@ -84,6 +84,14 @@ pub fn Step.is_stop(self) -> Bool {
   @replaced().size > 1
 }
 
+pub fn Step.installs(self, program: Int) -> Bool {
+  @before[program].is_empty() and not @after[program].is_empty()
+}
+
+pub fn Step.retires(self, program: Int) -> Bool {
+  not @before[program].is_empty() and @after[program].is_empty()
+}
+
 // Returns the step that puts the old releases back, if that's safe.
 pub fn Step.undoing(self) -> Step? {
   claim (result is not none) == @is_reversible

@@ -1,8 +1,41 @@
 // Which steps of a route have to do with each other.
 import ./byte_sets { ByteSet }
+import ./covers { is_running }
 import ./fields { Slot, share_a_byte }
-import ./sites { Release, has_slot }
+import ./sites { Cover, Release, Site, has_slot }
 import ./steps { Step }
+
+// Whether the later step may never go ahead of the earlier one.
+pub spec fn holds_back(site: Site, earlier: Step, later: Step) -> Bool {
+  are_tied(earlier, later) or is_held_for_cover(site, earlier, later)
+}
+
+pub spec fn is_held_for_cover(site: Site, earlier: Step, later: Step) -> Bool {
+  any cover in site.covers {
+    (has_one_out(later, cover) and installs_one(earlier, cover))
+      or (retires_one(later, cover) and has_one_out(earlier, cover))
+  }
+}
+
+pub spec fn has_one_out(step: Step, cover: Cover) -> Bool {
+  any program in cover.programs { step.out.has(program) }
+}
+
+spec fn installs_one(step: Step, cover: Cover) -> Bool {
+  any program in cover.programs { installs(step, program) }
+}
+
+pub spec fn retires_one(step: Step, cover: Cover) -> Bool {
+  any program in cover.programs { retires(step, program) }
+}
+
+pub spec fn installs(step: Step, program: Int) -> Bool {
+  not is_running(step.before, program) and is_running(step.after, program)
+}
+
+pub spec fn retires(step: Step, program: Int) -> Bool {
+  is_running(step.before, program) and not is_running(step.after, program)
+}
 
 pub spec fn are_tied(one: Step, other: Step) -> Bool {
   (any program in one.out { other.out.has(program) }) or any written: Slot {
