@@ -1733,3 +1733,49 @@ test "--early doesn't let both old relays be retired before the new one is in" w
     """
   expect_run("--early site", text, CommandResult { stdout: expected })
 }
+
+test "a layout that's listed twice, with its accent typed two ways, is refused" with scenarios {
+  text = """
+    layout zähler 1
+      field x 0 u8 amps
+    layout za\u{308}hler 1
+      field x 4 u8 amps
+    program meter
+      release 1
+        writes zähler 1 x
+    program probe
+      release absent
+      release 1
+        writes za\u{308}hler 1 x
+    """
+  expect_run(each("site", "--pairs site"), text, CommandResult {
+    exit_code: 2,
+    stderr: "upgrade-order: line 3: layout za\u{308}hler 1 is listed twice\n",
+  })
+}
+
+test "a name is found however its accents were typed, and whatever doesn't show" with scenarios {
+  text = """
+    layout zähler 1
+      field höhe 0 u8 amps
+    program meter
+      release 1
+        writes zähler 1 höhe
+    program relé
+      release 1
+        reads za\u{308}hler 1 ho\u{308}he
+    program backup
+      release 1
+        reads zähler\u{200b} 1 höhe
+      release 2
+        reads zähler 1\u{200b} höhe
+    cover rele\u{301} backup
+    """
+  expected = """
+    The upgrade takes 1 step, one program at a time.
+
+    1. [reversible] Replace backup 1 with 2.
+
+    """
+  expect_run("site", text, CommandResult { stdout: expected })
+}

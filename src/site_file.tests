@@ -213,3 +213,10 @@ test "damaged input is read or refused, without a panic" (position: u16, new_byt
   if new_byte is some(byte) { input[index] = byte } else { input.truncate(index) }
   _ = refusal(input)
 }
+
+test "a program can't be its own backup by being typed in two ways" {
+  expect refusal("program relé\nrelease 1\nprogram rele\u{301}\nrelease 1\ncover relé rele\u{301}")
+    == "3: program rele\u{301} is listed twice"
+  expect refusal("program relé\nrelease 1\ncover relé rele\u{301}")
+    == "3: the cover names rele\u{301} twice"
+}
