@@ -1,4 +1,5 @@
 // These tests run the real main on a simulated machine.
+import random
 import server/scenarios { CommandResult, run_command, start_command }
 import ./audit
 import ./model
@@ -1778,4 +1779,32 @@ test "a name is found however its accents were typed, and whatever doesn't show"
 
     """
   expect_run("site", text, CommandResult { stdout: expected })
+}
+
+fn undisguised_answer(text: Str) -> (u8, Text) {
+  (code, printed) = answer_to(text, wants_pairs: false) catch mistake {
+    (2, "{mistake.line_number}: {mistake.message}")
+  }
+
+  (code, site_writer.undisguised(printed))
+}
+
+// One line of each file comes twice, which is a mistake if it begins something.
+test "no answer depends on how a name or a version was typed, on any kind of line" {
+  set_time_limit(120s)
+  var unseen: List<Text> = [": layout", ": field", ": program", ": release", "Replace", "is lost"]
+  for seed in 0..500 {
+    var rng = random.new(seed)
+    var lines = site_writer.text_of(samples.covered_site(seed), seed).lines().map(line => "{line}")
+    repeated = rng.below(lines.size)
+    lines.insert(repeated, lines[repeated])
+    text = lines.join("\n")
+
+    expected = undisguised_answer(site_writer.with_accents(text, name => "{name}"))
+    retyped = site_writer.with_accents(text, name => site_writer.look_alike(edit rng, name))
+    expect (seed, undisguised_answer(retyped)) == (seed, expected)
+    unseen.retain(phrase => not expected.1.contains(phrase))
+  }
+
+  expect unseen == []
 }

@@ -140,6 +140,29 @@ pub fn look_alike(edit rng: Rng, text: Str) -> Text {
   }
 }
 
+// Gives an accent to each name and version in a file, and has `typed` type it afresh each time.
+pub fn with_accents(text: Str, typed: fn(Str) -> Text) -> Text {
+  var accented = ""
+  for line in text.lines() {
+    words = line.words().list()
+    for position, word in words {
+      is_name = position == 1 or (position > 1 and words[0] != "field")
+      accented.add(if is_name { "{typed("ệ{word}")} " } else { "{word} " })
+    }
+
+    accented.add("\n")
+  }
+
+  accented
+}
+
+// Undoes `look_alike`, for a word or for text that has such words in it.
+pub fn undisguised(text: Str) -> Text {
+  var plain = "{text}"
+  for extra in unseen + odd_spaces { plain = plain.replace(extra, "") }
+  unicode.nfc(plain)
+}
+
 fn number(edit rng: Rng, value: Size) -> Text {
   if rng.chance(0.3) { "0x{value.hex(2)}" } else { "{value}" }
 }
