@@ -30,6 +30,8 @@ None.
     every cover.
 15. `--early` only adds its lines. The route and the exit code are the same as without it.
 16. No step loses a lasting total without saying so, and no route with the same stops loses fewer.
+17. Names that differ only in invisible characters, or in how an accent was typed, are never taken as
+    separate.
 
 ## Other rules
 - Carried-over fields are what make a step one-way. A release reads such a field before it has
@@ -73,8 +75,10 @@ None.
   since what follows may look like a line of its own.
 - An array agrees only with an array of the same length, and not with one of its items. `u8[1]` is
   `u8`.
-- Meanings and records' names are compared word for word. Spacing, invisible characters and the way
+- Meanings, names and versions are compared word for word. Spacing, invisible characters and the way
   that an accent was typed don't matter. Case matters in a meaning, since mW isn't MW.
+- A route prints records and meanings without those differences. It prints a program or a release as
+  it was typed on its own line, and a field as it was on the line that reads or writes it.
 - Two records' names that differ only in case are bad input, with or without `--pairs`, even if no
   release uses them. The message has both, and the line of the first `layout` that clashes.
 - Case goes by Unicode's rules, in which ß counts as ss, and by Turkish ones too. So `Straße`

@@ -71,6 +71,7 @@ cover main backup
   may serve as bridges. An empty release stands for a program that isn't running.
 - Layouts of one record describe the same bytes, and come before the releases that use them. A reader
   and a writer agree if record, offset, type and meaning are the same. Fields' names don't matter.
+- In every name and version, invisible characters and the way that an accent was typed don't matter.
 - Records aren't declared, so **spell each one the same way everywhere.** A file is refused if two
   records' names differ only in case, as `feeder` and `Feeder` do. But any other spelling, such as
   `feedr`, makes a separate record, whose collisions with `feeder` go unnoticed.
@@ -230,6 +231,9 @@ tested.
   that a `reads`, `watches` or `writes` line names ends up in the latest release, as it was stored
   for that layout. A watched field is also read. Each `cover` line adds a cover of as many programs
   as it names. The rest of reading the file is only tested.
+- In a file that's accepted, no two programs have the same name once invisible characters are dropped
+  and accents are composed. The function that does that is only tested, and so is the same rule for
+  layouts, fields and releases.
 - In a file that's accepted, no two fields that are read or written are in records whose names
   differ only in case, by Unicode's default rules. The Turkish rules aren't proved, and a name that
   needs both gets through: `FİDER_IO` and `fider_io` are taken as separate records.

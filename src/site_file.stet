@@ -17,9 +17,14 @@ table Keyword | operands: Str {
   cover       | "PROGRAM..."
 }
 
-data LayoutName { record: Text, version: Text }
-data ProgramDraft { line_number: Int, releases: List<Release> = [] }
-type Section = top | layout(LayoutName) | program(Text)
+// A name or a version as a reader of the file sees it. Nothing is looked up by how it was typed.
+type Name = distinct Text
+
+data LayoutName { record: Name, version: Name }
+
+data ProgramDraft { typed_name: Text, line_number: Int, releases: List<Release> = [] }
+
+type Section = top | layout(LayoutName) | program(Name)
 
 // A name with its case taken out. In Turkish, I is the capital of ı, and İ is the capital of i.
 type Caseless = usual(Text) | turkish(Text)
@@ -27,14 +32,15 @@ type Caseless = usual(Text) | turkish(Text)
 type Parser {
   line_number: Int = 0,
   section: Section = :top,
-  layouts: Map<LayoutName, Map<Text, Slot>> = Map(),
-  programs: Map<Text, ProgramDraft> = Map(),
+  layouts: Map<LayoutName, Map<Name, Slot>> = Map(),
+  programs: Map<Name, ProgramDraft> = Map(),
+  versions: Set<Name> = Set(),  // Of the program that was begun last
   covers: List<Cover> = [],
   spellings: Map<Caseless, Text> = Map(),  // Each record's name, under each of its caseless forms
 }
   // Each record has just the one spelling, wherever it's used.
   claim every layout, slots in @layouts {
-    is_spelled(@spellings, as_seen(layout.record))
+    is_spelled(@spellings, Text(layout.record))
       and every _, slot in slots { is_spelled(@spellings, slot.record) }
   }
 
@@ -44,6 +50,8 @@ type Parser {
         and every field in release.writes { is_spelled(@spellings, field.slot.record) }
     }
   }
+
+  claim every name, draft in @programs { name == name_of(draft.typed_name) }
 
 spec fn is_spelled(spellings: Map<Caseless, Text>, record: Text) -> Bool {
   spellings.get(:usual(unicode.name_key(record))) == record
@@ -65,6 +73,13 @@ pub fn parse(input: [u8]) -> Site {
           one == other or unicode.name_key(one) != unicode.name_key(other)
         }
       }
+    }
+  }
+
+  // Nor are two programs taken as separate if their names were only typed differently.
+  claim if succeeds {
+    every id, program in result.programs {
+      every other in result.programs[..id] { name_of(other.name) != name_of(program.name) }
     }
   }
 
@@ -127,13 +142,13 @@ fn Parser.read_line(edit self, bytes: [u8]) {
   )
 
   match (keyword, words[1..]) {
-    (:layout, [record, version]) => @begin_layout(LayoutName { record, version })
+    (:layout, [record, version]) => @begin_layout(record, version)
     (:field, [name, offset, type_name, _, ..]) =>
       @add_field(name, offset, type_name, words[4..].join(" "))
     (:program, [name]) => @begin_program(name)
     (:release, [version]) => @begin_release(version)
     (:reads | :watches | :writes, [record, version, _, ..]) =>
-      @add_accesses(keyword, @look_up(LayoutName { record, version }, words[3..]))
+      @add_accesses(keyword, @look_up(record, version, words[3..]))
     (:cover, [_, ..]) => @add_cover(words[1..])
     else => fail @mistake("expected `{keyword.name} {keyword.operands}`")
   }
@@ -145,7 +160,7 @@ fn may_show_as_several_lines(line: [u8]) -> Bool {
   })
 }
 
-spec fn keeps(earlier: Map<Text, ProgramDraft>, later: Map<Text, ProgramDraft>) -> Bool {
+spec fn keeps(earlier: Map<Name, ProgramDraft>, later: Map<Name, ProgramDraft>) -> Bool {
   every name, draft in earlier {
     later.get(name) is some(grown)
       and draft.releases.size <= grown.releases.size
@@ -155,11 +170,12 @@ spec fn keeps(earlier: Map<Text, ProgramDraft>, later: Map<Text, ProgramDraft>) 
 
 // Whether the latest release has the field that word `i` of a line names.
 spec fn has_named(parser: Parser, keyword: Keyword, words: [[u8]], i: Int) -> Bool {
-  any layout, slots in parser.layouts {
-    layout.record.bytes == words[1]
-      and layout.version.bytes == words[2]
-      and any name, slot in slots { name.bytes == words[i] and latest_has(parser, keyword, slot) }
-  }
+  words[1].utf8() is some(record)
+    and words[2].utf8() is some(version)
+    and words[i].utf8() is some(field)
+    and parser.layouts.get(layout_name(record, version)) is some(slots)
+    and slots.get(name_of(field)) is some(slot)
+    and latest_has(parser, keyword, slot)
 }
 
 spec fn latest_has(parser: Parser, keyword: Keyword, slot: Slot) -> Bool {
@@ -177,12 +193,13 @@ spec fn has_access(release: Release, keyword: Keyword, slot: Slot) -> Bool {
   }
 }
 
-fn Parser.begin_layout(edit self, name: LayoutName) {
+fn Parser.begin_layout(edit self, typed_record: Str, version: Str) {
+  name = layout_name(typed_record, version)
   if @layouts.has(name) {
-    fail @mistake("layout {name.record} {name.version} is listed twice")
+    fail @mistake("layout {typed_record} {version} is listed twice")
   }
 
-  record = as_seen(name.record)
+  record = Text(name.record)
   if add_spelling(edit @spellings, record) is some(first) {
     fail @mistake("records {first} and {record} differ only in case")
   }
@@ -213,22 +230,29 @@ fn caseless_forms(name: Str) -> [Caseless; 2] {
 
 fn Parser.add_field(edit self, name: Str, offset: Str, type_name: Str, meaning: Str) {
   :layout(layout) = @section else fail @mistake("a field has to be in a layout")
-  if @layouts[layout].has(name) { fail @mistake("field {name} is listed twice") }
+  key = name_of(name)
+  if @layouts[layout].has(key) { fail @mistake("field {name} is listed twice") }
 
   start = parse_size(offset) else fail @mistake("{offset} isn't an offset, such as 16 or 0x10")
   (scalar, count) = parse_type(type_name)
     else fail @mistake("{type_name} isn't a type, such as u8, i16be, f32le or u32le[4]")
 
-  @layouts[layout][name] = Slot {
+  @layouts[layout][key] = Slot {
     offset: start,
     count,
     scalar,
-    record: as_seen(layout.record),
+    record: Text(layout.record),
     meaning: as_seen(meaning),
   }
 }
 
-// Records and meanings are matched by their text, and a mismatch isn't a mistake that we could
+fn name_of(typed: Str) -> Name { Name(as_seen(typed)) }
+
+fn layout_name(record: Str, version: Str) -> LayoutName {
+  LayoutName { record: name_of(record), version: name_of(version) }
+}
+
+// Names and meanings are matched by their text, and a mismatch isn't always a mistake that we could
 // report. So this takes out the differences that someone reading the file can't see.
 fn as_seen(text: Str) -> Text {
   var visible = ""
@@ -240,36 +264,39 @@ fn as_seen(text: Str) -> Text {
 }
 
 fn Parser.begin_program(edit self, name: Str) {
-  if @programs.has(name) { fail @mistake("program {name} is listed twice") }
-  @programs[name] = ProgramDraft { line_number: @line_number }
-  @section = :program(name)
+  key = name_of(name)
+  if @programs.has(key) { fail @mistake("program {name} is listed twice") }
+  @programs[key] = ProgramDraft { typed_name: name, line_number: @line_number }
+  @versions = Set()
+  @section = :program(key)
 }
 
 fn Parser.begin_release(edit self, version: Str) {
   :program(program) = @section else fail @mistake("a release has to be in a program")
-  if @programs[program].releases.any(release => release.version == version) {
-    fail @mistake("release {program} {version} is listed twice")
+  release = Release.new(@programs[program].typed_name, version)
+  if not @versions.add(name_of(version)) {
+    fail @mistake("release {release.title()} is listed twice")
   }
 
-  @programs[program].releases.push(Release.new(program, version))
+  @programs[program].releases.push(release)
 }
 
-fn Parser.look_up(self, layout: LayoutName, names: [Str]) -> List<Field> {
+fn Parser.look_up(self, record: Str, version: Str, names: [Str]) -> List<Field> {
   // Each name gives a field, with the slot that the layout has under that name.
   claim if succeeds {
     result.size == names.size and every i, field in result {
       field.name == names[i]
-        and @layouts.get(layout) is some(known)
-        and known.get(names[i]) == field.slot
+        and @layouts.get(layout_name(record, version)) is some(known)
+        and known.get(name_of(names[i])) == field.slot
     }
   }
 
-  slots = @layouts.get(layout)
-    else fail @mistake("there's no layout {layout.record} {layout.version} above this line")
+  slots = @layouts.get(layout_name(record, version))
+    else fail @mistake("there's no layout {record} {version} above this line")
 
   names.map(name => {
-    slot = slots.get(name)
-      else fail @mistake("layout {layout.record} {layout.version} has no field {name}")
+    slot =
+      slots.get(name_of(name)) else fail @mistake("layout {record} {version} has no field {name}")
 
     Field { name, slot }
   })
@@ -319,13 +346,13 @@ fn Parser.add_cover(edit self, names: [Str]) {
       and @covers.last() is some(cover)
       and cover.line_number == @line_number
       and cover.programs.size == names.size
-      and every i, name in names { @programs.position(name) == cover.programs[i] }
+      and every i, name in names { @programs.position(name_of(name)) == cover.programs[i] }
   }
 
   var programs = List<Int>()
   for name in names {
-    program =
-      @programs.position(name) else fail @mistake("there's no program {name} above this line")
+    program = @programs.position(name_of(name))
+      else fail @mistake("there's no program {name} above this line")
     if programs.has(program) { fail @mistake("the cover names {name} twice") }
     programs.push(program)
   }
@@ -340,7 +367,7 @@ fn Parser.finish(self) -> Site {
   // The site has every program and release, in the order that they were listed.
   claim if succeeds {
     result.programs.size == @programs.size and every id, entry in @programs.entry_list() {
-      result.programs[id].name == entry.key
+      result.programs[id].name == entry.value.typed_name
         and result.programs[id].releases.size == entry.value.releases.size
         and every i, release in entry.value.releases {
           result.programs[id].releases[i] == Frozen.of(release)
@@ -351,7 +378,8 @@ fn Parser.finish(self) -> Site {
   if @programs.is_empty() { fail @mistake("the file ends without listing a program") }
 
   Site {
-    programs: @programs.map((name, draft) => {
+    programs: @programs.map((_, draft) => {
+      name = draft.typed_name
       if draft.releases.is_empty() {
         fail Mistake { line_number: draft.line_number, message: "program {name} has no release" }
       }

@@ -220,3 +220,16 @@ test "a program can't be its own backup by being typed in two ways" {
   expect refusal("program relé\nrelease 1\ncover relé rele\u{301}")
     == "3: the cover names rele\u{301} twice"
 }
+
+test "a record is printed as it's seen, and any other name as it was typed" {
+  site = parse("""
+    layout za\u{308}hler\u{200b} 1
+      field höhe 0 u8 amps
+    program rele\u{301}
+      release 1\u{200b}
+        writes zähler 1 ho\u{308}he
+    """)
+  release = site.installed()[0]
+  expect site.programs[0].name == "rele\u{301}" and release.title() == "rele\u{301} 1\u{200b}"
+  expect release.writes[0].description() == "zähler.ho\u{308}he (byte 0, u8, \"amps\")"
+}
