@@ -1,7 +1,10 @@
 # Notes
 
 ## Open questions about the spec
-None.
+1. **Do the characters that reorder a line count as invisible?** Direction marks (U+200E, U+200F and
+   U+061C) do, so they're ignored. But overrides, embeddings and isolates (U+202A to U+202E, and
+   U+2066 to U+2069) can make a line seem to say something else, so they're refused as control
+   characters, even in a name.
 
 ## Rules that must always hold
 1. Before and after every step, each field that is read has a writer that agrees on its position,

@@ -132,7 +132,7 @@ fn Parser.read_line(edit self, bytes: [u8]) {
   if bytes.is_empty() or bytes.starts_with("#") { return }
 
   line = bytes.utf8() else fail @mistake("the line isn't UTF-8")
-  if line.char_list().any(char => char != '\t' and char.is_unsafe_to_print()) {
+  if line.char_list().any(char => is_control(char)) {
     fail @mistake("the line has a control character")
   }
 
@@ -152,6 +152,12 @@ fn Parser.read_line(edit self, bytes: [u8]) {
     (:cover, [_, ..]) => @add_cover(words[1..])
     else => fail @mistake("expected `{keyword.name} {keyword.operands}`")
   }
+}
+
+// Hebrew and Arabic text often has direction marks, which are just invisible. An override, an
+// embedding or an isolate could make the rest of a line seem to say something else.
+fn is_control(char: Char) -> Bool {
+  char.is_unsafe_to_print() and char is not '\t' | '\u{61c}' | '\u{200e}' | '\u{200f}'
 }
 
 fn may_show_as_several_lines(line: [u8]) -> Bool {

@@ -233,3 +233,17 @@ test "a record is printed as it's seen, and any other name as it was typed" {
   expect site.programs[0].name == "rele\u{301}" and release.title() == "rele\u{301} 1\u{200b}"
   expect release.writes[0].description() == "zähler.ho\u{308}he (byte 0, u8, \"amps\")"
 }
+
+test "no invisible character makes a separate name, and only those that reorder text are refused" {
+  var refused = List<u32>()
+  for code in u32(0)..0xe1000 {
+    char = Char.of(code) else continue
+    if not unicode.is_default_ignorable(char) { continue }
+    answer = refusal("program ab\nprogram a{char}b")
+    if answer == "2: program a{char}b is listed twice" { continue }
+    expect answer == "2: the line has a control character"
+    refused.push(code)
+  }
+
+  expect refused == [0x202a, 0x202b, 0x202c, 0x202d, 0x202e, 0x2066, 0x2067, 0x2068, 0x2069]
+}
