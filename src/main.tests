@@ -1808,3 +1808,23 @@ test "no answer depends on how a name or a version was typed, on any kind of lin
 
   expect unseen == []
 }
+
+test "a name with both a Turkish and an English capital I can't hide a collision" with scenarios {
+  text = """
+    layout FİDER_IO 1
+      field x 0 u16le volts
+    layout fider_io 1
+      field y 0 u16le amps
+    program meter
+      release 1
+        writes FİDER_IO 1 x
+    program probe
+      release absent
+      release 1
+        writes fider_io 1 y
+    """
+  expect_run(each("site", "--pairs site"), text, CommandResult {
+    exit_code: 2,
+    stderr: "upgrade-order: line 3: records FİDER_IO and fider_io differ only in case\n",
+  })
+}
