@@ -136,8 +136,18 @@ test "a name that's repeated or unknown is refused" {
   expect refusal("{sample}\nreads feeder v1 amps") == "11: layout feeder v1 has no field amps"
 }
 
-// Each letter is given small and as a capital. An accent makes another letter.
-const letters: List<List<Text>> = [["u", "U"], ["ü", "Ü"], ["ß", "SS"], ["ς", "Σ"], ["д", "Д"]]
+// Each letter is given small and as a capital. An accent makes another letter, but an i's dot
+// doesn't. Unicode's small İ is an i with a second dot.
+const letters: List<List<Text>> = [
+  ["u", "U"],
+  ["ü", "Ü"],
+  ["ß", "SS"],
+  ["ς", "Σ"],
+  ["д", "Д"],
+  ["i", "I", "İ", "ı", "i\u{307}"],
+  ["ż", "Ż"],
+  ["z", "Z"],
+]
 
 // The right answer comes from how the names were drawn, and not from Unicode's tables.
 test "a file is refused at the first layout that has an earlier record in another case" {
@@ -147,7 +157,7 @@ test "a file is refused at the first layout that has an earlier record in anothe
     var first_spellings = Map<List<Int>, Text>()
     for version in 0..rng.between(2, 8) {
       record = List.filled_by(rng.between(1, 2), _ => rng.below(letters.size))
-      name = record.map(letter => letters[letter][rng.below(2)]).join("")
+      name = record.map(letter => letters[letter][rng.below(letters[letter].size)]).join("")
       lines.push("layout {site_writer.look_alike(edit rng, name)} v{version}")
       first = first_spellings.get_or_insert(record, name)
       if first != name and expected == "accepted" {
@@ -185,7 +195,19 @@ test "no letter's capital or small form makes a separate record" {
 
 test "the Turkish i, with a dot or without, clashes with its own capital" {
   expect is_refused_with("ışık", "IŞIK") and is_refused_with("İzmir", "izmir")
-  expect not is_refused_with("kır", "kir") and not is_refused_with("KIR", "KİR")
+}
+
+test "i, I, İ and ı are one letter, wherever each is in a name and whatever accent it has" {
+  forms = ["i", "I", "İ", "ı"]
+  accent = each("", "\u{302}", "\u{328}")
+  names = forms.flat_map(first => forms.map(second => "k{first}{accent}r_{second}o"))
+  for one in names {
+    for other in names {
+      expect (one, other, is_refused_with(one, other)) == (one, other, one != other)
+    }
+  }
+
+  expect not is_refused_with("kir", "kîr")
 }
 
 test "a bad offset is refused" {
