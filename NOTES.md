@@ -84,8 +84,8 @@
   it was typed on its own line, and a field as it was on the line that reads or writes it.
 - Two records' names that differ only in case are bad input, with or without `--pairs`, even if no
   release uses them. The message has both, and the line of the first `layout` that clashes.
-- Case goes by Unicode's rules, in which ß counts as ss, and by Turkish ones too. So `Straße`
-  clashes with `STRASSE` and with `Strasse`, and `ışık` with `IŞIK`. `Maße` clashes with
+- Case goes by Unicode's rules, in which ß counts as ss, except that i, I, İ and ı are all one letter.
+  So `Straße` clashes with `STRASSE` and with `Strasse`, and `kır` with `kir`. `Maße` clashes with
   `Masse`, since both are `MASSE` in capitals. `ü` doesn't clash with `u`.
 - `--pairs` gives one reason for each pair. It leaves out a reader whose field could be written by
   two other programs, since no single release is to blame. The route still allows for it. After

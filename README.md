@@ -73,8 +73,9 @@ cover main backup
   and a writer agree if record, offset, type and meaning are the same. Fields' names don't matter.
 - In every name and version, invisible characters and the way that an accent was typed don't matter.
 - Records aren't declared, so **spell each one the same way everywhere.** A file is refused if two
-  records' names differ only in case, as `feeder` and `Feeder` do. But any other spelling, such as
-  `feedr`, makes a separate record, whose collisions with `feeder` go unnoticed.
+  records' names differ only in case, as `feeder` and `Feeder` do. For that, i, I, İ and ı are one
+  letter. But any other spelling, such as `feedr`, makes a separate record, whose collisions with
+  `feeder` go unnoticed.
 - The types are `u8` and `i8`, and `u16`, `i16`, `u32`, `i32`, `f32`, `u64`, `i64` and `f64` followed
   by `le` or `be`. `[N]` makes an array.
 - A field that a release both reads and writes, such as a running total, is *carried over*: something
@@ -235,8 +236,8 @@ tested.
   and accents are composed. The function that does that is only tested, and so is the same rule for
   layouts, fields and releases.
 - In a file that's accepted, no two fields that are read or written are in records whose names
-  differ only in case, by Unicode's default rules. The Turkish rules aren't proved, and a name that
-  needs both gets through: `FİDER_IO` and `fider_io` are taken as separate records.
+  differ only in case, by Unicode's default rules. That i, I, İ and ı are also taken as one letter is
+  only tested.
 
 **Only tested,** on thousands of drawn sites, which have arrays and are written out as files,
 against a model that goes byte by byte and tries every combination:
@@ -256,7 +257,8 @@ against a model that goes byte by byte and tries every combination:
   program or a release begins, which programs a `cover` line names, the short loop that carries what
   was read from line to line, or that nothing extra is added;
 - that a file is refused at the first `layout` whose record clashes in case, used or not, and that
-  other names are accepted. The Turkish dotted and dotless i are only tried in a few examples;
+  other names are accepted;
+- that no answer depends on how a name or a version was typed;
 - the printed words. A test follows the printed route and checks each line of it, or of the refusal.
 
 The model only goes up to six programs. Larger sites are only tried in a few shapes whose best route

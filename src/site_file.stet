@@ -26,9 +26,6 @@ data ProgramDraft { typed_name: Text, line_number: Int, releases: List<Release> 
 
 type Section = top | layout(LayoutName) | program(Name)
 
-// A name with its case taken out. In Turkish, I is the capital of ı, and İ is the capital of i.
-type Caseless = usual(Text) | turkish(Text)
-
 type Parser {
   line_number: Int = 0,
   section: Section = :top,
@@ -36,7 +33,7 @@ type Parser {
   programs: Map<Name, ProgramDraft> = Map(),
   versions: Set<Name> = Set(),  // Of the program that was begun last
   covers: List<Cover> = [],
-  spellings: Map<Caseless, Text> = Map(),  // Each record's name, under each of its caseless forms
+  spellings: Map<Text, Text> = Map(),  // Each record's name, under its caseless form
 }
   // Each record has just the one spelling, wherever it's used.
   claim every layout, slots in @layouts {
@@ -53,8 +50,8 @@ type Parser {
 
   claim every name, draft in @programs { name == name_of(draft.typed_name) }
 
-spec fn is_spelled(spellings: Map<Caseless, Text>, record: Text) -> Bool {
-  spellings.get(:usual(unicode.name_key(record))) == record
+spec fn is_spelled(spellings: Map<Text, Text>, record: Text) -> Bool {
+  spellings.get(with_one_i(unicode.name_key(record))) == record
 }
 
 pub fn parse(input: [u8]) -> Site {
@@ -215,23 +212,27 @@ fn Parser.begin_layout(edit self, typed_record: Str, version: Str) {
 }
 
 // Returns the record's earlier spelling, if that was in another case.
-fn add_spelling(edit spellings: Map<Caseless, Text>, record: Text) -> Text? {
+fn add_spelling(edit spellings: Map<Text, Text>, record: Text) -> Text? {
   claim if result is none { is_spelled(spellings, record) }
   claim every known: Text {
     if is_spelled(old spellings, known) { is_spelled(spellings, known) }
   }
 
-  for form in caseless_forms(record) {
-    first = spellings.get_or_insert(form, record)
-    if first != record { return first }
-  }
-
-  none
+  first = spellings.get_or_insert(with_one_i(unicode.name_key(record)), record)
+  if first != record { first } else { none }
 }
 
-fn caseless_forms(name: Str) -> [Caseless; 2] {
-  turkish = name.replace("I", "ı").replace("İ", "i")
-  [:usual(unicode.name_key(name)), :turkish(unicode.name_key(turkish))]
+// Turkish pairs I with ı and İ with i, and one name may mix it with English, so they're all made i.
+// In small letters, İ is an i and a combining dot, which may come after another accent.
+fn with_one_i(small: Str) -> Text {
+  var merged = "", is_on_i = false
+  for char in unicode.nfd(small).chars {
+    if unicode.category(char) is not :nonspacing_mark { is_on_i = char is 'i' | 'ı' }
+    if is_on_i and char == '\u{307}' { continue }
+    merged.push_char(if char == 'ı' { 'i' } else { char })
+  }
+
+  merged
 }
 
 fn Parser.add_field(edit self, name: Str, offset: Str, type_name: Str, meaning: Str) {
