@@ -152,3 +152,30 @@ meters 250 20 250 > long.site
 expect_early long.site 498
 expect_lines 249 'at any point after step 251.'
 expect_early watched.site 0
+
+# Prints a site of $1 bays, in which each old meter hands its total to a new one. They all read one
+# clock. If $2 is 1, the new meters have a bridge that starts the total afresh.
+bays() {
+  awk -v bays="$1" -v afresh="$2" 'BEGIN {
+    print "layout g 1\nfield t 0 u8 time\nlayout g 2\nfield t 8 u8 time"
+    print "program clock\nrelease 1\nwrites g 1 t\nrelease 2\nwrites g 1 t\nwrites g 2 t"
+    print "release 3\nwrites g 2 t"
+    for (b = 0; b < bays; b++) {
+      total = "reads bay" b " 1 e\nwrites bay" b " 1 e"
+      print "layout bay" b, 1 "\nfield e 0 u32le kWh"
+      print "program old" b "\nrelease 1\nreads g 1 t\n" total "\nrelease absent"
+      print "program new" b "\nrelease absent"
+      if (afresh) print "release 0\nreads g 2 t\nwrites bay" b, 1, "e"
+      print "release 1\nreads g 2 t\n" total
+    }
+  }'
+}
+
+bays 300 0 > bays.site
+expect_exit 1 bays.site
+expect_lines 300 'Stop together: old'
+expect_lines 0 'Total lost'
+
+bays 150 1 > afresh.site
+expect_exit 0 afresh.site
+expect_lines 150 'Total lost: old'
