@@ -122,7 +122,10 @@ pub fn Release.is_watcher_of(self, slot: Slot) -> Bool {
 
 // Returns the fields whose values the release takes over from whoever wrote them before it started.
 pub fn Release.carried_over(self) -> List<Field> {
-  @reads.filter(field => @is_writer_of(field.slot))
+  claim result == @reads.filter(field => has_slot(@writes, field.slot))
+
+  written_slots = Set.of(@writes.map(field => field.slot))
+  @reads.filter(field => written_slots.has(field.slot))
 }
 
 // Returns the slots that the release writes, and doesn't carry over.
