@@ -115,8 +115,6 @@ pub proof fn any_allowed_order_is_safe(site: Site, route: [Step], places: [Int],
   claim if is_allowed(places, order) { is_as_safe(site, route, order) }
 
   if is_allowed(places, order) {
-    prove is_chain(site, route)
-    prove is_patient(site, route, order)
     prove every turn in 0..order.size { is_safe_turn(site, route, order, turn) } by {
       stays_sound(site, route, order, turn)
       next_step_is_safe(site, route, order, turn)
@@ -205,7 +203,6 @@ proof fn is_safe_from(site: Site, step: Step, before: [Frozen<Release>]) {
   claim keeps_all(site, step, before, applied(step, before))
 
   reordering.replaced_are_out(step)
-  prove fits(step, before)
   reordering.strangers_change_nothing(step, before, applied(step, before))
 }
 

@@ -88,7 +88,6 @@ pub proof fn no_total_is_wiped_unsaid(site: Site, route: [Step], slot: Slot, at:
   }
 
   if at > 0 { no_total_is_wiped_unsaid(site, route, slot, at - 1) }
-  prove is_carried(route[at].before, slot)
   is_kept_or_lost(route[at], slot)
   prove slot.overlaps(slot)
 }
