@@ -32,9 +32,10 @@
 14. However many steps I bring forward as their lines allow, each stays safe, and keeps its mark and
     every cover.
 15. `--early` only adds its lines. The route and the exit code are the same as without it.
-16. No step loses a lasting total without saying so, and no route with the same stops loses fewer.
-17. Names that differ only in invisible characters, or in how an accent was typed, are never taken as
-    separate.
+16. No step loses a lasting total without saying so. No route that keeps every cover, and has the
+    same stops, loses fewer.
+17. Names that differ only in invisible characters, or in how an accent was typed, are never taken
+    as separate.
 
 ## Other rules
 - Carried-over fields are what make a step one-way. A release reads such a field before it has
@@ -69,8 +70,8 @@
   which one that's out in the other reads, watches or writes. Paused programs count, and so do the
   releases both before and after each step.
 - An `--early` line comes last in its step. It names the latest earlier step that holds this one
-  back, by a tie or for a cover. There's no line for step 1, or if it would name the step just before.
-  A paused program counts as out for a cover too.
+  back, by a tie or for a cover. There's no line for step 1, or if it would name the step just
+  before. A paused program counts as out for a cover too.
 - The route is always the best, and the search has no limit.
 - A release that writes one of its own fields over another is refused as bad input. Fields of a
   layout may overlap, as in a union, so long as no release writes both.
@@ -84,9 +85,9 @@
   it was typed on its own line, and a field as it was on the line that reads or writes it.
 - Two records' names that differ only in case are bad input, with or without `--pairs`, even if no
   release uses them. The message has both, and the line of the first `layout` that clashes.
-- Case goes by Unicode's rules, in which ß counts as ss, except that i, I, İ and ı are all one letter.
-  So `Straße` clashes with `STRASSE` and with `Strasse`, and `kır` with `kir`. `Maße` clashes with
-  `Masse`, since both are `MASSE` in capitals. `ü` doesn't clash with `u`.
+- Case goes by Unicode's rules, in which ß counts as ss, except that i, I, İ and ı are all one
+  letter. So `Straße` clashes with `STRASSE` and with `Strasse`, and `kır` with `kir`. `Maße`
+  clashes with `Masse`, since both are `MASSE` in capitals. `ü` doesn't clash with `u`.
 - `--pairs` gives one reason for each pair. It leaves out a reader whose field could be written by
   two other programs, since no single release is to blame. The route still allows for it. After
   the pairs, it lists each release that reads a field which could never have a writer.

@@ -146,6 +146,13 @@ each took under 2 s apiece. The hard case is many bridges that each watch differ
 four such releases each, 2 of 540 sites took over 10 s. With five, 17 did, and some over a minute.
 Ten covered pairs that each need a bridge took over 20 s.
 
+Totals that change hands are usually quick: 300 bays on one clock, each with a new meter, took 0.2
+s. It's slow if the meters *watch* a clock that could be replaced at any point (4 s with 18 bays),
+or if the old and new meters both have bridges to choose from (3 s with 16). The hard case for
+losses is one total that could be saved and another that can't, for a reason that takes three
+programs to see. Of 40 such sites with 30 linked programs and several bridges each, 14 took over 2
+s.
+
 ## Doing a step earlier
 If a step is held up, `--early` says which later ones you could do meanwhile. It prints the same
 route, and ends each step that can be brought forward with one more line.
@@ -232,18 +239,18 @@ tested.
   that a `reads`, `watches` or `writes` line names ends up in the latest release, as it was stored
   for that layout. A watched field is also read. Each `cover` line adds a cover of as many programs
   as it names. The rest of reading the file is only tested.
-- In a file that's accepted, no two programs have the same name once invisible characters are dropped
-  and accents are composed. The function that does that is only tested, and so is the same rule for
-  layouts, fields and releases.
+- In a file that's accepted, no two programs have the same name once invisible characters are
+  dropped and accents are composed. The function that does that is only tested, and so is the same
+  rule for layouts, fields and releases.
 - In a file that's accepted, no two fields that are read or written are in records whose names
-  differ only in case, by Unicode's default rules. That i, I, İ and ı are also taken as one letter is
-  only tested.
+  differ only in case, by Unicode's default rules. That i, I, İ and ı are also taken as one letter
+  is only tested.
 
 **Only tested,** on thousands of drawn sites, which have arrays and are written out as files,
 against a model that goes byte by byte and tries every combination:
 - that a route is found whenever there is one, and is the best. So it's only tested that it
-  loses the fewest totals, that a cover which is refused can't be kept, and that the step named is on
-  a best route;
+  loses the fewest totals, that a cover which is refused can't be kept, and that the step named is
+  on a best route;
 - which of several watched fields an "Also pause" line names;
 - that programs start at once only if they must;
 - that `--early` only adds its lines to the text, that they name the steps that were found, and that
