@@ -146,12 +146,13 @@ each took under 2 s apiece. The hard case is many bridges that each watch differ
 four such releases each, 2 of 540 sites took over 10 s. With five, 17 did, and some over a minute.
 Ten covered pairs that each need a bridge took over 20 s.
 
-Totals that change hands are usually quick: 300 bays on one clock, each with a new meter, took 0.2
-s. It's slow if the meters *watch* a clock that could be replaced at any point (4 s with 18 bays),
-or if the old and new meters both have bridges to choose from (3 s with 16). The hard case for
-losses is one total that could be saved and another that can't, for a reason that takes three
-programs to see. Of 40 such sites with 30 linked programs and several bridges each, 14 took over 2
-s.
+Totals that change hands are usually quick: 300 bays on one clock, each with a new meter, took under
+a second. It's slow if the meters *watch* a clock that could be replaced at any point (4 s with 18
+bays), or if the old and new meters both have bridges to choose from (3 s with 16).
+
+The hard case for losses is one total that could be saved and another that can't, for a reason that
+takes three programs to see. Of 40 such sites with 30 linked programs and several bridges each, 14
+took over 2 s, and were stopped there.
 
 ## Doing a step earlier
 If a step is held up, `--early` says which later ones you could do meanwhile. It prints the same
