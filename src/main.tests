@@ -6,24 +6,30 @@ import ./model
 import ./samples
 import ./site_writer
 
-const layouts = """
-  layout feeder v1
-    field voltage 0 u16le volts
-    field total   4 u32le kWh
-  layout feeder v2
-    field voltage 8  f32le volts
-    field total   16 u64le Wh
-  layout feeder v3
-    field voltage 0 u16le kilovolts
-  """
+// Runs the command on a machine where the file `site` has this text.
+fn run_on_file(arguments: Str, text: Str) -> CommandResult {
+  var ran = CommandResult {}
+  scenarios.run(main, autostart: false, files: [("site", text)], () => {
+    ran = run_command(arguments)
+  })
 
-// Runs a test's commands on a machine where the file `site` has these programs.
-fn with_site(programs: Str, scene: fn()) {
-  scenarios.run(main, autostart: false, files: [("site", "{layouts}\n{programs}")], scene)
+  ran
+}
+
+fn run_on_stdin(arguments: Str, text: Str) -> CommandResult {
+  var ran = CommandResult {}
+  scenarios.run(main, autostart: false, () => { ran = run_command(arguments, input: text) })
+  ran
 }
 
 test "--pairs gives a reason for each pair" with scenarios {
-  programs = """
+  text = """
+    layout feeder v1
+      field voltage 0 u16le volts
+    layout feeder v2
+      field voltage 8 f32le volts
+    layout feeder v3
+      field voltage 0 u16le kilovolts
     program meter
       release 1
         writes feeder v1 voltage
@@ -49,13 +55,16 @@ test "--pairs gives a reason for each pair" with scenarios {
       but scaler 1 writes feeder.voltage (bytes 0-1, u16le, "kilovolts")
 
     """
-  with_site(programs, () => {
-    expect run_command("--pairs site") == CommandResult { stdout: expected }
-  })
+  expect run_on_file("--pairs site", text) == CommandResult { stdout: expected }
 }
 
 test "--pairs names a release that can't run with anything" with scenarios {
-  programs = """
+  text = """
+    layout feeder v1
+      field voltage 0 u16le volts
+    layout feeder v2
+      field voltage 8 f32le volts
+      field total 16 u64le Wh
     program meter
       release 1
         writes feeder v1 voltage
@@ -74,33 +83,28 @@ test "--pairs names a release that can't run with anything" with scenarios {
       but neither it nor any other program's release writes it
 
     """
-  with_site(programs, () => {
-    expect run_command("--pairs site") == CommandResult { stdout: expected }
-  })
+  expect run_on_file("--pairs site", text) == CommandResult { stdout: expected }
 }
 
 test "bad input exits with 2" with scenarios {
-  with_site("program meter", () => {
-    expect run_command("site") == CommandResult {
-      exit_code: 2,
-      stderr: "upgrade-order: line 9: program meter has no release\n",
-    }
+  text = "layout feeder v1\nfield voltage 0 u16le volts\nprogram meter"
+  expect run_on_file("site", text) == CommandResult {
+    exit_code: 2,
+    stderr: "upgrade-order: line 3: program meter has no release\n",
+  }
 
-    expect run_command("x")
-      == CommandResult { exit_code: 2, stderr: "upgrade-order: \"x\": no such file or folder\n" }
-    expect run_command("--fast site").exit_code == 2
-  })
+  expect run_on_file("x", text)
+    == CommandResult { exit_code: 2, stderr: "upgrade-order: \"x\": no such file or folder\n" }
+  expect run_on_file("--fast site", text).exit_code == 2
 }
 
 test "it reads standard input if no file is named" with scenarios {
-  with_site("", () => {
-    expect run_command(each("--pairs", "--pairs -"), input: "program a\nrelease 1")
-      == CommandResult { stdout: "0 pairs of releases can't run together.\n" }
-  })
+  expect run_on_stdin(each("--pairs", "--pairs -"), "program a\nrelease 1")
+    == CommandResult { stdout: "0 pairs of releases can't run together.\n" }
 }
 
 test "lost output exits with 4" with scenarios {
-  with_site("program a\nrelease 1", () => {
+  scenarios.run(main, autostart: false, files: [("site", "program a\nrelease 1")], () => {
     process = start_command("--pairs site")
     process.close_output()
     expect process.wait_for_exit(1m) == 4
@@ -111,14 +115,16 @@ const substation: [u8] = embed "../examples/substation.site"
 const substation_route: [u8] = embed "../examples/substation.route"
 
 test "the example needs a bridge, a one-way step and a stop" with scenarios {
-  with_site("", () => {
-    expect run_command("", input: substation.utf8_lossy())
-      == CommandResult { exit_code: 1, stdout: substation_route.utf8_lossy() }
-  })
+  expect run_on_stdin("", substation.utf8_lossy())
+    == CommandResult { exit_code: 1, stdout: substation_route.utf8_lossy() }
 }
 
 test "a bridge is skipped if it isn't needed, and an empty release adds a program" with scenarios {
-  programs = """
+  text = """
+    layout feeder v1
+      field voltage 0 u16le volts
+    layout feeder v2
+      field voltage 8 f32le volts
     program display
       release absent
       release 1
@@ -139,13 +145,17 @@ test "a bridge is skipped if it isn't needed, and an empty release adds a progra
     2. [reversible] Replace display absent with 1.
 
     """
-  with_site(programs, () => {
-    expect run_command("site") == CommandResult { stdout: expected }
-  })
+  expect run_on_file("site", text) == CommandResult { stdout: expected }
 }
 
 test "programs that need each other's new fields start at once" with scenarios {
-  programs = """
+  text = """
+    layout feeder v1
+      field voltage 0 u16le volts
+      field total 4 u32le kWh
+    layout feeder v2
+      field voltage 8 f32le volts
+      field total 16 u64le Wh
     program meter
       release 1
         reads  feeder v1 total
@@ -175,13 +185,16 @@ test "programs that need each other's new fields start at once" with scenarios {
          No way back: counter 1 carries over feeder.total (bytes 4-7, u32le, "kWh"), which is no longer written.
 
     """
-  with_site(programs, () => {
-    expect run_command("site") == CommandResult { exit_code: 1, stdout: expected }
-  })
+  expect run_on_file("site", text) == CommandResult { exit_code: 1, stdout: expected }
 }
 
 test "a program that starts at once may still read what it carries over" with scenarios {
-  programs = """
+  text = """
+    layout feeder v1
+      field voltage 0 u16le volts
+      field total 4 u32le kWh
+    layout feeder v3
+      field voltage 0 u16le kilovolts
     layout status v1
       field state 0 u8 closed
     layout status v2
@@ -204,21 +217,24 @@ test "a program that starts at once may still read what it carries over" with sc
         reads  feeder v3 voltage
         writes status v2 state
     """
-  with_site(programs, () => {
-    printed = run_command("site").stdout
-    expect printed.lines().filter(line => line.contains("at once") or line.contains("until")) == [
-      "     Start meter, guard at once.",
-      `       meter 2 mustn't read status.state (byte 0, u8, "open") until guard 2 has written it.`,
-      `       guard 2 mustn't read feeder.voltage (bytes 0-1, u16le, "kilovolts") until meter 2 has written it.`,
-      "     To undo: stop them all, put the old releases back, and start meter, guard at once.",
-      `       meter 1 mustn't read status.state (byte 0, u8, "closed") until guard 1 has written it.`,
-      `       guard 1 mustn't read feeder.voltage (bytes 0-1, u16le, "volts") until meter 1 has written it.`,
-    ]
-  })
+  printed = run_on_file("site", text).stdout
+  expect printed.lines().filter(line => line.contains("at once") or line.contains("until")) == [
+    "     Start meter, guard at once.",
+    `       meter 2 mustn't read status.state (byte 0, u8, "open") until guard 2 has written it.`,
+    `       guard 2 mustn't read feeder.voltage (bytes 0-1, u16le, "kilovolts") until meter 2 has written it.`,
+    "     To undo: stop them all, put the old releases back, and start meter, guard at once.",
+    `       meter 1 mustn't read status.state (byte 0, u8, "closed") until guard 1 has written it.`,
+    `       guard 1 mustn't read feeder.voltage (bytes 0-1, u16le, "volts") until meter 1 has written it.`,
+  ]
 }
 
 test "a stop names the programs whose readings it pauses" with scenarios {
-  programs = """
+  text = """
+    layout feeder v1
+      field voltage 0 u16le volts
+      field total 4 u32le kWh
+    layout feeder v3
+      field voltage 0 u16le kilovolts
     program meter
       release 1
         writes feeder v1 voltage total
@@ -236,15 +252,15 @@ test "a stop names the programs whose readings it pauses" with scenarios {
     program clock
       release 1
     """
-  with_site(programs, () => {
-    printed = run_command("site").stdout
-    expect printed.contains("1. [reversible] Stop together: meter, display.\n")
-    expect printed.contains("Left running on the last values written: billing.\n")
-  })
+  printed = run_on_file("site", text).stdout
+  expect printed.contains("1. [reversible] Stop together: meter, display.\n")
+  expect printed.contains("Left running on the last values written: billing.\n")
 }
 
 test "a program that only stops to hand a field over is told so" with scenarios {
-  programs = """
+  text = """
+    layout feeder v1
+      field total 4 u32le kWh
     program old_meter
       release 1
         writes feeder v1 total
@@ -267,9 +283,7 @@ test "a program that only stops to hand a field over is told so" with scenarios 
          To undo: stop them all, put the old releases back, and start old_meter, then new_meter.
 
     """
-  with_site(programs, () => {
-    expect run_command("site") == CommandResult { exit_code: 1, stdout: expected }
-  })
+  expect run_on_file("site", text) == CommandResult { exit_code: 1, stdout: expected }
 }
 
 test "a meter that hands its total over doesn't look safe to replace alone" with scenarios {
@@ -299,7 +313,7 @@ test "a meter that hands its total over doesn't look safe to replace alone" with
          To undo: stop them all, put the old releases back, and start meter, then totals.
 
     """
-  expect_run("site", text, CommandResult { exit_code: 1, stdout: expected })
+  expect run_on_file("site", text) == CommandResult { exit_code: 1, stdout: expected }
 }
 
 test "of several fields that are handed over, the first heir's first read is named" with scenarios {
@@ -337,44 +351,57 @@ test "of several fields that are handed over, the first heir's first read is nam
          To undo: stop them all, put the old releases back, and start runtime, then meter, then totals.
 
     """
-  expect_run("site", text, CommandResult { exit_code: 1, stdout: expected })
+  expect run_on_file("site", text) == CommandResult { exit_code: 1, stdout: expected }
 }
 
 test "there may be nothing to do" with scenarios {
-  with_site("program meter\nrelease 1", () => {
-    expect run_command("site")
-      == CommandResult { stdout: "Nothing to do: what's wanted is installed, and it's safe.\n" }
-  })
+  expect run_on_file("site", "program meter\nrelease 1")
+    == CommandResult { stdout: "Nothing to do: what's wanted is installed, and it's safe.\n" }
 }
 
-fn expect_no_route(programs: Str, heading: Str, reasons: [Str]) {
+fn expect_no_route(text: Str, heading: Str, reasons: [Str]) {
   listed = reasons.map(reason => "- {reason}.\n").join("")
-  with_site(programs, () => {
-    expect run_command("site")
-      == CommandResult { exit_code: 3, stdout: "There's no safe route: {heading}.\n\n{listed}" }
-  })
+  expect run_on_file("site", text)
+    == CommandResult { exit_code: 3, stdout: "There's no safe route: {heading}.\n\n{listed}" }
 }
 
 test "there's no route from a mixture that's already unsafe" with scenarios {
-  expect_no_route(
-    "program display\nrelease 1\nreads feeder v1 voltage\nrelease 2",
-    "what's installed is already unsafe",
-    [`display 1 reads feeder.voltage (bytes 0-1, u16le, "volts"), with no writer that agrees`],
-  )
+  text = """
+    layout feeder v1
+      field voltage 0 u16le volts
+    program display
+      release 1
+        reads feeder v1 voltage
+      release 2
+    """
+  expect_no_route(text, "what's installed is already unsafe", [
+    `display 1 reads feeder.voltage (bytes 0-1, u16le, "volts"), with no writer that agrees`,
+  ])
 }
 
 test "there's no route to an unsafe mixture" with scenarios {
+  text = """
+    layout feeder v1
+      field voltage 0 u16le volts
+    layout feeder v3
+      field voltage 0 u16le kilovolts
+    program a
+      release 1
+        writes feeder v1 voltage
+    program b
+      release 1
+      release 2
+        writes feeder v3 voltage
+    """
   a = `a 1 writes feeder.voltage (bytes 0-1, u16le, "volts")`
   b = `b 2 writes feeder.voltage (bytes 0-1, u16le, "kilovolts")`
-  expect_no_route(
-    "program a\nrelease 1\nwrites feeder v1 voltage\nprogram b\nrelease 1\nrelease 2\nwrites feeder v3 voltage",
-    "the wanted releases can't run together",
-    ["{a}, and {b}", "{b}, and {a}"],
-  )
+  expect_no_route(text, "the wanted releases can't run together", ["{a}, and {b}", "{b}, and {a}"])
 }
 
 test "a character that doesn't show can't hide a collision" with scenarios {
-  programs = """
+  text = """
+    layout feeder v1
+      field voltage 0 u16le volts
     layout feeder\u{200b} v4
       field state 0 u8 tripped
     program a
@@ -387,17 +414,7 @@ test "a character that doesn't show can't hide a collision" with scenarios {
     """
   a = `a 1 writes feeder.voltage (bytes 0-1, u16le, "volts")`
   b = `b 2 writes feeder.state (byte 0, u8, "tripped")`
-  expect_no_route(programs, "the wanted releases can't run together", [
-    "{a}, and {b}",
-    "{b}, and {a}",
-  ])
-}
-
-// Runs the command on a file that has just this text.
-fn expect_run(arguments: Str, text: Str, expected: CommandResult) {
-  scenarios.run(main, autostart: false, files: [("site", "{text}")], () => {
-    expect run_command(arguments) == expected
-  })
+  expect_no_route(text, "the wanted releases can't run together", ["{a}, and {b}", "{b}, and {a}"])
 }
 
 test "a capital letter can't hide a collision" with scenarios {
@@ -414,10 +431,10 @@ test "a capital letter can't hide a collision" with scenarios {
       release 1.0
         writes Feeder v1 current
     """
-  expect_run("site", text, CommandResult {
+  expect run_on_file("site", text) == CommandResult {
     exit_code: 2,
     stderr: "upgrade-order: line 3: records feeder and Feeder differ only in case\n",
-  })
+  }
 }
 
 test "an accented capital is refused too, even in a layout that nothing uses" with scenarios {
@@ -432,10 +449,10 @@ test "an accented capital is refused too, even in a layout that nothing uses" wi
       release 1
         writes breaker v1 state
     """
-  expect_run(each("site", "--pairs site"), text, CommandResult {
+  expect run_on_file(each("site", "--pairs site"), text) == CommandResult {
     exit_code: 2,
     stderr: "upgrade-order: line 5: records Übergabe and übergabe differ only in case\n",
-  })
+  }
 }
 
 test "case still matters in a meaning" with scenarios {
@@ -459,11 +476,11 @@ test "case still matters in a meaning" with scenarios {
     - display 1 reads feeder.power (bytes 0-3, f32le, "power, MW"), with no writer that agrees.
 
     """
-  expect_run("site", text, CommandResult { exit_code: 3, stdout: expected })
+  expect run_on_file("site", text) == CommandResult { exit_code: 3, stdout: expected }
 }
 
 test "a no-break space in a meaning doesn't force a stop" with scenarios {
-  programs = """
+  text = """
     layout bus v1
       field voltage 0 u16le tenths of a kV
     layout bus v2
@@ -479,12 +496,21 @@ test "a no-break space in a meaning doesn't force a stop" with scenarios {
       release 2
         reads bus v2 voltage
     """
-  with_site(programs, () => { expect run_command("site").exit_code == 0 })
+  expect run_on_file("site", text).exit_code == 0
 }
 
 test "there's no route if nothing prepares a field that's carried over" with scenarios {
+  text = """
+    layout feeder v2
+      field total 16 u64le Wh
+    program meter
+      release 1
+      release 2
+        reads feeder v2 total
+        writes feeder v2 total
+    """
   expect_no_route(
-    "program meter\nrelease 1\nrelease 2\nreads feeder v2 total\nwrites feeder v2 total",
+    text,
     "no order, even with stops, prepares all that the wanted releases carry over",
     [
       `meter 2 carries over feeder.total (bytes 16-23, u64le, "Wh"), which nothing installed writes`,
@@ -493,7 +519,11 @@ test "there's no route if nothing prepares a field that's carried over" with sce
 }
 
 test "a program whose bridge prepares its field isn't blamed for another's" with scenarios {
-  programs = """
+  text = """
+    layout feeder v1
+      field total 4 u32le kWh
+    layout feeder v2
+      field total 16 u64le Wh
     program counter
       release 1
       release 2
@@ -508,7 +538,7 @@ test "a program whose bridge prepares its field isn't blamed for another's" with
         writes feeder v2 total
     """
   expect_no_route(
-    programs,
+    text,
     "no order, even with stops, prepares all that the wanted releases carry over",
     [
       `meter 2 carries over feeder.total (bytes 16-23, u64le, "Wh"), which nothing installed writes`,
@@ -554,7 +584,7 @@ test "a field that a bridge prepares isn't blamed with one that it doesn't" with
     - counter 2 carries over breaker.trips (bytes 4-7, u32le, "trips"), which nothing installed writes.
 
     """
-  expect_run("site", text, CommandResult { exit_code: 3, stdout: expected })
+  expect run_on_file("site", text) == CommandResult { exit_code: 3, stdout: expected }
 }
 
 test "every program that's stuck on a field is named" with scenarios {
@@ -589,7 +619,7 @@ test "every program that's stuck on a field is named" with scenarios {
     - meter 2.0 carries over feeder.energy (bytes 8-15, u64le, "energy, Wh"), which nothing installed writes.
 
     """
-  expect_run("site", text, CommandResult { exit_code: 3, stdout: expected })
+  expect run_on_file("site", text) == CommandResult { exit_code: 3, stdout: expected }
 }
 
 test "if each field could be prepared by some release, a refusal shows where to look"
@@ -614,7 +644,7 @@ test "if each field could be prepared by some release, a refusal shows where to 
     - meter 2.0 carries over feeder.energy (bytes 8-15, u64le, "energy, Wh"), which nothing installed writes.
 
     """
-  expect_run("site", text, CommandResult { exit_code: 3, stdout: expected })
+  expect run_on_file("site", text) == CommandResult { exit_code: 3, stdout: expected }
 }
 
 // Returns the exit code and the output for a site's file, without the cost of a simulated machine.
@@ -709,15 +739,13 @@ test "a route loses as few totals as its stops allow, and says so of each" {
 
 test "the command tells the truth about a drawn site" (seed: Int, style: Int) with scenarios {
   site = samples.careless_site(seed)
-  with_site("", () => {
-    listed = run_command("--pairs", input: site_writer.text_of(site, style))
-    expect listed.exit_code == 0 and listed.stderr == ""
-    audit.expect_every_pair(site, listed.stdout)
+  listed = run_on_stdin("--pairs", site_writer.text_of(site, style))
+  expect listed.exit_code == 0 and listed.stderr == ""
+  audit.expect_every_pair(site, listed.stdout)
 
-    planned = run_command("", input: site_writer.text_of(site, style))
-    expect planned.stderr == ""
-    audit.expect_right_plan(site, planned.exit_code, planned.stdout)
-  })
+  planned = run_on_stdin("", site_writer.text_of(site, style))
+  expect planned.stderr == ""
+  audit.expect_right_plan(site, planned.exit_code, planned.stdout)
 }
 
 // Returns what the command says of a file's text.
@@ -793,7 +821,7 @@ test "a watcher is paused with its writer, and so is one that watches it" with s
          To undo: stop them all, put the old releases back, and start meter, then relay, then trip.
 
     """
-  expect_run("site", text, CommandResult { stdout: expected })
+  expect run_on_file("site", text) == CommandResult { stdout: expected }
 }
 
 test "a stop starts in the order of its watches, with those that it pauses" with scenarios {
@@ -838,7 +866,7 @@ test "a stop starts in the order of its watches, with those that it pauses" with
          To undo: stop them all, put the old releases back, and start switchgear, then relay, then alarms.
 
     """
-  expect_run("site", text, CommandResult { exit_code: 1, stdout: expected })
+  expect run_on_file("site", text) == CommandResult { exit_code: 1, stdout: expected }
 }
 
 test "programs that watch each other start at once" with scenarios {
@@ -871,7 +899,7 @@ test "programs that watch each other start at once" with scenarios {
          No way back: meter 1.0 carries over feeder.energy (bytes 4-7, u32le, "energy, kWh"), which is no longer written.
 
     """
-  expect_run("site", text, CommandResult { stdout: expected })
+  expect run_on_file("site", text) == CommandResult { stdout: expected }
 }
 
 test "steps are ordered so that nobody is paused" with scenarios {
@@ -901,7 +929,7 @@ test "steps are ordered so that nobody is paused" with scenarios {
     3. [reversible] Replace relay absent with 1.
 
     """
-  expect_run("site", text, CommandResult { stdout: expected })
+  expect run_on_file("site", text) == CommandResult { stdout: expected }
 }
 
 test "a cover with an unknown name is bad input" with scenarios {
@@ -916,10 +944,10 @@ test "a cover with an unknown name is bad input" with scenarios {
         reads feeder v1 current
     cover main bakup
     """
-  expect_run(each("site", "--pairs site"), text, CommandResult {
+  expect run_on_file(each("site", "--pairs site"), text) == CommandResult {
     exit_code: 2,
     stderr: "upgrade-order: line 9: there's no program bakup above this line\n",
-  })
+  }
 }
 
 test "a bridge is taken to keep a cover" with scenarios {
@@ -959,7 +987,7 @@ test "a bridge is taken to keep a cover" with scenarios {
     3. [reversible] Replace backup 1.5 with 2.
 
     """
-  expect_run("site", text, CommandResult { stdout: expected })
+  expect run_on_file("site", text) == CommandResult { stdout: expected }
 }
 
 test "a new relay is installed before the old one goes" with scenarios {
@@ -986,7 +1014,7 @@ test "a new relay is installed before the old one goes" with scenarios {
     2. [reversible] Replace oldrelay 9 with gone.
 
     """
-  expect_run("site", text, CommandResult { stdout: expected })
+  expect run_on_file("site", text) == CommandResult { stdout: expected }
 }
 
 test "a refusal names the first cover that can't be kept" with scenarios {
@@ -1018,18 +1046,23 @@ test "a refusal names the first cover that can't be kept" with scenarios {
     - cover main backup (line 19) is lost on replacing meter.
 
     """
-  expect_run("site", text, CommandResult { exit_code: 3, stdout: expected })
+  expect run_on_file("site", text) == CommandResult { exit_code: 3, stdout: expected }
 }
 
 test "a cover with nothing in service is lost from the start, even with nothing to do"
     with scenarios {
-  later = each("", "release 1\nwrites feeder v1 voltage")
-  line_number = 10 + max(later.lines().size, 1) + 1
-  expect_no_route(
-    "program relay\nrelease absent\n{later}\ncover relay",
-    "no order keeps every cover",
-    ["cover relay (line {line_number}) is lost from the start"],
-  )
+  (later, line_number) = each(("", 6), ("release 1\nwrites feeder v1 voltage", 7))
+  text = """
+    layout feeder v1
+      field voltage 0 u16le volts
+    program relay
+      release absent
+    {later}
+    cover relay
+    """
+  expect_no_route(text, "no order keeps every cover", [
+    "cover relay (line {line_number}) is lost from the start",
+  ])
 }
 
 test "what's printed about covers is the whole truth" {
@@ -1091,13 +1124,13 @@ test "steps that only read the same bytes aren't tied" with scenarios {
     5. [reversible] Replace meter 1.5 with 2.0.
 
     """
-  expect_run("--early site", three_readers, CommandResult { stdout: expected })
+  expect run_on_file("--early site", three_readers) == CommandResult { stdout: expected }
 }
 
 test "a stop can be brought forward, and its line comes last" with scenarios {
   line = "     Can be done earlier, at any point from the start.\n"
   expected = CommandResult { exit_code: 1, stdout: substation_route.utf8_lossy() + line }
-  expect_run("--early site", substation.utf8_lossy(), expected)
+  expect run_on_file("--early site", substation.utf8_lossy()) == expected
 }
 
 test "ties go by a record's bytes, whatever the layout" with scenarios {
@@ -1132,7 +1165,7 @@ test "ties go by a record's bytes, whatever the layout" with scenarios {
          Can be done earlier, at any point from the start.
 
     """
-  expect_run("--early site", text, CommandResult { stdout: expected })
+  expect run_on_file("--early site", text) == CommandResult { stdout: expected }
 }
 
 test "a paused program ties steps, and so does what it writes" with scenarios {
@@ -1188,7 +1221,7 @@ test "a paused program ties steps, and so does what it writes" with scenarios {
          Can be done earlier, at any point after step 2.
 
     """
-  expect_run("--early site", text, CommandResult { stdout: expected })
+  expect run_on_file("--early site", text) == CommandResult { stdout: expected }
 }
 
 test "a one-way step can be brought forward" with scenarios {
@@ -1226,9 +1259,7 @@ test "a one-way step can be brought forward" with scenarios {
          Can be done earlier, at any point from the start.
 
     """
-  with_site("", () => {
-    expect run_command("--early", input: text) == CommandResult { stdout: expected }
-  })
+  expect run_on_stdin("--early", text) == CommandResult { stdout: expected }
 }
 
 test "each line names the latest step that its own is tied to" with scenarios {
@@ -1354,7 +1385,7 @@ test "each line names the latest step that its own is tied to" with scenarios {
          No way back: meter 1.5 carries over energy.e (bytes 0-3, u32le, "kWh"), which is no longer written.
 
     """
-  expect_run("--early site", text, CommandResult { stdout: expected })
+  expect run_on_file("--early site", text) == CommandResult { stdout: expected }
 }
 
 test "--early changes nothing in a refusal" with scenarios {
@@ -1378,7 +1409,7 @@ test "--early changes nothing in a refusal" with scenarios {
     - display 3 reads feeder.voltage (bytes 0-1, u16le, "bus voltage, V"), with no writer that agrees.
 
     """
-  expect_run("--early site", text, CommandResult { exit_code: 3, stdout: expected })
+  expect run_on_file("--early site", text) == CommandResult { exit_code: 3, stdout: expected }
 }
 
 test "--early changes nothing in --pairs" with scenarios {
@@ -1404,13 +1435,12 @@ test "--early changes nothing in --pairs" with scenarios {
       but meter 2.0 doesn't write it
 
     """
-  expect_run("--early --pairs site", three_readers, CommandResult { stdout: expected })
+  expect run_on_file("--early --pairs site", three_readers) == CommandResult { stdout: expected }
 }
 
 test "--early changes nothing if there's nothing to do" with scenarios {
-  expect_run("--early site", "program meter\nrelease 1", CommandResult {
-    stdout: "Nothing to do: what's wanted is installed, and it's safe.\n",
-  })
+  expect run_on_file("--early site", "program meter\nrelease 1")
+    == CommandResult { stdout: "Nothing to do: what's wanted is installed, and it's safe.\n" }
 }
 
 // Returns what --early prints for the site, once that has been audited.
@@ -1444,7 +1474,8 @@ test "--early only adds its lines, and any moves that they allow leave every ste
 
 // A site whose meter stays as it is. Each relay is given as its name and its two releases.
 fn relays(histories: [(Str, Str, Str)], covers: Str) -> Text {
-  var text = "{layouts}\nprogram meter\nrelease 1\nwrites feeder v1 voltage\n"
+  var text = "layout feeder v1\nfield voltage 0 u16le volts\n"
+  text.add("program meter\nrelease 1\nwrites feeder v1 voltage\n")
   for (name, installed, wanted) in histories {
     text.add("program {name}\n")
     for version in [installed, wanted] {
@@ -1471,20 +1502,17 @@ test "a relay can't be retired ahead of the one that takes over its cover" with 
     ("cover old new meter", "after step 1"),  // The test is simple, though the meter would keep it.
     ("", "from the start"),
   )
-  expect_run("--early site", relays(histories, "cover main new\n{cover}"), CommandResult {
-    stdout: "{steps} {when}.\n",
-  })
+  expect run_on_file("--early site", relays(histories, "cover main new\n{cover}"))
+    == CommandResult { stdout: "{steps} {when}.\n" }
 }
 
 test "a covered relay can't be replaced before its backup is in, or retired before that's replaced"
     with scenarios {
   histories = [("backup", "absent", "1"), ("main", "5", "6")]
   others = [("backup", "1", "2"), ("main", "5", "absent")]
-  with_site("", () => {
-    printed = run_command("--early", input: relays(each(histories, others), "cover main backup"))
-    expect printed.stdout.contains("2. [reversible] Replace main 5")
-    expect not printed.stdout.contains("earlier")
-  })
+  printed = run_on_stdin("--early", relays(each(histories, others), "cover main backup"))
+  expect printed.stdout.contains("2. [reversible] Replace main 5")
+  expect not printed.stdout.contains("earlier")
 }
 
 test "no moves that --early allows ever lose a cover, and each line names what holds its step" {
@@ -1555,7 +1583,7 @@ test "thirty bays on one clock each hand their total to a new meter" with scenar
   }
 
   expected.add("32. [reversible] Replace clock 2 with 3.\n")
-  expect_run("site", text, CommandResult { exit_code: 1, stdout: expected })
+  expect run_on_file("site", text) == CommandResult { exit_code: 1, stdout: expected }
 }
 
 test "a bridge that keeps a total is taken over one that starts it afresh" with scenarios {
@@ -1598,7 +1626,7 @@ test "a bridge that keeps a total is taken over one that starts it afresh" with 
     3. [reversible] Replace meter 1.4 with 2.
 
     """
-  expect_run("site", text, CommandResult { stdout: expected })
+  expect run_on_file("site", text) == CommandResult { stdout: expected }
 }
 
 test "a second bridge is taken to save a total, and one that's still lost gets a line"
@@ -1658,7 +1686,7 @@ test "a second bridge is taken to save a total, and one that's still lost gets a
     5. [reversible] Replace meter 1.4 with 2.
 
     """
-  expect_run("site", text, CommandResult { stdout: expected })
+  expect run_on_file("site", text) == CommandResult { stdout: expected }
 }
 
 test "only lasting totals get a line, in the order that they're read" with scenarios {
@@ -1693,7 +1721,7 @@ test "only lasting totals get a line, in the order that they're read" with scena
     3. [reversible] Replace totals 1 with 2.
 
     """
-  expect_run("site", text, CommandResult { stdout: expected })
+  expect run_on_file("site", text) == CommandResult { stdout: expected }
 }
 
 test "--early doesn't let both old relays be retired before the new one is in" with scenarios {
@@ -1732,7 +1760,7 @@ test "--early doesn't let both old relays be retired before the new one is in" w
          Can be done earlier, at any point from the start.
 
     """
-  expect_run("--early site", text, CommandResult { stdout: expected })
+  expect run_on_file("--early site", text) == CommandResult { stdout: expected }
 }
 
 test "a layout that's listed twice, with its accent typed two ways, is refused" with scenarios {
@@ -1749,10 +1777,10 @@ test "a layout that's listed twice, with its accent typed two ways, is refused" 
       release 1
         writes za\u{308}hler 1 x
     """
-  expect_run(each("site", "--pairs site"), text, CommandResult {
+  expect run_on_file(each("site", "--pairs site"), text) == CommandResult {
     exit_code: 2,
     stderr: "upgrade-order: line 3: layout za\u{308}hler 1 is listed twice\n",
-  })
+  }
 }
 
 test "a name is found however its accents were typed, and whatever doesn't show" with scenarios {
@@ -1778,7 +1806,7 @@ test "a name is found however its accents were typed, and whatever doesn't show"
     1. [reversible] Replace backup 1 with 2.
 
     """
-  expect_run("site", text, CommandResult { stdout: expected })
+  expect run_on_file("site", text) == CommandResult { stdout: expected }
 }
 
 fn undisguised_answer(text: Str) -> (u8, Text) {
@@ -1823,8 +1851,8 @@ test "a name with both a Turkish and an English capital I can't hide a collision
       release 1
         writes fider_io 1 y
     """
-  expect_run(each("site", "--pairs site"), text, CommandResult {
+  expect run_on_file(each("site", "--pairs site"), text) == CommandResult {
     exit_code: 2,
     stderr: "upgrade-order: line 3: records FİDER_IO and fider_io differ only in case\n",
-  })
+  }
 }
