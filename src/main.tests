@@ -647,26 +647,39 @@ test "if each field could be prepared by some release, a refusal shows where to 
   expect run_on_file("site", text) == CommandResult { exit_code: 3, stdout: expected }
 }
 
-// Returns the exit code and the output for a site's file, without the cost of a simulated machine.
-fn answer_for(site: Site, style: Int, wants_pairs: Bool) -> (u8, Text) {
-  answer_to(site_writer.text_of(site, style), wants_pairs)
+// Returns the exit code and the output for a file's text, without the cost of a simulated machine.
+// It fails if the file has a mistake.
+fn quick_answer(text: Str, pairs: Bool = false, early: Bool = false) -> (u8, Text) {
+  (exit, printed) = answer(site_file.parse(text), Options { file: none, pairs, early })
+  (exit.code, printed)
+}
+
+// Returns the route or the refusal that's printed for the site, once that has been audited.
+fn audited_plan(site: Site, style: Int) -> Text {
+  text = site_writer.text_of(site, style)
+  (code, printed) = quick_answer(text)
+  audit.expect_right_plan(site_writer.numbered(site, text), code, printed)
+  printed
+}
+
+// Drawn sites only test the cases that they reach, so each phrase has to be in some output. With
+// `beside`, only the outputs that also have that count.
+fn expect_phrases(outputs: [Text], phrases: [Str], beside: Str = "") {
+  counted = outputs.filter(printed => printed.contains(beside))
+  expect phrases.filter(phrase => not counted.any(printed => printed.contains(phrase))) == []
 }
 
 test "--pairs lists just the pairs that the model has, in order, with true reasons" {
   set_time_limit(120s)
-  var kinds = Set<Text>()
-  for seed in 0..500 {
+  outputs = List.filled_by(500, seed => {
     site = samples.random_site(seed)
-    (code, printed) = answer_for(site, seed, wants_pairs: true)
+    (code, printed) = quick_answer(site_writer.text_of(site, seed), pairs: true)
     expect code == 0
     audit.expect_every_pair(site, printed)
-    for line in printed.lines() {
-      if line.ends_with("doesn't write it") { kinds.add("dropped") }
-      if line.contains("]") { kinds.add("array") }
-    }
-  }
+    printed
+  })
 
-  expect kinds == Set.of(["dropped", "array"])
+  expect_phrases(outputs, ["doesn't write it\n", "]"])  // Only an array's type has a bracket.
 }
 
 // Someone who avoids all that's listed is safe. NOTES.md has the one exception.
@@ -674,7 +687,8 @@ test "--pairs warns of each unsafe mixture, unless two programs could write what
   set_time_limit(120s)
   for seed in 500..800 {
     site = samples.random_site(seed)
-    warnings = audit.releases_warned_of(site, answer_for(site, seed, wants_pairs: true).1)
+    (_, printed) = quick_answer(site_writer.text_of(site, seed), pairs: true)
+    warnings = audit.releases_warned_of(site, printed)
     for combination in model.combinations(site) {
       mixture = model.mixture_of(site, combination)
       is_listed = warnings.any(releases => releases.all(release => mixture.has(release)))
@@ -686,7 +700,12 @@ test "--pairs warns of each unsafe mixture, unless two programs could write what
 
 test "a printed route can be followed and is the best, and a refusal is true" {
   set_time_limit(120s)
-  var unseen: List<Text> = [
+  outputs = List.filled_by(3000, draw => {
+    seed = 5000 + draw
+    audited_plan(samples.careless_site(seed), seed)
+  })
+
+  expect_phrases(outputs, [
     "Nothing to do",
     "a bridging release",
     "[one-way] Replace",
@@ -698,43 +717,20 @@ test "a printed route can be followed and is the best, and a refusal is true" {
     "already unsafe",
     "can't run together",
     "which nothing installed writes",
-  ]
-
-  for seed in 5000..8000 {
-    site = samples.careless_site(seed)
-    (code, printed) = answer_for(site, seed, wants_pairs: false)
-    audit.expect_right_plan(site, code, printed)
-    unseen.retain(phrase => not printed.contains(phrase))
-  }
-
-  expect unseen == []
+  ])
 }
 
 test "what's printed about running totals is the whole truth" {
   set_time_limit(120s)
-  var unseen: List<Text> = ["would no longer be written", "which nothing installed writes"]
-  for seed in 0..1000 {
-    site = samples.totals_site(seed)
-    (code, printed) = answer_for(site, seed, wants_pairs: false)
-    audit.expect_right_plan(site, code, printed)
-    unseen.retain(phrase => not printed.contains(phrase))
-  }
-
-  expect unseen == []
+  outputs = List.filled_by(1000, seed => audited_plan(samples.totals_site(seed), seed))
+  expect_phrases(outputs, ["would no longer be written", "which nothing installed writes"])
 }
 
 test "a route loses as few totals as its stops allow, and says so of each" {
   set_time_limit(120s)
-  var unseen: List<Text> = ["Stop together", "No way back", "Also pause", "total2"]
-  for seed in 0..1500 {
-    site = samples.metered_site(seed)
-    text = site_writer.text_of(site, seed)
-    (code, printed) = answer_to(text, wants_pairs: false)
-    audit.expect_right_plan(site_writer.numbered(site, text), code, printed)
-    if printed.contains("Total lost") { unseen.retain(phrase => not printed.contains(phrase)) }
-  }
-
-  expect unseen == []
+  outputs = List.filled_by(1500, seed => audited_plan(samples.metered_site(seed), seed))
+  phrases = ["Stop together", "No way back", "Also pause", "total2"]
+  expect_phrases(outputs, phrases, beside: "Total lost")
 }
 
 test "the command tells the truth about a drawn site" (seed: Int, style: Int) with scenarios {
@@ -748,27 +744,20 @@ test "the command tells the truth about a drawn site" (seed: Int, style: Int) wi
   audit.expect_right_plan(site, planned.exit_code, planned.stdout)
 }
 
-// Returns what the command says of a file's text.
-fn answer_to(text: Str, wants_pairs: Bool, wants_early: Bool = false) -> (u8, Text) {
-  options = Options { file: none, pairs: wants_pairs, early: wants_early }
-  (exit, printed) = answer(site_file.parse(text), options)
-  (exit.code, printed)
-}
-
 test "--pairs takes no notice of covers" (seed: Int) {
   site = samples.covered_site(seed)
-  expect answer_for(site, seed, wants_pairs: true)
-    == answer_for(Site { programs: site.programs }, seed, wants_pairs: true)
+  expect quick_answer(site_writer.text_of(site, seed), pairs: true)
+    == quick_answer(site_writer.text_of(Site { programs: site.programs }, seed), pairs: true)
 }
 
 test "a watch counts as a read in --pairs, in the exit code and in a refusal" {
   for seed in 0..500 {
     text = site_writer.text_of(samples.watching_site(seed), seed)
     as_reads = text.replace("watches", "reads")
-    expect answer_to(text, wants_pairs: true) == answer_to(as_reads, wants_pairs: true)
+    expect quick_answer(text, pairs: true) == quick_answer(as_reads, pairs: true)
 
-    (code, printed) = answer_to(text, wants_pairs: false)
-    expected = answer_to(as_reads, wants_pairs: false)
+    (code, printed) = quick_answer(text)
+    expected = quick_answer(as_reads)
     expect code == expected.0
     if code == 3 { expect printed == expected.1 }
   }
@@ -776,15 +765,9 @@ test "a watch counts as a read in --pairs, in the exit code and in a refusal" {
 
 test "what's printed about pauses is the whole truth" {
   set_time_limit(120s)
-  var unseen: List<Text> = ["Also pause", "at once", "Left running", "Why not", "No way back"]
-  for seed in 0..1500 {
-    site = samples.watching_site(seed)
-    (code, printed) = answer_for(site, seed, wants_pairs: false)
-    audit.expect_right_plan(site, code, printed)
-    if printed.contains("Also pause") { unseen.retain(phrase => not printed.contains(phrase)) }
-  }
-
-  expect unseen == []
+  outputs = List.filled_by(1500, seed => audited_plan(samples.watching_site(seed), seed))
+  phrases = ["Also pause", "at once", "Left running", "Why not", "No way back"]
+  expect_phrases(outputs, phrases, beside: "Also pause")
 }
 
 test "a watcher is paused with its writer, and so is one that watches it" with scenarios {
@@ -1067,18 +1050,9 @@ test "a cover with nothing in service is lost from the start, even with nothing 
 
 test "what's printed about covers is the whole truth" {
   set_time_limit(120s)
-  var unseen: List<Text> = [
-    "Also pause", "Why not", "on replacing", "from the start", "nothing installed",
-  ]
-  for seed in 0..1500 {
-    site = samples.covered_site(seed)
-    text = site_writer.text_of(site, seed)
-    (code, printed) = answer_to(text, wants_pairs: false)
-    audit.expect_right_plan(site_writer.numbered(site, text), code, printed)
-    unseen.retain(phrase => not printed.contains(phrase))
-  }
-
-  expect unseen == []
+  outputs = List.filled_by(1500, seed => audited_plan(samples.covered_site(seed), seed))
+  phrases = ["Also pause", "Why not", "on replacing", "from the start", "nothing installed"]
+  expect_phrases(outputs, phrases)
 }
 
 const three_readers = """
@@ -1444,10 +1418,10 @@ test "--early changes nothing if there's nothing to do" with scenarios {
 }
 
 // Returns what --early prints for the site, once that has been audited.
-fn audited_early_answer(site: Site, style: Int) -> Text {
+fn audited_early_plan(site: Site, style: Int) -> Text {
   text = site_writer.text_of(site, style)
-  (code, plain) = answer_to(text, wants_pairs: false)
-  (early_code, printed) = answer_to(text, wants_pairs: false, wants_early: true)
+  (code, plain) = quick_answer(text)
+  (early_code, printed) = quick_answer(text, early: true)
   expect early_code == code
   audit.expect_right_early_lines(site, plain, printed)
   printed
@@ -1455,21 +1429,16 @@ fn audited_early_answer(site: Site, style: Int) -> Text {
 
 test "--early only adds its lines, and any moves that they allow leave every step as it was" {
   set_time_limit(120s)
-  var unseen: List<Text> = [
+  outputs = List.filled_by(1000, seed => audited_early_plan(samples.careless_site(seed), seed))
+    + List.filled_by(1000, seed => audited_early_plan(samples.watching_site(seed), seed))
+  phrases = [
     "any point from the start",
     "any point after step 2",
     "Stop together",
     "one-way",
     "Also pause",
   ]
-  for seed in 0..1000 {
-    for site in [samples.careless_site(seed), samples.watching_site(seed)] {
-      printed = audited_early_answer(site, seed)
-      if printed.contains("earlier") { unseen.retain(phrase => not printed.contains(phrase)) }
-    }
-  }
-
-  expect unseen == []
+  expect_phrases(outputs, phrases, beside: "earlier")
 }
 
 // A site whose meter stays as it is. Each relay is given as its name and its two releases.
@@ -1517,15 +1486,10 @@ test "a covered relay can't be replaced before its backup is in, or retired befo
 
 test "no moves that --early allows ever lose a cover, and each line names what holds its step" {
   set_time_limit(120s)
-  var unseen: List<Text> = ["any point from the start", "any point after step 2", "Also pause"]
-  for seed in 0..1000 {
-    for site in [samples.covered_site(seed), samples.relay_site(seed)] {
-      printed = audited_early_answer(site, seed)
-      if printed.contains("earlier") { unseen.retain(phrase => not printed.contains(phrase)) }
-    }
-  }
-
-  expect unseen == []
+  outputs = List.filled_by(1000, seed => audited_early_plan(samples.covered_site(seed), seed))
+    + List.filled_by(1000, seed => audited_early_plan(samples.relay_site(seed), seed))
+  phrases = ["any point from the start", "any point after step 2", "Also pause"]
+  expect_phrases(outputs, phrases, beside: "earlier")
 }
 
 test "thirty bays on one clock each hand their total to a new meter" with scenarios {
@@ -1810,7 +1774,7 @@ test "a name is found however its accents were typed, and whatever doesn't show"
 }
 
 fn undisguised_answer(text: Str) -> (u8, Text) {
-  (code, printed) = answer_to(text, wants_pairs: false) catch mistake {
+  (code, printed) = quick_answer(text) catch mistake {
     (2, "{mistake.line_number}: {mistake.message}")
   }
 
@@ -1820,8 +1784,7 @@ fn undisguised_answer(text: Str) -> (u8, Text) {
 // One line of each file comes twice, which is a mistake if it begins something.
 test "no answer depends on how a name or a version was typed, on any kind of line" {
   set_time_limit(120s)
-  var unseen: List<Text> = [": layout", ": field", ": program", ": release", "Replace", "is lost"]
-  for seed in 0..500 {
+  outputs = List.filled_by(500, seed => {
     var rng = random.new(seed)
     var lines = site_writer.text_of(samples.covered_site(seed), seed).lines().map(line => "{line}")
     repeated = rng.below(lines.size)
@@ -1831,10 +1794,10 @@ test "no answer depends on how a name or a version was typed, on any kind of lin
     expected = undisguised_answer(site_writer.with_accents(text, name => "{name}"))
     retyped = site_writer.with_accents(text, name => site_writer.look_alike(edit rng, name))
     expect (seed, undisguised_answer(retyped)) == (seed, expected)
-    unseen.retain(phrase => not expected.1.contains(phrase))
-  }
+    expected.1
+  })
 
-  expect unseen == []
+  expect_phrases(outputs, [": layout", ": field", ": program", ": release", "Replace", "is lost"])
 }
 
 test "a name with both a Turkish and an English capital I can't hide a collision" with scenarios {
