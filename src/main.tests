@@ -2,12 +2,11 @@
 import random
 import server/scenarios { CommandResult, run_command, start_command }
 import ./audit
-import ./model
 import ./samples
 import ./site_writer
 
 // Runs the command on a machine where the file `site` has this text.
-fn run_on_file(arguments: Str, text: Str) -> CommandResult {
+pub fn run_on_file(arguments: Str, text: Str) -> CommandResult {
   var ran = CommandResult {}
   scenarios.run(main, autostart: false, files: [("site", text)], () => {
     ran = run_command(arguments)
@@ -16,74 +15,10 @@ fn run_on_file(arguments: Str, text: Str) -> CommandResult {
   ran
 }
 
-fn run_on_stdin(arguments: Str, text: Str) -> CommandResult {
+pub fn run_on_stdin(arguments: Str, text: Str) -> CommandResult {
   var ran = CommandResult {}
   scenarios.run(main, autostart: false, () => { ran = run_command(arguments, input: text) })
   ran
-}
-
-test "--pairs gives a reason for each pair" with scenarios {
-  text = """
-    layout feeder v1
-      field voltage 0 u16le volts
-    layout feeder v2
-      field voltage 8 f32le volts
-    layout feeder v3
-      field voltage 0 u16le kilovolts
-    program meter
-      release 1
-        writes feeder v1 voltage
-      release 2
-        writes feeder v2 voltage
-    program display
-      release 1
-        reads feeder v1 voltage
-    program scaler
-      release 1
-        writes feeder v3 voltage
-    """
-  expected = """
-    3 pairs of releases can't run together.
-
-    meter 1 writes feeder.voltage (bytes 0-1, u16le, "volts")
-      but scaler 1 writes feeder.voltage (bytes 0-1, u16le, "kilovolts")
-
-    display 1 reads feeder.voltage (bytes 0-1, u16le, "volts")
-      but meter 2 doesn't write it
-
-    display 1 reads feeder.voltage (bytes 0-1, u16le, "volts")
-      but scaler 1 writes feeder.voltage (bytes 0-1, u16le, "kilovolts")
-
-    """
-  expect run_on_file("--pairs site", text) == CommandResult { stdout: expected }
-}
-
-test "--pairs names a release that can't run with anything" with scenarios {
-  text = """
-    layout feeder v1
-      field voltage 0 u16le volts
-    layout feeder v2
-      field voltage 8 f32le volts
-      field total 16 u64le Wh
-    program meter
-      release 1
-        writes feeder v1 voltage
-    program display
-      release 1
-        reads feeder v1 voltage
-      release 2
-        reads feeder v2 voltage total
-    """
-  expected = """
-    0 pairs of releases can't run together.
-
-    1 release can't run at all.
-
-    display 2 reads feeder.voltage (bytes 8-11, f32le, "volts")
-      but neither it nor any other program's release writes it
-
-    """
-  expect run_on_file("--pairs site", text) == CommandResult { stdout: expected }
 }
 
 test "bad input exits with 2" with scenarios {
@@ -111,150 +46,12 @@ test "lost output exits with 4" with scenarios {
   })
 }
 
-const substation: [u8] = embed "../examples/substation.site"
-const substation_route: [u8] = embed "../examples/substation.route"
+pub const substation: [u8] = embed "../examples/substation.site"
+pub const substation_route: [u8] = embed "../examples/substation.route"
 
 test "the example needs a bridge, a one-way step and a stop" with scenarios {
   expect run_on_stdin("", substation.utf8_lossy())
     == CommandResult { exit_code: 1, stdout: substation_route.utf8_lossy() }
-}
-
-test "a bridge is skipped if it isn't needed, and an empty release adds a program" with scenarios {
-  text = """
-    layout feeder v1
-      field voltage 0 u16le volts
-    layout feeder v2
-      field voltage 8 f32le volts
-    program display
-      release absent
-      release 1
-        reads feeder v2 voltage
-    program meter
-      release 1
-        writes feeder v1 voltage
-      release 2
-        writes feeder v1 voltage
-        writes feeder v2 voltage
-      release 3
-        writes feeder v2 voltage
-    """
-  expected = """
-    The upgrade takes 2 steps, one program at a time.
-
-    1. [reversible] Replace meter 1 with 3.
-    2. [reversible] Replace display absent with 1.
-
-    """
-  expect run_on_file("site", text) == CommandResult { stdout: expected }
-}
-
-test "programs that need each other's new fields start at once" with scenarios {
-  text = """
-    layout feeder v1
-      field voltage 0 u16le volts
-      field total 4 u32le kWh
-    layout feeder v2
-      field voltage 8 f32le volts
-      field total 16 u64le Wh
-    program meter
-      release 1
-        reads  feeder v1 total
-        writes feeder v1 voltage
-      release 2
-        reads  feeder v2 total
-        writes feeder v2 voltage
-    program counter
-      release 1
-        reads  feeder v1 total
-        writes feeder v1 total
-      release 2
-        reads  feeder v2 voltage
-        writes feeder v2 total
-    """
-  expected = """
-    The upgrade takes 1 step, and some programs must stop together.
-
-    1. [one-way] Stop together: meter, counter.
-         Replace meter 1 with 2.
-         Replace counter 1 with 2.
-         Start meter, counter at once.
-           meter 2 mustn't read feeder.total (bytes 16-23, u64le, "Wh") until counter 2 has written it.
-           counter 2 mustn't read feeder.voltage (bytes 8-11, f32le, "volts") until meter 2 has written it.
-         Why not meter alone: meter 2 reads feeder.total (bytes 16-23, u64le, "Wh"), with no writer that agrees.
-         Why not counter alone: counter 2 reads feeder.voltage (bytes 8-11, f32le, "volts"), with no writer that agrees.
-         No way back: counter 1 carries over feeder.total (bytes 4-7, u32le, "kWh"), which is no longer written.
-
-    """
-  expect run_on_file("site", text) == CommandResult { exit_code: 1, stdout: expected }
-}
-
-test "a program that starts at once may still read what it carries over" with scenarios {
-  text = """
-    layout feeder v1
-      field voltage 0 u16le volts
-      field total 4 u32le kWh
-    layout feeder v3
-      field voltage 0 u16le kilovolts
-    layout status v1
-      field state 0 u8 closed
-    layout status v2
-      field state 0 u8 open
-    program meter
-      release 1
-        reads  status v1 state
-        reads  feeder v1 total
-        writes feeder v1 voltage total
-      release 2
-        reads  status v2 state
-        reads  feeder v1 total
-        writes feeder v1 total
-        writes feeder v3 voltage
-    program guard
-      release 1
-        reads  feeder v1 voltage
-        writes status v1 state
-      release 2
-        reads  feeder v3 voltage
-        writes status v2 state
-    """
-  printed = run_on_file("site", text).stdout
-  expect printed.lines().filter(line => line.contains("at once") or line.contains("until")) == [
-    "     Start meter, guard at once.",
-    `       meter 2 mustn't read status.state (byte 0, u8, "open") until guard 2 has written it.`,
-    `       guard 2 mustn't read feeder.voltage (bytes 0-1, u16le, "kilovolts") until meter 2 has written it.`,
-    "     To undo: stop them all, put the old releases back, and start meter, guard at once.",
-    `       meter 1 mustn't read status.state (byte 0, u8, "closed") until guard 1 has written it.`,
-    `       guard 1 mustn't read feeder.voltage (bytes 0-1, u16le, "volts") until meter 1 has written it.`,
-  ]
-}
-
-test "a stop names the programs whose readings it pauses" with scenarios {
-  text = """
-    layout feeder v1
-      field voltage 0 u16le volts
-      field total 4 u32le kWh
-    layout feeder v3
-      field voltage 0 u16le kilovolts
-    program meter
-      release 1
-        writes feeder v1 voltage total
-      release 2
-        writes feeder v3 voltage
-        writes feeder v1 total
-    program display
-      release 1
-        reads feeder v1 voltage
-      release 2
-        reads feeder v3 voltage
-    program billing
-      release 1
-        reads feeder v1 total
-    program clock
-      release 1
-    """
-  printed = run_on_file("site", text).stdout
-  expect printed.contains("1. [reversible] Stop together: meter, display.\n")
-  expect printed.contains("Left running on the last values written: billing.\n")
 }
 
 test "a program that only stops to hand a field over is told so" with scenarios {
@@ -354,48 +151,10 @@ test "of several fields that are handed over, the first heir's first read is nam
   expect run_on_file("site", text) == CommandResult { exit_code: 1, stdout: expected }
 }
 
-test "there may be nothing to do" with scenarios {
-  expect run_on_file("site", "program meter\nrelease 1")
-    == CommandResult { stdout: "Nothing to do: what's wanted is installed, and it's safe.\n" }
-}
-
-fn expect_no_route(text: Str, heading: Str, reasons: [Str]) {
+pub fn expect_no_route(text: Str, heading: Str, reasons: [Str]) {
   listed = reasons.map(reason => "- {reason}.\n").join("")
   expect run_on_file("site", text)
     == CommandResult { exit_code: 3, stdout: "There's no safe route: {heading}.\n\n{listed}" }
-}
-
-test "there's no route from a mixture that's already unsafe" with scenarios {
-  text = """
-    layout feeder v1
-      field voltage 0 u16le volts
-    program display
-      release 1
-        reads feeder v1 voltage
-      release 2
-    """
-  expect_no_route(text, "what's installed is already unsafe", [
-    `display 1 reads feeder.voltage (bytes 0-1, u16le, "volts"), with no writer that agrees`,
-  ])
-}
-
-test "there's no route to an unsafe mixture" with scenarios {
-  text = """
-    layout feeder v1
-      field voltage 0 u16le volts
-    layout feeder v3
-      field voltage 0 u16le kilovolts
-    program a
-      release 1
-        writes feeder v1 voltage
-    program b
-      release 1
-      release 2
-        writes feeder v3 voltage
-    """
-  a = `a 1 writes feeder.voltage (bytes 0-1, u16le, "volts")`
-  b = `b 2 writes feeder.voltage (bytes 0-1, u16le, "kilovolts")`
-  expect_no_route(text, "the wanted releases can't run together", ["{a}, and {b}", "{b}, and {a}"])
 }
 
 test "a character that doesn't show can't hide a collision" with scenarios {
@@ -499,163 +258,15 @@ test "a no-break space in a meaning doesn't force a stop" with scenarios {
   expect run_on_file("site", text).exit_code == 0
 }
 
-test "there's no route if nothing prepares a field that's carried over" with scenarios {
-  text = """
-    layout feeder v2
-      field total 16 u64le Wh
-    program meter
-      release 1
-      release 2
-        reads feeder v2 total
-        writes feeder v2 total
-    """
-  expect_no_route(
-    text,
-    "no order, even with stops, prepares all that the wanted releases carry over",
-    [
-      `meter 2 carries over feeder.total (bytes 16-23, u64le, "Wh"), which nothing installed writes`,
-    ],
-  )
-}
-
-test "a program whose bridge prepares its field isn't blamed for another's" with scenarios {
-  text = """
-    layout feeder v1
-      field total 4 u32le kWh
-    layout feeder v2
-      field total 16 u64le Wh
-    program counter
-      release 1
-      release 2
-        writes feeder v1 total
-      release 3
-        reads  feeder v1 total
-        writes feeder v1 total
-    program meter
-      release 1
-      release 2
-        reads  feeder v2 total
-        writes feeder v2 total
-    """
-  expect_no_route(
-    text,
-    "no order, even with stops, prepares all that the wanted releases carry over",
-    [
-      `meter 2 carries over feeder.total (bytes 16-23, u64le, "Wh"), which nothing installed writes`,
-    ],
-  )
-}
-
-test "a field that a bridge prepares isn't blamed with one that it doesn't" with scenarios {
-  text = """
-    layout feeder v1
-      field energy 0 u32le energy, kWh
-      field hours 4 u16le hours run
-    layout feeder v2
-      field energy 8 u64le energy, Wh
-      field hours 16 u32le minutes run
-    layout breaker v1
-      field trips 0 u16le trips
-    layout breaker v2
-      field trips 4 u32le trips
-    program meter
-      release 1.0
-        reads feeder v1 energy hours
-        writes feeder v1 energy hours
-      release 1.5
-        reads feeder v1 energy hours
-        writes feeder v1 energy hours
-        writes feeder v2 energy
-      release 2.0
-        reads feeder v2 energy hours
-        writes feeder v2 energy hours
-    program counter
-      release 1
-        reads breaker v1 trips
-        writes breaker v1 trips
-      release 2
-        reads breaker v2 trips
-        writes breaker v2 trips
-    """
-  expected = """
-    There's no safe route: no order, even with stops, prepares all that the wanted releases carry over.
-
-    - meter 2.0 carries over feeder.hours (bytes 16-19, u32le, "minutes run"), which nothing installed writes.
-    - counter 2 carries over breaker.trips (bytes 4-7, u32le, "trips"), which nothing installed writes.
-
-    """
-  expect run_on_file("site", text) == CommandResult { exit_code: 3, stdout: expected }
-}
-
-test "every program that's stuck on a field is named" with scenarios {
-  text = """
-    layout feeder v2
-      field energy 8 u64le energy, Wh
-      field hours 16 u32le hours run
-    layout breaker v2
-      field trips 4 u32le trips
-    program counter
-      release 1
-      release 2
-        reads breaker v2 trips
-        writes breaker v2 trips
-    program logger
-      release 1
-      release 1.5
-        reads breaker v2 trips
-        writes breaker v2 trips
-      release 2
-    program meter
-      release 1.0
-      release 2.0
-        reads feeder v2 hours energy
-        writes feeder v2 energy hours
-    """
-  expected = """
-    There's no safe route: no order, even with stops, prepares all that the wanted releases carry over.
-
-    - counter 2 carries over breaker.trips (bytes 4-7, u32le, "trips"), which nothing installed writes.
-    - meter 2.0 carries over feeder.hours (bytes 16-19, u32le, "hours run"), which nothing installed writes.
-    - meter 2.0 carries over feeder.energy (bytes 8-15, u64le, "energy, Wh"), which nothing installed writes.
-
-    """
-  expect run_on_file("site", text) == CommandResult { exit_code: 3, stdout: expected }
-}
-
-test "if each field could be prepared by some release, a refusal shows where to look"
-    with scenarios {
-  text = """
-    layout feeder v2
-      field energy 8 u64le energy, Wh
-    layout clock v1
-      field time 0 u64le seconds since 1970
-    program meter
-      release 1.0
-      release 1.5
-        reads clock v1 time
-        writes feeder v2 energy
-      release 2.0
-        reads feeder v2 energy
-        writes feeder v2 energy
-    """
-  expected = """
-    There's no safe route: no order, even with stops, prepares all that the wanted releases carry over.
-
-    - meter 2.0 carries over feeder.energy (bytes 8-15, u64le, "energy, Wh"), which nothing installed writes.
-
-    """
-  expect run_on_file("site", text) == CommandResult { exit_code: 3, stdout: expected }
-}
-
 // Returns the exit code and the output for a file's text, without the cost of a simulated machine.
 // It fails if the file has a mistake.
-fn quick_answer(text: Str, pairs: Bool = false, early: Bool = false) -> (u8, Text) {
+pub fn quick_answer(text: Str, pairs: Bool = false, early: Bool = false) -> (u8, Text) {
   (exit, printed) = answer(site_file.parse(text), Options { file: none, pairs, early })
   (exit.code, printed)
 }
 
 // Returns the route or the refusal that's printed for the site, once that has been audited.
-fn audited_plan(site: Site, style: Int) -> Text {
+pub fn audited_plan(site: Site, style: Int) -> Text {
   text = site_writer.text_of(site, style)
   (code, printed) = quick_answer(text)
   audit.expect_right_plan(site_writer.numbered(site, text), code, printed)
@@ -664,60 +275,9 @@ fn audited_plan(site: Site, style: Int) -> Text {
 
 // Drawn sites only test the cases that they reach, so each phrase has to be in some output. With
 // `beside`, only the outputs that also have that count.
-fn expect_phrases(outputs: [Text], phrases: [Str], beside: Str = "") {
+pub fn expect_phrases(outputs: [Text], phrases: [Str], beside: Str = "") {
   counted = outputs.filter(printed => printed.contains(beside))
   expect phrases.filter(phrase => not counted.any(printed => printed.contains(phrase))) == []
-}
-
-test "--pairs lists just the pairs that the model has, in order, with true reasons" {
-  set_time_limit(120s)
-  outputs = List.filled_by(500, seed => {
-    site = samples.random_site(seed)
-    (code, printed) = quick_answer(site_writer.text_of(site, seed), pairs: true)
-    expect code == 0
-    audit.expect_every_pair(site, printed)
-    printed
-  })
-
-  expect_phrases(outputs, ["doesn't write it\n", "]"])  // Only an array's type has a bracket.
-}
-
-// Someone who avoids all that's listed is safe. NOTES.md has the one exception.
-test "--pairs warns of each unsafe mixture, unless two programs could write what it lacks" {
-  set_time_limit(120s)
-  for seed in 500..800 {
-    site = samples.random_site(seed)
-    (_, printed) = quick_answer(site_writer.text_of(site, seed), pairs: true)
-    warnings = audit.releases_warned_of(site, printed)
-    for combination in model.combinations(site) {
-      mixture = model.mixture_of(site, combination)
-      is_listed = warnings.any(releases => releases.all(release => mixture.has(release)))
-      if not is_listed and model.lacks_what_two_could_write(site, mixture) { continue }
-      expect (seed, combination, is_listed) == (seed, combination, not model.is_safe(mixture))
-    }
-  }
-}
-
-test "a printed route can be followed and is the best, and a refusal is true" {
-  set_time_limit(120s)
-  outputs = List.filled_by(3000, draw => {
-    seed = 5000 + draw
-    audited_plan(samples.careless_site(seed), seed)
-  })
-
-  expect_phrases(outputs, [
-    "Nothing to do",
-    "a bridging release",
-    "[one-way] Replace",
-    "[one-way] Stop",
-    "at once",
-    "Left running",
-    "Why not",
-    "To undo",
-    "already unsafe",
-    "can't run together",
-    "which nothing installed writes",
-  ])
 }
 
 test "what's printed about running totals is the whole truth" {
@@ -742,12 +302,6 @@ test "the command tells the truth about a drawn site" (seed: Int, style: Int) wi
   planned = run_on_stdin("", site_writer.text_of(site, style))
   expect planned.stderr == ""
   audit.expect_right_plan(site, planned.exit_code, planned.stdout)
-}
-
-test "--pairs takes no notice of covers" (seed: Int) {
-  site = samples.covered_site(seed)
-  expect quick_answer(site_writer.text_of(site, seed), pairs: true)
-    == quick_answer(site_writer.text_of(Site { programs: site.programs }, seed), pairs: true)
 }
 
 test "a watch counts as a read in --pairs, in the exit code and in a refusal" {
