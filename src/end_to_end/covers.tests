@@ -136,6 +136,30 @@ test "a cover with nothing in service is lost from the start, even with nothing 
   ])
 }
 
+test "a later cover that's lost from the start is named, though one above it is kept"
+    with scenarios {
+  text = """
+    layout bay v1
+      field amps 0 u16le current, A
+    program meter
+      release 1
+        writes bay v1 amps
+    program main
+      release absent
+    program backup
+      release absent
+    cover meter main
+    cover backup main
+    """
+  expected = """
+    There's no safe route: no order keeps every cover.
+
+    - cover backup main (line 11) is lost from the start.
+
+    """
+  expect run_on_file("site", text) == CommandResult { exit_code: 3, stdout: expected }
+}
+
 test "what's printed about covers is the whole truth" {
   set_time_limit(120s)
   outputs = List.filled_by(1500, seed => audited_plan(samples.covered_site(seed), seed))

@@ -189,6 +189,65 @@ test "a one-way step can be brought forward" with scenarios {
   expect run_on_stdin("--early", text) == CommandResult { stdout: expected }
 }
 
+test "the line comes after those for pauses, for undoing and for a lost total" with scenarios {
+  text = """
+    layout clock v1
+      field time 0 u32le seconds
+    layout energy v1
+      field total 0 u32le kWh
+    layout feeder v1
+      field volts 0 u16le volts
+    layout feeder v2
+      field volts 8 u16le volts
+    program clock
+      release 1
+        writes clock v1 time
+      release 2
+        writes clock v1 time
+    program meter
+      release 1
+        reads energy v1 total
+        writes energy v1 total
+        writes feeder v1 volts
+      release 1.5
+        writes energy v1 total
+        writes feeder v1 volts
+        writes feeder v2 volts
+      release 2
+        reads energy v1 total
+        writes energy v1 total
+        writes feeder v2 volts
+    program relay
+      release 4
+        watches feeder v1 volts
+      release 5
+        watches feeder v2 volts
+    program billing
+      release 1
+        reads energy v1 total
+    """
+  expected = """
+    The upgrade takes 4 steps, one program at a time.
+
+    1. [reversible] Replace clock 1 with 2.
+    2. [reversible] Replace meter 1 with 1.5, a bridging release.
+         Also pause relay: it watches feeder.volts (bytes 0-1, u16le, "volts"), which meter writes.
+         Start meter, then relay.
+         Left running on the last values written: billing.
+         To undo: stop them all, put the old releases back, and start meter, then relay.
+         Total lost: meter 1 carries over energy.total (bytes 0-3, u32le, "kWh"), but nothing does after this step.
+         Can be done earlier, at any point from the start.
+    3. [reversible] Replace relay 4 with 5.
+    4. [reversible] Replace meter 1.5 with 2.
+         Also pause relay: it watches feeder.volts (bytes 8-9, u16le, "volts"), which meter writes.
+         Start meter, then relay.
+         Left running on the last values written: billing.
+         To undo: stop them all, put the old releases back, and start meter, then relay.
+
+    """
+  expect run_on_file("--early site", text) == CommandResult { stdout: expected }
+}
+
 test "each line names the latest step that its own is tied to" with scenarios {
   text = """
     layout muA v1

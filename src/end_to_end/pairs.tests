@@ -71,6 +71,45 @@ test "--pairs names a release that can't run with anything" with scenarios {
   expect run_on_file("--pairs site", text) == CommandResult { stdout: expected }
 }
 
+test "--pairs finds a clash in an array's last byte, and lists pairs before releases"
+    with scenarios {
+  text = """
+    layout bay v1
+      field phases 0x10 u16le[3] phase currents, A
+    layout bay v2
+      field state 0x15 u8 0 open, 1 closed
+      field temp 0x20 i8 oil temperature, C
+    program meter
+      release 1
+        writes bay v1 phases
+    program display
+      release 1
+        reads bay v1 phases
+      release 2
+        reads bay v2 temp
+    program switchgear
+      release absent
+      release 1
+        writes bay v2 state
+    """
+  expected = """
+    2 pairs of releases can't run together.
+
+    meter 1 writes bay.phases (bytes 16-21, u16le[3], "phase currents, A")
+      but switchgear 1 writes bay.state (byte 21, u8, "0 open, 1 closed")
+
+    display 1 reads bay.phases (bytes 16-21, u16le[3], "phase currents, A")
+      but switchgear 1 writes bay.state (byte 21, u8, "0 open, 1 closed")
+
+    1 release can't run at all.
+
+    display 2 reads bay.temp (byte 32, i8, "oil temperature, C")
+      but neither it nor any other program's release writes it
+
+    """
+  expect run_on_file("--pairs site", text) == CommandResult { stdout: expected }
+}
+
 test "--pairs takes no notice of covers" (seed: Int) {
   site = samples.covered_site(seed)
   expect quick_answer(site_writer.text_of(site, seed), pairs: true)

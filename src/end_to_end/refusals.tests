@@ -1,4 +1,5 @@
-// The refusals for an unsafe end, and for a field that nothing prepares.
+// The refusals for an unsafe end, a field that nothing prepares, and a release that overwrites
+// its own field.
 import server/scenarios { CommandResult }
 import ../main { expect_no_route, run_on_file }
 
@@ -14,6 +15,37 @@ test "there's no route from a mixture that's already unsafe" with scenarios {
   expect_no_route(text, "what's installed is already unsafe", [
     `display 1 reads feeder.voltage (bytes 0-1, u16le, "volts"), with no writer that agrees`,
   ])
+}
+
+test "what's installed is refused with one reason for each program at fault" with scenarios {
+  text = """
+    layout bay v1
+      field volts 0 u16le bus voltage, V
+      field state 1 u8 0 open, 1 closed
+    layout bay v2
+      field volts 0 u16be bus voltage, V
+    program meter
+      release 1
+        writes bay v1 volts
+    program switchgear
+      release 1
+        writes bay v1 state
+      release absent
+    program display
+      release 1
+        reads bay v2 volts
+      release 2
+        reads bay v1 volts
+    """
+  expected = """
+    There's no safe route: what's installed is already unsafe.
+
+    - meter 1 writes bay.volts (bytes 0-1, u16le, "bus voltage, V"), and switchgear 1 writes bay.state (byte 1, u8, "0 open, 1 closed").
+    - switchgear 1 writes bay.state (byte 1, u8, "0 open, 1 closed"), and meter 1 writes bay.volts (bytes 0-1, u16le, "bus voltage, V").
+    - display 1 reads bay.volts (bytes 0-1, u16be, "bus voltage, V"), with no writer that agrees.
+
+    """
+  expect run_on_file("site", text) == CommandResult { exit_code: 3, stdout: expected }
 }
 
 test "there's no route to an unsafe mixture" with scenarios {
@@ -181,4 +213,23 @@ test "if each field could be prepared by some release, a refusal shows where to 
 
     """
   expect run_on_file("site", text) == CommandResult { exit_code: 3, stdout: expected }
+}
+
+test "a release that writes one of its fields over another is bad input" with scenarios {
+  text = """
+    layout bay v1
+      field word 0 u16le status word
+      field high 1 u8 high byte of the status word
+    program display
+      release 1
+        reads bay v1 word high
+    program meter
+      release 1
+        writes bay v1 word high
+    """
+  expect run_on_file("site", text) == CommandResult {
+    exit_code: 2,
+    stderr: `upgrade-order: line 9: meter 1 writes bay.high (byte 1, u8, "high byte of the status word") over bay.word (bytes 0-1, u16le, "status word")`
+      + "\n",
+  }
 }

@@ -77,6 +77,50 @@ test "programs that need each other's new fields start at once" with scenarios {
   expect run_on_file("site", text) == CommandResult { exit_code: 1, stdout: expected }
 }
 
+test "programs that started at once may have to do so again to be undone" with scenarios {
+  text = """
+    layout tap v1
+      field position 0 u8 tap position, from 0
+    layout tap v2
+      field position 0 u8 tap position, from 1
+    layout order v1
+      field move 0 u8 1 up, 2 down
+    layout order v2
+      field move 0 i8 steps to move
+    program changer
+      release 1
+        reads order v1 move
+        writes tap v1 position
+      release 2
+        reads order v2 move
+        writes tap v2 position
+    program regulator
+      release 3
+        reads tap v1 position
+        writes order v1 move
+      release 4
+        reads tap v2 position
+        writes order v2 move
+    """
+  expected = """
+    The upgrade takes 1 step, and some programs must stop together.
+
+    1. [reversible] Stop together: changer, regulator.
+         Replace changer 1 with 2.
+         Replace regulator 3 with 4.
+         Start changer, regulator at once.
+           changer 2 mustn't read order.move (byte 0, i8, "steps to move") until regulator 4 has written it.
+           regulator 4 mustn't read tap.position (byte 0, u8, "tap position, from 1") until changer 2 has written it.
+         Why not changer alone: changer 2 reads order.move (byte 0, i8, "steps to move"), with no writer that agrees.
+         Why not regulator alone: regulator 4 reads tap.position (byte 0, u8, "tap position, from 1"), with no writer that agrees.
+         To undo: stop them all, put the old releases back, and start changer, regulator at once.
+           changer 1 mustn't read order.move (byte 0, u8, "1 up, 2 down") until regulator 3 has written it.
+           regulator 3 mustn't read tap.position (byte 0, u8, "tap position, from 0") until changer 1 has written it.
+
+    """
+  expect run_on_file("site", text) == CommandResult { exit_code: 1, stdout: expected }
+}
+
 test "a program that starts at once may still read what it carries over" with scenarios {
   text = """
     layout feeder v1

@@ -1,7 +1,7 @@
 // Names and meanings that are typed in several ways, or differ only in case.
 import random
 import server/scenarios { CommandResult }
-import ../main { expect_no_route, expect_phrases, quick_answer, run_on_file }
+import ../main { expect_no_route, expect_phrases, quick_answer, run_on_file, run_on_stdin }
 import ../samples
 import ../site_writer
 
@@ -42,6 +42,38 @@ test "a no-break space in a meaning doesn't force a stop" with scenarios {
         reads bus v2 voltage
     """
   expect run_on_file("site", text).exit_code == 0
+}
+
+test "a field agrees with itself however it was named, spaced and written" with scenarios {
+  text = """
+    layout bay v1
+      field state 0x0a u8[1] breaker   state
+    layout bay v2
+      field position 10 u8 breaker\u{200f} state
+    program switchgear
+      release 1
+        writes bay v1 state
+    program alarms
+      release 7
+        watches bay v2 position
+    cover alarms
+    """
+  expect run_on_stdin("", "{text}\n".replace("\n", "\r\n"))
+    == CommandResult { stdout: "Nothing to do: what's wanted is installed, and it's safe.\n" }
+}
+
+test "an override that could reorder a meaning is refused" with scenarios {
+  text = """
+    layout bay v1
+      field amps 0 u16le current, \u{202e}Am
+    program meter
+      release 1
+        writes bay v1 amps
+    """
+  expect run_on_file("site", text) == CommandResult {
+    exit_code: 2,
+    stderr: "upgrade-order: line 2: the line has a control character\n",
+  }
 }
 
 test "a layout that's listed twice, with its accent typed two ways, is refused" with scenarios {
