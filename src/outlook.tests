@@ -1,5 +1,6 @@
 import ./model
-import ./samples { changing_in_stages, migrating }
+import ./samples
+import ./shapes { changing_in_stages, migrating }
 import ./site_file
 import ./sites { Site }
 

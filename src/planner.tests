@@ -1,6 +1,7 @@
 import random
 import ./model { Price }
-import ./samples { migrating }
+import ./samples
+import ./shapes { bridged, migrating, plain }
 import ./site_file
 import ./sites { Program }
 
@@ -125,10 +126,7 @@ test "a release that takes over a field joins the group that gives it up" {
   expect planned_price(site) == Price { stops: [4], steps: 1 }
 }
 
-// These sites have far too many combinations to try them all.
-const plain: List<Text> = ["1/1", "2/2"]
-const bridged: List<Text> = ["1/1", "12/1", "2/2"]
-
+// The sites from here on have far too many combinations to try them all.
 test "forty meters feed one display, and only those with no bridge stop with it" {
   meters = List.filled_by(40, id => migrating(id, if id % 2 == 0 { bridged } else { plain }))
   display = migrating(40, plain, sources: List.filled_by(40, id => id))
@@ -136,8 +134,7 @@ test "forty meters feed one display, and only those with no bridge stop with it"
 }
 
 test "forty programs in a chain each need their bridge, except the last" {
-  programs = List.filled_by(40, id => migrating(id, bridged, if id == 0 { [] } else { [id - 1] }))
-  expect planned_price(Site { programs }) == Price { steps: 79 }
+  expect planned_price(Site { programs: shapes.chain(40) }) == Price { steps: 79 }
 }
 
 // Nobody can drop its old layout until its readers have, so the bridges are no help.
@@ -155,11 +152,7 @@ test "forty readers skip the releases that change nothing" {
 
 // Each of the first twenty is read by another, so it needs one of its three bridges.
 test "forty programs whose releases each make one change need no stop, and no long search" {
-  programs = List.filled_by(40, id => {
-    samples.changing_in_stages(id, if id < 2 { [] } else { [id / 2 - 1, id / 2] }, layout_count: 2)
-  })
-
-  expect planned_price(Site { programs }) == Price { steps: 60 }
+  expect planned_price(Site { programs: shapes.staged_tree(40) }) == Price { steps: 60 }
 }
 
 // No program feeds one that feeds it, so the price is known. One that's read needs a bridge for
@@ -174,7 +167,7 @@ test "any such site is planned quickly, if its readings flow one way" {
 
     var programs = List<Program>(), steps = 0
     for id, own in sources {
-      programs.push(samples.changing_in_stages(id, own, layout_count: changes + 1))
+      programs.push(shapes.changing_in_stages(id, own, layout_count: changes + 1))
       is_read = sources.any(others => others.has(id))
       steps += if is_read { changes + 1 } else if own.is_empty() { 1 } else { changes }
     }
@@ -184,53 +177,19 @@ test "any such site is planned quickly, if its readings flow one way" {
   }
 }
 
-// Each moves its field into the next one's old byte, halfway through its history.
 test "six programs that trade places all stop, and skip the releases that change nothing" {
-  var text = ""
-  for id in 0..6 {
-    text.add("layout bus old{id}\nfield reading {id} u8 volts\n")
-    text.add("layout bus new{id}\nfield reading {(id + 1) % 6} u8 volts\n")
-    text.add("program program{id}\n")
-    for version in 0..10 {
-      layout = if version < 5 { "old" } else { "new" }
-      text.add("release {version}\nwrites bus {layout}{id} reading\n")
-    }
-  }
-
-  expect planned_price(site_file.parse(text)) == Price { stops: [6], steps: 1 }
+  expect planned_price(shapes.trading_places(6)) == Price { stops: [6], steps: 1 }
 }
 
 test "thirty programs in a chain of watches each pause all that come after them" {
-  programs = List.filled_by(30, id => migrating(id, bridged, if id == 0 { [] } else { [id - 1] }))
-  expect planned_price(samples.watching_all(Site { programs })) == Price { steps: 59, pauses: 870 }
-}
-
-// Two meters feed five bays, and each relay has a bridge that watches the second meter.
-fn bays(last_bay: Str) -> Site {
-  var text = ""
-  for meter in ["first", "second"] {
-    text.add("layout {meter} 1\nfield current 0 u8 amps\nprogram {meter}\n")
-    for version in 0..2 { text.add("release {version}\nwrites {meter} 1 current\n") }
-  }
-
-  for bay in 0..5 {
-    for relay in ["main", "backup"] {
-      text.add("program {relay}{bay}\n")
-      for version, meter in ["first", if bay == 4 { last_bay } else { "second" }, "first"] {
-        text.add("release {version}\nwatches {meter} 1 current\n")
-      }
-    }
-
-    text.add("cover main{bay} backup{bay}\n")
-  }
-
-  site_file.parse(text)
+  site = samples.watching_all(Site { programs: shapes.chain(30) })
+  expect planned_price(site) == Price { steps: 59, pauses: 870 }
 }
 
 test "a dozen programs in covered bays take one bridge for each bay, or are refused" {
-  expect planned_price(bays(last_bay: "second")) == Price { steps: 17, pauses: 5 }
+  expect planned_price(shapes.covered_bays(last_bay: "second")) == Price { steps: 17, pauses: 5 }
 
-  site = bays(last_bay: "first")
+  site = shapes.covered_bays(last_bay: "first")
   _ = plan(site) catch refusal {
     expect refusal is :uncovered(cover, :on(step))
       and cover == site.covers[4]
@@ -281,7 +240,7 @@ test "any site whose totals change hands is planned quickly, however they're sha
     for bay in 0..bay_count {
       meters = rng.between(max(most_meters - 1, 2), most_meters)
       old_count = [1, meters / 2, meters - 1][rng.below(3)]
-      programs += samples.handing_over(bay, old_count, new_count: meters - old_count)
+      programs += shapes.handing_over(bay, old_count, new_count: meters - old_count)
       stops.push(meters)
     }
 
@@ -293,68 +252,18 @@ test "any site whose totals change hands is planned quickly, however they're sha
 
 // The larger the groups, the more bays the clock's last step involves.
 test "thirty bays that each share a meter's totals among six new ones stop a bay at a time" {
-  meters = List.filled_by(30, bay => samples.handing_over(bay, old_count: 1, new_count: 6))
+  meters = List.filled_by(30, bay => shapes.handing_over(bay, old_count: 1, new_count: 6))
   expect planned_price(Site { programs: [migrating(0, bridged)] + meters.flat_map(bay => bay) })
     == Price { stops: List.filled(30, 7), steps: 32 }
 }
 
-// Each meter reads program 0, and needs a bridge for its display's sake. Release 1.4 keeps its
-// total and 1.5 doesn't. But in the first few bays, 1.4 needs a helper's release that can't run.
-fn metered_bays(count: Int, helpless: Int) -> List<Program> {
-  var text = "layout record0 1\nfield time 0 u8 volts\nlayout record0 2\nfield time 1 u8 volts\n"
-  for bay in 0..count {
-    text.add("""
-      layout bay{bay} 1
-        field total   0 u32le kWh
-        field old     4 u8    volts
-        field new     5 u8    volts
-        field help    6 u8    help
-        field missing 7 u8    missing
-      program meter{bay}
-        release 1
-          reads  record0 1 time
-          reads  bay{bay} 1 total
-          writes bay{bay} 1 total old
-        release 1.4
-          reads  record0 2 time
-          reads  bay{bay} 1 total {if bay < helpless { "help" } else { "" }}
-          writes bay{bay} 1 total old new
-        release 1.5
-          reads  record0 2 time
-          writes bay{bay} 1 total old new
-        release 2
-          reads  record0 2 time
-          reads  bay{bay} 1 total
-          writes bay{bay} 1 total new
-      program display{bay}
-        release 1
-          reads bay{bay} 1 old
-        release 2
-          reads bay{bay} 1 new
-      program helper{bay}
-        release 1
-        release 2
-          reads  bay{bay} 1 missing
-          writes bay{bay} 1 help
-        release 3
-
-      """)
-  }
-
-  site_file.parse(text).programs
-}
-
 test "thirty bays lose just the totals that they must, though no two programs show which" {
   helpless = each(0, 1, 15, 30)
-  programs = [samples.changing_in_stages(0, [], layout_count: 2)] + metered_bays(30, helpless)
+  programs = [shapes.changing_in_stages(0, [], layout_count: 2)] + shapes.metered_bays(30, helpless)
   expect planned_price(Site { programs }) == Price { losses: helpless, steps: 122 }
 }
 
 test "such a loss doesn't set off a long search among forty programs with many bridges" {
-  staged = List.filled_by(40, id => {
-    samples.changing_in_stages(id, if id < 2 { [] } else { [id / 2 - 1, id / 2] }, layout_count: 2)
-  })
-
-  expect planned_price(Site { programs: staged + metered_bays(1, helpless: 1) })
-    == Price { losses: 1, steps: 64 }
+  programs = shapes.staged_tree(40) + shapes.metered_bays(1, helpless: 1)
+  expect planned_price(Site { programs }) == Price { losses: 1, steps: 64 }
 }

@@ -1,4 +1,5 @@
-import ./samples { migrating }
+import ./samples
+import ./shapes { migrating }
 import ./site_file
 import ./sites { Site }
 

@@ -1,7 +1,7 @@
-// Makes sites for the tests: small random ones, crowded enough that their programs get in each
-// other's way, and large ones of a regular shape.
+// Draws small sites for the tests, crowded enough that their programs get in each other's way.
 import random { Rng }
 import ./fields { Field, Slot }
+import ./shapes { migrating, reading_of, total_of, write_if_free }
 import ./sites { Cover, Mixture, Program, Release, Site }
 
 // What's installed is safe. So is what's wanted, but the bridging releases may be anything.
@@ -21,107 +21,6 @@ pub fn careless_site(seed: Int) -> Site {
   }
 
   Site { programs }
-}
-
-// Any of the small sites, with some of its reads made into watches.
-pub fn watching_site(seed: Int) -> Site {
-  var rng = random.new(seed)
-  site = match rng.below(4) {
-    0 => totals_site(seed)
-    1 => random_site(seed)
-    else => rewired_site(edit rng)
-  }
-
-  chance = [0.3, 0.7, 1.0][rng.below(3)]
-  watching_some(edit rng, site, chance)
-}
-
-pub fn watching_all(site: Site) -> Site {
-  var rng = random.new(0)
-  watching_some(edit rng, site, 1.0)
-}
-
-fn watching_some(edit rng: Rng, site: Site, chance: F64) -> Site {
-  Site {
-    programs: site.programs.map(program => Program {
-      name: program.name,
-      releases: program.releases.map(release => with_watches(edit rng, release, chance)),
-    }),
-  }
-}
-
-// Adds up to three covers, of two or three programs as a rule. They have no line until written.
-pub fn covered_site(seed: Int) -> Site {
-  var rng = random.new(seed)
-  programs = watching_site(rng.below(1 << 32)).programs
-  with_covers(edit rng, programs)
-}
-
-// Relays are installed and retired under covers. They only read, so their steps are seldom tied.
-pub fn relay_site(seed: Int) -> Site {
-  var rng = random.new(seed)
-  meter = migrating(0, ["1/1", "1/2"][..rng.between(1, 2)])
-  relays = List.filled_by(rng.between(2, 5), position => {
-    name = "program{position + 1}"
-    releases = List.filled_by(rng.between(2, 3), version => {
-      var release = Release.new(name, "{version}")
-      if rng.chance(0.6) { release.add_read(reading_of(0, '1')) }
-      with_watches(edit rng, release, 0.3)
-    })
-
-    Program { name, releases }
-  })
-
-  with_covers(edit rng, [meter] + relays)
-}
-
-fn with_covers(edit rng: Rng, programs: [Program]) -> Site {
-  covers = List.filled_by(rng.between(1, 3), _ => {
-    var members = List.filled_by(programs.size, id => id)
-    rng.shuffle(edit members)
-    members.truncate([1, 2, 2, 2, 3, 3, 3, 3][rng.below(8)])
-    Cover { programs: members, line_number: 0 }
-  })
-
-  Site { programs, covers }
-}
-
-fn with_watches(edit rng: Rng, release: Release, chance: F64) -> Frozen<Release> {
-  var watched = release.reads.filter(_ => rng.chance(chance)), watcher = copy release
-  rng.shuffle(edit watched)
-  for field in watched { watcher.add_watch(field) }
-  Frozen.of(watcher)
-}
-
-// Most mixtures are safe, but releases differ in whom they read, and some are empty. Now and then a
-// field changes hands while others read it.
-fn rewired_site(edit rng: Rng) -> Site {
-  program_count = rng.between(3, 6)
-  writer_count = rng.between(2, program_count)
-  (giver, taker) = (rng.below(program_count), rng.below(program_count))
-  has_handover = giver != taker and rng.chance(0.3)
-  chance = [0.2, 0.4][rng.below(2)]
-  Site {
-    programs: List.filled_by(program_count, id => {
-      count = rng.between(if has_handover and (id == giver or id == taker) { 2 } else { 1 }, 3)
-      releases = List.filled_by(count, version => {
-        var release = Release.new("program{id}", "{version}")
-        if id < writer_count { write_if_free(edit release, reading_of(id, 0)) }
-        if has_handover and id == (if version == 0 { giver } else { taker }) {
-          write_if_free(edit release, reading_of(program_count, 0))
-        }
-
-        for source in 0..writer_count {
-          if source != id and rng.chance(chance) { release.add_read(reading_of(source, 0)) }
-        }
-
-        if has_handover and rng.chance(chance) { release.add_read(reading_of(program_count, 0)) }
-        Frozen.of(release)
-      })
-
-      Program { name: "program{id}", releases }
-    }),
-  }
 }
 
 // The wanted releases are drawn afresh, and bridges are mixed from the two ends.
@@ -144,6 +43,50 @@ fn rewritten_site(edit rng: Rng) -> Site {
   }
 
   Site { programs }
+}
+
+fn safe_mixture(
+  edit rng: Rng,
+  version: Str,
+  program_count: Int,
+  place_count: Int,
+  carry_chance: F64,
+) -> Mixture {
+  var releases = List.filled_by(program_count, id => Release.new("program{id}", version))
+  for place in 0..place_count {
+    if rng.chance(0.4) { continue }
+    field = random_field(edit rng, place)
+    if releases.any(release => release.write_over(field.slot) is not none) { continue }
+    owner = if rng.chance(0.85) { place % program_count } else { rng.below(program_count) }
+    write_if_free(edit releases[owner], field)
+    for id, edit release in releases {
+      if rng.chance(if id == owner { carry_chance } else { 0.4 }) { release.add_read(field) }
+    }
+  }
+
+  releases.map(release => Frozen.of(release))
+}
+
+// A bridge has some of what its neighbors read and write, and now and then a field of its own.
+fn bridge(
+  edit rng: Rng,
+  version: Str,
+  first: Release,
+  last: Release,
+  place_count: Int,
+) -> Frozen<Release> {
+  var release = Release.new(first.program, version)
+  stray = random_field(edit rng, rng.below(place_count))
+  for field in first.reads + last.reads {
+    if rng.chance(0.3) { release.add_read(field) }
+  }
+
+  for field in first.writes + last.writes {
+    if rng.chance(0.8) { write_if_free(edit release, field) }
+  }
+
+  if rng.chance(0.2) { write_if_free(edit release, stray) }
+  Frozen.of(release)
 }
 
 data Assignment { field: Field, writer: Int, readers: List<Int> }
@@ -222,56 +165,6 @@ fn random_field(edit rng: Rng, place: Int) -> Field {
   }
 
   Field { name: if rng.chance(0.2) { "alias{place}" } else { "field{place}" }, slot }
-}
-
-fn safe_mixture(
-  edit rng: Rng,
-  version: Str,
-  program_count: Int,
-  place_count: Int,
-  carry_chance: F64,
-) -> Mixture {
-  var releases = List.filled_by(program_count, id => Release.new("program{id}", version))
-  for place in 0..place_count {
-    if rng.chance(0.4) { continue }
-    field = random_field(edit rng, place)
-    if releases.any(release => release.write_over(field.slot) is not none) { continue }
-    owner = if rng.chance(0.85) { place % program_count } else { rng.below(program_count) }
-    write_if_free(edit releases[owner], field)
-    for id, edit release in releases {
-      if rng.chance(if id == owner { carry_chance } else { 0.4 }) { release.add_read(field) }
-    }
-  }
-
-  releases.map(release => Frozen.of(release))
-}
-
-// A bridge has some of what its neighbors read and write, and now and then a field of its own.
-fn bridge(
-  edit rng: Rng,
-  version: Str,
-  first: Release,
-  last: Release,
-  place_count: Int,
-) -> Frozen<Release> {
-  var release = Release.new(first.program, version)
-  stray = random_field(edit rng, rng.below(place_count))
-  for field in first.reads + last.reads {
-    if rng.chance(0.3) { release.add_read(field) }
-  }
-
-  for field in first.writes + last.writes {
-    if rng.chance(0.8) { write_if_free(edit release, field) }
-  }
-
-  if rng.chance(0.2) { write_if_free(edit release, stray) }
-  Frozen.of(release)
-}
-
-fn write_if_free(edit release: Release, field: Field) {
-  if release.write_over(field.slot) is none {
-    release.add_write(field) catch _ { panic("the bytes are free") }
-  }
 }
 
 // Running totals begin, end and change hands, often several at a time. Both ends are safe.
@@ -357,50 +250,105 @@ fn add_total(edit rng: Rng, edit programs: List<Program>, total: Field) {
   }
 }
 
-// A program that moves a record of its own, and those that it reads, from one layout to the next.
-// Each release is named by the layouts that it uses: "12/1" writes both, and reads the first.
-pub fn migrating(id: Int, versions: [Str], sources: [Int] = []) -> Program {
-  name = "program{id}"
-  releases = versions.map(version => {
-    var release = Release.new(name, version)
-    (written, some(wanted)) = version.cut('/') else panic("a version has a slash")
-    for layout in written.bytes { write_if_free(edit release, reading_of(id, layout)) }
-    for source in sources { release.add_read(reading_of(source, wanted[0])) }
-    Frozen.of(release)
-  })
-
-  Program { name, releases }
-}
-
-fn reading_of(program: Int, layout: u8) -> Field {
-  slot = Slot { offset: layout, count: 1, scalar: :u8, record: "record{program}", meaning: "volts" }
-  Field { name: "reading", slot }
-}
-
-// A program whose releases each make one change. For each new layout, it first writes that beside
-// the old one, then reads it from one source after another, and then drops the old one.
-pub fn changing_in_stages(id: Int, sources: [Int], layout_count: Int) -> Program {
-  var wanted = sources.map(source => reading_of(source, 0)), releases: Mixture = []
-  add_release(edit releases, id, [0], wanted)
-  for number in 1..layout_count {
-    layout = u8(number)
-    add_release(edit releases, id, [layout - 1, layout], wanted)
-    for position, source in sources {
-      wanted[position] = reading_of(source, layout)
-      add_release(edit releases, id, [layout - 1, layout], wanted)
-    }
-
-    add_release(edit releases, id, [layout], wanted)
+// Any of the small sites, with some of its reads made into watches.
+pub fn watching_site(seed: Int) -> Site {
+  var rng = random.new(seed)
+  site = match rng.below(4) {
+    0 => totals_site(seed)
+    1 => random_site(seed)
+    else => rewired_site(edit rng)
   }
 
-  Program { name: "program{id}", releases }
+  chance = [0.3, 0.7, 1.0][rng.below(3)]
+  watching_some(edit rng, site, chance)
 }
 
-fn add_release(edit releases: Mixture, id: Int, layouts: [u8], wanted: [Field]) {
-  var release = Release.new("program{id}", "{releases.size}")
-  for layout in layouts { write_if_free(edit release, reading_of(id, layout)) }
-  for field in wanted { release.add_read(field) }
-  releases.push(Frozen.of(release))
+// Most mixtures are safe, but releases differ in whom they read, and some are empty. Now and then a
+// field changes hands while others read it.
+fn rewired_site(edit rng: Rng) -> Site {
+  program_count = rng.between(3, 6)
+  writer_count = rng.between(2, program_count)
+  (giver, taker) = (rng.below(program_count), rng.below(program_count))
+  has_handover = giver != taker and rng.chance(0.3)
+  chance = [0.2, 0.4][rng.below(2)]
+  Site {
+    programs: List.filled_by(program_count, id => {
+      count = rng.between(if has_handover and (id == giver or id == taker) { 2 } else { 1 }, 3)
+      releases = List.filled_by(count, version => {
+        var release = Release.new("program{id}", "{version}")
+        if id < writer_count { write_if_free(edit release, reading_of(id, 0)) }
+        if has_handover and id == (if version == 0 { giver } else { taker }) {
+          write_if_free(edit release, reading_of(program_count, 0))
+        }
+
+        for source in 0..writer_count {
+          if source != id and rng.chance(chance) { release.add_read(reading_of(source, 0)) }
+        }
+
+        if has_handover and rng.chance(chance) { release.add_read(reading_of(program_count, 0)) }
+        Frozen.of(release)
+      })
+
+      Program { name: "program{id}", releases }
+    }),
+  }
+}
+
+pub fn watching_all(site: Site) -> Site {
+  var rng = random.new(0)
+  watching_some(edit rng, site, 1.0)
+}
+
+fn watching_some(edit rng: Rng, site: Site, chance: F64) -> Site {
+  Site {
+    programs: site.programs.map(program => Program {
+      name: program.name,
+      releases: program.releases.map(release => with_watches(edit rng, release, chance)),
+    }),
+  }
+}
+
+fn with_watches(edit rng: Rng, release: Release, chance: F64) -> Frozen<Release> {
+  var watched = release.reads.filter(_ => rng.chance(chance)), watcher = copy release
+  rng.shuffle(edit watched)
+  for field in watched { watcher.add_watch(field) }
+  Frozen.of(watcher)
+}
+
+// Adds up to three covers, of two or three programs as a rule. They have no line until written.
+pub fn covered_site(seed: Int) -> Site {
+  var rng = random.new(seed)
+  programs = watching_site(rng.below(1 << 32)).programs
+  with_covers(edit rng, programs)
+}
+
+// Relays are installed and retired under covers. They only read, so their steps are seldom tied.
+pub fn relay_site(seed: Int) -> Site {
+  var rng = random.new(seed)
+  meter = migrating(0, ["1/1", "1/2"][..rng.between(1, 2)])
+  relays = List.filled_by(rng.between(2, 5), position => {
+    name = "program{position + 1}"
+    releases = List.filled_by(rng.between(2, 3), version => {
+      var release = Release.new(name, "{version}")
+      if rng.chance(0.6) { release.add_read(reading_of(0, '1')) }
+      with_watches(edit rng, release, 0.3)
+    })
+
+    Program { name, releases }
+  })
+
+  with_covers(edit rng, [meter] + relays)
+}
+
+fn with_covers(edit rng: Rng, programs: [Program]) -> Site {
+  covers = List.filled_by(rng.between(1, 3), _ => {
+    var members = List.filled_by(programs.size, id => id)
+    rng.shuffle(edit members)
+    members.truncate([1, 2, 2, 2, 3, 3, 3, 3][rng.below(8)])
+    Cover { programs: members, line_number: 0 }
+  })
+
+  Site { programs, covers }
 }
 
 // Follows each release of a program that's upgraded with some that change nothing that's shared.
@@ -425,37 +373,3 @@ fn renamed(release: Release, version: Str) -> Frozen<Release> {
   for field in release.writes { write_if_free(edit twin, field) }
   Frozen.of(twin)
 }
-
-// The meters of one bay, which all read the clock that's program 0. The old ones are retired, and
-// the new ones take over their totals, of which each old meter has one for each new one.
-pub fn handing_over(bay: Int, old_count: Int, new_count: Int) -> List<Program> {
-  retired = List.filled_by(old_count, giver => {
-    name = "old{bay}.{giver}"
-    totals = List.filled_by(new_count, taker => total_of(bay, giver * new_count + taker))
-    Program { name, releases: [metering(name, '1', totals), absent(name)] }
-  })
-
-  retired + List.filled_by(new_count, taker => {
-    name = "new{bay}.{taker}"
-    totals = List.filled_by(old_count, giver => total_of(bay, giver * new_count + taker))
-    Program { name, releases: [absent(name), metering(name, '2', totals)] }
-  })
-}
-
-fn total_of(bay: Int, place: Int) -> Field {
-  slot = Slot { offset: place * 4, count: 1, scalar: :u32le, record: "bay{bay}", meaning: "kWh" }
-  Field { name: "total{place}", slot }
-}
-
-fn metering(program: Str, clock_layout: u8, totals: [Field]) -> Frozen<Release> {
-  var release = Release.new(program, "1")
-  release.add_read(reading_of(0, clock_layout))
-  for field in totals {
-    release.add_read(field)
-    write_if_free(edit release, field)
-  }
-
-  Frozen.of(release)
-}
-
-fn absent(program: Str) -> Frozen<Release> { Frozen.of(Release.new(program, "absent")) }

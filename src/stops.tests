@@ -1,6 +1,7 @@
 import ./model
 import ./planner
-import ./samples { migrating }
+import ./samples
+import ./shapes { migrating }
 import ./sites { Site }
 
 fn expect_writers_first(step: Step) {
