@@ -276,16 +276,16 @@ fn rewired_site(edit rng: Rng) -> Site {
       count = rng.between(if has_handover and (id == giver or id == taker) { 2 } else { 1 }, 3)
       releases = List.filled_by(count, version => {
         var release = Release.new("program{id}", "{version}")
-        if id < writer_count { write_if_free(edit release, reading_of(id, 0)) }
+        if id < writer_count { write_if_free(edit release, reading_of(id, 1)) }
         if has_handover and id == (if version == 0 { giver } else { taker }) {
-          write_if_free(edit release, reading_of(program_count, 0))
+          write_if_free(edit release, reading_of(program_count, 1))
         }
 
         for source in 0..writer_count {
-          if source != id and rng.chance(chance) { release.add_read(reading_of(source, 0)) }
+          if source != id and rng.chance(chance) { release.add_read(reading_of(source, 1)) }
         }
 
-        if has_handover and rng.chance(chance) { release.add_read(reading_of(program_count, 0)) }
+        if has_handover and rng.chance(chance) { release.add_read(reading_of(program_count, 1)) }
         Frozen.of(release)
       })
 
@@ -330,7 +330,7 @@ pub fn relay_site(seed: Int) -> Site {
     name = "program{position + 1}"
     releases = List.filled_by(rng.between(2, 3), version => {
       var release = Release.new(name, "{version}")
-      if rng.chance(0.6) { release.add_read(reading_of(0, '1')) }
+      if rng.chance(0.6) { release.add_read(reading_of(0, 1)) }
       with_watches(edit rng, release, 0.3)
     })
 

@@ -4,7 +4,9 @@ import ./fields { Field, Slot }
 import ./site_file
 import ./sites { Mixture, Program, Release, Site }
 
-pub fn reading_of(program: Int, layout: u8) -> Field {
+// Each program has a record of its own, with one field. Layouts are numbered from 1, and layout n
+// has the field at byte n, so a release can write several layouts at once.
+pub fn reading_of(program: Int, layout: Size) -> Field {
   slot = Slot { offset: layout, count: 1, scalar: :u8, record: "record{program}", meaning: "volts" }
   Field { name: "reading", slot }
 }
@@ -27,12 +29,22 @@ pub fn migrating(id: Int, versions: [Str], sources: [Int] = []) -> Program {
   releases = versions.map(version => {
     var release = Release.new(name, version)
     (written, some(wanted)) = version.cut('/') else panic("a version has a slash")
-    for layout in written.bytes { write_if_free(edit release, reading_of(id, layout)) }
-    for source in sources { release.add_read(reading_of(source, wanted[0])) }
+    for digit in written.bytes {
+      write_if_free(edit release, reading_of(id, layout_named(digit)))
+    }
+
+    for source in sources {
+      release.add_read(reading_of(source, layout_named(wanted[0])))
+    }
+
     Frozen.of(release)
   })
 
   Program { name, releases }
+}
+
+fn layout_named(digit: u8) -> Size {
+  digit.to_digit(10) else panic("a layout is named by a digit")
 }
 
 // The releases of a program that migrates without a bridge, and with one.
@@ -47,10 +59,9 @@ pub fn chain(count: Int) -> List<Program> {
 // A program whose releases each make one change. For each new layout, it first writes that beside
 // the old one, then reads it from one source after another, and then drops the old one.
 pub fn changing_in_stages(id: Int, sources: [Int], layout_count: Int) -> Program {
-  var wanted = sources.map(source => reading_of(source, 0)), releases: Mixture = []
-  add_release(edit releases, id, [0], wanted)
-  for number in 1..layout_count {
-    layout = u8(number)
+  var wanted = sources.map(source => reading_of(source, 1)), releases: Mixture = []
+  add_release(edit releases, id, [1], wanted)
+  for layout in 2..=layout_count {
     add_release(edit releases, id, [layout - 1, layout], wanted)
     for position, source in sources {
       wanted[position] = reading_of(source, layout)
@@ -63,7 +74,7 @@ pub fn changing_in_stages(id: Int, sources: [Int], layout_count: Int) -> Program
   Program { name: "program{id}", releases }
 }
 
-fn add_release(edit releases: Mixture, id: Int, layouts: [u8], wanted: [Field]) {
+fn add_release(edit releases: Mixture, id: Int, layouts: [Int], wanted: [Field]) {
   var release = Release.new("program{id}", "{releases.size}")
   for layout in layouts { write_if_free(edit release, reading_of(id, layout)) }
   for field in wanted { release.add_read(field) }
@@ -122,17 +133,17 @@ pub fn handing_over(bay: Int, old_count: Int, new_count: Int) -> List<Program> {
   retired = List.filled_by(old_count, giver => {
     name = "old{bay}.{giver}"
     totals = List.filled_by(new_count, taker => total_of(bay, giver * new_count + taker))
-    Program { name, releases: [metering(name, '1', totals), absent(name)] }
+    Program { name, releases: [metering(name, totals, clock_layout: 1), absent(name)] }
   })
 
   retired + List.filled_by(new_count, taker => {
     name = "new{bay}.{taker}"
     totals = List.filled_by(old_count, giver => total_of(bay, giver * new_count + taker))
-    Program { name, releases: [absent(name), metering(name, '2', totals)] }
+    Program { name, releases: [absent(name), metering(name, totals, clock_layout: 2)] }
   })
 }
 
-fn metering(program: Str, clock_layout: u8, totals: [Field]) -> Frozen<Release> {
+fn metering(program: Str, totals: [Field], clock_layout: Size) -> Frozen<Release> {
   var release = Release.new(program, "1")
   release.add_read(reading_of(0, clock_layout))
   for field in totals {
@@ -145,10 +156,17 @@ fn metering(program: Str, clock_layout: u8, totals: [Field]) -> Frozen<Release> 
 
 fn absent(program: Str) -> Frozen<Release> { Frozen.of(Release.new(program, "absent")) }
 
-// Each meter reads program 0, and needs a bridge for its display's sake. Release 1.4 keeps its
-// total and 1.5 doesn't. But in the first few bays, 1.4 needs a helper's release that can't run.
+// Each meter needs a bridge for its display's sake. Release 1.4 keeps its total and 1.5 doesn't.
+// But in the first few bays, 1.4 needs a helper's release that can't run. The caller adds program
+// 0, which the meters read as a clock, and which has to go from layout 1 to layout 2.
 pub fn metered_bays(count: Int, helpless: Int) -> List<Program> {
-  var text = "layout record0 1\nfield time 0 u8 volts\nlayout record0 2\nfield time 1 u8 volts\n"
+  var text = ""
+  for layout in 1..=2 {
+    clock = reading_of(0, layout).slot
+    text.add("layout {clock.record} {layout}\n")
+    text.add("field time {clock.offset} {clock.scalar.name} {clock.meaning}\n")
+  }
+
   for bay in 0..count {
     text.add("""
       layout bay{bay} 1
