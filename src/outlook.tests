@@ -16,7 +16,7 @@ test "the toll is never more than the best route pays" (seed: Int) {
     samples.random_site(seed),
     samples.watching_site(seed),
     samples.covered_site(seed),
-    samples.metered_site(seed),
+    samples.lossy_bridge_site(seed),
   )
   price = model.lowest_price(site) else return
   places = price.stops.sum()

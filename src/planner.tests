@@ -29,7 +29,7 @@ test "a route is safe, and as cheap as the model's" (seed: Int) {
     samples.random_site(seed),
     samples.watching_site(seed),
     samples.covered_site(seed),
-    samples.metered_site(seed),
+    samples.lossy_bridge_site(seed),
   )
   expect planned_price(site) == model.lowest_price(site)
 }
@@ -39,7 +39,7 @@ test "releases that change nothing don't change the price" (seed: Int) {
     samples.random_site(seed),
     samples.watching_site(seed),
     samples.covered_site(seed),
-    samples.metered_site(seed),
+    samples.lossy_bridge_site(seed),
   )
   expect planned_price(samples.with_repeats(site, 2)) == model.lowest_price(site)
 }

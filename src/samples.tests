@@ -167,8 +167,9 @@ fn random_field(edit rng: Rng, place: Int) -> Field {
   Field { name: if rng.chance(0.2) { "alias{place}" } else { "field{place}" }, slot }
 }
 
-// Running totals begin, end and change hands, often several at a time. Both ends are safe.
-pub fn totals_site(seed: Int) -> Site {
+// Every field is a running total, and no layout changes. Totals begin, end and change hands, often
+// several at a time, so it tests handovers and fields that can't be prepared. Both ends are safe.
+pub fn handover_site(seed: Int) -> Site {
   var rng = random.new(seed)
   program_count = rng.between(2, 5)
   totals = List.filled_by(rng.between(1, 6), place => Field {
@@ -207,8 +208,9 @@ fn totals_shared_out(edit rng: Rng, version: Str, program_count: Int, totals: [F
   releases.map(release => Frozen.of(release))
 }
 
-// Programs need their bridges to change layout, and some of those start a running total afresh.
-pub fn metered_site(seed: Int) -> Site {
+// Programs need their bridges to change layout, and some of those start a running total afresh. So
+// it tests the choice of the bridges that lose the fewest totals.
+pub fn lossy_bridge_site(seed: Int) -> Site {
   var rng = random.new(seed)
   count = rng.between(2, 4)
   var programs = List.filled_by(count, id => {
@@ -254,7 +256,7 @@ fn add_total(edit rng: Rng, edit programs: List<Program>, total: Field) {
 pub fn watching_site(seed: Int) -> Site {
   var rng = random.new(seed)
   site = match rng.below(4) {
-    0 => totals_site(seed)
+    0 => handover_site(seed)
     1 => random_site(seed)
     else => rewired_site(edit rng)
   }

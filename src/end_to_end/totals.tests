@@ -160,7 +160,7 @@ test "thirty bays on one clock each hand their total to a new meter" with scenar
 
 test "what's printed about running totals is the whole truth" {
   set_time_limit(120s)
-  outputs = List.filled_by(1000, seed => audited_plan(samples.totals_site(seed), seed))
+  outputs = List.filled_by(1000, seed => audited_plan(samples.handover_site(seed), seed))
   expect_phrases(outputs, ["would no longer be written", "which nothing installed writes"])
 }
 
@@ -304,7 +304,7 @@ test "only lasting totals get a line, in the order that they're read" with scena
 
 test "a route loses as few totals as its stops allow, and says so of each" {
   set_time_limit(120s)
-  outputs = List.filled_by(1500, seed => audited_plan(samples.metered_site(seed), seed))
+  outputs = List.filled_by(1500, seed => audited_plan(samples.lossy_bridge_site(seed), seed))
   phrases = ["Stop together", "No way back", "Also pause", "total2"]
   expect_phrases(outputs, phrases, beside: "Total lost")
 }
