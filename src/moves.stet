@@ -16,13 +16,14 @@
 import ./board { Board }
 import ./catalog { Catalog, ProgramId, ReleaseId }
 import ./constraints { Clause, ClauseId, Constraints }
+import ./costs { Toll }
 import ./foresight
 import ./presolve
 import ./sites { Cover }
 import ./watching { Outage, Watching }
 
 // Installs these releases, of different programs, in one step.
-pub data Move { releases: List<ReleaseId>, is_reversible: Bool, losses: Int = 0, pauses: Int = 0 }
+pub data Move { releases: List<ReleaseId>, toll: Toll }
 
 // If `was_cut_short` is false, allowing larger groups wouldn't help.
 pub data Choices { moves: List<Move> = [], was_cut_short: Bool = false }
@@ -87,7 +88,8 @@ pub fn MoveFinder.harmless_move(self) -> Move? {
   })
 
   // The next release writes all that this one carries over, or leaving it wouldn't be harmless.
-  Move { releases: [outgoing + 1], is_reversible: true }
+  next = outgoing + 1
+  Move { releases: [next], toll: Toll { bridges: Int(not @board.catalog.is_wanted(next)) } }
 }
 
 pub fn MoveFinder.find(edit self, max_group: Int) -> Choices {
@@ -185,7 +187,9 @@ fn MoveFinder.complete_group(edit self) {
   losses = @group.sum(release => constraints.losses(@outgoing(release), @group))
   cut = @cut_lifeline()
   if cut is none {
-    @choices.moves.push(Move { releases: @group, is_reversible, losses, pauses })
+    bridges = @group.count(release => not @board.catalog.is_wanted(release))
+    toll = Toll { losses, bridges, one_way_steps: Int(not is_reversible), pauses }
+    @choices.moves.push(Move { releases: @group, toll })
   }
 
   for member in 0..@group.size {

@@ -2,13 +2,9 @@
 // way of doing with fewer bridges before it installed the ones that are plainly needed.
 import ./catalog { Catalog, ProgramId, ReleaseId }
 import ./constraints { ClauseId, Constraints }
+import ./costs { Toll }
 import ./foresight
 import ./watching { Watching }
-
-// An earlier field outweighs the later ones.
-pub data Toll { losses: Int = 0, bridges: Int = 0, one_way_steps: Int = 0, pauses: Int = 0 }
-
-pub Toll is Ordered
 
 pub type Outlook {
   watching: read Watching,
@@ -25,11 +21,11 @@ pub fn Outlook.new(catalog: Catalog, constraints: Constraints, watching: Watchin
     for from in reverse catalog.installed[program]..wanted {
       for to in reverse from + 1..wanted + 1 {
         rest = tolls[to] else continue
-        toll = Toll {
-          losses: rest.losses + constraints.losses(from, [to]),
-          bridges: rest.bridges + Int(to != wanted),
-          one_way_steps: rest.one_way_steps + Int(not prepares(constraints, to, from)),
-        }
+        toll = rest.plus(Toll {
+          losses: constraints.losses(from, [to]),
+          bridges: Int(to != wanted),
+          one_way_steps: Int(not prepares(constraints, to, from)),
+        })
 
         if tolls[from] is some(least) and least <= toll { continue }
         if prepares(constraints, from, to) and can_hold(ties, from, to) { tolls[from] = toll }
@@ -49,13 +45,9 @@ pub fn Outlook.least_toll(self, combination: [ReleaseId], places: Int) -> Toll? 
 
   // A program that's in a stop might pay nothing, so the spare places go to those that pay most.
   tolls.sort()
-  paid = tolls.first_items(max(tolls.size - spare, 0))
-  Toll {
-    losses: paid.sum(toll => toll.losses),
-    bridges: paid.sum(toll => toll.bridges) + for_covers,
-    one_way_steps: paid.sum(toll => toll.one_way_steps),
-    pauses: paid.sum(toll => toll.pauses),
-  }
+  var least = Toll { bridges: for_covers }
+  for toll in tolls.first_items(max(tolls.size - spare, 0)) { least = least.plus(toll) }
+  least
 }
 
 // Returns the toll of each program that needn't be in a stop, and the bridges that the covers add.

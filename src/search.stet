@@ -8,7 +8,8 @@
 // more passes do the same for losses: one finds how few there can be, and one the best such route.
 import ./catalog { Catalog, ProgramId, ReleaseId }
 import ./constraints { Constraints }
-import ./moves { Choices, Move, MoveFinder }
+import ./costs { Cost, Stops, Toll, is_part_of }
+import ./moves { Choices, MoveFinder }
 import ./outlook { Outlook }
 import ./packing { Packed, Packing }
 import ./presolve
@@ -23,22 +24,6 @@ pub data Proposal { route: Route, covers_kept: Int }
 
 // These programs can't all reach their wanted releases.
 pub data Stuck { programs: List<ProgramId> }
-
-// The size of each group that stops together, largest first. As lists are compared from the front,
-// any number of small stops beats a larger one.
-type Stops = List<Int>
-
-// An earlier field outweighs all the later ones. Installing a wanted release is free, since every
-// route has to.
-data Cost {
-  stops: Stops = [],
-  losses: Int = 0,
-  bridges: Int = 0,
-  one_way_steps: Int = 0,
-  pauses: Int = 0,
-}
-
-Cost is Ordered
 
 type Pass =
   // The `floor` is what's needed with fewer covers, so no route can do better.
@@ -106,10 +91,10 @@ fn save_totals(
       search(catalog, edit scout, programs, :least_losses(stops, below, outlook)) else continue
 
     at_first = programs.map(program => catalog.installed[program])
-    pass: Pass = if outlook.least_toll(at_first, places: stops.sum())?.losses == least.losses {
+    pass: Pass = if outlook.least_toll(at_first, places: stops.sum())?.losses == least.toll.losses {
       :best_with(stops, outlook)
     } else {
-      :best_with_losses(stops, least.losses, outlook, blind)
+      :best_with_losses(stops, least.toll.losses, outlook, blind)
     }
 
     part.route = best_route(catalog, edit finder, programs, pass)
@@ -226,8 +211,7 @@ fn search(catalog: Catalog, edit finder: MoveFinder, programs: [ProgramId], pass
     choices = pass.choices(edit finder)
     if choices.was_cut_short { was_cut_short = true }
     for move in choices.moves {
-      finished = move.releases.count(release => catalog.is_wanted(release))
-      cost = pass.counted(so_far.after(move, finished)) else continue
+      cost = pass.counted(so_far.with_step(move.releases.size, move.toll)) else continue
 
       var packed = copy visits.key_at(current.position)
       for release in move.releases {
@@ -268,7 +252,7 @@ fn Pass.counted(self, cost: Cost) -> Cost? {
     :least_stops(_, _) => Cost { stops: cost.stops }
     :least_losses(stops, _, _) if is_part_of(cost.stops, stops) => Cost {
       stops: cost.stops,
-      losses: cost.losses,
+      toll: Toll { losses: cost.toll.losses },
     }
     :best_with(stops, _) | :best_with_losses(stops, _, _, _) if is_part_of(cost.stops, stops) =>
       cost
@@ -281,63 +265,38 @@ fn Pass.counted(self, cost: Cost) -> Cost? {
 fn Pass.priority(self, cost: Cost, combination: [ReleaseId]) -> Cost? {
   match self {
     :least_stops(_, floor) => if cost.stops < floor { Cost { stops: copy floor } } else { cost }
-    :best_with(stops, outlook) => cost.at_the_end(combination, stops, outlook)
+    :best_with(stops, outlook) => at_the_end(cost, combination, stops, outlook)
     :least_losses(stops, below, outlook) => {
-      least = try cost.at_the_end(combination, stops, outlook)
-      if least.losses < below { Cost { stops, losses: least.losses } } else { none }
+      least = try at_the_end(cost, combination, stops, outlook)
+      if least.toll.losses < below {
+        Cost { stops, toll: Toll { losses: least.toll.losses } }
+      } else {
+        none
+      }
     }
     :best_with_losses(stops, losses, outlook, blind) => {
-      least = try cost.at_the_end(combination, stops, outlook)
-      if least.losses > losses { return none }
-      if least.losses == losses { return least }
-      Cost { ..try cost.at_the_end(combination, stops, blind), losses }
+      least = try at_the_end(cost, combination, stops, outlook)
+      if least.toll.losses > losses { return none }
+      if least.toll.losses == losses { return least }
+      Cost {
+        stops,
+        toll: Toll { ..(try at_the_end(cost, combination, stops, blind)).toll, losses },
+      }
     }
   }
 }
 
 // Returns the least that this cost grows to from the combination, on a route with these stops.
-fn Cost.at_the_end(self, combination: [ReleaseId], stops: Stops, outlook: Outlook) -> Cost? {
-  toll = try outlook.least_toll(combination, places: stops.sum() - @stops.sum())
-  Cost {
-    stops,
-    losses: @losses + toll.losses,
-    bridges: @bridges + toll.bridges,
-    one_way_steps: @one_way_steps + toll.one_way_steps,
-    pauses: @pauses + toll.pauses,
-  }
+fn at_the_end(cost: Cost, combination: [ReleaseId], stops: Stops, outlook: Outlook) -> Cost? {
+  ahead = try outlook.least_toll(combination, places: stops.sum() - cost.stops.sum())
+  Cost { stops, toll: cost.toll.plus(ahead) }
 }
 
 fn releases_ahead(catalog: Catalog, combination: [ReleaseId]) -> Int {
   combination.sum(release => catalog.wanted[catalog.program_of[release]] - release)
 }
 
-// Whether `part` can be made by leaving out some of `whole`.
-fn is_part_of(part: Stops, whole: Stops) -> Bool {
-  var matched = 0
-  for size in whole {
-    if part.get(matched) == size { matched += 1 }
-  }
-
-  matched == part.size
-}
-
 fn comes_first(a: Candidate, b: Candidate) -> Bool { a < b }
-
-fn Cost.after(self, move: Move, finished: Int) -> Cost {
-  size = move.releases.size
-  var stops = copy @stops
-  if size > 1 {
-    stops.insert(stops.partition_point(other => other >= size), size)
-  }
-
-  Cost {
-    stops,
-    losses: @losses + move.losses,
-    bridges: @bridges + size - finished,
-    one_way_steps: @one_way_steps + Int(not move.is_reversible),
-    pauses: @pauses + move.pauses,
-  }
-}
 
 fn route_to(end: Int, visits: Map<Packed, Visit>, packing: Packing) -> Route {
   var route: Route = [], position = end
