@@ -18,6 +18,7 @@ import ./catalog { Catalog, ProgramId, ReleaseId }
 import ./constraints { Clause, ClauseId, Constraints }
 import ./costs { Toll }
 import ./foresight
+import ./id_stack { IdStack }
 import ./presolve
 import ./sites { Cover }
 import ./watching { Outage, Watching }
@@ -36,14 +37,12 @@ pub type MoveFinder {
   group: List<ReleaseId> = [],
   max_group: Int = 1,
   // Once every group with a release has been tried, it's left out so that none is found twice.
-  is_tried: List<Bool>,
-  tried: List<ReleaseId> = [],
+  tried: IdStack,
   // A release that can be installed by itself, and takes nobody's field away, is kept out of
   // groups.
   goes_alone: List<Bool>,
   is_superseded: List<Bool>,
-  is_involved: List<Bool>,
-  involved: List<ProgramId> = [],
+  involved: IdStack,
   // A program that a cover has blocked once is likely to be blocked again, so it's tried first.
   last_blocked: ProgramId? = none,
   choices: Choices = Choices {},
@@ -58,13 +57,13 @@ pub fn MoveFinder.new(
     watching,
     board: Board(catalog, constraints),
     before: catalog.installed,
-    is_tried: List.filled(catalog.releases.size, false),
+    tried: IdStack(catalog.releases.size),
     goes_alone: List.filled(catalog.releases.size, false),
     is_superseded: List.filled_by(
       catalog.releases.size,
       release => presolve.is_superseded(catalog, constraints, watching, release),
     ),
-    is_involved: List.filled(catalog.installed.size, false),
+    involved: IdStack(catalog.installed.size),
   }
 }
 
@@ -124,18 +123,17 @@ pub fn MoveFinder.find_fewer(edit self, max_group: Int) -> Choices {
 }
 
 fn MoveFinder.find_from(edit self, start: ProgramId) -> Choices {
-  @involve(start)
+  @involved.add(start)
   var done = 0
-  while done < @involved.size {  // The list grows as we go.
-    program = @involved[done]
+  while done < @involved.ids.size {  // The list grows as we go.
+    program = @involved.ids[done]
     for release in @before[program] + 1..=@board.catalog.wanted[program] { @try_with(release) }
     done += 1
   }
 
   if @choices.moves.is_empty() and not @watching.covers.is_empty() { @last_blocked = start }
-  for program in @involved { @is_involved[program] = false }
-  @involved.clear()
-  @forget_tried(0)
+  @involved.truncate(0)
+  @tried.truncate(0)
   replace(edit @choices, Choices {})
 }
 
@@ -156,14 +154,13 @@ fn MoveFinder.try_with(edit self, release: ReleaseId) {
 
   @group.push(release)
   @board.install(release)
-  tried_count = @tried.size
+  tried_count = @tried.ids.size
   @complete_group()
-  @forget_tried(tried_count)
+  @tried.truncate(tried_count)
   @board.install(@outgoing(release))
   @group.pop()
 
-  @is_tried[release] = true
-  @tried.push(release)
+  @tried.add(release)
 }
 
 fn MoveFinder.complete_group(edit self) {
@@ -235,7 +232,7 @@ fn MoveFinder.keeps_covers_with(edit self, release: ReleaseId) -> Bool {
 // Makes sure that programs which aren't involved can't save a cover from these outages.
 fn MoveFinder.keep_lost(edit self, cover: Cover, outages: [Outage]) {
   for program in cover.programs {
-    if @watching.is_empty(@before[program]) { @involve(program) }
+    if @watching.is_empty(@before[program]) { @involved.add(program) }
   }
 
   var to_blame = copy cover.programs
@@ -249,16 +246,16 @@ fn MoveFinder.keep_lost(edit self, cover: Cover, outages: [Outage]) {
 // Makes sure that a watch can't be ended by programs that aren't involved.
 fn MoveFinder.keep_paused(edit self, outage: Outage) {
   source = outage.cause else return
-  if @is_involved[outage.program] and @is_involved[source] { return }
+  if @involved.has(outage.program) and @involved.has(source) { return }
   watcher = @before[outage.program]
-  if not @watching.is_lasting(watcher, source) { @involve(outage.program) }
-  if not @watching.is_sure(watcher, source) { @involve(source) }
+  if not @watching.is_lasting(watcher, source) { @involved.add(outage.program) }
+  if not @watching.is_sure(watcher, source) { @involved.add(source) }
 }
 
 // Makes sure that, after the group, this program can't be taken out by any that aren't involved.
 fn MoveFinder.shield(edit self, program: ProgramId) {
-  if @involved.size == @combination.size { return }
-  for source in @watching.upstream(program, @board.running) { @involve(source) }
+  if @involved.ids.size == @combination.size { return }
+  for source in @watching.upstream(program, @board.running) { @involved.add(source) }
 }
 
 // Shields a program that's still in service, in each cover that this one leaves.
@@ -274,7 +271,7 @@ fn MoveFinder.shield_covers(edit self, leaver: ProgramId) {
 // Makes sure that a clause which is met now can't be broken by programs that aren't involved.
 fn MoveFinder.keep_met(edit self, clause: [ReleaseId]) {
   if @board.is_met_for_good(clause) { return }
-  if clause.any(release => @board.is_running(release) and @is_involved[@program_of(release)]) {
+  if clause.any(release => @board.is_running(release) and @involved.has(@program_of(release))) {
     return
   }
 
@@ -282,18 +279,12 @@ fn MoveFinder.keep_met(edit self, clause: [ReleaseId]) {
     panic("the group leaves every clause met")
   }
 
-  @involve(@program_of(supporter))
+  @involved.add(@program_of(supporter))
 }
 
 // Involves a release's program, unless that has already reached or passed it.
 fn MoveFinder.involve_if_ahead(edit self, release: ReleaseId) {
-  if release > @outgoing(release) { @involve(@program_of(release)) }
-}
-
-fn MoveFinder.involve(edit self, program: ProgramId) {
-  if @is_involved[program] { return }
-  @is_involved[program] = true
-  @involved.push(program)
+  if release > @outgoing(release) { @involved.add(@program_of(release)) }
 }
 
 // Of the clauses that the group leaves unmet, returns one with the fewest ways to meet it.
@@ -316,13 +307,8 @@ fn MoveFinder.can_join(self, release: ReleaseId) -> Bool {
   is_in_group = @board.running[program] != @before[program]
   release > @before[program]
     and not is_in_group
-    and not @is_tried[release]
+    and not @tried.has(release)
     and not @is_superseded[release]
-}
-
-fn MoveFinder.forget_tried(edit self, keep: Int) {
-  for release in @tried[keep..] { @is_tried[release] = false }
-  @tried.truncate(keep)
 }
 
 // Returns the release that this one would replace.
