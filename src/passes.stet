@@ -25,14 +25,15 @@ pub LeastStops is Pass {
 pub data BestRoute { stops: Stops, outlook: read Outlook }
 
 pub BestRoute is Pass {
-  fn choices(self, edit finder: MoveFinder) -> Choices { finder.find(largest_group(@stops)) }
+  fn choices(self, edit finder: MoveFinder) -> Choices { finder.find_moves(largest_group(@stops)) }
 
   fn counted(self, cost: Cost) -> Cost? {
     if is_part_of(cost.stops, @stops) { cost } else { none }
   }
 
   fn priority(self, cost: Cost, combination: [ReleaseId]) -> Cost? {
-    Cost { stops: @stops, toll: try toll_at_the_end(cost, combination, @stops, @outlook) }
+    least = try toll_at_the_end(cost, combination, @stops, @outlook)
+    Cost { stops: @stops, toll: least }
   }
 }
 
@@ -68,7 +69,9 @@ pub data BestWithHiddenLosses {
 }
 
 pub BestWithHiddenLosses is Pass {
-  fn choices(self, edit finder: MoveFinder) -> Choices { finder.find_fewer(largest_group(@stops)) }
+  fn choices(self, edit finder: MoveFinder) -> Choices {
+    finder.find_fewer_moves(largest_group(@stops))
+  }
 
   fn counted(self, cost: Cost) -> Cost? {
     if is_part_of(cost.stops, @stops) { cost } else { none }
@@ -87,7 +90,7 @@ pub BestWithHiddenLosses is Pass {
 // A pass that doesn't count bridges can make a harmless move without trying any other.
 fn harmless_first(edit finder: MoveFinder, max_group: Int) -> Choices {
   if finder.harmless_move() is some(move) { return Choices { moves: [move] } }
-  finder.find_fewer(max_group)
+  finder.find_fewer_moves(max_group)
 }
 
 fn largest_group(stops: Stops) -> Int { stops.first() else 1 }
