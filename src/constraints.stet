@@ -22,42 +22,25 @@ pub type Constraints {
   // For each release, the lifelines that it's in. A mixture that doesn't meet one may be safe, but
   // no route goes on from it, since a field that a wanted release carries over is gone for good.
   pub readonly lifelines: List<List<Clause>>,
-  // For each release, the lasting totals that it carries over, as positions in the usages.
+  // For each release, the lasting totals that it carries over, as positions in `carried_fields`.
   totals: List<Set<Int>>,
 }
 
+// A field that some releases carry over. Those are its carriers.
+data CarriedField { usage: read Usage, carriers: List<ReleaseId> }
+
 pub fn Constraints.new(catalog: Catalog) -> Constraints {
   clauses = safety_clauses(catalog)
-  var clauses_with = catalog.releases.map(_ => List<ClauseId>())
-  for id, clause in clauses {
-    for release in clause { clauses_with[release].push(id) }
+  carried = carried_fields(catalog)
+  Constraints {
+    clauses_with: clauses_by_release(catalog, clauses),
+    clauses,
+    prerequisites: prerequisites_by_release(catalog, carried),
+    heirs: heirs_by_release(catalog, carried),
+    ends_a_carry: carry_ends_by_release(catalog, carried),
+    lifelines: lifelines_by_release(catalog, carried),
+    totals: totals_by_release(catalog, carried),
   }
-
-  var prerequisites = catalog.releases.map(_ => List<Clause>())
-  var heirs = catalog.releases.map(_ => List<ReleaseId>())
-  var ends_a_carry = List.filled(catalog.releases.size, false)
-  var lifelines = catalog.releases.map(_ => List<Clause>())
-  var totals = catalog.releases.map(_ => Set<Int>())
-  for position, usage in catalog.usages {
-    carriers = keepers(usage)
-    if carriers.is_empty() { continue }
-    for keeper in carriers { prerequisites[keeper].push_unique(usage.writers) }
-    catalog.each_pair(usage.writers, carriers, (writer, heir) => heirs[writer].push_unique(heir))
-    for writer in usage.writers {
-      if not usage.writers.has(writer + 1) { ends_a_carry[writer] = true }
-    }
-
-    if not carriers.any(keeper => catalog.is_wanted(keeper)) { continue }
-    if carriers.any(keeper => keeper == catalog.installed[catalog.program_of[keeper]]) {
-      for keeper in carriers { totals[keeper].add(position) }
-    }
-
-    lifeline = lifeline_of(catalog, usage)
-    if is_always_met(catalog, lifeline) { continue }
-    for release in lifeline { lifelines[release].push_unique(lifeline) }
-  }
-
-  Constraints { clauses, clauses_with, prerequisites, heirs, ends_a_carry, lifelines, totals }
 }
 
 // Returns the same constraints, for a search that takes no notice of losses.
@@ -75,6 +58,89 @@ pub fn Constraints.losses(self, outgoing: ReleaseId, incoming: [ReleaseId]) -> I
 // lose a total. Even one more total could be lost, by a later bridge that starts it afresh.
 pub fn Constraints.next_carries_differently(self, release: ReleaseId) -> Bool {
   @ends_a_carry[release] or @totals[release] != @totals[release + 1]
+}
+
+fn carried_fields(catalog: Catalog) -> List<CarriedField> {
+  var carried = List<CarriedField>()
+  for usage in catalog.usages {
+    carriers = usage.writers.filter(writer => usage.readers.has(writer))
+    if not carriers.is_empty() { carried.push(CarriedField { usage, carriers }) }
+  }
+
+  carried
+}
+
+fn CarriedField.has_installed_carrier(self, catalog: Catalog) -> Bool {
+  @carriers.any(carrier => carrier == catalog.installed[catalog.program_of[carrier]])
+}
+
+fn CarriedField.has_wanted_carrier(self, catalog: Catalog) -> Bool {
+  @carriers.any(carrier => catalog.is_wanted(carrier))
+}
+
+fn clauses_by_release(catalog: Catalog, clauses: [Clause]) -> List<List<ClauseId>> {
+  var clauses_with = catalog.releases.map(_ => List<ClauseId>())
+  for id, clause in clauses {
+    for release in clause { clauses_with[release].push(id) }
+  }
+
+  clauses_with
+}
+
+fn prerequisites_by_release(catalog: Catalog, carried: [CarriedField]) -> List<List<Clause>> {
+  var prerequisites = catalog.releases.map(_ => List<Clause>())
+  for field in carried {
+    for carrier in field.carriers { prerequisites[carrier].push_unique(field.usage.writers) }
+  }
+
+  prerequisites
+}
+
+fn heirs_by_release(catalog: Catalog, carried: [CarriedField]) -> List<List<ReleaseId>> {
+  var heirs = catalog.releases.map(_ => List<ReleaseId>())
+  for field in carried {
+    catalog.each_pair(field.usage.writers, field.carriers, (writer, heir) => {
+      heirs[writer].push_unique(heir)
+    })
+  }
+
+  heirs
+}
+
+fn carry_ends_by_release(catalog: Catalog, carried: [CarriedField]) -> List<Bool> {
+  var ends_a_carry = List.filled(catalog.releases.size, false)
+  for field in carried {
+    for writer in field.usage.writers {
+      if not field.usage.writers.has(writer + 1) { ends_a_carry[writer] = true }
+    }
+  }
+
+  ends_a_carry
+}
+
+fn totals_by_release(catalog: Catalog, carried: [CarriedField]) -> List<Set<Int>> {
+  var totals = catalog.releases.map(_ => Set<Int>())
+  for position, field in carried {
+    if not field.has_installed_carrier(catalog) or not field.has_wanted_carrier(catalog) {
+      continue
+    }
+
+    for carrier in field.carriers { totals[carrier].add(position) }
+  }
+
+  totals
+}
+
+fn lifelines_by_release(catalog: Catalog, carried: [CarriedField]) -> List<List<Clause>> {
+  var lifelines = catalog.releases.map(_ => List<Clause>())
+  for field in carried {
+    if not field.has_wanted_carrier(catalog) { continue }
+    lifeline = lifeline_of(catalog, field.usage)
+    if is_always_met(catalog, lifeline) { continue }
+    for release in lifeline { lifelines[release].push_unique(lifeline) }
+  }
+
+  lifelines
 }
 
 // Either the field has a writer, or a release that starts it afresh is still to come.
@@ -143,9 +209,4 @@ fn is_always_met(catalog: Catalog, clause: Clause) -> Bool {
 pub fn has_all_later(catalog: Catalog, clause: [ReleaseId], position: Int) -> Bool {
   last = catalog.wanted[catalog.program_of[clause[position]]]
   clause.get(position + last - clause[position]) == last
-}
-
-// Returns the releases that carry the field over.
-fn keepers(usage: Usage) -> List<ReleaseId> {
-  usage.writers.filter(writer => usage.readers.has(writer))
 }
