@@ -57,7 +57,7 @@ pub fn expect_right_plan(site: Site, exit_code: Int, printed: Str) {
     expect_best_route(site, exit_code, printed)
   } else if not site.covers.is_empty()
       and model.lowest_price(with_first_covers(site, 0)) is not none {
-    expect_refusal(exit_code, printed, "no order keeps every cover", [losses_of(site, installed)])
+    expect_refusal(exit_code, printed, "no order keeps every cover", [lapses_of(site, installed)])
   } else {
     heading = "no order, even with stops, prepares all that the wanted releases carry over"
     expect_refusal(exit_code, printed, heading, causes_of(site, installed, wanted, printed))
@@ -68,8 +68,8 @@ fn with_first_covers(site: Site, count: Int) -> Site {
   Site { programs: site.programs, covers: copy site.covers[..count] }
 }
 
-// Words each way in which a best route first loses the first cover that can't be kept.
-fn losses_of(site: Site, installed: Mixture) -> List<Text> {
+// Words each way in which the first cover that can't be kept first lapses on a best route.
+fn lapses_of(site: Site, installed: Mixture) -> List<Text> {
   var above = 0
   while model.lowest_price(with_first_covers(site, above + 1)) is not none { above += 1 }
 
@@ -79,7 +79,7 @@ fn losses_of(site: Site, installed: Mixture) -> List<Text> {
   if not model.is_covered(cover, installed) { return ["{opening} from the start"] }
 
   best = model.best_routes(with_first_covers(site, above), cover) else panic("those can be kept")
-  best.first_losses.map(group => "{opening} on replacing {names(group, installed)}")
+  best.first_lapses.map(group => "{opening} on replacing {names(group, installed)}")
 }
 
 fn expect_refusal(exit_code: Int, printed: Str, heading: Str, reasons: [List<Text>]) {
@@ -235,7 +235,7 @@ fn step_lines(
   expect not group.is_empty()
 
   replacements = group.map(id => replacement(site, id, before[id], after[id]))
-  losses = before.flat_map(release => wording.missed_carries(release, after))
+  unprepared = before.flat_map(release => wording.missed_carries(release, after))
   action = if group.size == 1 { replacements[0] } else { "Stop together: {names(group, before)}." }
 
   out = model.distances(before, after).keys().sorted()
@@ -246,15 +246,15 @@ fn step_lines(
     details += start_lines("Start ", printed, out, before, after).map(line => [line])
     details += left_running_lines(out, before)
     if group.size > 1 { details += why_not_lines(group, before, after) }
-    if losses.is_empty() {
+    if unprepared.is_empty() {
       opening = "To undo: stop them all, put the old releases back, and start "
       undone = model.distances(after, before).keys().sorted()
       details += start_lines(opening, printed, undone, after, before).map(line => [line])
     }
   }
 
-  for loss in losses {
-    details.push(["No way back: {loss}, which is no longer written."])
+  for missed in unprepared {
+    details.push(["No way back: {missed}, which is no longer written."])
   }
 
   lost = model.lost_totals(site, before, after)
@@ -264,7 +264,7 @@ fn step_lines(
 
   var allowed = details.map(choices => choices.map(line => "     {line}"))
   allowed.insert(0, [
-    "{number}. [{if losses.is_empty() { "reversible" } else { "one-way" }}] {action}",
+    "{number}. [{if unprepared.is_empty() { "reversible" } else { "one-way" }}] {action}",
   ])
   allowed
 }
@@ -298,10 +298,10 @@ fn why_not_lines(group: [Int], before: Mixture, after: Mixture) -> List<List<Tex
     alone[id] = after[id]
     faults = positions(alone).flat_map(program => wording.faults(alone, program))
     if faults.is_empty() {
-      lost = group.flat_map(heir => wording.missed_carries(after[heir], alone))
-      expect not lost.is_empty()
+      handed_over = group.flat_map(heir => wording.missed_carries(after[heir], alone))
+      expect not handed_over.is_empty()
       lines.push([
-        "Why not {before[id].program} alone: {lost[0]}, which would no longer be written.",
+        "Why not {before[id].program} alone: {handed_over[0]}, which would no longer be written.",
       ])
     } else {
       lines.push(faults.map(fault => "Why not {before[id].program} alone: {fault}."))

@@ -3,7 +3,8 @@ import ./outages { is_out }
 import ./sites { Cover, Mixture, Site }
 import ./steps { Step }
 
-pub type Loss = from_the_start | on(Step)
+// Where a cover lapses, which is to have no program in service. The output says that it "is lost".
+pub type Lapse = from_the_start | on(Step)
 
 // Whether one of the cover's programs is in service at first, and all through each step.
 pub spec fn keeps(site: Site, route: [Step], cover: Cover) -> Bool {
@@ -40,18 +41,18 @@ pub proof fn undoing_keeps_it(step: Step, undo: Step, cover: Cover) {
   outages.undoing_is_alike(step.before, step.after)
 }
 
-// Whether the route first loses the cover there.
-pub spec fn is_first_loss(site: Site, route: [Step], cover: Cover, loss: Loss) -> Bool {
-  match loss {
+// Whether the cover first lapses there, on this route.
+pub spec fn is_first_lapse(site: Site, route: [Step], cover: Cover, lapse: Lapse) -> Bool {
+  match lapse {
     :from_the_start => not holds_in(site.installed(), cover)
     :on(step) => holds_in(site.installed(), cover)
       and route.first_where(other => not holds_through(other, cover)) == step
   }
 }
 
-pub fn first_loss(site: Site, route: [Step], cover: Cover) -> Loss? {
+pub fn first_lapse(site: Site, route: [Step], cover: Cover) -> Lapse? {
   claim (result is none) == keeps(site, route, cover)
-  claim if result is some(loss) { is_first_loss(site, route, cover, loss) }
+  claim if result is some(lapse) { is_first_lapse(site, route, cover, lapse) }
 
   if cover.programs.all(program => site.programs[program].releases[0].is_empty()) {
     return :from_the_start

@@ -53,13 +53,13 @@ pub fn forecast(
   Forecast { bridges: most, pauses }
 }
 
-// While replacing a program would lose a cover, one of those to blame has to take a bridge, so this
-// lets them all. Returns how often it did that, which was for different programs each time.
+// While replacing a program would let a cover lapse, one of those to blame has to take a bridge, so
+// this lets them all. Returns how often it did that, which was for different programs each time.
 fn make_way(watching: Watching, replaced: ProgramId, edit spans: [Span]) -> Int {
   var bridges = 0
   loop {
     out = sure_outages(watching, replaced, spans)
-    cover = out.lost_cover(watching, spans) else return bridges
+    cover = out.lapsed_cover(watching, spans) else return bridges
     to_blame = graph.reachable(cover.programs, program => out.causes_of(spans[program]))
     confined = to_blame.filter(program => program != replaced and not spans[program].has_bridges)
     if confined.is_empty() { return bridges }
@@ -87,7 +87,7 @@ fn could_all_move(watching: Watching, unfinished: [ReleaseId], from: [ReleaseId]
     var still_held = List<ReleaseId>()
     for release in held {
       program = watching.catalog.program_of[release]
-      if sure_outages(watching, program, spans).lost_cover(watching, spans) is none {
+      if sure_outages(watching, program, spans).lapsed_cover(watching, spans) is none {
         spans[program] = Span { first: release, last: watching.catalog.wanted[program] }
       } else {
         still_held.push(release)
@@ -124,7 +124,7 @@ fn sure_outages(watching: Watching, replaced: ProgramId, spans: [Span]) -> SureO
   SureOutages { programs, causes }
 }
 
-fn SureOutages.lost_cover(self, watching: Watching, spans: [Span]) -> read Cover? {
+fn SureOutages.lapsed_cover(self, watching: Watching, spans: [Span]) -> read Cover? {
   watching.covers.first_where(cover => cover.programs.all(program => {
     program == @programs[0]
       or spans[program].all(release => @causes[release] is not none or watching.is_empty(release))

@@ -124,9 +124,9 @@ pub fn Price.with_step(self, site: Site, before: Mixture, after: Mixture) -> Pri
 
 pub fn lowest_price(site: Site) -> Price? { best_routes(site, none).map(best => best.price) }
 
-// `first_losses` has each group whose replacing first loses some cover, on any route of this price.
-// An empty group stands for a route that doesn't lose it.
-pub data Best { price: Price, first_losses: Set<List<Int>> }
+// `first_lapses` has each group in whose step some cover first lapses, on any route of this price.
+// An empty group stands for a route that keeps it.
+pub data Best { price: Price, first_lapses: Set<List<Int>> }
 
 // Tries every step between every two safe combinations. They're listed in an order that puts each
 // after all those that can lead to it. The site's covers have to be kept, but not `extra`.
@@ -135,7 +135,7 @@ pub fn best_routes(site: Site, extra: Cover?) -> Best? {
   mixtures = safe.map(combination => mixture_of(site, combination))
   if not site.covers.all(cover => is_covered(cover, mixtures[0])) { return none }
 
-  var best: List<Best?> = [Best { price: Price {}, first_losses: Set.of([List<Int>()]) }]
+  var best: List<Best?> = [Best { price: Price {}, first_lapses: Set.of([List<Int>()]) }]
   for to in 1..safe.size {
     var found: Best? = none
     for from in 0..to {
@@ -148,14 +148,15 @@ pub fn best_routes(site: Site, extra: Cover?) -> Best? {
       if found is some(known) and known.price < price { continue }
       if not site.covers.all(cover => keeps(cover, before, after)) { continue }
 
-      var first_losses = copy so_far.first_losses
+      var first_lapses = copy so_far.first_lapses
       if extra is some(cover) and not keeps(cover, before, after) {
         group = List.filled_by(gains.size, id => id).filter(id => gains[id] > 0)
-        first_losses = Set.of(first_losses.map(loss => if loss.is_empty() { group } else { loss }))
+        first_lapses =
+          Set.of(first_lapses.map(lapse => if lapse.is_empty() { group } else { lapse }))
       }
 
-      if found is some(known) and known.price == price { first_losses.add_all(known.first_losses) }
-      found = Best { price, first_losses }
+      if found is some(known) and known.price == price { first_lapses.add_all(known.first_lapses) }
+      found = Best { price, first_lapses }
     }
 
     best.push(found)

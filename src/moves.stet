@@ -51,7 +51,7 @@ pub fn MoveFinder.harmless_move(self) -> Move? {
     @group.board.is_harmless_to_leave(release)
       and not watching.is_riskier(release + 1, release)
       and (watching.covers.is_empty()
-        or watching.lost_cover(@group.outages([release + 1]), @group.before) is none)
+        or watching.lapsed_cover(@group.outages([release + 1]), @group.before) is none)
   })
 
   // The next release writes all that this one carries over, or leaving it wouldn't be harmless.
@@ -119,7 +119,7 @@ fn MoveFinder.try_with(edit self, release: ReleaseId) {
 
   if not @group.watching.covers.is_empty() {
     outages = @group.outages_with(release)
-    if @group.watching.lost_cover(outages, @group.before) is some(cover) {
+    if @group.watching.lapsed_cover(outages, @group.before) is some(cover) {
       @involved.add_for_cover(@group, cover, outages)
       return
     }

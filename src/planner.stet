@@ -1,6 +1,6 @@
 // Has the search propose a route, and then checks it against the fields themselves.
 import ./catalog { Catalog }
-import ./covers { Loss, is_first_loss, keeps }
+import ./covers { Lapse, is_first_lapse, keeps }
 import ./fields { Slot }
 import ./safety { Access, Hazard, is_safe, is_unprepared, is_written, writes_slot }
 import ./search
@@ -11,7 +11,7 @@ pub type NoRoute =
   | unsafe_start(List<Hazard>)
   | unsafe_end(List<Hazard>)
   | stuck(List<Access>)  // No route prepares all of these fields, which wanted releases carry over.
-  | uncovered(Cover, Loss)  // No route keeps this cover along with those above it.
+  | uncovered(Cover, Lapse)  // No route keeps this cover along with those above it.
 
 pub fn plan(site: Site) -> List<Step> {
   claim if succeeds { is_route(site, result) }
@@ -28,9 +28,9 @@ pub fn plan(site: Site) -> List<Step> {
     every cause in causes { is_cause(site, cause) }
   }
 
-  claim if fails :uncovered(cover, loss) {
+  claim if fails :uncovered(cover, lapse) {
     any route: List<Step> {
-      is_route(site, route) and is_first_lost(site, route, cover, loss)
+      is_route(site, route) and is_first_to_lapse(site, route, cover, lapse)
     }
   }
 
@@ -64,20 +64,20 @@ pub fn plan(site: Site) -> List<Step> {
 
   route = steps.check(site, mixtures) else panic("the search proposed an unsafe route")
   if site.covers[..proposal.covers_kept].any(
-    cover => covers.first_loss(site, route, cover) is not none
+    cover => covers.first_lapse(site, route, cover) is not none
   ) {
-    panic("the search proposed a route that loses a cover")
+    panic("the search proposed a route on which a cover lapses")
   }
 
-  lost = site.covers.get(proposal.covers_kept) else return route
-  loss =
-    covers.first_loss(site, route, lost) else panic("the search gave up on a cover that it kept")
-  fail NoRoute.uncovered(lost, loss)
+  refused = site.covers.get(proposal.covers_kept) else return route
+  lapse = covers.first_lapse(site, route, refused)
+    else panic("the search gave up on a cover that it kept")
+  fail NoRoute.uncovered(refused, lapse)
 }
 
-// Whether the route keeps the covers above this one, and first loses this one there.
-spec fn is_first_lost(site: Site, route: [Step], cover: Cover, loss: Loss) -> Bool {
-  is_first_loss(site, route, cover, loss) and any above, listed in site.covers {
+// Whether the route keeps the covers above this one, and this one first lapses there.
+spec fn is_first_to_lapse(site: Site, route: [Step], cover: Cover, lapse: Lapse) -> Bool {
+  is_first_lapse(site, route, cover, lapse) and any above, listed in site.covers {
     listed == cover and every kept in site.covers[..above] { keeps(site, route, kept) }
   }
 }

@@ -1,5 +1,5 @@
 // Puts the program's findings into words.
-import ./covers { Loss, keeps }
+import ./covers { Lapse, keeps }
 import ./early
 import ./outages
 import ./pairs { Conflict }
@@ -137,7 +137,7 @@ pub fn describe_refusal(site: Site, refusal: NoRoute) -> Text {
       "no order, even with stops, prepares all that the wanted releases carry over",
       accesses.map(access => "{carries_over(access)}, which nothing installed writes"),
     )
-    :uncovered(cover, loss) => ("no order keeps every cover", [describe_loss(site, cover, loss)])
+    :uncovered(cover, lapse) => ("no order keeps every cover", [describe_lapse(site, cover, lapse)])
   }
 
   var text = "There's no safe route: {heading}.\n\n"
@@ -145,9 +145,9 @@ pub fn describe_refusal(site: Site, refusal: NoRoute) -> Text {
   text
 }
 
-fn describe_loss(site: Site, cover: Cover, loss: Loss) -> Text {
+fn describe_lapse(site: Site, cover: Cover, lapse: Lapse) -> Text {
   members = cover.programs.map(program => site.programs[program].name).join(" ")
-  when = match loss {
+  when = match lapse {
     :from_the_start => "from the start"
     :on(step) => "on replacing {names(step.replaced(), step.before)}"
   }

@@ -17,7 +17,7 @@ pub fn why_not_alone(step: Step, program: Int) -> Obstacle {
   spec if_alone = step.before.with_item_at(program, step.after[program])
   claim (result is :hazard(_)) == not is_safe(if_alone)
   claim if result is :hazard(hazard) { is_real(hazard, if_alone) }
-  claim if result is :handover(access) { is_first_loss(step, if_alone, access) }
+  claim if result is :handover(access) { is_first_handover(step, if_alone, access) }
 
   var alone = step.before
   alone[program] = step.after[program]
@@ -33,13 +33,13 @@ fn first_handover(step: Step, program: Int) -> Access? {
   require 0 <= program < step.before.size
   spec if_alone = step.before.with_item_at(program, step.after[program])
   claim (result is none) == can_follow(if_alone, step.after)
-  claim if result is some(access) { is_first_loss(step, if_alone, access) }
+  claim if result is some(access) { is_first_handover(step, if_alone, access) }
 
   outgoing = step.before[program]
   for heir, release in step.after {
-    invariant every earlier in 0..heir { loses_nothing(if_alone, step.after[earlier]) }
+    invariant every earlier in 0..heir { prepares(if_alone, step.after[earlier]) }
 
-    proof only_its_own_fields_are_lost(step, program, heir)
+    proof only_its_own_fields_go_unwritten(step, program, heir)
     if heir == program or release == step.before[heir] { continue }
     field = release.reads.first_where(field => {
       outgoing.is_writer_of(field.slot) and release.is_writer_of(field.slot)
@@ -53,21 +53,22 @@ fn first_handover(step: Step, program: Int) -> Access? {
 
 // Whether the step installs a release that carries this field over, and wouldn't find it written in
 // `mixture`. Of several, it's the first program's, and the first that it reads.
-spec fn is_first_loss(step: Step, mixture: Mixture, access: Access) -> Bool {
+spec fn is_first_handover(step: Step, mixture: Mixture, access: Access) -> Bool {
   any heir, release in step.after {
     replaces(step, heir)
       and access.release == release
       and release.reads.first_where(field => is_unprepared(mixture, release, field)) == access.field
-      and every earlier in 0..heir { loses_nothing(mixture, step.after[earlier]) }
+      and every earlier in 0..heir { prepares(mixture, step.after[earlier]) }
   }
 }
 
-spec fn loses_nothing(mixture: Mixture, release: Release) -> Bool {
+spec fn prepares(mixture: Mixture, release: Release) -> Bool {
   every field in release.reads { not is_unprepared(mixture, release, field) }
 }
 
-// A field has one writer before the step and one after it, so only a change of hands can lose it.
-proof fn only_its_own_fields_are_lost(step: Step, program: Int, heir: Int) {
+// A field has one writer before the step and one after it, so only a change of hands can leave it
+// unwritten.
+proof fn only_its_own_fields_go_unwritten(step: Step, program: Int, heir: Int) {
   require 0 <= program < step.before.size, 0 <= heir < step.after.size
 
   spec if_alone = step.before.with_item_at(program, step.after[program])
@@ -230,7 +231,7 @@ pub fn holds(step: Step, stage: [Int]) -> List<Hold> {
 
   claim every hold in result { is_needed(step, stage, hold) }
 
-  // Nobody is kept from reading what it carries over, which it would then write over and lose.
+  // Nobody is kept from reading what it carries over, which it would then write over.
   claim every hold in result { not writes_slot(step.after[hold.reader], hold.field.slot) }
 
   if stage.size == 1 { return [] }

@@ -1,5 +1,5 @@
 // Boils a site's watches down to links between releases, so that the search can tell whom a move
-// pauses, and which covers it loses, without looking at a field. The links only hold in safe
+// pauses, and which covers lapse, without looking at a field. The links are only true of safe
 // combinations.
 import graph
 import ./catalog { Catalog, ProgramId, ReleaseId }
@@ -132,7 +132,7 @@ fn Watching.spread(
 }
 
 // Returns a cover that has no program in service during these outages.
-pub fn Watching.lost_cover(self, outages: [Outage], running: [ReleaseId]) -> read Cover? {
+pub fn Watching.lapsed_cover(self, outages: [Outage], running: [ReleaseId]) -> read Cover? {
   @covers.first_where(cover => cover.programs.all(program => {
     @is_empty(running[program]) or outages.any(outage => outage.program == program)
   }))

@@ -118,12 +118,12 @@ fn misreads(reader: Release, writer: Release) -> List<(Text, Text)> {
 
 // The reader could have had a writer, but can't once this other release is running.
 fn drops(site: Site, reader: Release, other: Release) -> List<(Text, Text)> {
-  lost = reader.reads.filter(field => {
+  dropped = reader.reads.filter(field => {
     could_be_written(site, field.slot, [reader])
       and not could_be_written(site, field.slot, [reader, other])
   })
 
-  lost.map(
+  dropped.map(
     field => (says(reader, "reads", field), "{other.program} {other.version} doesn't write it")
   )
 }
