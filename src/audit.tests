@@ -312,7 +312,7 @@ fn why_not_lines(group: [Int], before: Mixture, after: Mixture) -> List<List<Tex
 }
 
 // Several orders may be right. So this checks the one that's printed, and words it again. Just
-// those reads have to be held back that would find nothing written when their stage starts, and
+// those reads have to be delayed that would find nothing written when their stage starts, and
 // watches within a stage.
 fn start_lines(
   opening: Str,

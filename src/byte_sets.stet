@@ -1,5 +1,5 @@
 // The bytes of many fields, kept so that two such sets can be compared in one pass.
-import ./fields { Slot, covers, share_a_byte }
+import ./fields { Slot, has_byte, share_a_byte }
 
 // From `start` up to, but not including, `end`. An array may be far too long to go byte by byte.
 data Span { start: Int, end: Int } where start < end
@@ -10,7 +10,7 @@ pub type ByteSet { pub readonly slots: ProofOnly<List<Slot>>, by_record: Map<Tex
   claim every record: Text {
     every byte: Int {
       has(@by_record, record, byte)
-        == any slot in @slots { slot.record == record and covers(slot, byte) }
+        == any slot in @slots { slot.record == record and has_byte(slot, byte) }
     }
   }
 
@@ -50,8 +50,8 @@ pub fn ByteSet.meets(self, other: ByteSet) -> Bool {
     every theirs in other.slots {
       byte = max(own.offset, theirs.offset)
       if share_a_byte(own, theirs) {
-        covers(own, byte)
-          and covers(theirs, byte)
+        has_byte(own, byte)
+          and has_byte(theirs, byte)
           and has(@by_record, own.record, byte)
           and has(other.by_record, own.record, byte)
       }

@@ -43,17 +43,17 @@ pub fn Slot.overlaps(self, other: Slot) -> Bool {
 
   spec later_start = max(@offset, other.offset)
   prove if @offset < other.end() and other.offset < @end() {
-    covers(self, later_start) and covers(other, later_start)
+    has_byte(self, later_start) and has_byte(other, later_start)
   }
 
   @offset < other.end() and other.offset < @end() and @record == other.record
 }
 
 pub spec fn share_a_byte(a: Slot, b: Slot) -> Bool {
-  a.record == b.record and any byte: Int { covers(a, byte) and covers(b, byte) }
+  a.record == b.record and any byte: Int { has_byte(a, byte) and has_byte(b, byte) }
 }
 
-pub spec fn covers(slot: Slot, byte: Int) -> Bool {
+pub spec fn has_byte(slot: Slot, byte: Int) -> Bool {
   slot.offset <= byte < slot.offset + slot.count * slot.scalar.size
 }
 

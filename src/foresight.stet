@@ -82,20 +82,20 @@ pub fn is_dead_end(watching: Watching, combination: [ReleaseId], running: [Relea
 // Whether these releases' programs could each make a first move, in some order, if one that had
 // moved were then free to run any release that it has left.
 fn could_all_move(watching: Watching, unfinished: [ReleaseId], from: [ReleaseId]) -> Bool {
-  var spans = from.map(release => Span { first: release, last: release }), held = copy unfinished
-  while not held.is_empty() {
-    var still_held = List<ReleaseId>()
-    for release in held {
+  var spans = from.map(release => Span { first: release, last: release }), blocked = copy unfinished
+  while not blocked.is_empty() {
+    var still_blocked = List<ReleaseId>()
+    for release in blocked {
       program = watching.catalog.program_of[release]
       if sure_outages(watching, program, spans).lapsed_cover(watching, spans) is none {
         spans[program] = Span { first: release, last: watching.catalog.wanted[program] }
       } else {
-        still_held.push(release)
+        still_blocked.push(release)
       }
     }
 
-    if still_held.size == held.size { return false }
-    held = still_held
+    if still_blocked.size == blocked.size { return false }
+    blocked = still_blocked
   }
 
   true

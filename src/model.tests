@@ -92,7 +92,7 @@ fn is_idle(release: Release) -> Bool {
   (release.reads + release.watches + release.writes).is_empty()
 }
 
-// Whether the cover holds before, during and after the step, and during its undoing.
+// Whether the cover is kept before, during and after the step, and during its undoing.
 pub fn keeps(cover: Cover, before: Mixture, after: Mixture) -> Bool {
   is_covered(cover, before, distances(before, after).keys())
     and is_covered(cover, after, distances(after, before).keys())

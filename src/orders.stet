@@ -3,7 +3,7 @@
 // Steps that take out the same program are tied, so they stay in order, and each program is always
 // at some point of the route. The steps that take it out between there and the next step to be done
 // have changed places with that step, so they make no difference to it or to its covers.
-import ./covers { holds_between, holds_in, holds_through, is_running, keeps }
+import ./covers { is_kept_between, is_kept_in, is_kept_through, is_running, keeps }
 import ./reordering { applied, are_alike, does_the_same, fits, is_same_step }
 import ./safety { is_safe }
 import ./sites { Cover, Release, Site }
@@ -48,7 +48,7 @@ spec fn keeps_all(
   after: [Frozen<Release>],
 ) -> Bool {
   is_same_step(step, before, after)
-    and every cover in site.covers { holds_between(before, after, cover) }
+    and every cover in site.covers { is_kept_between(before, after, cover) }
 }
 
 // Returns what's running once so many of the order's steps are done.
@@ -86,7 +86,7 @@ spec fn is_sound(site: Site, route: [Step], order: [Int], turn: Int) -> Bool {
   mixture = mixture_at(route, order, turn)
   mixture.size == site.programs.size
     and is_safe(mixture)
-    and (every cover in site.covers { holds_in(mixture, cover) })
+    and (every cover in site.covers { is_kept_in(mixture, cover) })
     and every program in 0..site.programs.size { is_on_track(route, order, turn, program) }
 }
 
@@ -95,7 +95,7 @@ spec fn is_chain(site: Site, route: [Step]) -> Bool {
   every at, step in route {
     step.before == on_route(route, at)
       and step.before.size == site.programs.size
-      and every cover in site.covers { holds_through(step, cover) }
+      and every cover in site.covers { is_kept_through(step, cover) }
   }
 }
 
@@ -199,7 +199,7 @@ spec fn is_as_good(site: Site, step: Step, mixture: [Frozen<Release>], program: 
 proof fn is_safe_from(site: Site, step: Step, before: [Frozen<Release>]) {
   require before.size == step.before.size, is_safe(before)
   require every program in 0..before.size { is_as_good(site, step, before, program) }
-  require every cover in site.covers { holds_through(step, cover) and holds_in(before, cover) }
+  require every cover in site.covers { is_kept_through(step, cover) and is_kept_in(before, cover) }
   claim keeps_all(site, step, before, applied(step, before))
 
   reordering.replaced_are_out(step)

@@ -16,7 +16,7 @@ pub type Outlook {
 pub fn Outlook.new(catalog: Catalog, constraints: Constraints, watching: Watching) -> Outlook {
   var tolls: List<Toll?> = List.filled(catalog.releases.size, none)
   for program, wanted in catalog.wanted {
-    ties = ties_of(catalog, constraints, program)
+    clauses = pair_clauses_of(catalog, constraints, program)
     tolls[wanted] = Toll {}
     for from in reverse catalog.installed[program]..wanted {
       for to in reverse from + 1..wanted + 1 {
@@ -28,7 +28,9 @@ pub fn Outlook.new(catalog: Catalog, constraints: Constraints, watching: Watchin
         })
 
         if tolls[from] is some(least) and least <= toll { continue }
-        if prepares(constraints, from, to) and can_hold(ties, from, to) { tolls[from] = toll }
+        if prepares(constraints, from, to) and partners_can_stay(clauses, from, to) {
+          tolls[from] = toll
+        }
       }
     }
   }
@@ -75,9 +77,13 @@ fn prepares(constraints: Constraints, outgoing: ReleaseId, incoming: ReleaseId) 
 
 // A clause of one program's releases, and those of at most one partner. Leaving out the clauses of
 // more programs can only make a toll lower.
-data Tie { own: List<ReleaseId>, partner: ProgramId?, theirs: List<ReleaseId> }
+data PairClause { own: List<ReleaseId>, partner: ProgramId?, theirs: List<ReleaseId> }
 
-fn ties_of(catalog: Catalog, constraints: Constraints, program: ProgramId) -> List<Tie> {
+fn pair_clauses_of(
+  catalog: Catalog,
+  constraints: Constraints,
+  program: ProgramId,
+) -> List<PairClause> {
   var ids = Set<ClauseId>()
   for release in catalog.installed[program]..=catalog.wanted[program] {
     ids.extend(constraints.clauses_with[release])
@@ -88,18 +94,22 @@ fn ties_of(catalog: Catalog, constraints: Constraints, program: ProgramId) -> Li
     theirs = clause.filter(release => catalog.program_of[release] != program)
     partner = theirs.first().map(release => catalog.program_of[release])
     if theirs.any(release => catalog.program_of[release] != partner) { return none }
-    Tie { own: clause.filter(release => catalog.program_of[release] == program), partner, theirs }
+    PairClause {
+      own: clause.filter(release => catalog.program_of[release] == program),
+      partner,
+      theirs,
+    }
   })
 }
 
 // Whether each partner has a release that could be left running while `from` gives way to `to`.
-fn can_hold(ties: [Tie], from: ReleaseId, to: ReleaseId) -> Bool {
+fn partners_can_stay(clauses: [PairClause], from: ReleaseId, to: ReleaseId) -> Bool {
   var fitting = Map<ProgramId, List<ReleaseId>>()
-  for tie in ties {
-    if tie.own.has(from) and tie.own.has(to) { continue }
-    partner = tie.partner else return false
-    edit releases = fitting.get_or_insert(partner, tie.theirs)
-    releases.retain(release => tie.theirs.has(release))
+  for clause in clauses {
+    if clause.own.has(from) and clause.own.has(to) { continue }
+    partner = clause.partner else return false
+    edit releases = fitting.get_or_insert(partner, clause.theirs)
+    releases.retain(release => clause.theirs.has(release))
     if releases.is_empty() { return false }
   }
 

@@ -116,10 +116,12 @@ fn start_lines(opening: Str, step: Step) -> List<Text> {
   })
 
   var lines: List<Text> = ["{opening} {order.join(", then ")}."]
-  for hold in stages.flat_map(stage => stops.holds(step, stage)) {
-    reader = step.after[hold.reader].title()
-    writer = step.after[hold.writer].title()
-    lines.push("  {reader} mustn't read {hold.field.description()} until {writer} has written it.")
+  for delayed in stages.flat_map(stage => stops.delayed_reads(step, stage)) {
+    reader = step.after[delayed.reader].title()
+    writer = step.after[delayed.writer].title()
+    lines.push(
+      "  {reader} mustn't read {delayed.field.description()} until {writer} has written it."
+    )
   }
 
   lines

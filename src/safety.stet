@@ -41,7 +41,7 @@ pub spec fn writes_slot(release: Release, slot: Slot) -> Bool {
 }
 
 // Whether the mixture leaves this field in the slot's bytes, and nothing else in any of them.
-pub spec fn holds_only(mixture: Mixture, slot: Slot) -> Bool {
+pub spec fn leaves_only(mixture: Mixture, slot: Slot) -> Bool {
   is_written(mixture, slot) and every writer in mixture {
     every written in writer.writes {
       if share_a_byte(slot, written.slot) { slot == written.slot }
@@ -51,7 +51,7 @@ pub spec fn holds_only(mixture: Mixture, slot: Slot) -> Bool {
 
 pub proof fn a_writer_is_alone(mixture: Mixture, slot: Slot) {
   require is_safe(mixture)
-  claim if is_written(mixture, slot) { holds_only(mixture, slot) }
+  claim if is_written(mixture, slot) { leaves_only(mixture, slot) }
 }
 
 // The harm that the rules are meant to prevent: in a safe mixture, no byte that anyone reads is

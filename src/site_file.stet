@@ -102,7 +102,7 @@ spec fn uses_record(site: Site, record: Text) -> Bool {
 
 fn Parser.read_line(edit self, bytes: [u8]) {
   // No line takes away a program, a release, a field or a cover that an earlier line gave.
-  claim keeps(old @programs, @programs) and (old @covers).is_prefix_of(@covers)
+  claim all_grow_into(old @programs, @programs) and (old @covers).is_prefix_of(@covers)
 
   // Every field that a `reads`, `watches` or `writes` line names is in the release afterward.
   claim if succeeds and not bytes.starts_with("#") {
@@ -163,7 +163,7 @@ fn may_show_as_several_lines(line: [u8]) -> Bool {
   })
 }
 
-spec fn keeps(earlier: Map<Name, ProgramDraft>, later: Map<Name, ProgramDraft>) -> Bool {
+spec fn all_grow_into(earlier: Map<Name, ProgramDraft>, later: Map<Name, ProgramDraft>) -> Bool {
   every name, draft in earlier {
     later.get(name) is some(grown)
       and draft.releases.size <= grown.releases.size
@@ -318,7 +318,7 @@ fn Parser.add_accesses(edit self, keyword: Keyword, accessed: [Field]) {
   }
 
   claim identical(@layouts, old @layouts)
-  claim keeps(old @programs, @programs)
+  claim all_grow_into(old @programs, @programs)
 
   misplaced = @mistake("`{keyword.name}` has to be in a release")
   :program(program) = @section else fail misplaced
@@ -327,7 +327,7 @@ fn Parser.add_accesses(edit self, keyword: Keyword, accessed: [Field]) {
   for done, field in accessed {
     invariant grows_into(at_first, release)
 
-    // Spelling this out keeps the proof quick.
+    // Spelling this out all_grow_into the proof quick.
     invariant every added in accessed[..done] { has_access(release, keyword, added.slot) }
 
     if keyword is :reads {

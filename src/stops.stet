@@ -3,7 +3,7 @@ import graph
 import ./fields { Field, Slot }
 import ./outages { watches }
 import ./safety {
-  Access, Hazard, can_follow, holds_only, is_real, is_safe, is_unprepared, is_written, writes_slot,
+  Access, Hazard, can_follow, leaves_only, is_real, is_safe, is_unprepared, is_written, writes_slot,
 }
 import ./sites { Mixture, Release, has_slot }
 import ./steps { Step, replaces }
@@ -201,23 +201,23 @@ spec fn is_written_in_time(step: Step, stages: Stages, reader: Int, slot: Slot) 
 }
 
 // The harm that the order is meant to prevent. Whether a program is started or was left running,
-// the bytes that it reads either held just that field when the group stopped, or have been written
+// the bytes that it reads either had just that field when the group stopped, or have been written
 // again by then. And nothing that starts writes them as anything else.
 pub proof fn nothing_is_misread_in_a_stop(step: Step, stages: Stages) {
   require writers_start_first(step, stages)
   claim every reader, release in step.after {
     every field in release.reads {
-      holds_only(step.after, field.slot)
-        and (holds_only(step.before, field.slot)
+      leaves_only(step.after, field.slot)
+        and (leaves_only(step.before, field.slot)
           or is_written_in_time(step, stages, reader, field.slot))
     }
   }
 }
 
 // The reader starts at once with the writer, and has to leave the field alone until it's written.
-pub data Hold { reader: Int, field: Field, writer: Int }
+pub data DelayedRead { reader: Int, field: Field, writer: Int }
 
-pub fn holds(step: Step, stage: [Int]) -> List<Hold> {
+pub fn delayed_reads(step: Step, stage: [Int]) -> List<DelayedRead> {
   require stage.all(program => 0 <= program < step.after.size)
 
   // Each watch, and each read of a new field, waits for that field's writer if it's in the stage.
@@ -225,20 +225,22 @@ pub fn holds(step: Step, stage: [Int]) -> List<Hold> {
     every field in step.after[reader].reads {
       not is_awaited(step, step.after[reader], field.slot)
         or (every writer in stage { not writes_slot(step.after[writer], field.slot) })
-        or any hold in result { hold.reader == reader and hold.field == field }
+        or any delayed in result { delayed.reader == reader and delayed.field == field }
     }
   }
 
-  claim every hold in result { is_needed(step, stage, hold) }
+  claim every delayed in result { is_needed(step, stage, delayed) }
 
   // Nobody is kept from reading what it carries over, which it would then write over.
-  claim every hold in result { not writes_slot(step.after[hold.reader], hold.field.slot) }
+  claim every delayed in result {
+    not writes_slot(step.after[delayed.reader], delayed.field.slot)
+  }
 
   if stage.size == 1 { return [] }
   stage.flat_map(reader => {
     awaited_reads(step, step.after[reader]).filter_map(field => {
       writer = try stage.first_where(program => step.after[program].is_writer_of(field.slot))
-      Hold { reader, field, writer }
+      DelayedRead { reader, field, writer }
     })
   })
 }
@@ -256,12 +258,12 @@ spec fn is_awaited(step: Step, reader: Release, slot: Slot) -> Bool {
     or (has_slot(reader.watches, slot) and not writes_slot(reader, slot))
 }
 
-spec fn is_needed(step: Step, stage: [Int], hold: Hold) -> Bool {
-  stage.has(hold.reader)
-    and stage.has(hold.writer)
-    and step.after[hold.reader].reads.has(hold.field)
-    and writes_slot(step.after[hold.writer], hold.field.slot)
-    and is_awaited(step, step.after[hold.reader], hold.field.slot)
+spec fn is_needed(step: Step, stage: [Int], delayed: DelayedRead) -> Bool {
+  stage.has(delayed.reader)
+    and stage.has(delayed.writer)
+    and step.after[delayed.reader].reads.has(delayed.field)
+    and writes_slot(step.after[delayed.writer], delayed.field.slot)
+    and is_awaited(step, step.after[delayed.reader], delayed.field.slot)
 }
 
 // Returns the programs that keep running through the step, but read a field of one that's out.
