@@ -1,7 +1,7 @@
 // How far each step of a route can be brought forward, whichever others are too.
 import ./covers { keeps }
-import ./orders { is_allowed, is_as_safe, is_free_from }
-import ./reordering
+import ./any_order_proof { is_allowed, is_as_safe, is_free_from }
+import ./one_step_proof
 import ./sites { Site }
 import ./steps { Step, is_route }
 import ./ties {
@@ -24,7 +24,7 @@ pub fn earliest_places(site: Site, route: [Step]) -> List<Int> {
   claim every order: List<Int> {
     if is_allowed(result, order) { is_as_safe(site, route, order) }
   } by {
-    orders.any_allowed_order_is_safe(site, route, result, order)
+    any_order_proof.any_allowed_order_is_safe(site, route, result, order)
   }
 
   footprints = route.map(step => Footprint(step))
@@ -81,7 +81,7 @@ fn Stakes.new(site: Site, step: Step) -> Stakes {
 fn Stakes.are_held_by(self, earlier: Step) -> Bool {
   claim result == is_held_for_cover(@site, earlier, @step)
 
-  proof reordering.replaced_are_out(earlier)
+  proof one_step_proof.replaced_are_out(earlier)
   has_install = earlier.out.any(program => @with_one_out.has(program) and earlier.installs(program))
   prove has_install == any program in @with_one_out { installs(earlier, program) }
   has_install or earlier.out.any(program => @with_one_retired.has(program))

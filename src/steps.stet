@@ -1,4 +1,5 @@
-// The steps of a route. Only `check` can make one, so a step that gets printed has been checked.
+// The steps of a route. Only this module can make one: `check` does from mixtures that it has found
+// safe, and `undoing` from a step that's reversible. So a step that gets printed has been checked.
 import ./outages { is_out }
 import ./safety { can_follow, is_safe }
 import ./sites { Mixture, Site, never_goes_back }

@@ -4,7 +4,7 @@
 // at some point of the route. The steps that take it out between there and the next step to be done
 // have changed places with that step, so they make no difference to it or to its covers.
 import ./covers { is_kept_between, is_kept_in, is_kept_through, is_running, keeps }
-import ./reordering { applied, are_alike, does_the_same, fits, is_same_step }
+import ./one_step_proof { applied, are_alike, does_the_same, fits, is_same_step }
 import ./safety { is_safe }
 import ./sites { Cover, Release, Site }
 import ./steps { Step, is_route }
@@ -202,8 +202,8 @@ proof fn is_safe_from(site: Site, step: Step, before: [Frozen<Release>]) {
   require every cover in site.covers { is_kept_through(step, cover) and is_kept_in(before, cover) }
   claim keeps_all(site, step, before, applied(step, before))
 
-  reordering.replaced_are_out(step)
-  reordering.strangers_change_nothing(step, before, applied(step, before))
+  one_step_proof.replaced_are_out(step)
+  one_step_proof.strangers_change_nothing(step, before, applied(step, before))
 }
 
 proof fn makes_no_difference(site: Site, route: [Step], at: Int, program: Int, point: Int) {
@@ -216,9 +216,9 @@ proof fn makes_no_difference(site: Site, route: [Step], at: Int, program: Int, p
     spec nearer = if point < at { point + 1 } else { point - 1 }
     spec passed = route[min(point, nearer)]
     makes_no_difference(site, route, at, program, nearer)
-    reordering.replaced_are_out(passed)
+    one_step_proof.replaced_are_out(passed)
     if passed.out.has(program) {
-      reordering.untied_are_strangers(route[at], passed)
+      one_step_proof.untied_are_strangers(route[at], passed)
     } else {
       the_same_is_as_good(site, route[at], on_route(route, nearer), on_route(route, point), program)
     }
