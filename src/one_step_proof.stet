@@ -2,7 +2,7 @@
 // None of this runs.
 import ./fields { Slot, share_a_byte }
 import ./outages { is_out, is_within, watches }
-import ./safety { can_follow, is_safe, is_written, writes_slot }
+import ./safety { can_follow, is_safe, is_written }
 import ./sites { Mixture, Release, has_slot }
 import ./steps { Step, is_safe_change, replaces }
 import ./ties { are_tied, is_user, uses, writes }
@@ -115,8 +115,8 @@ proof fn has_the_same_writers(step: Step, before: Mixture, after: Mixture, slot:
   replaced_are_out(step)
   prove slot.overlaps(slot)
   prove every program in 0..before.size {
-    writes_slot(before[program], slot) == writes_slot(step.before[program], slot)
-      and writes_slot(after[program], slot) == writes_slot(step.after[program], slot)
+    has_slot(before[program].writes, slot) == has_slot(step.before[program].writes, slot)
+      and has_slot(after[program].writes, slot) == has_slot(step.after[program].writes, slot)
   }
 }
 

@@ -1,8 +1,8 @@
 // Who is out while programs are replaced. Like safety, this works on the fields themselves, and
 // shares nothing with the search.
 import ./fields { Field, Slot }
-import ./safety { is_safe, writes_slot }
-import ./sites { Mixture, Release }
+import ./safety { is_safe }
+import ./sites { Mixture, Release, has_slot }
 
 // A program is out if it's replaced, or if it watches a field written by another that's out.
 pub spec fn is_out(before: Mixture, after: Mixture, program: Int) -> Bool {
@@ -21,7 +21,7 @@ pub spec fn watches(mixture: Mixture, watcher: Int, writer: Int) -> Bool {
   0 <= watcher < mixture.size
     and 0 <= writer < mixture.size
     and watcher != writer
-    and any field in mixture[watcher].watches { writes_slot(mixture[writer], field.slot) }
+    and any field in mixture[watcher].watches { has_slot(mixture[writer].writes, field.slot) }
 }
 
 // Returns the programs that are out, in ascending order.
@@ -83,7 +83,7 @@ pub fn pauses(before: Mixture, after: Mixture) -> List<Pause> {
 spec fn is_true(before: Mixture, after: Mixture, pause: Pause) -> Bool {
   watches(before, pause.program, pause.writer)
     and before[pause.program].watches.has(pause.field)
-    and writes_slot(before[pause.writer], pause.field.slot)
+    and has_slot(before[pause.writer].writes, pause.field.slot)
     and is_out(before, after, pause.writer)
 }
 
@@ -173,8 +173,9 @@ pub fn watched_writers(mixture: Mixture) -> List<List<Int>> {
   proved require is_safe(mixture)
   claim lists_watches(mixture, result)
   claim every program, release in mixture {
-    result[program].size == release.watches.size
-      and every i, field in release.watches { writes_slot(mixture[result[program][i]], field.slot) }
+    result[program].size == release.watches.size and every i, field in release.watches {
+      has_slot(mixture[result[program][i]].writes, field.slot)
+    }
   }
 
   if mixture.all(release => release.watches.is_empty()) { return mixture.map(_ => List<Int>()) }
@@ -200,7 +201,7 @@ pub spec fn lists_watches(mixture: Mixture, writers: [List<Int>]) -> Bool {
 
 fn writers_by_slot(mixture: Mixture) -> Map<Slot, Int> {
   claim every slot, writer in result {
-    0 <= writer < mixture.size and writes_slot(mixture[writer], slot)
+    0 <= writer < mixture.size and has_slot(mixture[writer].writes, slot)
   }
 
   var writers = Map<Slot, Int>()

@@ -2,7 +2,7 @@
 import ./catalog { Catalog }
 import ./covers { Lapse, is_first_lapse, keeps }
 import ./fields { Slot }
-import ./safety { Access, Hazard, is_safe, is_unprepared, is_written, writes_slot }
+import ./safety { Access, Hazard, is_safe, is_unprepared, is_written }
 import ./search
 import ./sites { Cover, Mixture, Site, has_slot }
 import ./steps { Step, is_route }
@@ -96,7 +96,7 @@ spec fn is_unpreparable_cause(site: Site, cause: Access) -> Bool {
 spec fn is_always_carried(site: Site, slot: Slot) -> Bool {
   every program in site.programs {
     every release in program.releases {
-      if writes_slot(release, slot) { has_slot(release.reads, slot) }
+      if has_slot(release.writes, slot) { has_slot(release.reads, slot) }
     }
   }
 }
@@ -121,7 +121,7 @@ proof fn stays_unwritten(site: Site, route: [Step], slot: Slot, at: Int) {
   prove not is_written(route[at].before, slot)
   prove every id, release in route[at].after {
     site.programs[id].releases.has(release)
-      and if writes_slot(release, slot) { has_slot(release.reads, slot) }
+      and if has_slot(release.writes, slot) { has_slot(release.reads, slot) }
   }
 }
 

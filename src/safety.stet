@@ -1,7 +1,7 @@
 // What makes a mixture of releases safe. This works on the fields themselves, and shares nothing
 // with the search, so that it can judge what the search proposes.
 import ./fields { Field, Slot, share_a_byte }
-import ./sites { Mixture, Release }
+import ./sites { Mixture, Release, has_slot }
 
 pub spec fn is_safe(mixture: Mixture) -> Bool {
   every program in 0..mixture.size {
@@ -13,7 +13,7 @@ pub spec fn is_safe(mixture: Mixture) -> Bool {
 pub spec fn can_follow(before: Mixture, after: Mixture) -> Bool {
   every release in after {
     every field in release.reads {
-      if writes_slot(release, field.slot) { is_written(before, field.slot) }
+      if has_slot(release.writes, field.slot) { is_written(before, field.slot) }
     }
   }
 }
@@ -33,11 +33,7 @@ spec fn writes_are_apart(mixture: Mixture, program: Int) -> Bool {
 }
 
 pub spec fn is_written(mixture: Mixture, slot: Slot) -> Bool {
-  any release in mixture { writes_slot(release, slot) }
-}
-
-pub spec fn writes_slot(release: Release, slot: Slot) -> Bool {
-  any field in release.writes { field.slot == slot }
+  any release in mixture { has_slot(release.writes, slot) }
 }
 
 // Whether the mixture leaves this field in the slot's bytes, and nothing else in any of them.
@@ -143,7 +139,7 @@ pub fn new_hazard(before: Mixture, after: Mixture) -> Hazard? {
 // Returns the fields that `release` carries over, but that nothing in `before` writes.
 pub fn unprepared(before: Mixture, release: Release) -> List<Field> {
   claim result.is_empty() == every field in release.reads {
-    if writes_slot(release, field.slot) { is_written(before, field.slot) }
+    if has_slot(release.writes, field.slot) { is_written(before, field.slot) }
   }
 
   claim every field: Field { result.has(field) == is_unprepared(before, release, field) }
@@ -153,7 +149,7 @@ pub fn unprepared(before: Mixture, release: Release) -> List<Field> {
 
 pub spec fn is_unprepared(before: Mixture, release: Release, field: Field) -> Bool {
   release.reads.has(field)
-    and writes_slot(release, field.slot)
+    and has_slot(release.writes, field.slot)
     and not is_written(before, field.slot)
 }
 

@@ -94,7 +94,7 @@ pub fn Release.add_write(edit self, field: Field) {
 }
 
 pub fn Release.read_of(self, slot: Slot) -> read Field? {
-  claim (result is none) == every field in @reads { field.slot != slot }
+  claim (result is none) == not has_slot(@reads, slot)
 
   if not @records.has(slot.record) { return none }
   @reads.first_where(field => field.slot == slot)
@@ -109,7 +109,7 @@ pub fn Release.write_over(self, slot: Slot) -> read Field? {
 }
 
 pub fn Release.is_writer_of(self, slot: Slot) -> Bool {
-  claim result == any field in @writes { field.slot == slot }
+  claim result == has_slot(@writes, slot)
 
   @records.has(slot.record) and @writes.any(field => field.slot == slot)
 }

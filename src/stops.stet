@@ -3,7 +3,7 @@ import graph
 import ./fields { Field, Slot }
 import ./outages { watches }
 import ./safety {
-  Access, Hazard, can_follow, leaves_only, is_real, is_safe, is_unprepared, is_written, writes_slot,
+  Access, Hazard, can_follow, is_real, is_safe, is_unprepared, is_written, leaves_only,
 }
 import ./sites { Mixture, Release, has_slot }
 import ./steps { Step, replaces }
@@ -75,8 +75,8 @@ proof fn only_its_own_fields_go_unwritten(step: Step, program: Int, heir: Int) {
   claim every field in step.after[heir].reads {
     is_unprepared(if_alone, step.after[heir], field)
       == (heir != program
-        and writes_slot(step.before[program], field.slot)
-        and writes_slot(step.after[heir], field.slot))
+        and has_slot(step.before[program].writes, field.slot)
+        and has_slot(step.after[heir].writes, field.slot))
   }
 
   // So two writers of one field would collide.
@@ -150,7 +150,7 @@ fn waits_for(step: Step) -> List<(Int, Int)> {
 fn awaited_writers(step: Step, programs: [Int], reader: Release) -> List<Int> {
   claim every field in reader.reads {
     is_written(step.before, field.slot) or any writer, release in step.after {
-      writes_slot(release, field.slot) and result.has(writer)
+      has_slot(release.writes, field.slot) and result.has(writer)
     }
   }
 
@@ -167,7 +167,7 @@ fn new_reads(step: Step, reader: Release) -> List<Field> {
 
 spec fn is_provided_for(step: Step, waits: [(Int, Int)], reader: Int, slot: Slot) -> Bool {
   is_written(step.before, slot) or any writer, release in step.after {
-    writes_slot(release, slot) and waits.has((reader, writer))
+    has_slot(release.writes, slot) and waits.has((reader, writer))
   }
 }
 
@@ -196,7 +196,7 @@ spec fn writers_start_first(step: Step, stages: Stages) -> Bool {
 
 spec fn is_written_in_time(step: Step, stages: Stages, reader: Int, slot: Slot) -> Bool {
   any writer, release in step.after {
-    writes_slot(release, slot) and starts_no_later(stages, writer, reader)
+    has_slot(release.writes, slot) and starts_no_later(stages, writer, reader)
   }
 }
 
@@ -224,7 +224,7 @@ pub fn delayed_reads(step: Step, stage: [Int]) -> List<DelayedRead> {
   claim every reader in stage {
     every field in step.after[reader].reads {
       not is_awaited(step, step.after[reader], field.slot)
-        or (every writer in stage { not writes_slot(step.after[writer], field.slot) })
+        or (every writer in stage { not has_slot(step.after[writer].writes, field.slot) })
         or any delayed in result { delayed.reader == reader and delayed.field == field }
     }
   }
@@ -233,15 +233,26 @@ pub fn delayed_reads(step: Step, stage: [Int]) -> List<DelayedRead> {
 
   // Nobody is kept from reading what it carries over, which it would then write over.
   claim every delayed in result {
-    not writes_slot(step.after[delayed.reader], delayed.field.slot)
+    not has_slot(step.after[delayed.reader].writes, delayed.field.slot)
   }
 
   if stage.size == 1 { return [] }
-  stage.flat_map(reader => {
-    awaited_reads(step, step.after[reader]).filter_map(field => {
-      writer = try stage.first_where(program => step.after[program].is_writer_of(field.slot))
-      DelayedRead { reader, field, writer }
-    })
+  stage.flat_map(reader => delayed_reads_of(step, stage, reader))
+}
+
+fn delayed_reads_of(step: Step, stage: [Int], reader: Int) -> List<DelayedRead> {
+  proved require stage.has(reader), every program in stage { 0 <= program < step.after.size }
+  claim every field in step.after[reader].reads {
+    not is_awaited(step, step.after[reader], field.slot)
+      or (every writer in stage { not has_slot(step.after[writer].writes, field.slot) })
+      or any delayed in result { delayed.reader == reader and delayed.field == field }
+  }
+
+  claim every delayed in result { is_needed(step, stage, delayed) }
+
+  awaited_reads(step, step.after[reader]).filter_map(field => {
+    writer = try stage.first_where(program => step.after[program].is_writer_of(field.slot))
+    DelayedRead { reader, field, writer }
   })
 }
 
@@ -255,14 +266,14 @@ fn awaited_reads(step: Step, reader: Release) -> List<Field> {
 // Whether the field is new, or is another program's and the reader watches it.
 spec fn is_awaited(step: Step, reader: Release, slot: Slot) -> Bool {
   not is_written(step.before, slot)
-    or (has_slot(reader.watches, slot) and not writes_slot(reader, slot))
+    or (has_slot(reader.watches, slot) and not has_slot(reader.writes, slot))
 }
 
 spec fn is_needed(step: Step, stage: [Int], delayed: DelayedRead) -> Bool {
   stage.has(delayed.reader)
     and stage.has(delayed.writer)
     and step.after[delayed.reader].reads.has(delayed.field)
-    and writes_slot(step.after[delayed.writer], delayed.field.slot)
+    and has_slot(step.after[delayed.writer].writes, delayed.field.slot)
     and is_awaited(step, step.after[delayed.reader], delayed.field.slot)
 }
 
@@ -298,7 +309,7 @@ fn frozen_slots(step: Step) -> Set<Slot> {
 
 fn add_written(edit slots: Set<Slot>, release: Release) {
   claim every slot: Slot {
-    slots.has(slot) == ((old slots).has(slot) or writes_slot(release, slot))
+    slots.has(slot) == ((old slots).has(slot) or has_slot(release.writes, slot))
   }
 
   for field in release.writes { slots.add(field.slot) }
@@ -311,5 +322,5 @@ spec fn is_bystander(step: Step, program: Int) -> Bool {
 }
 
 spec fn is_frozen(step: Step, slot: Slot) -> Bool {
-  any writer, release in step.before { step.out.has(writer) and writes_slot(release, slot) }
+  any writer, release in step.before { step.out.has(writer) and has_slot(release.writes, slot) }
 }
