@@ -2,6 +2,7 @@
 // to the layout, program or release that was begun last. Indentation is only for people.
 import unicode
 import ./fields { Count, Field, Scalar, Slot }
+import ./names { Name, Spellings, as_seen, is_spelled, name_of }
 import ./sites { Cover, Overwrites, Program, Release, Site, grows_into, has_slot }
 
 pub data Mistake { line_number: Int, message: Text }
@@ -17,9 +18,6 @@ table Keyword | operands: Str {
   cover       | "PROGRAM..."
 }
 
-// A name or a version as a reader of the file sees it. Nothing is looked up by how it was typed.
-type Name = distinct Text
-
 data LayoutName { record: Name, version: Name }
 
 data ProgramDraft { typed_name: Text, line_number: Int, releases: List<Release> = [] }
@@ -33,7 +31,7 @@ type Parser {
   programs: Map<Name, ProgramDraft> = Map(),
   versions: Set<Name> = Set(),  // Of the program that was begun last
   covers: List<Cover> = [],
-  spellings: Map<Text, Text> = Map(),  // Each record's name, under its caseless form
+  spellings: Spellings = Spellings(),
 }
   // Each record has just the one spelling, wherever it's used.
   claim every layout, slots in @layouts {
@@ -49,10 +47,6 @@ type Parser {
   }
 
   claim every name, draft in @programs { name == name_of(draft.typed_name) }
-
-spec fn is_spelled(spellings: Map<Text, Text>, record: Text) -> Bool {
-  spellings.get(with_one_i(unicode.name_key(record))) == record
-}
 
 pub fn parse(input: [u8]) -> Site {
   // Every line is read, once and in order.
@@ -203,36 +197,12 @@ fn Parser.begin_layout(edit self, typed_record: Str, version: Str) {
   }
 
   record = Text(name.record)
-  if add_spelling(edit @spellings, record) is some(first) {
+  if @spellings.add(record) is some(first) {
     fail @mistake("records {first} and {record} differ only in case")
   }
 
   @layouts[name] = Map()
   @section = :layout(name)
-}
-
-// Returns the record's earlier spelling, if that was in another case.
-fn add_spelling(edit spellings: Map<Text, Text>, record: Text) -> Text? {
-  claim if result is none { is_spelled(spellings, record) }
-  claim every known: Text {
-    if is_spelled(old spellings, known) { is_spelled(spellings, known) }
-  }
-
-  first = spellings.get_or_insert(with_one_i(unicode.name_key(record)), record)
-  if first != record { first } else { none }
-}
-
-// Turkish pairs I with ı and İ with i, and one name may mix it with English, so they're all made i.
-// In small letters, İ is an i and a combining dot, which may come after another accent.
-fn with_one_i(small: Str) -> Text {
-  var merged = "", is_on_i = false
-  for char in unicode.nfd(small).chars {
-    if unicode.category(char) is not :nonspacing_mark { is_on_i = char is 'i' | 'ı' }
-    if is_on_i and char == '\u{307}' { continue }
-    merged.push_char(if char == 'ı' { 'i' } else { char })
-  }
-
-  merged
 }
 
 fn Parser.add_field(edit self, name: Str, offset: Str, type_name: Str, meaning: Str) {
@@ -253,21 +223,8 @@ fn Parser.add_field(edit self, name: Str, offset: Str, type_name: Str, meaning: 
   }
 }
 
-fn name_of(typed: Str) -> Name { Name(as_seen(typed)) }
-
 fn layout_name(record: Str, version: Str) -> LayoutName {
   LayoutName { record: name_of(record), version: name_of(version) }
-}
-
-// Names and meanings are matched by their text, and a mismatch isn't always a mistake that we could
-// report. So this takes out the differences that someone reading the file can't see.
-fn as_seen(text: Str) -> Text {
-  var visible = ""
-  for char in text.chars {
-    if not unicode.is_default_ignorable(char) { visible.push_char(char) }
-  }
-
-  unicode.words(unicode.nfc(visible)).join(" ")
 }
 
 fn Parser.begin_program(edit self, name: Str) {
