@@ -1,6 +1,7 @@
 // Reads a site file, whose format README.md describes. Each line starts with a keyword, and belongs
 // to the layout, program or release that was begun last. Indentation is only for people.
 import unicode
+import ./characters
 import ./fields { Count, Field, Scalar, Slot }
 import ./names { Name, Spellings, as_seen, is_spelled, name_of }
 import ./sites { Cover, Overwrites, Program, Release, Site, grows_into, has_slot }
@@ -114,19 +115,8 @@ fn Parser.read_line(edit self, bytes: [u8]) {
       and @covers[@covers.size - 1].programs.size == bytes.word_list().size - 1
   }
 
-  // Otherwise a comment could hide a read that seems to be on the next line.
-  if bytes.starts_with("#") and may_show_as_several_lines(bytes) {
-    fail @mistake("the line has a control character")
-  }
-
-  // A comment has to fill its line. Otherwise "feeder #1" and "feeder #2" would mean the same.
-  if bytes.is_empty() or bytes.starts_with("#") { return }
-
-  line = bytes.utf8() else fail @mistake("the line isn't UTF-8")
-  if line.char_list().any(char => is_control(char)) {
-    fail @mistake("the line has a control character")
-  }
-
+  screened = characters.screen(bytes) catch flaw { fail @mistake(flaw.message) }
+  line = screened else return
   words = line.words().list()
   keyword = Keyword.from_name(words[0]) else fail @mistake(
     "expected layout, field, program, release, reads, watches, writes or cover, but found {words[0]}"
@@ -143,18 +133,6 @@ fn Parser.read_line(edit self, bytes: [u8]) {
     (:cover, [_, ..]) => @add_cover(words[1..])
     else => fail @mistake("expected `{keyword.name} {keyword.operands}`")
   }
-}
-
-// Hebrew and Arabic text often has direction marks, which are just invisible. An override, an
-// embedding or an isolate could make the rest of a line seem to say something else.
-fn is_control(char: Char) -> Bool {
-  char.is_unsafe_to_print() and char is not '\t' | '\u{61c}' | '\u{200e}' | '\u{200f}'
-}
-
-fn may_show_as_several_lines(line: [u8]) -> Bool {
-  line.utf8_lossy().char_list().any(char => {
-    char is '\r' | '\u{b}' | '\u{c}' | '\u{85}' | '\u{2028}' | '\u{2029}'
-  })
 }
 
 spec fn all_grow_into(earlier: Map<Name, ProgramDraft>, later: Map<Name, ProgramDraft>) -> Bool {

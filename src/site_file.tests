@@ -1,7 +1,7 @@
 import ./samples
 import ./site_writer
 
-const sample = """
+pub const sample = """
   # Every kind of line is here.
   layout feeder v1
     field voltage 0    u16le    feeder #1,   tenths of a volt
@@ -104,25 +104,6 @@ test "a line that's malformed or out of place is refused" {
   expect refusal("program a\nprogram b\nrelease 1") == "1: program a has no release"
   expect refusal("program a\u{1b}[0m") == "1: the line has a control character"
   expect refusal([0xff]) == "1: the line isn't UTF-8"
-}
-
-test "a comment can't swallow what looks like the next line" {
-  expect refusal("{sample}\n# It has phases now.\rreads feeder v1 phases")
-    == "11: the line has a control character"
-  expect refusal("{sample}\n# It has phases now.\u{2028}reads feeder v1 phases")
-    == "11: the line has a control character"
-}
-
-// These are all that Unicode says must break a line, apart from LF.
-test "a comment may have any character but one that breaks a line" {
-  var refused = List<u32>()
-  for code in u32(0)..0x10000 {
-    char = Char.of(code) else continue
-    if refusal("# a{char}# b\nprogram p\nrelease 1") != "accepted" { refused.push(code) }
-  }
-
-  expect refused == [0x0b, 0x0c, 0x0d, 0x85, 0x2028, 0x2029]
-  expect refusal(concat(["# Z", [u8(0xe4)], "hler\nprogram p\nrelease 1"])) == "accepted"
 }
 
 test "a name that's repeated or unknown is refused" {
