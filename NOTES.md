@@ -36,8 +36,8 @@
   and the way that an accent was typed don't matter. Case does, since mW isn't MW.
 - Records' names that differ only in case are refused even with `--pairs`, and even if no release
   uses them. The message has both, and the line of the first `layout` that clashes.
-- For that, case goes by Unicode's rules, in which ß counts as ss. So `Straße` clashes with
-  `STRASSE` and `Strasse`, and `Maße` with `Masse`. `ü` doesn't clash with `u`.
+- Apart from the four forms of i, case goes by Unicode's rules, in which ß counts as ss. So `Straße`
+  clashes with `STRASSE` and `Strasse`, and `Maße` with `Masse`. `ü` doesn't clash with `u`.
 - An array agrees only with an array of the same length, and not with one of its items. `u8[1]` is
   `u8`.
 - Fields of a layout may overlap, as in a union, but a release that writes one of its own fields

@@ -1,14 +1,24 @@
 # upgrade-order
 
-Finds an order for upgrading programs that share memory records, so that every mixture of old and
-new layouts on the way still works. It uses bridging releases where they're needed, and if that
-isn't enough, names the programs that must stop together. It pauses programs that can't run on
-frozen values, and keeps main and backup protection from being out together.
+A substation's monitoring programs exchange readings through shared memory records, and engineers
+can replace only one program at a time. When the records' layouts change, a careless order leaves
+some program reading the wrong bytes. This command finds an order in which every mixture of old and
+new releases on the way still works.
 
-    stet build -o tmp/upgrade-order
-    tmp/upgrade-order examples/substation.site           # prints the route below
-    tmp/upgrade-order --early examples/substation.site   # adds which steps can be done earlier
-    tmp/upgrade-order --pairs examples/substation.site   # lists incompatible releases
+You list each program's releases, and the fields that they read and write, in a *site file*. The
+command prints the steps, which it calls a *route*. It uses bridging releases where they're needed,
+and if that isn't enough, it names the programs that must stop together. It also pauses programs
+that can't run on frozen values, and keeps main and backup protection from being out together.
+
+## Running it
+From the top of the project, build the command and give it the example site:
+
+```sh
+stet build -o tmp/upgrade-order
+tmp/upgrade-order examples/substation.site
+```
+
+It prints this route, and exits with 1 because the last step stops two programs together.
 
 ```text
 The upgrade takes 4 steps, and some programs must stop together.
@@ -26,16 +36,20 @@ The upgrade takes 4 steps, and some programs must stop together.
      To undo: stop them all, put the old releases back, and start switchgear, then alarms.
 ```
 
+If you name no file, it reads the site from standard input. With `--early`, it also says which steps
+can be done earlier. With `--pairs`, it lists the releases that can't run together, in place of a
+route.
+
 | Exit code | Meaning |
 |-|-|
-| 0 | The route replaces one program at a time, or the pairs were listed |
-| 1 | The route has a step in which programs must stop together |
-| 2 | The command line or the file is wrong |
-| 3 | There's no safe route, and the output says why |
-| 4 | The output couldn't be written |
+| 0 | The route replaces one program at a time, or the pairs were listed. |
+| 1 | The route has a step in which programs must stop together. |
+| 2 | The command line or the file is wrong. |
+| 3 | There's no safe route, and the output says why. |
+| 4 | The output couldn't be written. |
 
 ## The site file
-It's read from standard input if none is named.
+This small site has every kind of line.
 
 ```text
 # layout RECORD VERSION, and then: field NAME OFFSET TYPE MEANING...
@@ -74,8 +88,7 @@ cover main backup
 - In every name and version, invisible characters and the way that an accent was typed don't matter.
 - Records aren't declared, so **spell each one the same way everywhere.** A file is refused if two
   records' names differ only in case, as `feeder` and `Feeder` do. For that, i, I, İ and ı are one
-  letter. But any other spelling, such as `feedr`, makes a separate record, whose collisions with
-  `feeder` go unnoticed.
+  letter, so `kır` clashes with `kir`.
 - The types are `u8` and `i8`, and `u16`, `i16`, `u32`, `i32`, `f32`, `u64`, `i64` and `f64` followed
   by `le` or `be`. `[N]` makes an array.
 - A field that a release both reads and writes, such as a running total, is *carried over*: something
@@ -88,15 +101,15 @@ cover main backup
 - A comment fills its line. Indentation is optional.
 
 ## The route
-Only routes that keep every cover count. Of those, it has the smallest stops possible: the largest
-group is as small as it can be, then the next largest, and so on. Among those routes it has the
-fewest lost totals, then the fewest bridging releases, then the fewest one-way steps, and then the
-fewest pauses, summed over its steps. It never goes back to an older release.
+A *stop* is a step that replaces several programs together. Of the routes that keep every cover, the
+command prints one with the smallest stops possible: the largest group is as small as it can be,
+then the next largest, and so on. Among those, it takes the one with the fewest lost totals, then
+the fewest bridging releases, then the fewest one-way steps, and then the fewest pauses, summed over
+its steps. A route never goes back to an older release.
 
 A *lasting total* is a field that some installed release carries over, and some wanted one too. A
 step *loses* it if a release carries it over before the step, and none does after. Each loss gets a
-line, which doesn't change the step's mark or the exit code. **A total that moves to another field
-isn't followed,** so nothing is said if its value isn't brought across.
+line, which doesn't change the step's mark or the exit code.
 
 ```text
 1. [reversible] Replace meter 1 with 1.5, a bridging release.
@@ -105,7 +118,8 @@ isn't followed,** so nothing is said if its value isn't brought across.
 
 In a step, a program is *out* if it's replaced, or if it watches a field written by another that's
 out. One that's out but not replaced is *paused*: it goes down with the others, and starts again on
-the same release, after those that it watches. Pauses don't make a step a stop.
+the same release, after those that it watches. Pauses don't make a step a stop, and don't change its
+mark or the exit code.
 
 ```text
 1. [reversible] Replace meter 1.0 with 2.0.
@@ -117,42 +131,21 @@ the same release, after those that it watches. Pauses don't make a step a stop.
 
 Each program in a stop has one "Why not" line. It gives a fault in the mixture that you'd get by
 replacing that program alone. If that mixture is safe, it names a field that the program hands over,
-and that would be lost before the release which carries it over had started.
+and that would go unwritten before the release which carries it over had started.
 
 Let each new release write its fields before you go on. A reversible step can be undone while it's
 the latest, so undo steps in reverse order. While a writer is out, readers that don't watch it go on
 with the last values.
 
 Programs that need each other's new fields, or watch each other, are started "at once", and the step
-lists the reads that have to wait. **This needs each of them to write before it makes those reads.**
-The file doesn't say whether a program can, so check that yourself.
+lists the reads that have to wait.
 
 If both ends are safe but there's no route, the refusal lists each field that a wanted release
 carries over and that *can't be prepared*: nothing installed writes it, and every release that
-writes it also carries it over. If there's no such field, **the list only shows where to look.** It
-may then leave out programs that are stuck, and have fields that a bridge would prepare.
+writes it also carries it over.
 
 If only the covers rule out every route, the refusal names the first that can't be kept along with
 those above it, and says where a best route that keeps those loses it.
-
-The search is exact and has no limit, so it can take exponential time and memory. Sites that need no
-stop are usually quick: 100 programs with 30,000 fields, or 500 with six releases each, took under a
-second. A few of 24 programs or more, with several bridges each, still take many seconds or longer.
-The hard case is a stop, even a small one, among linked programs that have several bridges. With 20
-such programs, that took from a fraction of a second to over a minute and 3 GB.
-
-With watches and covers, 3,600 drawn sites of a dozen linked programs with two or three releases
-each took under 2 s apiece. The hard case is many bridges that each watch different programs. With
-four such releases each, 2 of 540 sites took over 10 s. With five, 17 did, and some over a minute.
-Ten covered pairs that each need a bridge took over 20 s.
-
-Totals that change hands are usually quick: 300 bays on one clock, each with a new meter, took under
-a second. It's slow if the meters *watch* a clock that could be replaced at any point (4 s with 18
-bays), or if the old and new meters both have bridges to choose from (3 s with 16).
-
-The hard case for losses is one total that could be saved and another that can't, for a reason that
-takes three programs to see. Of 40 such sites with 30 linked programs and several bridges each, 14
-took over 2 s, and were stopped there.
 
 ## Doing a step earlier
 If a step is held up, `--early` says which later ones you could do meanwhile. It prints the same
@@ -176,29 +169,63 @@ and after the step, and goes by a record's bytes, whatever the layout. Just read
 doesn't tie two steps. A step never goes ahead of one that it's tied to.
 
 A step *installs* a program if it replaces an empty release with one that isn't, and *retires* it if
-the reverse. For each cover, even if another of its programs would keep it:
-- a step with one of its programs out never goes ahead of a step that installs one;
-- a step that retires one never goes ahead of a step with one out.
+the reverse. Two rules apply to each cover, even if another of its programs would keep it:
+- A step with one of its programs out, even just paused, never goes ahead of a step that installs
+  one.
+- A step that retires one never goes ahead of a step with one out.
 
 The line names the latest earlier step that holds this one back, by a tie or for a cover. It's left
-out if that's the one just before.
+out of step 1, and of a step that's held back by the one just before.
 
-`--early` changes nothing in a refusal, in "Nothing to do" or in `--pairs`. On routes of 500 steps
-with up to 100,000 fields, it added about a second at most. Planning and checking a route that long
-can take more, with or without it: 2 s with 10,000 fields in one record, and 15 to 19 s with
-50,000.
+`--early` changes nothing in a refusal, in "Nothing to do" or in `--pairs`.
 
-## What's proved, and what isn't
-**Checked on every run, by a proved check.** The search and the ordering of a group aren't proved.
-Their answers are checked before anything is printed, and the program would panic rather than print
-one that failed. A route gets through only if:
-- it leads without a gap from the installed releases to the wanted ones, by listed releases;
-- each step replaces something, and only ever with a release that's listed later;
-- before and after each step, each field that's read has a writer that agrees on its position, type
-  and meaning, and no two programs write the same byte;
-- each field that's carried over had such a writer just before the step;
-- each step is marked reversible exactly if undoing it meets those last two conditions;
-- each cover has a program in service at first, and one in service all through each step.
+## Limits
+The command only knows what the file says, so check these things yourself:
+- **A file that's cut short can look complete.** The example's first 32 lines give a route without
+  the stop that the whole site needs.
+- **Names and meanings that merely look alike are separate.** That goes for a misspelling such as
+  `feedr`, a non-breaking hyphen, `τάση` and `ΤΑΣΗ`, or the micro sign and Greek mu in a meaning. It
+  can hide a collision, or force a stop whose "Why not" lines show no difference.
+- **Programs that start "at once" each have to write before they make the reads that must wait.**
+  The file can't say whether they do. This can come up even in a step that replaces just one.
+- **A Start line may name a program that has just been retired.** There's nothing to start for it,
+  and starting its old release again could put two writers on the same bytes.
+- **A total that moves to another field isn't followed,** so nothing is said if its value isn't
+  brought across. And since stops weigh most, listing one more bridge can turn a stop that saves a
+  total into single steps that lose it, with a "Total lost" line.
+- **A refusal may only show where to look, and doesn't say so.** That happens if there's no route,
+  though each field could be prepared by some release. The list may then leave out programs that are
+  stuck, and have fields that a bridge would prepare.
+
+The search is exact and has no limit, so it can take exponential time and memory. It's usually quick:
+500 programs with six releases each, or 300 bays that each get a new meter, took under a second, and
+`--early` adds little. Many bridges are the usual cause of a slow search, but sites with few or none
+can be slow too. These are the slow kinds that are known, and the time climbs steeply with size.
+
+| Kind of site | One that was timed |
+|-|-|
+| Main and backup swap the meters that they watch. | 11 bays took 15 s and 1 GB. |
+| A stop's readers each have one needless release. | 22 readers took 16 s and 2 GB. |
+| Linked programs have several bridges each, above all if they need a stop. | 20 programs took up to a minute or more, and 3 GB. |
+| Each program's bridges watch different programs. | 12 programs with five releases each sometimes took over a minute. |
+| Covered pairs each need a bridge. | 10 pairs took from 7 s to over 20 s. |
+| Totals change hands, and the meters watch a clock that's replaced, or have bridges to choose from. | 16 to 18 bays took 3 to 4 s. |
+| One total can be saved and another can't, for a reason that takes three programs to see. | 30 programs often took over 2 s, and were stopped there. |
+| Two programs take turns through long histories. | 200 releases each took 4 s, and 400 took 93 s. |
+| One record has very many fields. | 500 steps over 50,000 fields took 12 to 19 s. One writer and one reader of 65,536 took 20 s. |
+
+## What's proved, and what's only tested
+### Checked on every run, by a proved check
+The search and the ordering of a group aren't proved. Their answers are checked before anything is
+printed, and the program would panic rather than print one that failed. A route gets through only if
+all of these are true:
+- It leads without a gap from the installed releases to the wanted ones, by listed releases.
+- Each step replaces something, and only ever with a release that's listed later.
+- Before and after each step, each field that's read has a writer that agrees on its position, type
+  and meaning, and no two programs write the same byte.
+- Each field that's carried over had such a writer just before the step.
+- Each step is marked reversible exactly if undoing it meets those last two conditions.
+- Each cover has a program in service at first, and one in service all through each step.
 
 An order for starting a group, or for undoing that, gets through only if it has just the programs
 that are out, each new field's writer starts no later than its readers, and none starts before one
@@ -206,8 +233,8 @@ that it watches. A stop gets through only if a reason is found why each of its p
 alone. A refusal for cover gets through only with a safe route that keeps the covers above the one
 that's named, and first loses that one where it says.
 
-**Proved.** These are about what the program finds. That it prints those findings correctly is only
-tested.
+### Proved
+These are about what the program finds. That it prints those findings correctly is only tested.
 - On a route that gets through, no byte that's read is written as anything else, even as a release
   starts. In a group, that relies on you: programs that start "at once" mustn't read each other's
   new fields until they're written.
@@ -247,41 +274,52 @@ tested.
   differ only in case, by Unicode's default rules. That i, I, İ and ı are also taken as one letter
   is only tested.
 
-**Only tested,** on thousands of drawn sites, which have arrays and are written out as files,
-against a model that goes byte by byte and tries every combination:
-- that a route is found whenever there is one, and is the best. So it's only tested that it
-  loses the fewest totals, that a cover which is refused can't be kept, and that the step named is
-  on a best route;
-- which of several watched fields an "Also pause" line names;
-- that programs start at once only if they must;
-- that `--early` only adds its lines to the text, that they name the steps that were found, and that
-  all else which is printed of each step stays true after any moves;
-- the order of a step's "Total lost" lines, and that none is given twice;
-- the order of a refusal's fields, and that none is listed twice;
-- that `--pairs` lists just the right pairs, and the releases that can't run at all, with true
-  reasons;
-- that a file reads back as the site that was written. The proofs don't cover which record a field
-  is in, the offsets, types and meanings in `field` lines, how many bytes each type takes, where a
-  program or a release begins, which programs a `cover` line names, the short loop that carries what
-  was read from line to line, or that nothing extra is added;
-- that a file is refused at the first `layout` whose record clashes in case, used or not, and that
-  other names are accepted;
-- that no answer depends on how a name or a version was typed;
-- the printed words. A test follows the printed route and checks each line of it, or of the refusal.
+### Only tested
+The tests draw thousands of sites, write them out as files, and compare the answers with a model
+that goes byte by byte and tries every combination. These things are tested, but not proved:
+- A route is found whenever there is one, and it's the best. So it's only tested that it loses the
+  fewest totals, that a cover which is refused can't be kept, and that the step named is on a best
+  route.
+- An "Also pause" line names the right one of several watched fields.
+- Programs start at once only if they must.
+- `--early` only adds its lines to the text, they name the steps that were found, and all else
+  that's printed of each step stays true after any moves.
+- A step's "Total lost" lines, and a refusal's fields, are in order, and none is given twice.
+- `--pairs` lists just the right pairs, and the releases that can't run at all, with true reasons.
+- A file reads back as the site that was written. The proofs don't cover which record a field is in,
+  the offsets, types and meanings in `field` lines, how many bytes each type takes, where a program
+  or a release begins, which programs a `cover` line names, the short loop that carries what was
+  read from line to line, or that nothing extra is added.
+- A file is refused at the first `layout` whose record clashes in case, used or not, and other names
+  are accepted.
+- No answer depends on how a name or a version was typed.
+- The printed words are right. A test follows the printed route and checks each line of it, or of
+  the refusal.
 
 The model only goes up to six programs. Larger sites are only tried in a few shapes whose best route
 is known, and the command line and the messages for bad input on fixed examples. Nothing checks that
 the file tells the truth about the programs.
 
 ## The code
-| In src/ | Job |
-|-|-|
-| fields, sites, site_file | What a site is, and reading one |
-| safety, outages, steps, covers, totals | The rules, and the proved check of a route |
-| catalog, pairs | Who uses which bytes, and the incompatible pairs |
-| constraints, watching, presolve, board, moves, outlook, foresight, packing, search | The search |
-| byte_sets, ties, early, reordering, orders | Which steps can be done earlier, and the proof that it's safe |
-| planner, stops, report, main | Joining those up, and the output |
+To check a change, run `stet prove --thorough` and then `stet test --thorough --scripts`. NOTES.md
+has the rules that must always hold, and the finer ones that this page leaves out.
 
-The tests share five helpers: samples draws sites, site_writer writes them as files, model and
-wording work out the right answers, and audit compares those with what was printed.
+| Modules in src/ | Job |
+|-|-|
+| fields, sites | They say what a site is. |
+| site_file, characters, names | They read a site, screen its lines and say when two names are the same. |
+| safety, outages, steps, covers, totals | They state the rules, and make the proved check of a route. |
+| catalog, pairs | They list who uses which bytes, and find the incompatible pairs. |
+| search, passes, a_star, costs, packing | They search for the best route. Start with search. |
+| moves, group, involvement, board, id_stack | They find the moves that the search tries. |
+| constraints, watching, presolve, outlook, foresight | They boil the site down for the search, and tell it what lies ahead. |
+| early, ties, byte_sets | They find which steps can be done earlier. |
+| one_step_proof, any_order_proof | They prove that doing so is safe. |
+| planner, stops, report, main | They join those up, and word the output. |
+
+In the code, only a total is *lost*, and a cover that isn't kept *lapses*.
+
+A module's tests are beside it, and src/end_to_end/ tests what the command prints, a subject to a
+file. They share six helpers. samples draws small sites, shapes builds large regular ones, and
+site_writer writes sites as files. model and wording work out the right answers, and audit compares
+those with what was printed. test/run.sh runs the largest sites through the built command.
